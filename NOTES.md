@@ -1,0 +1,18 @@
+# Notes
+
+## Open questions about the spec
+SPEC.md has no data sheet for the board, so these are assumptions. Check them against the hardware.
+
+- **How does a window relocate?** We assume that it replaces an address's upper bits, so both its base and its target have to be multiples of its size. A plan that obeys this also works on a board that adds an offset.
+- **What are the size limits?** We assume 32-bit addresses, and windows from 256 bytes to 4G. A map can give another smallest size. Every window has eight slices, however small it is.
+- **Which window wins?** We assume the one with the highest number. A slice that's off lets the address through to the windows below it, a window with no permissions blocks it, and an address that no window takes faults.
+- **What are the registers?** We assume three for each window, laid out as README.md says.
+- **What runs during a task switch?** We assume that the code that makes the writes bypasses the windows, and that no task runs until it has made them all. Partway through, the registers may give access that neither task has.
+
+## Rules that must always hold
+1. Every address that I asked for goes to exactly the destination that I asked for, with exactly those permissions.
+2. A task can't reach any address that I didn't ask for.
+3. The board can load every window: its size is a power of two within the limits, and its base and target are aligned to that size.
+4. After a switch's writes, the registers are exactly the next task's, with nothing left from the task before.
+5. If no plan is found, I'm told so and get no register settings. My ranges are never widened for me.
+6. Padding that's suggested really helps, and never takes addresses or memory that another range uses.
