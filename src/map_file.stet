@@ -1,0 +1,192 @@
+// Reads a memory map. README.md describes the format.
+import ./board { Level, address_limit }
+import ./memory_map { MemoryMap, Range, Switch, Task }
+import ./notation
+
+const default_smallest: Level = 8
+
+pub type Problem =
+  | unknown_line
+  | bad_name(Text)
+  | bad_number(Text)
+  | bad_permissions(Text)
+  | bad_smallest_window
+  | repeated_smallest_window
+  | outside_section
+  | empty_range
+  | past_last_address
+  | overlap(other: Range)
+  | repeated_task(Text)
+  | unknown_task(Text)
+
+pub fn Problem.message(self) -> Text {
+  match self {
+    :unknown_line => "expected NAME START SIZE PERMISSIONS [-> TARGET], shared, task NAME, "
+      + "switch FROM -> TO or smallest-window SIZE"
+    :bad_name(word) => "'{word}' isn't a name: use letters, digits, _, - and ."
+    :bad_number(word) => "'{word}' isn't a number such as 4096, 0x2000_0000 or 192K"
+    :bad_permissions(word) => "'{word}' isn't permissions such as r-x or rw-"
+    :bad_smallest_window => "the smallest window has to be a power of two from 8 to 4G"
+    :repeated_smallest_window => "the smallest window was already given"
+    :outside_section => "a range has to come after 'shared' or 'task NAME'"
+    :empty_range => "a range can't be empty"
+    :past_last_address => "the range or its target goes past 0xffffffff"
+    :overlap(other) => "the range overlaps {other.name}, on line {other.line}"
+    :repeated_task(name) => "there's already a task called {name}"
+    :unknown_task(name) => "there's no task called '{name}'"
+  }
+}
+
+pub type MapError = on_line(Int, Problem) | no_tasks
+
+pub fn MapError.message(self) -> Text {
+  match self {
+    :on_line(line, problem) => "line {line}: {problem.message()}"
+    :no_tasks => "the map has no tasks"
+  }
+}
+
+// Where the next range belongs.
+type Section = nowhere | shared_ranges | task(Size)
+
+// A switch may name a task that comes later in the file.
+data NamedSwitch { line: Int, from: Text, to: Text }
+
+type Reader {
+  section: Section = :nowhere,
+  smallest: Level? = none,
+  shared: List<Range> = [],
+  tasks: List<Task> = [],
+  task_positions: Map<Text, Size> = Map(),
+  switches: List<NamedSwitch> = [],
+}
+
+pub fn parse(text: Str) -> MemoryMap {
+  var reader = Reader {}
+  for index, line in text.trim_prefix("\u{feff}").lines() {
+    (code, _) = line.cut('#')
+    reader.read_line(index + 1, code.words().list()) catch problem {
+      fail MapError.on_line(index + 1, problem)
+    }
+  }
+
+  if reader.tasks.is_empty() { fail MapError.no_tasks }
+  map = MemoryMap {
+    smallest: reader.smallest else default_smallest,
+    switches: reader.resolve_switches(),
+    shared: reader.shared,
+    tasks: reader.tasks,
+  }
+
+  for task in map.tasks { refuse_overlaps(map.ranges_of(task)) }
+  map
+}
+
+fn Reader.read_line(edit self, line: Int, words: [Str]) {
+  match words {
+    [] => {}
+    ["smallest-window", size] => @set_smallest(number(size))
+    ["shared"] => @section = :shared_ranges
+    ["task", name] => @start_task(valid_name(name))
+    ["switch", from, "->", to] => @switches.push(NamedSwitch { line, from, to })
+    [name, start, size, permissions] => {
+      @add_range(parse_range(line, name, start, size, permissions, target: start))
+    }
+    [name, start, size, permissions, "->", target] => {
+      @add_range(parse_range(line, name, start, size, permissions, target))
+    }
+    else => fail Problem.unknown_line
+  }
+}
+
+fn Reader.set_smallest(edit self, size: Int) {
+  if @smallest is not none { fail Problem.repeated_smallest_window }
+  if not size.is_power_of_two() { fail Problem.bad_smallest_window }
+  @smallest = Level.of(size.trailing_zeros()) else fail Problem.bad_smallest_window
+}
+
+fn Reader.start_task(edit self, name: Str) {
+  if @task_positions.has(name) { fail Problem.repeated_task(name) }
+  @section = :task(@tasks.size)
+  @task_positions[name] = @tasks.size
+  @tasks.push(Task { name, ranges: [] })
+}
+
+fn Reader.add_range(edit self, take range: Range) {
+  match @section {
+    :nowhere => fail Problem.outside_section
+    :shared_ranges => @shared.push(range)
+    :task(position) => @tasks[position].ranges.push(range)
+  }
+}
+
+// If the map lists no switches, any task may follow any other.
+fn Reader.resolve_switches(self) -> List<Switch> {
+  if @switches.is_empty() { return all_switches(@tasks.size) }
+  var switches = Set<Switch>()
+  for named in @switches {
+    from = @find_task(named.from, named.line)
+    to = @find_task(named.to, named.line)
+    switches.add(Switch { from, to })
+  }
+
+  switches.keys()
+}
+
+fn Reader.find_task(self, name: Str, line: Int) -> Size {
+  @task_positions.get(name) else fail MapError.on_line(line, :unknown_task(name))
+}
+
+fn all_switches(task_count: Size) -> List<Switch> {
+  var switches = List<Switch>()
+  for from in 0..task_count {
+    for to in 0..task_count {
+      if from != to { switches.push(Switch { from, to }) }
+    }
+  }
+
+  switches
+}
+
+fn parse_range(
+  line: Int,
+  name: Str,
+  start: Str,
+  size: Str,
+  permissions: Str,
+  target: Str,
+) -> Range {
+  (first, bytes, destination) = (number(start), number(size), number(target))
+  if bytes == 0 { fail Problem.empty_range }
+  if max(first, destination) > address_limit - bytes { fail Problem.past_last_address }
+  Range {
+    name: valid_name(name),
+    line,
+    start: first,
+    end: first + bytes,
+    target: destination,
+    permissions: notation.parse_permissions(permissions)
+      else fail Problem.bad_permissions(permissions),
+  }
+}
+
+fn number(word: Str) -> Int {
+  notation.parse_number(word) else fail Problem.bad_number(word)
+}
+
+fn valid_name(word: Str) -> Text {
+  is_valid = word.bytes.all(byte => byte.is_letter() or byte.is_digit() or byte is '_' | '-' | '.')
+  if not is_valid { fail Problem.bad_name(word) }
+  word
+}
+
+// The ranges are in order of address. An overlap is reported on the later of its two lines.
+fn refuse_overlaps(ranges: [Range]) {
+  for index in 1..ranges.size {
+    (low, high) = (ranges[index - 1], ranges[index])
+    if high.start < low.end {
+      (earlier, later) = if low.line < high.line { (low, high) } else { (high, low) }
+      fail MapError.on_line(later.line, :overlap(earlier))
+    }
+  }
+}

@@ -1,0 +1,86 @@
+import tasks
+import ./board { Permissions }
+
+const sample = """
+  smallest-window 32  # as on an ARMv7-M
+  switch radio -> idle
+  task radio
+    stack 0x2000_0000 6K rw- -> 0x2001_0000
+  shared
+    code  0 192K r-x
+  task idle
+  switch radio -> idle
+  """
+
+test "a map with every kind of line" {
+  code = Range {
+    name: "code",
+    line: 6,
+    start: 0,
+    end: 0x3_0000,
+    target: 0,
+    permissions: Permissions { can_read: true, can_execute: true },
+  }
+
+  stack = Range {
+    name: "stack",
+    line: 4,
+    start: 0x2000_0000,
+    end: 0x2000_1800,
+    target: 0x2001_0000,
+    permissions: Permissions { can_read: true, can_write: true },
+  }
+
+  map = parse(each(sample, "\u{feff}" + sample.replace("\n", "\r\n")))
+  expect map.smallest == 5 and map.shared == [code]
+  expect map.tasks == [Task { name: "radio", ranges: [stack] }, Task { name: "idle", ranges: [] }]
+  expect map.switches == [Switch { from: 0, to: 1 }]
+  expect map.ranges_of(map.tasks[0]) == [code, stack]
+}
+
+test "by default, windows start at 256 bytes and any task may follow any other" {
+  map = parse("task a\ntask b\ntask c")
+  expect map.smallest == 8
+  expect map.switches.map(switch => (switch.from, switch.to))
+    == [(0, 1), (0, 2), (1, 0), (1, 2), (2, 0), (2, 1)]
+}
+
+test "ranges may touch, fill the address space, share memory and be named like keywords" {
+  expect parse("task a\n task 0 1 r--\n switch 1 1 r-- -> 0\ntask b\n shared 0 4G rwx") succeeds
+}
+
+fn refusal(text: Str) -> Text {
+  _ = parse(text) catch error { return error.message() }
+  "accepted"
+}
+
+test refusal {
+  "# nothing"                            => "the map has no tasks"
+  "x 0 1 r--"                            => "line 1: a range has to come after 'shared' or 'task NAME'"
+  "task a/b"                             => "line 1: 'a/b' isn't a name: use letters, digits, _, - and ."
+  "task a\ntask a"                       => "line 2: there's already a task called a"
+  "task a\nswitch a -> b"                => "line 2: there's no task called 'b'"
+  "task a\nx 0 1k r--"                   => "line 2: '1k' isn't a number such as 4096, 0x2000_0000 or 192K"
+  "task a\nx 0 1 rw"                     => "line 2: 'rw' isn't permissions such as r-x or rw-"
+  "task a\nx 0 0 r--"                    => "line 2: a range can't be empty"
+  "task a\nx 1 4G r-- -> 0"              => "line 2: the range or its target goes past 0xffffffff"
+  "task a\nx 0 2 r-- -> 0xffffffff"      => "line 2: the range or its target goes past 0xffffffff"
+  "task a\nx 8 1 r--\ny 0 9 r--"         => "line 3: the range overlaps x, on line 2"
+  "shared\nx 0 9 ---\ntask a\ny 8 1 r--" => "line 4: the range overlaps x, on line 2"
+  "smallest-window 8\nsmallest-window 8" => "line 2: the smallest window was already given"
+}
+
+test "a smallest window that no board could have, or an unknown line, is refused" {
+  expect parse("smallest-window {each("0", "4", "24", "8G")}") fails :on_line(
+    1,
+    :bad_smallest_window,
+  )
+  expect parse(each("task", "x 0 1", "x 0 1 r-- => 0")) fails :on_line(1, :unknown_line)
+}
+
+test "a damaged map is read or refused, with no panic" (position: u16, new_byte: u8?) {
+  var input = copy sample.bytes
+  index = Int(position) % input.size
+  if new_byte is some(byte) { input[index] = byte } else { input.truncate(index) }
+  _ = tasks.isolated(limits: tasks.Limits { cpu: :total(1s) }, () => refusal(input.utf8_lossy()))
+}

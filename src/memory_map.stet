@@ -1,0 +1,34 @@
+// What the firmware asks for: the ranges that each task needs, and the switches between tasks.
+import ./board { Address, Edge, Level, Mapping, Permissions, address_limit }
+
+// The addresses `start..end`, which are to go to the memory that begins at `target`. No two ranges
+// come from the same `line` of the map's file, so that identifies one.
+pub data Range {
+  name: Text,
+  line: Int,
+  start: Address,
+  end: Edge,
+  target: Address,
+  permissions: Permissions,
+} where start < end and target + (end - start) <= address_limit
+
+pub fn Range.size(self) -> Int { @end - @start }
+
+pub fn Range.mapping(self) -> Mapping { Mapping.between(@start, @target, @permissions) }
+
+pub data Task { name: Text, ranges: List<Range> }
+
+// Each end is a position in the map's list of tasks.
+pub data Switch { from: Size, to: Size }
+
+pub data MemoryMap {
+  smallest: Level,      // the level of the board's smallest window
+  shared: List<Range>,  // what every task needs, as well as its own ranges
+  tasks: List<Task>,
+  switches: List<Switch>,
+}
+
+// Returns all that the task needs, in order of address.
+pub fn MemoryMap.ranges_of(self, task: Task) -> List<Range> {
+  (@shared + task.ranges).sorted_by(range => range.start)
+}
