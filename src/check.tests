@@ -1,8 +1,6 @@
 import random
-import ./map_file
 import ./model { on_the_board, ranges_given_by, requested, window_of }
-
-fn ranges_in(lines: Str) -> List<Range> { map_file.parse("task t\n{lines}").tasks[0].ranges }
+import ./samples { ranges_in }
 
 test "a hole can be left by a slice that's off, or by a window that blocks" {
   ranges = ranges_in("a 0 256 rw- -> 0x800\nb 512 1536 rw- -> 0xa00")

@@ -1,0 +1,66 @@
+// A task's whole address space as runs of addresses that are treated alike, which is what the
+// search works on. Some ranges can't be given windows however many there are, and those are refused
+// here.
+import ./board { Address, Level, Mapping, address_bits, address_limit, slice_bits, window_count }
+import ./memory_map { Range }
+
+// A position in a layout's list of mappings. Each mapping needs a window of its own, apart from
+// `board.no_access`.
+pub type Kind = u8 where it <= window_count
+
+pub const blocked: Kind = 0
+
+// A run lasts until the next one starts, which is of another kind.
+pub data Run { start: Address, kind: Kind }
+
+pub type Layout { pub readonly mappings: List<Mapping>, pub readonly runs: List<Run> }
+
+pub type Obstacle =
+  | misaligned_target(Range)  // not even the smallest window can relocate this range
+  | too_many_mappings
+  | ragged_edge(Range, edge: Int)  // this end of the range is partway through the smallest slice
+
+// The ranges have to be in order of address.
+pub fn Layout.new(ranges: [Range], smallest: Level) -> Layout {
+  var layout = Layout { mappings: [board.no_access], runs: [Run { start: 0, kind: blocked }] }
+  for range in ranges {
+    mapping = range.mapping()
+    if largest_level(mapping) < smallest { fail Obstacle.misaligned_target(range) }
+    layout.start_run(range.start, layout.kind_of(mapping))
+    if range.end < address_limit { layout.start_run(range.end, blocked) }
+  }
+
+  // This comes last, since padding can mend it and can't mend the others.
+  for run in layout.runs {
+    if run.start % finest_slice(smallest) != 0 {
+      fail Obstacle.ragged_edge(range_with_edge(ranges, run.start), run.start)
+    }
+  }
+
+  layout
+}
+
+pub fn finest_slice(smallest: Level) -> Int { 1 << (smallest - slice_bits) }
+
+// A window's base and target are both multiples of its size, so their difference is too.
+pub fn largest_level(mapping: Mapping) -> Int {
+  if mapping.offset == 0 { address_bits } else { mapping.offset.trailing_zeros() }
+}
+
+fn Layout.kind_of(edit self, mapping: Mapping) -> Kind {
+  if @mappings.find(mapping) is some(known) { return u8(known) }
+  if @mappings.size > window_count { fail Obstacle.too_many_mappings }
+  @mappings.push(mapping)
+  u8(@mappings.size - 1)
+}
+
+fn Layout.start_run(edit self, start: Address, kind: Kind) {
+  if @runs.last()?.start == start { _ = @runs.pop() }
+  if @runs.last()?.kind != kind { @runs.push(Run { start, kind }) }
+}
+
+fn range_with_edge(ranges: [Range], edge: Int) -> Range {
+  ranges.first_where(range => {
+    range.permissions.allow_any() and (range.start == edge or range.end == edge)
+  }) else panic("a run starts only where a range that gives access starts or ends")
+}
