@@ -20,8 +20,9 @@ pub type Obstacle =
   | too_many_mappings
   | ragged_edge(Range, edge: Int)  // this end of the range is partway through the smallest slice
 
-// The ranges have to be in order of address.
 pub fn Layout.new(ranges: [Range], smallest: Level) -> Layout {
+  require every index in 1..ranges.size { ranges[index - 1].end <= ranges[index].start }
+
   var layout = Layout { mappings: [board.no_access], runs: [Run { start: 0, kind: blocked }] }
   for range in ranges {
     mapping = range.mapping()

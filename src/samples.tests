@@ -2,5 +2,8 @@
 import ./map_file
 import ./memory_map { Range }
 
-// Reads ranges as they're written in a map.
-pub fn ranges_in(lines: Str) -> List<Range> { map_file.parse("task t\n{lines}").tasks[0].ranges }
+// Reads ranges as they're written in a map, and puts them in order as the planner does.
+pub fn ranges_in(lines: Str) -> List<Range> {
+  map = map_file.parse("task t\n{lines}")
+  map.ranges_of(map.tasks[0])
+}
