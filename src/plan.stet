@@ -1,0 +1,87 @@
+// Plans a whole map. The search proposes settings, and only those that pass the check become a
+// Plan.
+import ./board { Level, Settings, Window, window_count }
+import ./budget { Budget, OutOfSteps }
+import ./check
+import ./layout { Obstacle }
+import ./memory_map { MemoryMap, Range }
+import ./search { TooManyWindows }
+
+// For a task that doesn't fit, this is how far we count the windows that it would need.
+pub const most_counted = 64
+
+pub type Plan {
+  pub readonly map: MemoryMap,
+  pub readonly settings: List<Settings>,  // for each task
+  pub readonly boundaries: Int,           // how many addresses the check looked at
+}
+  claim @settings.size == @map.tasks.size
+  claim every index, task in @map.tasks {
+    check.is_right(@settings[index], @map.shared + task.ranges, @map.smallest)
+  }
+
+// Why a task got no windows.
+pub type Reason = obstacle(Obstacle) | too_many_windows(needed: Int?) | out_of_steps
+
+pub data Misfit { task: Size, reason: Reason }
+
+pub type NoPlan { pub misfits: List<Misfit> }
+
+// The check refused what the search found, which would be a bug in the search.
+pub type FailedCheck { pub task: Text, pub fault: check.Fault }
+
+// The search may take `steps` for each task.
+pub fn make(map: MemoryMap, steps: Int) -> Plan {
+  // What's planned is what was asked for, with nothing widened.
+  claim if succeeds { result.map == map }
+
+  var settings = List<Settings>(), misfits = List<Misfit>()
+  for index, task in map.tasks {
+    windows = fit(map.ranges_of(task), map.smallest, steps) catch reason {
+      misfits.push(Misfit { task: index, reason })
+      continue
+    }
+
+    var in_order = [board.unused; window_count]
+    in_order[..windows.size].copy_from(windows)
+    settings.push(in_order)
+  }
+
+  if not misfits.is_empty() { fail NoPlan { misfits } }
+  accept(map, settings)
+}
+
+// Returns the fewest windows for one task's ranges, from the lowest priority to the highest.
+pub fn fit(ranges: [Range], smallest: Level, steps: Int) -> List<Window> fails Reason {
+  var budget = Budget(steps)
+  search.fewest_windows(ranges, smallest, window_count, edit budget) catch failure {
+    fail match failure {
+      Obstacle(obstacle) => Reason.obstacle(obstacle)
+      TooManyWindows(_) => Reason.too_many_windows(count_windows(ranges, smallest, edit budget))
+      OutOfSteps(_) => Reason.out_of_steps
+    }
+  }
+}
+
+// Returns none if it's too many to count, or the steps run out.
+fn count_windows(ranges: [Range], smallest: Level, edit budget: Budget) -> Int? {
+  windows = search.fewest_windows(ranges, smallest, most_counted, edit budget) catch _ {
+    return none
+  }
+
+  windows.size
+}
+
+fn accept(map: MemoryMap, settings: [Settings]) -> Plan {
+  require settings.size == map.tasks.size
+  claim if succeeds { result.map == map }
+
+  var boundaries = 0
+  for index, task in map.tasks {
+    boundaries += check.verify(settings[index], map.ranges_of(task), map.smallest) catch fault {
+      fail FailedCheck { task: task.name, fault }
+    }
+  }
+
+  Plan { map, settings, boundaries }
+}

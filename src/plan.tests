@@ -1,0 +1,37 @@
+import ./map_file
+import ./model { window_of }
+
+const plenty = 1_000_000_000
+
+fn misfits_in(text: Str, steps: Int) -> List<Misfit> {
+  _ = make(map_file.parse(text), steps) catch NoPlan(no_plan) { return no_plan.misfits }
+  []
+}
+
+test "each task gets the shared ranges and its own" {
+  plan = make(map_file.parse("shared\ncode 0 1K r-x\ntask a\ndata 1M 1K rw-\ntask b"), plenty)
+  (code, data) = (window_of(0, 0, 10, 0, 5), window_of(1 << 20, 1 << 20, 10, 0, 3))
+  expect Set.of(plan.settings[0].filter(window => window.is_on())) == Set.of([code, data])
+  expect plan.settings[1].filter(window => window.is_on()) == [code]
+}
+
+test "every task that doesn't fit is named, with what it would need" {
+  text = "task a\nx 0 9K r-- -> 1K\ntask b\nx 0 8K r-- -> 1K\ntask c\nx 0 65K r-- -> 1K"
+  expect misfits_in(text, plenty) == [
+    Misfit { task: 0, reason: :too_many_windows(9) },
+    Misfit { task: 2, reason: :too_many_windows(none) },
+  ]
+}
+
+test "running out of steps isn't mistaken for needing too many windows" {
+  expect misfits_in("task a\nx 0 1K r--", 10) == [Misfit { task: 0, reason: :out_of_steps }]
+}
+
+test "settings that give too much don't become a plan" {
+  var settings = [board.unused; window_count]
+  settings[3] = window_of(0, 0, 10, 0, 1)
+  expect accept(map_file.parse("task a\nx 0 1000 r--"), [settings]) fails FailedCheck {
+    task: "a",
+    fault: :wrong_at(1000),
+  }
+}
