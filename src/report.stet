@@ -1,0 +1,81 @@
+// Words a plan, or the reasons that there's none.
+import unicode
+import ./board { Settings, Window, slice_count, window_count }
+import ./layout
+import ./memory_map { MemoryMap, Range }
+import ./notation { hex, size_text }
+import ./plan { Misfit, Plan, Reason }
+
+// A plan can be long, so this passes it to `write` a piece at a time.
+pub fn write_plan<E>(accepted: Plan, write: fn(Str) fails E) {
+  for index, task in accepted.map.tasks { write(task_text(task.name, accepted.settings[index])) }
+  write(
+    "Checked at {accepted.boundaries.with_noun("boundary", "boundaries")}: "
+      + "every address gets exactly what the map asks for.\n"
+  )
+}
+
+fn task_text(name: Str, settings: Settings) -> Text {
+  var rows: List<List<Text>> = [["window", "BASE", "TARGET", "CONTROL", "size", "access", "slices"]]
+  for number, window in settings {
+    registers: List<Text> = ["W{number}", hex(window.base), hex(window.target), hex(window.control)]
+    rows.push(registers + explanation(window))
+  }
+
+  used = settings.count(window => window.is_on())
+  "task {name}: {used} of {window_count} windows\n{indented_table(rows)}\n"
+}
+
+fn explanation(window: Window) -> List<Text> {
+  if not window.is_on() { return ["off"] }
+  var slices = ""
+  for slice in 0..slice_count {
+    slices.push(if window.is_slice_on(slice) { '#' } else { '.' })
+  }
+
+  [size_text(window.size()), window.permissions().letters(), slices]
+}
+
+fn indented_table(rows: [List<Text>]) -> Text {
+  unicode.format_table(rows, []).lines().map(line => "  {line}\n").join("")
+}
+
+pub fn refusal_text(map: MemoryMap, misfits: [Misfit]) -> Text {
+  var text = "No plan was found.\n\n"
+  for misfit in misfits {
+    task = map.tasks[misfit.task]
+    text.add("task {task.name}: {reason_text(map, misfit.reason)}\n")
+    if misfit.reason is :too_many_windows(_) { text.add(alignment_hints(map.ranges_of(task))) }
+  }
+
+  text
+}
+
+fn reason_text(map: MemoryMap, reason: Reason) -> Text {
+  match reason {
+    :obstacle(:misaligned_target(range)) => "{label(range)} can't go to {hex(range.target)}, "
+      + "since a window moves addresses by a multiple of {size_text(1 << map.smallest)}"
+    :obstacle(:too_many_mappings) => "has more than {window_count} combinations of relocation and "
+      + "permissions, and each needs a window"
+    :obstacle(:ragged_edge(range, edge)) => "{label(range)} has an edge at {hex(edge)}, "
+      + "and slices begin at multiples of {size_text(layout.finest_slice(map.smallest))}"
+    :too_many_windows(some(needed)) => "needs {needed} windows, and the board has {window_count}"
+    :too_many_windows(none) => "needs more than the board's {window_count} windows"
+    :out_of_steps => "the search ran out of steps, so a plan may exist. Try a larger --steps"
+  }
+}
+
+// Names the ranges whose targets keep them from having windows as large as they are.
+fn alignment_hints(ranges: [Range]) -> Text {
+  var text = ""
+  for range in ranges {
+    largest = 1 << layout.largest_level(range.mapping())
+    if largest >= range.size() { continue }
+    text.add("  {label(range)} is {size_text(range.size())}, but its target's alignment ")
+    text.add("limits its windows to {size_text(largest)}\n")
+  }
+
+  text
+}
+
+fn label(range: Range) -> Text { "{range.name} (line {range.line})" }
