@@ -1,5 +1,9 @@
 // These tests run the real main on a simulated machine.
+import random
 import server/scenarios { CommandResult, run_command, start_command }
+import ./board { Window }
+import ./model { on_the_board, ranges_given_by, requested }
+import ./samples { crowded_windows, map_lines }
 
 const one_task = """
   task blink
@@ -31,6 +35,83 @@ test "a plan, from a file or from standard input" with scenarios {
   with_tool(() => {
     expect run_command("in") == CommandResult { stdout }
     expect run_command("", input: one_task) == CommandResult { stdout }
+  })
+}
+
+test "a switch lists the writes that it needs" with scenarios {
+  input = """
+    shared
+      code  0 64K r-x
+    task a
+      stack 1M 1K rw- -> 2M
+    task b
+      stack 1M 1K rw- -> 3M
+    switch a -> b
+    switch b -> b
+    """
+  switches =
+    "switch a -> b: 1 write\n  W1.TARGET = 0x00300000\n\nswitch b -> b: 0 writes\n\nChecked"
+  with_tool(() => {
+    expect run_command("", input: input).stdout.contains(switches)
+  })
+}
+
+fn register_value(word: Str) -> u32 {
+  u32(word[2..].parse_digits(16) else panic("not hex: {word}"))
+}
+
+// Returns the registers in a task's table.
+fn printed_settings(stdout: Str, task: Int) -> List<Window> {
+  rows = paragraph(stdout, "task t{task}:")[1..]
+  rows.map(row => {
+    values = row.words().list()[1..4].map(register_value)
+    Window { base: values[0], target: values[1], control: values[2] }
+  })
+}
+
+fn make_printed_writes(stdout: Str, from: Int, to: Int, edit windows: List<Window>) {
+  for line in paragraph(stdout, "switch t{from} -> t{to}:") {
+    [register, "=", value] = line.words().list() else panic("not a write: {line}")
+    edit window = windows[register[1] - '0']
+    match register[3..] {
+      "BASE" => window.base = register_value(value)
+      "TARGET" => window.target = register_value(value)
+      "CONTROL" => window.control = register_value(value)
+      else => panic("not a register: {line}")
+    }
+  }
+}
+
+// Returns the lines under a heading.
+fn paragraph(stdout: Str, heading: Str) -> List<Text> {
+  found = stdout.split_text("\n\n").first_where(text => text.starts_with(heading))
+    else panic("{heading} wasn't printed")
+  found.lines()[1..].map(line => "{line}")
+}
+
+test "a board that follows the printed plan gives each task just its ranges" (seed: u32)
+    with scenarios {
+  var rng = random.new(seed)
+  pool = crowded_windows(edit rng, 10)
+  wanted = List.filled_by(4, _ => ranges_given_by(pool.filter(_ => rng.chance(0.6)).first_items(8)))
+  var input = ""
+  for task, ranges in wanted { input.add("task t{task}\n{map_lines(ranges)}") }
+
+  var addresses: List<Int> = [0, 0xffff_ffff]
+  for range in wanted.flat_map(ranges => ranges) {
+    addresses.extend([range.start - 1, range.start, rng.between(range.start, range.end), range.end])
+  }
+
+  addresses.retain(address => 0 <= address < 1 << 32)
+  with_tool(() => {
+    stdout = run_command("", input: input).stdout
+    var windows = printed_settings(stdout, 0), running = 0
+    for next in [1, 2, 3, 0, 2, 0, 3, 1, 3, 2, 1, 0] {
+      make_printed_writes(stdout, running, next, edit windows)
+      running = next
+      expect windows == printed_settings(stdout, running)
+      expect addresses.all(at => on_the_board(windows, at) == requested(wanted[running], at))
+    }
   })
 }
 

@@ -4,8 +4,9 @@ import ./board { Level, Settings, Window, window_count }
 import ./budget { Budget, OutOfSteps }
 import ./check
 import ./layout { Obstacle }
-import ./memory_map { MemoryMap, Range }
+import ./memory_map { MemoryMap, Range, Switch }
 import ./search { TooManyWindows }
+import ./switching { Write }
 
 // For a task that doesn't fit, this is how far we count the windows that it would need.
 pub const most_counted = 64
@@ -19,6 +20,12 @@ pub type Plan {
   claim every index, task in @map.tasks {
     check.is_right(@settings[index], @map.shared + task.ranges, @map.smallest)
   }
+
+pub fn Plan.writes_at(self, switch: Switch) -> List<Write> {
+  claim switching.turns_into(@settings[switch.from], result, @settings[switch.to])
+
+  switching.writes_between(@settings[switch.from], @settings[switch.to])
+}
 
 // Why a task got no windows.
 pub type Reason = obstacle(Obstacle) | too_many_windows(needed: Int?) | out_of_steps

@@ -2,13 +2,14 @@
 import unicode
 import ./board { Settings, Window, slice_count, window_count }
 import ./layout
-import ./memory_map { MemoryMap, Range }
+import ./memory_map { MemoryMap, Range, Switch }
 import ./notation { hex, size_text }
 import ./plan { Misfit, Plan, Reason }
 
 // A plan can be long, so this passes it to `write` a piece at a time.
 pub fn write_plan<E>(accepted: Plan, write: fn(Str) fails E) {
   for index, task in accepted.map.tasks { write(task_text(task.name, accepted.settings[index])) }
+  for switch in accepted.map.switches { write(switch_text(accepted, switch)) }
   write(
     "Checked at {accepted.boundaries.with_noun("boundary", "boundaries")}: "
       + "every address gets exactly what the map asks for.\n"
@@ -38,6 +39,17 @@ fn explanation(window: Window) -> List<Text> {
 
 fn indented_table(rows: [List<Text>]) -> Text {
   unicode.format_table(rows, []).lines().map(line => "  {line}\n").join("")
+}
+
+fn switch_text(accepted: Plan, switch: Switch) -> Text {
+  (from, to) = (accepted.map.tasks[switch.from].name[..], accepted.map.tasks[switch.to].name[..])
+  writes = accepted.writes_at(switch)
+  var text = "switch {from} -> {to}: {writes.size.with_noun("write", "writes")}\n"
+  for write in writes {
+    text.add("  W{write.window}.{write.register.name.upper_ascii()} = {hex(write.value)}\n")
+  }
+
+  text + "\n"
 }
 
 pub fn refusal_text(map: MemoryMap, misfits: [Misfit]) -> Text {

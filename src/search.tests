@@ -1,7 +1,7 @@
 import random
 import ./check
 import ./model { ranges_given_by, requested, window_of }
-import ./samples { ranges_in }
+import ./samples { crowded_windows, ranges_in }
 
 // Returns what the search finds, once that has passed the check.
 fn checked_search(ranges: [Range], smallest: Level, limit: Int) -> List<Window> {
@@ -40,21 +40,9 @@ test "it stops when its steps run out" {
   expect fewest_windows(ranges_in("a 0 1K r--"), 8, 8, edit budget) fails budget.OutOfSteps {}
 }
 
-// The windows are near one address, so that they overlap, and differ in size by up to `spread`
-// levels.
-test "it does as well as any eight windows" (seed: u32, spread: u8) {
+test "it does as well as any eight windows" (seed: u32) {
   var rng = random.new(seed)
-  levels = 1 + Int(spread) % 25
-  lowest = rng.between(8, 33 - levels)
-  center = rng.below(1 << 32)
-  offsets = [0, 0, 1 << 31, rng.below(1 << 32)]
-  windows = List.filled_by(8, _ => {
-    level = lowest + rng.below(levels)
-    base = ((center >> level) ^ rng.below(min(3, 1 << (32 - level)))) << level
-    target = base ^ offsets[rng.below(4)].round_down(1 << level)
-    window_of(base, target, level, rng.below(256) & rng.below(256), rng.below(4))
-  })
-
+  windows = crowded_windows(edit rng, 8)
   for count in 1..=8 {
     expect checked_search(ranges_given_by(windows[..count]), 8, count) succeeds
   }

@@ -1,0 +1,62 @@
+// The register writes that turn one task's settings into another's.
+import ./board { Settings, Window, window_count }
+
+pub type Register = base | target | control
+
+pub data Write { window: Int, register: Register, value: u32 }
+
+pub fn value_in(window: Window, register: Register) -> u32 {
+  match register {
+    :base => window.base
+    :target => window.target
+    :control => window.control
+  }
+}
+
+pub fn writes_between(from: Settings, to: Settings) -> List<Write> {
+  claim turns_into(from, result, to)
+
+  // No write is wasted on a register that already has the value.
+  claim every write in result {
+    0 <= write.window < window_count and value_in(from[write.window], write.register) != write.value
+  }
+
+  var writes = List<Write>()
+  for number in 0..window_count {
+    invariant every other in 0..window_count {
+      window_after(from[other], other, writes)
+        == if other < number { to[other] } else { from[other] }
+    }
+
+    (before, after) = (from[number], to[number])
+    if before.base != after.base {
+      writes.push(Write { window: number, register: :base, value: after.base })
+    }
+
+    if before.target != after.target {
+      writes.push(Write { window: number, register: :target, value: after.target })
+    }
+
+    if before.control != after.control {
+      writes.push(Write { window: number, register: :control, value: after.control })
+    }
+  }
+
+  writes
+}
+
+pub spec fn turns_into(from: Settings, writes: [Write], to: Settings) -> Bool {
+  every number in 0..window_count { window_after(from[number], number, writes) == to[number] }
+}
+
+// What the registers of the window with this number hold once the writes have been made in order.
+spec fn window_after(window: Window, number: Int, writes: [Write]) -> Window {
+  last = writes.last() else return window
+  before = window_after(window, number, writes[..writes.size - 1])
+  if last.window != number { return before }
+  match last.register {
+    :base => Window { ..before, base: last.value }
+    :target => Window { ..before, target: last.value }
+    :control => Window { ..before, control: last.value }
+  }
+}
