@@ -5,6 +5,7 @@ import ./budget { Budget, OutOfSteps }
 import ./check
 import ./layout { Obstacle }
 import ./memory_map { MemoryMap, Range, Switch }
+import ./placement
 import ./search { TooManyWindows }
 import ./switching { Write }
 
@@ -42,20 +43,18 @@ pub fn make(map: MemoryMap, steps: Int) -> Plan {
   // What's planned is what was asked for, with nothing widened.
   claim if succeeds { result.map == map }
 
-  var settings = List<Settings>(), misfits = List<Misfit>()
+  var fitted = List<List<Window>>(), misfits = List<Misfit>()
   for index, task in map.tasks {
     windows = fit(map.ranges_of(task), map.smallest, steps) catch reason {
       misfits.push(Misfit { task: index, reason })
       continue
     }
 
-    var in_order = [board.unused; window_count]
-    in_order[..windows.size].copy_from(windows)
-    settings.push(in_order)
+    fitted.push(windows)
   }
 
   if not misfits.is_empty() { fail NoPlan { misfits } }
-  accept(map, settings)
+  accept(map, placement.place(fitted, map.switches))
 }
 
 // Returns the fewest windows for one task's ranges, from the lowest priority to the highest.
