@@ -1,0 +1,58 @@
+// How far a range could be padded without reaching what another range uses.
+import ./board { address_limit }
+import ./memory_map { Range }
+
+// Bytes before a range's start and after its end.
+pub data Margin { below: Int = 0, above: Int = 0 }
+
+pub fn Margin.bytes(self) -> Int { @below + @above }
+
+pub fn Margin.within(self, other: Margin) -> Margin {
+  Margin { below: min(@below, other.below), above: min(@above, other.above) }
+}
+
+// The range's own addresses still go where they did.
+pub fn padded(range: Range, margin: Margin) -> Range {
+  Range {
+    ..range,
+    start: range.start - margin.below,
+    end: range.end + margin.above,
+    target: range.target - margin.below,
+  }
+}
+
+// The room that a range would have if it were alone.
+pub fn in_address_space(range: Range) -> Margin {
+  Margin {
+    below: min(range.start, range.target),
+    above: address_limit - max(range.end, range.target + range.size()),
+  }
+}
+
+// The room that's left by the addresses of a range in the same task, with its margin.
+pub fn beside_addresses(range: Range, other: Range, margin: Margin) -> Margin {
+  beside(range.start, range.end, other.start - margin.below, other.end + margin.above)
+}
+
+// The room that's left by the memory of a range in any task, with its margin.
+pub fn beside_memory(range: Range, other: Range, margin: Margin) -> Margin {
+  // Ranges with exactly the same memory are one buffer, so they can have the same padding too.
+  if range.target == other.target and range.size() == other.size() {
+    return in_address_space(range)
+  }
+
+  other_end = other.target + other.size() + margin.above
+  beside(range.target, range.target + range.size(), other.target - margin.below, other_end)
+}
+
+fn beside(start: Int, end: Int, other_start: Int, other_end: Int) -> Margin {
+  // Padding that fits in the room takes nothing of the other's.
+  claim every at in other_start..other_end {
+    not (start - result.below <= at < start) and not (end <= at < end + result.above)
+  }
+
+  Margin {
+    below: if other_start < start { max(start - other_end, 0) } else { address_limit },
+    above: if other_end > end { max(other_start - end, 0) } else { address_limit },
+  }
+}
