@@ -6,11 +6,8 @@ import ./check
 import ./layout { Obstacle }
 import ./memory_map { MemoryMap, Range, Switch }
 import ./placement
-import ./search { TooManyWindows }
+import ./search { TooManyWindows, most_counted }
 import ./switching { Write }
-
-// For a task that doesn't fit, this is how far we count the windows that it would need.
-pub const most_counted = 64
 
 pub type Plan {
   pub readonly map: MemoryMap,

@@ -15,6 +15,9 @@ import ./budget { Budget }
 import ./layout { Kind, Layout, Run, blocked }
 import ./memory_map { Range }
 
+// For a task that doesn't fit, this is how far we count the windows that it would need.
+pub const most_counted = 64
+
 pub type TooManyWindows {}
 
 // The 2^level addresses from `start`, which is a multiple of their number.

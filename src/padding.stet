@@ -1,0 +1,182 @@
+// Looks for a small amount of padding that makes one task fit.
+//
+// It keeps the least padding that it has found for each number of windows. It starts from paddings
+// that round every edge alike, works down from the most windows by small changes that each save at
+// least one, and then gives back whatever the result doesn't need. That may miss the least padding.
+import ./board { Level, address_bits, slice_bits, window_count }
+import ./budget { Budget, OutOfSteps }
+import ./layout { Obstacle }
+import ./memory_map { Range }
+import ./room { Margin }
+import ./search { TooManyWindows, most_counted }
+
+// One of the task's ranges, with the margin that it already has and the most that it may have.
+pub data Paddable { range: Range, least: Margin, most: Margin }
+
+// A margin for each of the task's ranges.
+type Padding = List<Margin>
+
+fn bytes_in(padding: [Margin]) -> Int { padding.sum(margin => margin.bytes()) }
+
+type Padder {
+  ranges: List<Paddable>,
+  smallest: Level,
+  budget: Budget,
+  tried: Set<Padding> = Set(),
+
+  // By number of windows. Any padding that fits counts as taking `window_count`.
+  best: List<Padding?> = List.filled(most_counted + 1, none),
+}
+
+// The ranges have to be in order of address. If the steps run out, it returns the best so far.
+pub fn find(take ranges: List<Paddable>, smallest: Level, steps: Int) -> List<Margin>? {
+  var padder = Padder { ranges, smallest, budget: Budget(steps) }
+  padder.run() catch OutOfSteps(_) {}
+  padder.best[window_count]
+}
+
+fn Padder.run(edit self) {
+  least = @ranges.map(paddable => paddable.least)
+  everything = List.filled_by(@ranges.size, index => index)
+  for level in @finest_level()..=address_bits {
+    @consider(@rounded(least, everything, level), most_counted)
+  }
+
+  // Trimming now leaves a good answer in case the steps run out, and rules out more of what
+  // follows.
+  @trim()
+  for count in reverse window_count + 1..=most_counted {
+    if copy @best[count] is some(padding) { @save_windows(padding, count - 1) }
+  }
+
+  @trim()
+}
+
+fn Padder.finest_level(self) -> Int { @smallest - slice_bits }
+
+// Tries rounding each edge alone, and rounding together the ranges that could then share a window.
+fn Padder.save_windows(edit self, padding: Padding, limit: Int) {
+  for level in @finest_level()..=address_bits {
+    for index, margin in padding {
+      wider = @rounded_margin(padding, index, level)
+      @consider(with_margin(padding, index, Margin { ..margin, below: wider.below }), limit)
+      @consider(with_margin(padding, index, Margin { ..margin, above: wider.above }), limit)
+      @consider(with_margin(padding, index, wider), limit)
+      @consider(@rounded(padding, @window_mates(index, level), level), limit)
+    }
+  }
+}
+
+// Takes each edge of the padding that fits back to the finest rounding that still does.
+fn Padder.trim(edit self) {
+  for index in 0..@ranges.size {
+    for level in 0..=address_bits {
+      for side in Side.all {
+        padding = copy @best[window_count] else return
+        bare = with_margin(padding, index, @ranges[index].least)
+        narrower = @rounded_margin(bare, index, level)
+        margin = match side {
+          :below => Margin { ..padding[index], below: narrower.below }
+          :above => Margin { ..padding[index], above: narrower.above }
+        }
+
+        @consider(with_margin(padding, index, margin), window_count)
+      }
+    }
+  }
+}
+
+type Side = below | above
+
+fn with_margin(padding: Padding, index: Int, margin: Margin) -> Padding {
+  var changed = copy padding
+  changed[index] = margin
+  changed
+}
+
+// Keeps the padding if it takes at most `limit` windows, and is the least yet for its number of
+// them.
+fn Padder.consider(edit self, take padding: Padding, limit: Int) {
+  @budget.spend(padding.size)
+  bytes = bytes_in(padding)
+
+  // It's only of use if it takes fewer windows than each padding that's as small.
+  as_small = @best.find_where(best => best is some(other) and bytes_in(other) <= bytes)
+  if as_small == window_count or @tried.has(padding) { return }
+  useful_limit = if as_small is some(count) { min(limit, count - 1) } else { limit }
+
+  @tried.add(padding)
+  ranges = List.filled_by(padding.size, index => room.padded(@ranges[index].range, padding[index]))
+  windows = search.fewest_windows(ranges, @smallest, useful_limit, edit @budget) catch failure {
+    match failure {
+      Obstacle(_) | TooManyWindows(_) => return
+      OutOfSteps(out) => fail out
+    }
+  }
+
+  @best[max(windows.size, window_count)] = padding
+}
+
+// Returns the ranges that are treated like this one, and start in the same window with slices of
+// 2^level bytes.
+fn Padder.window_mates(self, index: Int, level: Int) -> List<Int> {
+  range = @ranges[index].range
+  var mates = List<Int>()
+  for position, other in @ranges {
+    is_in_window = (other.range.start ^ range.start) >> (level + slice_bits) == 0
+    if is_in_window and other.range.mapping() == range.mapping() { mates.push(position) }
+  }
+
+  mates
+}
+
+fn Padder.rounded(edit self, padding: Padding, indexes: [Int], level: Int) -> Padding {
+  var wider = copy padding
+  for index in indexes { wider[index] = @rounded_margin(wider, index, level) }
+  wider
+}
+
+// Widens a range's margin so that its edges are at multiples of 2^level, or as round as there's
+// room for. An edge that can't get there takes all of its room, if it can stop there.
+fn Padder.rounded_margin(edit self, padding: Padding, index: Int, level: Int) -> Margin {
+  most = @room_for(padding, index)
+  range = @ranges[index].range
+  var margin = padding[index]
+  for finer in 0..=level {
+    below = range.start - range.start.round_down(1 << finer)
+    above = range.end.round_up(1 << finer) - range.end
+    if below <= most.below or @can_stop_at(padding, index - 1, range, range.start - most.below) {
+      margin.below = max(margin.below, min(below, most.below))
+    }
+
+    if above <= most.above or @can_stop_at(padding, index + 1, range, range.end + most.above) {
+      margin.above = max(margin.above, min(above, most.above))
+    }
+  }
+
+  margin
+}
+
+// Whether an edge there would be between slices, or would vanish because the range meets a neighbor
+// that's treated the same.
+fn Padder.can_stop_at(self, padding: Padding, neighbor: Int, range: Range, edge: Int) -> Bool {
+  if edge % layout.finest_slice(@smallest) == 0 { return true }
+  other = (@ranges.get(neighbor) else return false).range
+  margin = padding[neighbor]
+  other.mapping() == range.mapping()
+    and (edge == other.start - margin.below or edge == other.end + margin.above)
+}
+
+fn Padder.room_for(edit self, padding: Padding, index: Int) -> Margin {
+  @budget.spend(padding.size)
+  range = @ranges[index].range
+  var most = @ranges[index].most
+  for position, other in @ranges {
+    if position == index { continue }
+    most = most
+      .within(room.beside_addresses(range, other.range, padding[position]))
+      .within(room.beside_memory(range, other.range, padding[position]))
+  }
+
+  most
+}

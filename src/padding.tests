@@ -1,0 +1,43 @@
+import ./samples { ranges_in }
+
+// Returns the margins as (below, above), for a task that has the board to itself.
+fn padding_for(lines: Str, steps: Int = 100_000_000) -> List<(Int, Int)>? {
+  ranges = ranges_in(lines).map(range => {
+    Paddable { range, least: Margin {}, most: room.in_address_space(range) }
+  })
+
+  (try find(ranges, 8, steps)).map(margin => (margin.below, margin.above))
+}
+
+// Each of these takes a window, and no padding could make two of them share one.
+fn with_fillers(count: Size, lines: Str) -> Text {
+  lines
+    + List
+      .filled_by(count, i => "\nfiller {0x8000_0000 + i * 512} 256 r-- -> {(i + 1) << 28}")
+      .join("")
+}
+
+test "ragged edges are rounded out to the nearest slice" {
+  expect padding_for("a 40 1000 rw-") == [(8, 16)]
+}
+
+test "a gap closes between ranges that are treated alike, and is split between others" {
+  expect padding_for("a 0 100 rw-\nb 110 18 rw-") == [(0, 10), (0, 0)]
+  expect padding_for("a 0 100 rw-\nb 140 20 r--") == [(0, 28), (12, 0)]
+  expect padding_for("a 0 100 rw-\nb 110 18 r--") is none
+}
+
+test "the cheaper of two ways to save a window is chosen" {
+  padding = padding_for(with_fillers(5, "a 0 0xff00 rw-\nb 1M 0xffe0 r-x")) else []
+  expect padding == [(0, 0), (0, 32)] + List.filled(5, (0, 0))
+}
+
+test "two ranges grow together if they can then share a window" {
+  padding = padding_for(with_fillers(7, "a 0 1K rw-\nb 14K 1K rw-")) else []
+  expect padding == [(0, 1024), (0, 1024)] + List.filled(7, (0, 0))
+}
+
+test "padding can't make up for a target's alignment, or be found without steps" {
+  expect padding_for("a 0 9K r-- -> 1K") is none
+  expect padding_for("a 40 1000 rw-", steps: 10) is none
+}
