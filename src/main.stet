@@ -4,6 +4,7 @@
 import cli
 import io
 import system
+import ./advice
 import ./map_file
 import ./memory_map { MemoryMap }
 import ./plan
@@ -43,7 +44,8 @@ fn answer(map: MemoryMap, steps: Steps) -> u8 {
   accepted = plan.make(map, steps) catch failure {
     match failure {
       plan.NoPlan(no_plan) => {
-        io.with_stdout(write => write(report.refusal_text(map, no_plan.misfits)))
+        io.write_stdout(report.refusal_text(map, no_plan.misfits))
+        io.write_stdout(report.advice_text(map, advice.advise(map, no_plan.misfits, steps)))
         return Exit.no_plan.code
       }
       plan.FailedCheck(failed) => {

@@ -141,9 +141,32 @@ test "each reason for having no plan, and no registers even for a task that fits
       a (line 9) is 1M, but its target's alignment limits its windows to 1K
     task varied: has more than 8 combinations of relocation and permissions, and each needs a window
 
+    No padding was found that would help.
+
     """
   with_tool(() => {
     expect run_command("", input: input) == CommandResult { exit_code: 1, stdout }
+  })
+}
+
+test "padding is suggested as lines for the map, and isn't applied" with scenarios {
+  input = "task a\nstack 0x2000_0028 1000 rw- -> 0x3000_0028\n"
+  line = "  stack  0x20000020  1K  rw-  -> 0x30000020  # line 2: 8 more below, 16 more above"
+  stdout = """
+    No plan was found.
+
+    task a: stack (line 2) has an edge at 0x20000028, and slices begin at multiples of 32
+
+    With 24 bytes of padding, every task would fit:
+    {line}
+    Padding gives access to more memory. If that memory is spare, put these lines in the map.
+
+    """
+  with_tool(() => {
+    expect run_command("", input: input) == CommandResult { exit_code: 1, stdout }
+    expect run_command("", input: "task a\n{line}").exit_code == 0
+    expect run_command("", input: input + "task b\nx 0 256 r-- -> 1").stdout
+      .contains("With 24 bytes of padding, every task but b would fit:")
   })
 }
 
@@ -152,6 +175,8 @@ test "a search that's cut short says so" with scenarios {
     No plan was found.
 
     task blink: the search ran out of steps, so a plan may exist. Try a larger --steps
+
+    No padding was found that would help.
 
     """
   with_tool(() => {

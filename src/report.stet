@@ -1,10 +1,12 @@
 // Words a plan, or the reasons that there's none.
 import unicode
+import ./advice { Advice }
 import ./board { Settings, Window, slice_count, window_count }
 import ./layout
 import ./memory_map { MemoryMap, Range, Switch }
 import ./notation { hex, size_text }
 import ./plan { Misfit, Plan, Reason }
+import ./room
 
 // A plan can be long, so this passes it to `write` a piece at a time.
 pub fn write_plan<E>(accepted: Plan, write: fn(Str) fails E) {
@@ -60,7 +62,7 @@ pub fn refusal_text(map: MemoryMap, misfits: [Misfit]) -> Text {
     if misfit.reason is :too_many_windows(_) { text.add(alignment_hints(map.ranges_of(task))) }
   }
 
-  text
+  text + "\n"
 }
 
 fn reason_text(map: MemoryMap, reason: Reason) -> Text {
@@ -91,3 +93,34 @@ fn alignment_hints(ranges: [Range]) -> Text {
 }
 
 fn label(range: Range) -> Text { "{range.name} (line {range.line})" }
+
+// Each padded range is written as a line that can replace the map's.
+pub fn advice_text(map: MemoryMap, suggested: Advice) -> Text {
+  if suggested.changes.is_empty() { return "No padding was found that would help.\n" }
+
+  var rows = List<List<Text>>()
+  for change in suggested.changes {
+    range = room.padded(change.range, change.margin)
+    rows.push([
+      range.name,
+      hex(range.start),
+      size_text(range.size()),
+      range.permissions.letters(),
+      "-> {hex(range.target)}",
+      "# line {range.line}: {margin_text(change.margin)}",
+    ])
+  }
+
+  bytes = suggested.changes.sum(change => change.margin.bytes()).with_noun("byte", "bytes")
+  left_out = suggested.unhelped.map(task => map.tasks[task].name).join(", ")
+  who = if left_out.is_empty() { "every task" } else { "every task but {left_out}" }
+  "With {bytes} of padding, {who} would fit:\n{indented_table(rows)}"
+    + "Padding gives access to more memory. If that memory is spare, put these lines in the map.\n"
+}
+
+fn margin_text(margin: room.Margin) -> Text {
+  var parts = List<Text>()
+  if margin.below > 0 { parts.push("{size_text(margin.below)} more below") }
+  if margin.above > 0 { parts.push("{size_text(margin.above)} more above") }
+  parts.join(", ")
+}
