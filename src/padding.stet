@@ -54,39 +54,38 @@ fn Padder.run(edit self) {
 
 fn Padder.finest_level(self) -> Int { @smallest - slice_bits }
 
-// Tries rounding each edge alone, and rounding together the ranges that could then share a window.
+// Tries rounding each range, rounding together those that could then share a window, and growing
+// each as far as it can go.
 fn Padder.save_windows(edit self, padding: Padding, limit: Int) {
   for level in @finest_level()..=address_bits {
-    for index, margin in padding {
-      wider = @rounded_margin(padding, index, level)
-      @consider(with_margin(padding, index, Margin { ..margin, below: wider.below }), limit)
-      @consider(with_margin(padding, index, Margin { ..margin, above: wider.above }), limit)
-      @consider(with_margin(padding, index, wider), limit)
+    for index in 0..padding.size {
+      @consider_each_side(padding, index, @rounded_margin(padding, index, level), limit)
       @consider(@rounded(padding, @window_mates(index, level), level), limit)
     }
   }
+
+  for index in 0..padding.size {
+    @consider_each_side(padding, index, @room_for(padding, index), limit)
+  }
+}
+
+// Tries a new margin below a range, above it, and on both sides.
+fn Padder.consider_each_side(edit self, padding: Padding, index: Int, margin: Margin, limit: Int) {
+  @consider(with_margin(padding, index, Margin { ..padding[index], below: margin.below }), limit)
+  @consider(with_margin(padding, index, Margin { ..padding[index], above: margin.above }), limit)
+  @consider(with_margin(padding, index, margin), limit)
 }
 
 // Takes each edge of the padding that fits back to the finest rounding that still does.
 fn Padder.trim(edit self) {
   for index in 0..@ranges.size {
     for level in 0..=address_bits {
-      for side in Side.all {
-        padding = copy @best[window_count] else return
-        bare = with_margin(padding, index, @ranges[index].least)
-        narrower = @rounded_margin(bare, index, level)
-        margin = match side {
-          :below => Margin { ..padding[index], below: narrower.below }
-          :above => Margin { ..padding[index], above: narrower.above }
-        }
-
-        @consider(with_margin(padding, index, margin), window_count)
-      }
+      padding = copy @best[window_count] else return
+      bare = with_margin(padding, index, @ranges[index].least)
+      @consider_each_side(padding, index, @rounded_margin(bare, index, level), window_count)
     }
   }
 }
-
-type Side = below | above
 
 fn with_margin(padding: Padding, index: Int, margin: Margin) -> Padding {
   var changed = copy padding
@@ -137,19 +136,22 @@ fn Padder.rounded(edit self, padding: Padding, indexes: [Int], level: Int) -> Pa
 }
 
 // Widens a range's margin so that its edges are at multiples of 2^level, or as round as there's
-// room for. An edge that can't get there takes all of its room, if it can stop there.
+// room for. An edge that would pass a neighbor that's treated the same stops there, and so
+// vanishes.
 fn Padder.rounded_margin(edit self, padding: Padding, index: Int, level: Int) -> Margin {
   most = @room_for(padding, index)
   range = @ranges[index].range
+  merges_below = @would_merge(padding, index - 1, range, range.start - most.below)
+  merges_above = @would_merge(padding, index + 1, range, range.end + most.above)
   var margin = padding[index]
   for finer in 0..=level {
     below = range.start - range.start.round_down(1 << finer)
     above = range.end.round_up(1 << finer) - range.end
-    if below <= most.below or @can_stop_at(padding, index - 1, range, range.start - most.below) {
+    if below <= most.below or merges_below {
       margin.below = max(margin.below, min(below, most.below))
     }
 
-    if above <= most.above or @can_stop_at(padding, index + 1, range, range.end + most.above) {
+    if above <= most.above or merges_above {
       margin.above = max(margin.above, min(above, most.above))
     }
   }
@@ -157,14 +159,9 @@ fn Padder.rounded_margin(edit self, padding: Padding, index: Int, level: Int) ->
   margin
 }
 
-// Whether an edge there would be between slices, or would vanish because the range meets a neighbor
-// that's treated the same.
-fn Padder.can_stop_at(self, padding: Padding, neighbor: Int, range: Range, edge: Int) -> Bool {
-  if edge % layout.finest_slice(@smallest) == 0 { return true }
-  other = (@ranges.get(neighbor) else return false).range
-  margin = padding[neighbor]
-  other.mapping() == range.mapping()
-    and (edge == other.start - margin.below or edge == other.end + margin.above)
+fn Padder.would_merge(self, padding: Padding, neighbor: Int, range: Range, edge: Int) -> Bool {
+  other = room.padded((@ranges.get(neighbor) else return false).range, padding[neighbor])
+  other.mapping() == range.mapping() and (edge == other.start or edge == other.end)
 }
 
 fn Padder.room_for(edit self, padding: Padding, index: Int) -> Margin {

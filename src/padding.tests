@@ -37,6 +37,11 @@ test "two ranges grow together if they can then share a window" {
   expect padding == [(0, 1024), (0, 1024)] + List.filled(7, (0, 0))
 }
 
+test "ranges that are treated differently meet at the roundest address between them" {
+  padding = padding_for(with_fillers(6, "a 0 0x7f_ffe0 rw-\nb 0x81_1120 0x7e_eee0 r--")) else []
+  expect padding == [(0, 32), (0x1_1120, 0)] + List.filled(6, (0, 0))
+}
+
 test "padding can't make up for a target's alignment, or be found without steps" {
   expect padding_for("a 0 9K r-- -> 1K") is none
   expect padding_for("a 40 1000 rw-", steps: 10) is none
