@@ -3,9 +3,10 @@ import ./check
 import ./model { ranges_given_by, requested, window_of }
 import ./samples { crowded_windows, ranges_in }
 
-// Returns what the search finds, once that has passed the check.
+// Returns what the search finds, once that has passed the check. It gets a hundredth of the default
+// steps, to show that those are plenty.
 fn checked_search(ranges: [Range], smallest: Level, limit: Int) -> List<Window> {
-  var budget = Budget(Int.max_value())
+  var budget = Budget(2_000_000)
   windows = fewest_windows(ranges, smallest, limit, edit budget)
   _ = check.verify(windows, ranges, smallest)
   windows
