@@ -16,3 +16,15 @@ SPEC.md has no data sheet for the board, so these are assumptions. Check them ag
 4. After a switch's writes, the registers are exactly the next task's, with nothing left from the task before.
 5. If no plan is found, I'm told so and get no register settings. My ranges are never widened for me.
 6. Padding that's suggested really helps, and never takes addresses or memory that another range uses.
+
+## Other rules
+- If any task doesn't fit, no registers are printed, even for the tasks that do.
+- Fewer windows come before fewer writes.
+- A range can only be relocated by a multiple of the smallest window. Padding can't mend that.
+- A task's need for windows is counted up to 64. Beyond that, it's reported as more than 8.
+- Finding the windows and finding padding each get the full `--steps`. If padding's run out, the best so far is suggested.
+- Tasks are padded in the map's order, so an earlier one may take spare memory that a later one needed.
+- A shared range is only padded if every task that fitted still does.
+- A decimal number can't start with 0, since 08000000 is probably hexadecimal with its 0x left off.
+- Names have only letters, digits, `_`, `-` and `.`. Tasks' names have to differ, and ranges' needn't.
+- A switch goes one way, and one that's listed twice is printed once.
