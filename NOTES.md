@@ -22,7 +22,7 @@ SPEC.md has no data sheet for the board, so these are assumptions. Check them ag
 - Fewer windows come before fewer writes.
 - A range can only be relocated by a multiple of the smallest window. Padding can't mend that.
 - A task's need for windows is counted up to 64. Beyond that, it's reported as more than 8.
-- Finding the windows and finding padding each get the full `--steps`. If padding's run out, the best so far is suggested.
+- Finding the windows and finding padding each get the full `--steps`. If the steps run out while padding, the best so far is suggested.
 - Tasks are padded in the map's order, so an earlier one may take spare memory that a later one needed.
 - A shared range is only padded if every task that fitted still does.
 - A decimal number can't start with 0, since 08000000 is probably hexadecimal with its 0x left off.

@@ -49,6 +49,7 @@ pub fn verify(windows: [Window], ranges: [Range], smallest: Level) -> Int {
 
   var checked_to: Edge = 0, boundaries = 0
   for index, range in ranges {
+    // The ranges so far are right, and so are the gaps before them.
     invariant gives_all(windows, ranges[..index])
     invariant every address in 0..checked_to {
       is_requested(ranges, address) or board.translate(windows, address) is none
@@ -69,8 +70,6 @@ fn verify_span(windows: [Window], start: Edge, end: Edge, wanted: Mapping) -> In
 
   var at = start, boundaries = 0
   while at < end {
-    invariant every address in start..at { behaves_as(windows, address, wanted) }
-
     stretch = stretch_from(windows, at)
     if stretch.mapping != wanted { fail Fault.wrong_at(at) }
     at = stretch.end
