@@ -36,14 +36,49 @@ test "a shared range is padded once, and not into any task's addresses" {
   expect advice_for("shared\nx 0 1000 r--\ntask a\ntask b\ny 1010 1 --- -> 1M") == ([], [0, 1])
 }
 
+// Each of these lines takes a window, however it's padded.
+fn fillers(count: Size) -> Text {
+  List.filled_by(count, i => "f {0x8000_0000 + i * 512} 256 r-- -> {(i + 1) << 28}\n").join("")
+}
+
 test "a task's own range is padded if another task leaves a shared one no room" {
-  fillers =
-    List.filled_by(5, i => "f {0x8000_0000 + i * 512} 256 r-- -> {(i + 1) << 28}\n").join("")
-  first = "shared\nx 1M 0xffe0 r--\ntask a\ny 2M 0xff00 rw-\n{fillers}"
+  first = "shared\nx 1M 0xffe0 r--\ntask a\ny 2M 0xff00 rw-\n{fillers(5)}"
   expect advice_for(first) == ([(2, 0, 32)], [])
 
   second = "task b\nz 0x10ffe0 32 rw-\n"
   expect advice_for(first + second) == ([(4, 0, 256)], [])
+}
+
+// Task a needs nine windows, one of them just to block the 32 bytes after x. The guard stops y from
+// growing into those, so the least padding is for x to. Any other task then needs two windows for
+// x. The next best is 256 bytes after v.
+fn gap_beside_shared() -> Text {
+  """
+    shared
+      x      0         8K      rw-
+    task a
+      y      0x2020    32      r--  -> 0x10_2020
+      w      0x2040    32      rw-
+      z      0x2060    0xdfa0  r--  -> 0x10_2060
+      guard  1M        32      ---  -> 0x10_2000
+      v      2M        0xff00  rwx
+    {fillers(3)}
+    """
+}
+
+test "a shared range isn't padded if that would take a window that another task can't spare" {
+  expect advice_for("{gap_beside_shared()}task b\n{fillers(6)}") == ([(2, 0, 32)], [])
+  expect advice_for("{gap_beside_shared()}task b\n{fillers(7)}") == ([(8, 0, 256)], [])
+}
+
+test "nor if that would undo what padding did for an earlier task" {
+  earlier = "task b\nu 4M 1000 r-x\n{fillers(6)}"
+  expect advice_for(earlier + gap_beside_shared()) == ([(2, 0, 24), (16, 0, 256)], [])
+}
+
+test "but a task that wouldn't fit anyway doesn't stand in its way" {
+  expect advice_for("{gap_beside_shared()}task b\nu 4M 256 r-- -> 0x40_0001\n{fillers(7)}")
+    == ([(2, 0, 32)], [1])
 }
 
 // A few tasks whose ranges are crowded together, at their addresses and in memory.
