@@ -2,7 +2,7 @@
 // boundary of a range or a slice and the next, so it only looks at one address for each boundary.
 // It knows nothing of how the settings were found.
 import ./board { Address, Edge, Level, Mapping, Window, address_limit, no_access, slice_count }
-import ./memory_map { Range }
+import ./memory_map { Range, are_in_order }
 
 pub type Fault = illegal_window(Int) | wrong_at(Int)
 
@@ -38,10 +38,16 @@ pub spec fn is_right(windows: [Window], ranges: [Range], smallest: Level) -> Boo
     and every window in windows { board.obeys_limits(window, smallest) }
 }
 
-// Returns how many addresses it looked at. The ranges have to be in order of address, or it may
-// refuse settings that are right.
+// Returns how many addresses it looked at.
 pub fn verify(windows: [Window], ranges: [Range], smallest: Level) -> Int {
-  claim if succeeds { is_right(windows, ranges, smallest) }
+  require are_in_order(ranges)
+
+  // It refuses all settings that are wrong, and accepts all that are right.
+  claim succeeds == is_right(windows, ranges, smallest)
+  claim terminates
+  claim never panics
+
+  proof memory_map.order_is_total(ranges)
 
   for number, window in windows {
     if not window.is_legal(smallest) { fail Fault.illegal_window(number) }
@@ -50,6 +56,8 @@ pub fn verify(windows: [Window], ranges: [Range], smallest: Level) -> Int {
   var checked_to: Edge = 0, boundaries = 0
   for index, range in ranges {
     // The ranges so far are right, and so are the gaps before them.
+    invariant checked_to == if index == 0 { 0 } else { ranges[index - 1].end }
+    invariant 0 <= boundaries <= checked_to
     invariant gives_all(windows, ranges[..index])
     invariant every address in 0..checked_to {
       is_requested(ranges, address) or board.translate(windows, address) is none
@@ -64,9 +72,8 @@ pub fn verify(windows: [Window], ranges: [Range], smallest: Level) -> Int {
 }
 
 fn verify_span(windows: [Window], start: Edge, end: Edge, wanted: Mapping) -> Int {
-  claim if succeeds {
-    every address in start..end { behaves_as(windows, address, wanted) }
-  }
+  claim succeeds == every address in start..end { behaves_as(windows, address, wanted) }
+  claim if succeeds { 0 <= result <= max(end - start, 0) }
 
   var at = start, boundaries = 0
   while at < end {

@@ -2,7 +2,7 @@
 // search works on. Some ranges can't be given windows however many there are, and those are refused
 // here.
 import ./board { Address, Level, Mapping, address_bits, address_limit, slice_bits, window_count }
-import ./memory_map { Range }
+import ./memory_map { Range, are_in_order }
 
 // A position in a layout's list of mappings. Each mapping needs a window of its own, apart from
 // `board.no_access`.
@@ -21,7 +21,7 @@ pub type Obstacle =
   | ragged_edge(Range, edge: Int)  // this end of the range is partway through the smallest slice
 
 pub fn Layout.new(ranges: [Range], smallest: Level) -> Layout {
-  require every index in 1..ranges.size { ranges[index - 1].end <= ranges[index].start }
+  require are_in_order(ranges)
 
   var layout = Layout { mappings: [board.no_access], runs: [Run { start: 0, kind: blocked }] }
   for range in ranges {

@@ -16,6 +16,19 @@ pub fn Range.size(self) -> Int { @end - @start }
 
 pub fn Range.mapping(self) -> Mapping { Mapping.between(@start, @target, @permissions) }
 
+// Whether each range ends before the next one starts.
+pub fn are_in_order(ranges: [Range]) -> Bool {
+  every index in 1..ranges.size { ranges[index - 1].end <= ranges[index].start }
+}
+
+// So no two of them overlap.
+pub proof fn order_is_total(ranges: [Range]) {
+  require are_in_order(ranges)
+  claim every later in 0..ranges.size {
+    every earlier in 0..later { ranges[earlier].end <= ranges[later].start }
+  }
+}
+
 pub data Task { name: Text, ranges: List<Range> }
 
 // Each end is a position in the map's list of tasks.

@@ -79,6 +79,11 @@ fn accept(map: MemoryMap, settings: [Settings]) -> Plan {
   require settings.size == map.tasks.size
   claim if succeeds { result.map == map }
 
+  // Settings that are right aren't refused.
+  claim succeeds or any index, task in map.tasks {
+    not check.is_right(settings[index], map.shared + task.ranges, map.smallest)
+  }
+
   var boundaries = 0
   for index, task in map.tasks {
     boundaries += check.verify(settings[index], map.ranges_of(task), map.smallest) catch fault {
