@@ -18,7 +18,12 @@ pub type Level = Int where slice_bits <= it <= address_bits
 
 pub data Permissions { can_read: Bool = false, can_write: Bool = false, can_execute: Bool = false }
 
-pub fn Permissions.allow_any(self) -> Bool { @can_read or @can_write or @can_execute }
+pub fn Permissions.allow_any(self) -> Bool {
+  // The claims about plans use this to say which addresses fault.
+  claim result == (self != Permissions { can_read: false, can_write: false, can_execute: false })
+
+  @can_read or @can_write or @can_execute
+}
 
 // Spells the permissions as `ls` does, as in r-x.
 pub fn Permissions.letters(self) -> Text {
@@ -101,6 +106,28 @@ pub fn Window.is_legal(self, smallest: Level) -> Bool {
 
 // The rest of this file is the hardware's behavior, one address at a time. The claims about plans
 // are stated in these terms.
+
+// The number in the bits `low..=high` of a register.
+spec fn field(register: u32, low: Int, high: Int) -> Int {
+  require 0 <= low <= high < 32
+
+  (Int(register) / (1 << low)) % (1 << (high - low + 1))
+}
+
+// The check and the claims read CONTROL through the same methods as the search, so a bit that was
+// out of place would fool them all. This is README.md's table, without those methods' constants.
+pub proof fn control_is_as_documented(window: Window) {
+  claim window.is_on() == (field(window.control, 0, 0) == 1)
+  claim window.permissions().can_read == (field(window.control, 4, 4) == 1)
+  claim window.permissions().can_write == (field(window.control, 5, 5) == 1)
+  claim window.permissions().can_execute == (field(window.control, 6, 6) == 1)
+  claim every slice in 0..8 {
+    window.is_slice_on(slice) == (field(window.control, 8 + slice, 8 + slice) == 0)
+  }
+
+  claim window.size() == 1 << (field(window.control, 16, 20) + 1)
+  claim 8 * window.slice_size() == window.size() or window.size() < 8
+}
 
 pub spec fn obeys_limits(window: Window, smallest: Level) -> Bool {
   size = window.size()
