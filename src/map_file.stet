@@ -1,7 +1,10 @@
 // Reads a memory map. README.md describes the format.
+part proofs/map_file
+
 import ./board { Level, address_limit }
-import ./memory_map { MemoryMap, Range, Switch, Task }
-import ./notation
+import ./map_format { are_read_from, has_every_pair, kind_of, range_lines, task_names, word_at }
+import ./memory_map { MemoryMap, Range, Switch, Task, are_in_order }
+import ./notation { spells_number }
 
 const default_smallest: Level = 8
 
@@ -62,15 +65,15 @@ type Reader {
 }
 
 pub fn parse(text: Str) -> MemoryMap {
-  var reader = Reader {}
-  for index, line in text.trim_prefix("\u{feff}").lines() {
-    (code, _) = line.cut('#')
-    reader.read_line(index + 1, code.words().list()) catch problem {
-      fail MapError.on_line(index + 1, problem)
-    }
+  claim if succeeds { map_format.describes(text.lines(), result) }
+  claim if succeeds {
+    every task in result.tasks { are_in_order(result.ranges_of(task)) }
   }
 
+  lines = text.lines()
+  reader = read_lines(lines)
   if reader.tasks.is_empty() { fail MapError.no_tasks }
+  spec as_read = reader
   map = MemoryMap {
     smallest: reader.smallest else default_smallest,
     switches: reader.resolve_switches(),
@@ -78,8 +81,25 @@ pub fn parse(text: Str) -> MemoryMap {
     tasks: reader.tasks,
   }
 
+  proof switches_are_given(as_read, lines, map)
   for task in map.tasks { refuse_overlaps(map.ranges_of(task)) }
   map
+}
+
+fn read_lines(lines: [Str]) -> Reader {
+  claim if succeeds { result.has_read(lines, lines.size) }
+
+  var reader = Reader {}
+  for index, line in lines {
+    invariant reader.has_read(lines, index)
+
+    (code, _) = line.cut('#')
+    reader.read_line(index + 1, code.words().list()) catch problem {
+      fail MapError.on_line(index + 1, problem)
+    }
+  }
+
+  reader
 }
 
 fn Reader.read_line(edit self, line: Int, words: [Str]) {
@@ -122,9 +142,19 @@ fn Reader.add_range(edit self, take range: Range) {
 
 // If the map lists no switches, any task may follow any other.
 fn Reader.resolve_switches(self) -> List<Switch> {
+  claim if succeeds { @resolves_to(result) }
+
   if @switches.is_empty() { return all_switches(@tasks.size) }
   var switches = Set<Switch>()
-  for named in @switches {
+  for index, named in @switches {
+    invariant every done in @switches[..index] {
+      any switch in switches { @resolves(done, switch) }
+    }
+
+    invariant every switch in switches {
+      any done in @switches { @resolves(done, switch) }
+    }
+
     from = @find_task(named.from, named.line)
     to = @find_task(named.to, named.line)
     switches.add(Switch { from, to })
@@ -138,9 +168,23 @@ fn Reader.find_task(self, name: Str, line: Int) -> Size {
 }
 
 fn all_switches(task_count: Size) -> List<Switch> {
+  claim has_every_pair(result, task_count)
+
   var switches = List<Switch>()
   for from in 0..task_count {
+    invariant every switch: Switch {
+      switches.has(switch)
+        == (switch.from != switch.to and switch.from < from and switch.to < task_count)
+    }
+
     for to in 0..task_count {
+      invariant every switch: Switch {
+        switches.has(switch)
+          == (switch.from != switch.to
+            and switch.to < task_count
+            and (switch.from < from or (switch.from == from and switch.to < to)))
+      }
+
       if from != to { switches.push(Switch { from, to }) }
     }
   }
@@ -182,6 +226,8 @@ fn valid_name(word: Str) -> Text {
 
 // The ranges are in order of address. An overlap is reported on the later of its two lines.
 fn refuse_overlaps(ranges: [Range]) {
+  claim succeeds == are_in_order(ranges)
+
   for index in 1..ranges.size {
     (low, high) = (ranges[index - 1], ranges[index])
     if high.start < low.end {

@@ -1,3 +1,4 @@
+import random
 import tasks
 import ./board { Permissions }
 
@@ -47,6 +48,49 @@ test "by default, windows start at 256 bytes and any task may follow any other" 
 
 test "ranges may touch, fill the address space, share memory and be named like keywords" {
   expect parse("task a\n task 0 1 r--\n switch 1 1 r-- -> 0\ntask b\n shared 0 4G rwx") succeeds
+}
+
+fn any_spelling(edit rng: random.Rng, number: Int) -> Text {
+  match rng.below(4) {
+    0 => "{number}"
+    1 => "0x{(number >> 16).hex(4)}_{(number & 0xffff).hex(4).upper_ascii()}"
+    2 if number % 1024 == 0 => "{number / 1024}K"
+    else => "0x{number.hex(1)}"
+  }
+}
+
+// The claims say what an accepted map means, but a reader that refused every map would meet them.
+test "a valid map is accepted, however it's laid out" (seed: u32, rights: List<Permissions>) {
+  var rng = random.new(seed), lines: List<Text> = ["task t0"], section = 1
+  var sections = List.filled(2, List<Range>())  // the shared ranges, and then each task's
+  for index, permissions in rights {
+    match rng.below(8) {
+      0 => lines.push(["", " \t", "# task t0", "#x 0 1 rwx"][rng.below(4)])
+      1 => {
+        lines.push("shared # again")
+        section = 0
+      }
+      2 => {
+        lines.push("task\tt{sections.size - 1}")
+        section = sections.size
+        sections.push([])
+      }
+      else => {}
+    }
+
+    name = ["task", "shared", "switch", "smallest-window", "A.b_9"][rng.below(5)]
+    (start, size) = ((index ^ 5) << 16, rng.between(1, 64) << rng.below(11))
+    target = if rng.chance(0.5) { start } else { rng.below((1 << 32) - size + 1) }
+    var line = "{name} {any_spelling(edit rng, start)}\t{any_spelling(edit rng, size)}"
+    line.add("  {permissions.letters()}")
+    if target != start { line.add(" -> {any_spelling(edit rng, target)}") }
+    lines.push(line + ["", " ", "# -> 0"][rng.below(3)])
+    range = Range { name, line: lines.size, start, end: start + size, target, permissions }
+    sections[section].push(range)
+  }
+
+  map = parse(lines.join(["\n", "\r\n"][rng.below(2)]))
+  expect [map.shared] + map.tasks.map(task => task.ranges) == sections
 }
 
 fn refusal(text: Str) -> Text {
