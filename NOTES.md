@@ -26,5 +26,6 @@ SPEC.md has no data sheet for the board, so these are assumptions. Check them ag
 - Tasks are padded in the map's order, so an earlier one may take spare memory that a later one needed.
 - A shared range is only padded if every task that fitted still does.
 - A decimal number can't start with 0, since 08000000 is probably hexadecimal with its 0x left off.
+- Lines end in LF or CR LF. A comment that goes on after a lone CR is refused, since it may be hiding a range.
 - Names have only letters, digits, `_`, `-` and `.`. Tasks' names have to differ, and ranges' needn't.
 - A switch goes one way, and one that's listed twice is printed once.

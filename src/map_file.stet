@@ -10,6 +10,7 @@ const default_smallest: Level = 8
 
 pub type Problem =
   | unknown_line
+  | return_in_comment
   | bad_name(Text)
   | bad_number(Text)
   | bad_permissions(Text)
@@ -26,6 +27,7 @@ pub fn Problem.message(self) -> Text {
   match self {
     :unknown_line => "expected NAME START SIZE PERMISSIONS [-> TARGET], shared, task NAME, "
       + "switch FROM -> TO or smallest-window SIZE"
+    :return_in_comment => "a comment runs past a carriage return: end lines with LF or CR LF"
     :bad_name(word) => "'{word}' isn't a name: use letters, digits, _, - and ."
     :bad_number(word) => "'{word}' isn't a number such as 4096, 0x2000_0000 or 192K"
     :bad_permissions(word) => "'{word}' isn't permissions such as r-x or rw-"
@@ -93,7 +95,13 @@ fn read_lines(lines: [Str]) -> Reader {
   for index, line in lines {
     invariant reader.has_read(lines, index)
 
-    (code, _) = line.cut('#')
+    // An editor may show what follows a lone CR as a line of its own, which a comment would
+    // swallow.
+    (code, comment) = line.cut('#')
+    if comment is some(text) and text.trim_end().has('\r') {
+      fail MapError.on_line(index + 1, :return_in_comment)
+    }
+
     reader.read_line(index + 1, code.words().list()) catch problem {
       fail MapError.on_line(index + 1, problem)
     }

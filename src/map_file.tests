@@ -122,6 +122,12 @@ test "a smallest window that no board could have, or an unknown line, is refused
   expect parse(each("task", "x 0 1", "x 0 1 r-- => 0")) fails :on_line(1, :unknown_line)
 }
 
+test "a line that ends in a lone CR doesn't turn those after it into a comment" {
+  expect refusal("task a # the only one\rcode 0 1K r-x\r")
+    == "line 1: a comment runs past a carriage return: end lines with LF or CR LF"
+  expect parse("task a # the only one\r\r\ncode 0 1K r-x # the last\r").tasks[0].ranges.size == 1
+}
+
 test "a damaged map is read or refused, with no panic" (position: u16, new_byte: u8?) {
   var input = copy sample.bytes
   index = Int(position) % input.size
