@@ -1,13 +1,9 @@
 // Suggests padding for a map that has no plan. The map itself is left as it is.
 import ./memory_map { MemoryMap, Range }
 import ./padding { Paddable }
+import ./padding_check { Advice, Change }
 import ./plan { Misfit }
 import ./room { Margin }
-
-pub data Change { range: Range, margin: Margin }
-
-// The changes are in the order of the map's lines, and are meant to be made together.
-pub data Advice { changes: List<Change>, unhelped: List<Size> }
 
 // The margins that have been chosen, by the line of their range.
 type Margins { by_line: Map<Int, Margin> = Map() }
@@ -21,8 +17,17 @@ type Adviser {
   fits: List<Bool>,  // for each task, whether it's known to fit with those margins
 }
 
-// It takes the tasks in turn, and each has to keep clear of the padding of those before it.
+// The changes are in the order of the map's lines.
 pub fn advise(map: MemoryMap, misfits: [Misfit], steps: Int) -> Advice {
+  claim if succeeds {
+    result.map == map and result.steps == steps and padding_check.improves(result, misfits)
+  }
+
+  padding_check.accept(map, propose(map, misfits, steps), misfits, steps)
+}
+
+// It takes the tasks in turn, and each has to keep clear of the padding of those before it.
+fn propose(map: MemoryMap, misfits: [Misfit], steps: Int) -> padding_check.Changes {
   var adviser = Adviser { map, steps, fits: List.filled(map.tasks.size, true) }
   for misfit in misfits { adviser.fits[misfit.task] = false }
   for misfit in misfits {
@@ -31,14 +36,10 @@ pub fn advise(map: MemoryMap, misfits: [Misfit], steps: Int) -> Advice {
       or adviser.pad(misfit.task, may_pad_shared: false)
   }
 
-  // A shared range's padding may have helped a task whose turn was over.
-  unhelped = misfits
-    .map(misfit => misfit.task)
-    .filter(task => not adviser.fits[task] and not adviser.would_fit(task, adviser.margins))
-  changes = (map.shared + map.tasks.flat_map(task => task.ranges))
-    .map(range => Change { range, margin: adviser.margins.of(range) })
-    .filter(change => change.margin.bytes() > 0)
-  Advice { changes: changes.sorted_by(change => change.range.line), unhelped }
+  to_pad = map.all_ranges().filter(range => adviser.margins.of(range).bytes() > 0)
+  Map.of(to_pad.sorted_by(range => range.line), range => {
+    (range.line, Change { range, padded: room.padded(range, adviser.margins.of(range)) })
+  })
 }
 
 fn could_padding_help(reason: plan.Reason) -> Bool {

@@ -12,8 +12,8 @@ fn misfits_in(map: MemoryMap) -> List<Misfit> {
 fn advice_for(text: Str) -> (List<(Int, Int, Int)>, List<Size>) {
   map = map_file.parse(text)
   advice = advise(map, misfits_in(map), 10_000_000)
-  changes = advice.changes.map(change => {
-    (change.range.line, change.margin.below, change.margin.above)
+  changes = advice.changes.values().map(change => {
+    (change.range.line, change.margin().below, change.margin().above)
   })
 
   (changes, advice.unhelped)
@@ -116,8 +116,8 @@ test "advice helps the tasks that it says, breaks none, and takes no memory in u
   }
 
   before = copy memory
-  for change in advice.changes {
-    (range, below, above) = (change.range, change.margin.below, change.margin.above)
+  for _, change in advice.changes {
+    (range, below, above) = (change.range, change.margin().below, change.margin().above)
     expect below >= 0 and above >= 0
     size = below + range.end - range.start + above
     lines[range.line - 1] =

@@ -43,11 +43,7 @@ fn read_input(file: cli.File?) -> List<u8> {
 fn answer(map: MemoryMap, steps: Steps) -> u8 {
   accepted = plan.make(map, steps) catch failure {
     match failure {
-      plan.NoPlan(no_plan) => {
-        io.write_stdout(report.refusal_text(map, no_plan.misfits))
-        io.write_stdout(report.advice_text(map, advice.advise(map, no_plan.misfits, steps)))
-        return Exit.no_plan.code
-      }
+      plan.NoPlan(no_plan) => return refuse(map, no_plan.misfits, steps)
       plan.FailedCheck(failed) => {
         return complain(:bug, "bug: task {failed.task} failed its check: {failed.fault}")
       }
@@ -56,6 +52,16 @@ fn answer(map: MemoryMap, steps: Steps) -> u8 {
 
   io.with_stdout(write => report.write_plan(accepted, text => write(text)))
   Exit.planned.code
+}
+
+fn refuse(map: MemoryMap, misfits: [plan.Misfit], steps: Steps) -> u8 {
+  io.write_stdout(report.refusal_text(map, misfits))
+  suggested = advice.advise(map, misfits, steps) catch fault {
+    return complain(:bug, "bug: the padding failed its check: {fault}")
+  }
+
+  io.write_stdout(report.advice_text(suggested))
+  Exit.no_plan.code
 }
 
 // Prints the message on standard error, with any control characters escaped, and returns the code.

@@ -29,6 +29,23 @@ pub proof fn order_is_total(ranges: [Range]) {
   }
 }
 
+// No address is in two of the ranges, whatever their order.
+pub spec fn are_apart(ranges: [Range]) -> Bool {
+  every j in 0..ranges.size {
+    every i in 0..j {
+      ranges[i].end <= ranges[j].start or ranges[j].end <= ranges[i].start
+    }
+  }
+}
+
+pub proof fn apart_if_in_order(sorted: [Range], ranges: [Range]) {
+  require are_in_order(sorted), is_permutation(sorted, ranges)
+  claim are_apart(ranges)
+
+  order_is_total(sorted)
+  permutation_all_pairs(sorted, ranges, (a, b) => a.end <= b.start or b.end <= a.start)
+}
+
 pub data Task { name: Text, ranges: List<Range> }
 
 // Each end is a position in the map's list of tasks.
@@ -44,4 +61,17 @@ pub data MemoryMap {
 // Returns all that the task needs, in order of address.
 pub fn MemoryMap.ranges_of(self, task: Task) -> List<Range> {
   (@shared + task.ranges).sorted_by(range => range.start)
+}
+
+pub fn MemoryMap.all_ranges(self) -> List<Range> {
+  claim every range in @shared { result.has(range) }
+  claim every task in @tasks {
+    every range in task.ranges { result.has(range) }
+  }
+
+  claim every range in result {
+    @shared.has(range) or any task in @tasks { task.ranges.has(range) }
+  }
+
+  @shared + @tasks.flat_map(task => task.ranges)
 }

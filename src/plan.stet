@@ -4,7 +4,7 @@ import ./board { Level, Settings, Window, window_count }
 import ./budget { Budget, OutOfSteps }
 import ./check
 import ./layout { Obstacle }
-import ./memory_map { MemoryMap, Range, Switch }
+import ./memory_map { MemoryMap, Range, Switch, Task }
 import ./placement
 import ./search { TooManyWindows, most_counted }
 import ./switching { Write }
@@ -40,6 +40,15 @@ pub fn make(map: MemoryMap, steps: Int) -> Plan {
   // What's planned is what was asked for, with nothing widened.
   claim if succeeds { result.map == map }
 
+  // It gives up only if a task doesn't fit, and then names just those that don't.
+  claim if fails NoPlan(no_plan) {
+    not no_plan.misfits.is_empty()
+      and (every misfit in no_plan.misfits { misfit.task < map.tasks.size })
+      and every index, task in map.tasks {
+        fits(map, task, steps) != no_plan.misfits.any(misfit => misfit.task == index)
+      }
+  }
+
   var fitted = List<List<Window>>(), misfits = List<Misfit>()
   for index, task in map.tasks {
     windows = fit(map.ranges_of(task), map.smallest, steps) catch reason {
@@ -52,6 +61,11 @@ pub fn make(map: MemoryMap, steps: Int) -> Plan {
 
   if not misfits.is_empty() { fail NoPlan { misfits } }
   accept(map, placement.place(fitted, map.switches))
+}
+
+pub fn fits(map: MemoryMap, task: Task, steps: Int) -> Bool {
+  _ = fit(map.ranges_of(task), map.smallest, steps) catch _ { return false }
+  true
 }
 
 // Returns the fewest windows for one task's ranges, from the lowest priority to the highest.

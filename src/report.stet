@@ -1,10 +1,10 @@
 // Words a plan, or the reasons that there's none.
 import unicode
-import ./advice { Advice }
 import ./board { Settings, Window, slice_count, window_count }
 import ./layout
 import ./memory_map { MemoryMap, Range, Switch }
 import ./notation { hex, size_text }
+import ./padding_check { Advice }
 import ./plan { Misfit, Plan, Reason }
 import ./room
 
@@ -95,24 +95,25 @@ fn alignment_hints(ranges: [Range]) -> Text {
 fn label(range: Range) -> Text { "{range.name} (line {range.line})" }
 
 // Each padded range is written as a line that can replace the map's.
-pub fn advice_text(map: MemoryMap, suggested: Advice) -> Text {
+pub fn advice_text(suggested: Advice) -> Text {
   if suggested.changes.is_empty() { return "No padding was found that would help.\n" }
 
   var rows = List<List<Text>>()
-  for change in suggested.changes {
-    range = room.padded(change.range, change.margin)
+  for _, change in suggested.changes {
+    range = change.padded
     rows.push([
       range.name,
       hex(range.start),
       size_text(range.size()),
       range.permissions.letters(),
       "-> {hex(range.target)}",
-      "# line {range.line}: {margin_text(change.margin)}",
+      "# line {range.line}: {margin_text(change.margin())}",
     ])
   }
 
-  bytes = suggested.changes.sum(change => change.margin.bytes()).with_noun("byte", "bytes")
-  left_out = suggested.unhelped.map(task => map.tasks[task].name).join(", ")
+  bytes =
+    suggested.changes.values().sum(change => change.margin().bytes()).with_noun("byte", "bytes")
+  left_out = suggested.unhelped.map(task => suggested.map.tasks[task].name).join(", ")
   who = if left_out.is_empty() { "every task" } else { "every task but {left_out}" }
   "With {bytes} of padding, {who} would fit:\n{indented_table(rows)}"
     + "Padding gives access to more memory. If that memory is spare, put these lines in the map.\n"

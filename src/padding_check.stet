@@ -1,0 +1,200 @@
+// Decides whether padding may be suggested. It knows nothing of how the padding was found, and
+// only padding that passes becomes Advice.
+import ./board
+import ./memory_map { MemoryMap, Range, Task, are_apart, are_in_order }
+import ./plan { Misfit }
+import ./room { Margin }
+
+// One of the map's ranges, and what its line would say instead.
+pub data Change { range: Range, padded: Range }
+
+pub fn Change.margin(self) -> Margin {
+  Margin { below: @range.start - @padded.start, above: @padded.end - @range.end }
+}
+
+// By the number of the line that each replaces. They're meant to be made together.
+pub type Changes = Map<Int, Change>
+
+pub type Advice {
+  pub readonly map: MemoryMap,
+  pub readonly changes: Changes,
+  pub readonly padded: MemoryMap,  // the map once the changes have been made
+  pub readonly steps: Int,
+  pub readonly unhelped: List<Size>,  // the tasks that wouldn't fit even then
+}
+  claim is_pasted(@map, @changes, @padded)
+  // Each change pads one of the map's ranges.
+  claim every line, change in @changes {
+    line == change.range.line and @map.all_ranges().has(change.range) and only_grows(change)
+  }
+  // Padding never takes memory or addresses that another range uses.
+  claim every _, change in @changes { takes_only_spare_memory(@map, @changes, change) }
+  claim every task in @padded.tasks { are_apart(@padded.shared + task.ranges) }
+  // The planner would find windows for every task of the padded map but these.
+  claim every index in @unhelped { index < @map.tasks.size }
+  claim every index, task in @padded.tasks {
+    @unhelped.has(index) != plan.fits(@padded, task, @steps)
+  }
+
+// Why padding was refused, which would be a bug in the search for it.
+pub type Fault =
+  | not_padding(line: Int)
+  | takes_memory(line: Int, other_line: Int)
+  | takes_addresses(task: Text)
+  | breaks(task: Text)
+  | helps_no_task
+
+// `misfits` are the tasks that don't fit as the map is.
+pub fn accept(map: MemoryMap, changes: Changes, misfits: [Misfit], steps: Int) -> Advice {
+  claim if succeeds {
+    result.map == map and identical(result.changes, changes) and result.steps == steps
+  }
+
+  claim if succeeds { improves(result, misfits) }
+
+  verify_changes(map, changes)
+  padded = paste(map, changes)
+  var unhelped = List<Size>()
+  misfit_tasks = Set.of(misfits.map(misfit => misfit.task))
+  for index, task in padded.tasks {
+    if not are_in_order(padded.ranges_of(task)) { fail Fault.takes_addresses(task.name) }
+    proof memory_map.apart_if_in_order(padded.ranges_of(task), padded.shared + task.ranges)
+    if plan.fits(padded, task, steps) { continue }
+    if not misfit_tasks.has(index) { fail Fault.breaks(task.name) }
+    unhelped.push(index)
+  }
+
+  if not changes.is_empty() and misfits.all(misfit => unhelped.has(misfit.task)) {
+    fail Fault.helps_no_task
+  }
+
+  Advice { map, changes, padded, steps, unhelped }
+}
+
+fn verify_changes(map: MemoryMap, changes: Changes) {
+  claim if succeeds {
+    every line, change in changes {
+      line == change.range.line
+        and map.all_ranges().has(change.range)
+        and only_grows(change)
+        and takes_only_spare_memory(map, changes, change)
+    }
+  }
+
+  if changes.is_empty() { return }
+  ranges = map.all_ranges()
+  grown = ranges.map(range => replaced(changes, range))
+  for line, change in changes {
+    if line != change.range.line or not ranges.has(change.range) or not only_grows(change) {
+      fail Fault.not_padding(line)
+    }
+
+    for index, other in ranges {
+      invariant every done in ranges[..index] { spares(changes, change, done) }
+
+      if not is_same_buffer(change.range, other) and not keeps_clear(change, grown[index]) {
+        fail Fault.takes_memory(line, other.line)
+      }
+    }
+  }
+}
+
+// The range keeps its name, its permissions and each address's destination, and gains addresses. A
+// guard is never padded.
+fn only_grows(change: Change) -> Bool {
+  (range, padded) = (change.range, change.padded)
+  padded.name == range.name
+    and padded.line == range.line
+    and padded.permissions == range.permissions
+    and range.permissions.allow_any()
+    and padded.target - padded.start == range.target - range.start
+    and padded.start <= range.start
+    and range.end <= padded.end
+    and padded.size() > range.size()
+}
+
+fn is_same_buffer(a: Range, b: Range) -> Bool { a.target == b.target and a.size() == b.size() }
+
+// Whether the memory that a change adds below its range and above it is clear of `other`'s.
+fn keeps_clear(change: Change, other: Range) -> Bool {
+  claim if result { takes_nothing_of(change, other) }
+
+  (range, padded) = (change.range, change.padded)
+  other_end = other.target + other.size()
+  max(padded.target, other.target) >= min(range.target, other_end)
+    and max(range.target + range.size(), other.target)
+      >= min(padded.target + padded.size(), other_end)
+}
+
+fn paste(map: MemoryMap, changes: Changes) -> MemoryMap {
+  claim is_pasted(map, changes, result)
+
+  MemoryMap {
+    ..map,
+    shared: map.shared.map(range => replaced(changes, range)),
+    tasks: map.tasks.map(task => Task {
+      ..task,
+      ranges: task.ranges.map(range => replaced(changes, range)),
+    }),
+  }
+}
+
+fn replaced(changes: Changes, range: Range) -> Range {
+  if changes.get(range.line) is some(change) { change.padded } else { range }
+}
+
+// The rest of this file is what the claims mean.
+
+// Each line that has a change is replaced, and all else is as it was.
+spec fn is_pasted(map: MemoryMap, changes: Changes, padded: MemoryMap) -> Bool {
+  padded.smallest == map.smallest
+    and padded.switches == map.switches
+    and are_pasted(map.shared, changes, padded.shared)
+    and padded.tasks.size == map.tasks.size
+    and every index, task in map.tasks {
+      padded.tasks[index].name == task.name
+        and are_pasted(task.ranges, changes, padded.tasks[index].ranges)
+    }
+}
+
+spec fn are_pasted(ranges: [Range], changes: Changes, padded: [Range]) -> Bool {
+  padded.size == ranges.size
+    and every index, range in ranges { padded[index] == as_changed(changes, range) }
+}
+
+spec fn as_changed(changes: Changes, range: Range) -> Range {
+  if changes.has(range.line) { changes[range.line].padded } else { range }
+}
+
+// No byte that the change gains belongs to any range in any task, or to that range's padding,
+// unless the two had exactly the same memory to begin with.
+spec fn takes_only_spare_memory(map: MemoryMap, changes: Changes, change: Change) -> Bool {
+  (every other in map.shared { spares(changes, change, other) }) and every task in map.tasks {
+    every other in task.ranges { spares(changes, change, other) }
+  }
+}
+
+spec fn spares(changes: Changes, change: Change, other: Range) -> Bool {
+  range = change.range
+  (other.target == range.target and other.end - other.start == range.end - range.start)
+    or takes_nothing_of(change, as_changed(changes, other))
+}
+
+spec fn takes_nothing_of(change: Change, other: Range) -> Bool {
+  every byte in 0..board.address_limit {
+    if reaches(change.padded, byte) and reaches(other, byte) { reaches(change.range, byte) }
+  }
+}
+
+spec fn reaches(range: Range, byte: Int) -> Bool {
+  range.target <= byte < range.target + (range.end - range.start)
+}
+
+// No task stops fitting, and if there's any change, at least one starts to.
+pub spec fn improves(advice: Advice, misfits: [Misfit]) -> Bool {
+  (every index in advice.unhelped {
+    any misfit in misfits { misfit.task == index }
+  })
+    and (advice.changes.is_empty()
+      or any misfit in misfits { not advice.unhelped.has(misfit.task) })
+}

@@ -1,0 +1,66 @@
+import ./map_file
+
+const steps = 1_000_000
+
+// Checks the changes that would turn one map into the other, and returns the unhelped tasks.
+fn verdict(before: Str, after: Str) -> List<Size> {
+  map = map_file.parse(before)
+  var changes = Changes()
+  for range in map.all_ranges() {
+    line = after.lines()[range.line - 1]
+    padded = Range { ..map_file.parse("task t\n{line}").tasks[0].ranges[0], line: range.line }
+    if padded != range { changes[range.line] = Change { range, padded } }
+  }
+
+  accept(map, changes, misfits_in(map), steps).unhelped
+}
+
+fn misfits_in(map: MemoryMap) -> List<Misfit> {
+  _ = plan.make(map, steps) catch plan.NoPlan(no_plan) { return no_plan.misfits }
+  []
+}
+
+// Puts 24 more bytes on each side of x.
+fn padding_x(text: Str) -> List<Size> {
+  verdict(text.replace("X", "x 1048 976 rw-"), text.replace("X", "x 1K 1K rw-"))
+}
+
+test "padding may reach right up to another range's memory, but not a byte into it" {
+  expect padding_x("task a\nX\ntask b\ny 0 1K r--\nz 2K 1K r--") == []
+  for other in ["1024 1", "1047 1", "2024 1", "2047 1", "0 1M"] {
+    expect padding_x("task a\nX\ntask b\ny {other} ---") fails :takes_memory(2, 4)
+  }
+
+  expect padding_x("shared\ny 1M 1 --- -> 2047\ntask a\nX") fails :takes_memory(4, 2)
+}
+
+test "two ranges can't be given the same spare memory, unless they're the same buffer" {
+  expect verdict(
+    "task a\nx 0 8 r--\ntask b\ny 24 8 r--",
+    "\nx 0 17 r--\n\ny 16 16 r--",
+  ) fails :takes_memory(2, 4)
+  expect padding_x("task a\nX\ntask b\nX") == []
+}
+
+test "padding can't take a task's other addresses, though another task's are free" {
+  guard = "y 2047 1 --- -> 1M"
+  expect padding_x("task a\nX\n{guard}") fails :takes_addresses("a")
+  expect padding_x("shared\nX\ntask a\ntask b\n{guard}") fails :takes_addresses("b")
+  expect padding_x("task a\nX\ntask b\n{guard}") == []
+}
+
+test "a change has to keep all that the range had, and can't be to a guard" {
+  for line in ["x 0 1K rwx", "y 0 1K rw-", "x 0 1K rw- -> 1K", "x 64 1K rw-", "x 0 992 rw-"] {
+    expect verdict("task a\nx 32 968 rw-", "\n{line}") fails :not_padding(2)
+  }
+
+  expect verdict("task a\nx 0 1000 ---", "\nx 0 1K ---") fails :not_padding(2)
+}
+
+test "padding has to help a task, and can't stop one from fitting" {
+  before = "task a\nx 0 1000 r--\ntask b\ny 1M 1K r--"
+  expect verdict(before, before) == [0]
+  expect verdict(before, "\nx 0 1001 r--\n\ny 1M 1K r--") fails :helps_no_task
+  expect verdict(before, "\nx 0 1K r--\n\ny 1M 2K r--") == []
+  expect verdict(before, "\nx 0 1K r--\n\ny 1M 1025 r--") fails :breaks("b")
+}
