@@ -7,7 +7,8 @@ import system
 import ./advice
 import ./map_file
 import ./memory_map { MemoryMap }
-import ./plan
+import ./plan { Plan }
+import ./plan_text
 import ./report
 
 table Exit    | code: u8 {
@@ -50,8 +51,29 @@ fn answer(map: MemoryMap, steps: Steps) -> u8 {
     }
   }
 
-  io.with_stdout(write => report.write_plan(accepted, text => write(text)))
+  print_plan(accepted)
   Exit.planned.code
+}
+
+// A plan can be long, so it's printed a piece at a time.
+fn print_plan(accepted: Plan) {
+  io.with_stdout(write => {
+    for index, task in accepted.map.tasks {
+      write(plan_text.task_text(task.name, accepted.settings[index]))
+    }
+
+    for switch in accepted.map.switches {
+      write(
+        plan_text.switch_text(
+          accepted.map.tasks[switch.from].name,
+          accepted.map.tasks[switch.to].name,
+          accepted.writes_at(switch),
+        )
+      )
+    }
+
+    write(plan_text.closing_text(accepted.boundaries))
+  })
 }
 
 fn refuse(map: MemoryMap, misfits: [plan.Misfit], steps: Steps) -> u8 {

@@ -3,7 +3,7 @@ part proofs/map_file
 
 import ./board { Level, address_limit }
 import ./map_format { are_read_from, has_every_pair, kind_of, range_lines, task_names, word_at }
-import ./memory_map { MemoryMap, Range, Switch, Task, are_in_order }
+import ./memory_map { MemoryMap, Name, Range, Switch, Task, are_in_order }
 import ./notation { spells_number }
 
 const default_smallest: Level = 8
@@ -133,7 +133,7 @@ fn Reader.set_smallest(edit self, size: Int) {
   @smallest = Level.of(size.trailing_zeros()) else fail Problem.bad_smallest_window
 }
 
-fn Reader.start_task(edit self, name: Str) {
+fn Reader.start_task(edit self, name: Name) {
   if @task_positions.has(name) { fail Problem.repeated_task(name) }
   @section = :task(@tasks.size)
   @task_positions[name] = @tasks.size
@@ -226,9 +226,8 @@ fn number(word: Str) -> Int {
   notation.parse_number(word) else fail Problem.bad_number(word)
 }
 
-fn valid_name(word: Str) -> Text {
-  is_valid = word.bytes.all(byte => byte.is_letter() or byte.is_digit() or byte is '_' | '-' | '.')
-  if not is_valid { fail Problem.bad_name(word) }
+fn valid_name(word: Str) -> Name {
+  if not memory_map.is_name(word) { fail Problem.bad_name(word) }
   word
 }
 

@@ -1,10 +1,18 @@
 // What the firmware asks for: the ranges that each task needs, and the switches between tasks.
 import ./board { Address, Edge, Level, Mapping, Permissions, address_limit }
 
+// A name is one word wherever it's printed.
+pub type Name = Text where is_name(it)
+
+pub fn is_name(word: Str) -> Bool {
+  word.size > 0
+    and word.bytes.all(byte => byte.is_letter() or byte.is_digit() or byte is '_' | '-' | '.')
+}
+
 // The addresses `start..end`, which are to go to the memory that begins at `target`. No two ranges
 // come from the same `line` of the map's file, so that identifies one.
 pub data Range {
-  name: Text,
+  name: Name,
   line: Int,
   start: Address,
   end: Edge,
@@ -46,7 +54,7 @@ pub proof fn apart_if_in_order(sorted: [Range], ranges: [Range]) {
   permutation_all_pairs(sorted, ranges, (a, b) => a.end <= b.start or b.end <= a.start)
 }
 
-pub data Task { name: Text, ranges: List<Range> }
+pub data Task { name: Name, ranges: List<Range> }
 
 // Each end is a position in the map's list of tasks.
 pub data Switch { from: Size, to: Size }

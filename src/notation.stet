@@ -1,5 +1,6 @@
 // How addresses, sizes and permissions are written, in maps and in reports.
 import ./board { Address, Permissions }
+import ./printing { is_word }
 
 const units: List<(Text, Int)> = [("G", 1 << 30), ("M", 1 << 20), ("K", 1 << 10)]
 
@@ -48,14 +49,19 @@ pub fn parse_permissions(word: Str) -> Permissions? {
 }
 
 pub fn hex(number: Address) -> Text {
-  claim spells_number(result, number) and result.size == 10
+  claim spells_number(result, number) and is_word(result)
 
-  "0x{number.hex(8)}"
+  digits = number.hex(8)
+
+  // Without these steps, the proof takes a long search.
+  prove value_in(digits, 16) == Int(number)
+  proof hex_reads_back(digits)
+  "0x{digits}"
 }
 
 // Uses the largest unit that's exact.
 pub fn size_text(size: Size) -> Text {
-  claim spells_number(result, size)
+  claim spells_number(result, size) and is_word(result)
 
   for (suffix, bytes) in units {
     if size > 0 and size % bytes == 0 { return "{size / bytes}{suffix}" }
@@ -66,8 +72,10 @@ pub fn size_text(size: Size) -> Text {
 
 // The rest of this file is what the words mean, as README.md has it.
 
-pub spec fn spells_number(word: [u8], number: Int) -> Bool {
-  suffix = word.last() else return false
+pub spec fn spells_number(word: [u8], number: Int) -> Bool { number_in(word) == number }
+
+pub spec fn number_in(word: [u8]) -> Int? {
+  suffix = word.last() else return none
   unit = match suffix {
     'K' => 1024
     'M' => 1024 * 1024
@@ -75,8 +83,8 @@ pub spec fn spells_number(word: [u8], number: Int) -> Bool {
     else => 1
   }
 
-  count_in(if unit == 1 { word } else { word[..word.size - 1] }) is some(count)
-    and number == count * unit
+  count = count_in(if unit == 1 { word } else { word[..word.size - 1] }) else return none
+  count * unit
 }
 
 spec fn count_in(word: [u8]) -> Int? {
@@ -101,4 +109,11 @@ pub spec fn spells_permissions(word: [u8], permissions: Permissions) -> Bool {
 
 proof fn without_underscores(word: [u8]) {
   claim word.replace("_", "") == word.filter(byte => byte != '_')
+}
+
+proof fn hex_reads_back(digits: [u8]) {
+  require value_in(digits, 16) is not none
+  claim number_in("0x" + digits) == value_in(digits, 16) and is_word("0x" + digits)
+
+  prove ("0x" + digits).filter(byte => byte != '_') == "0x" + digits
 }

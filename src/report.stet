@@ -1,57 +1,15 @@
-// Words a plan, or the reasons that there's none.
+// Words the reasons that there's no plan, and the padding that would help.
 import unicode
-import ./board { Settings, Window, slice_count, window_count }
+import ./board { window_count }
 import ./layout
-import ./memory_map { MemoryMap, Range, Switch }
+import ./memory_map { MemoryMap, Range }
 import ./notation { hex, size_text }
 import ./padding_check { Advice }
-import ./plan { Misfit, Plan, Reason }
+import ./plan { Misfit, Reason }
 import ./room
-
-// A plan can be long, so this passes it to `write` a piece at a time.
-pub fn write_plan<E>(accepted: Plan, write: fn(Str) fails E) {
-  for index, task in accepted.map.tasks { write(task_text(task.name, accepted.settings[index])) }
-  for switch in accepted.map.switches { write(switch_text(accepted, switch)) }
-  write(
-    "Checked at {accepted.boundaries.with_noun("boundary", "boundaries")}: "
-      + "every address gets exactly what the map asks for.\n"
-  )
-}
-
-fn task_text(name: Str, settings: Settings) -> Text {
-  var rows: List<List<Text>> = [["window", "BASE", "TARGET", "CONTROL", "size", "access", "slices"]]
-  for number, window in settings {
-    registers: List<Text> = ["W{number}", hex(window.base), hex(window.target), hex(window.control)]
-    rows.push(registers + explanation(window))
-  }
-
-  used = settings.count(window => window.is_on())
-  "task {name}: {used} of {window_count} windows\n{indented_table(rows)}\n"
-}
-
-fn explanation(window: Window) -> List<Text> {
-  if not window.is_on() { return ["off"] }
-  var slices = ""
-  for slice in 0..slice_count {
-    slices.push(if window.is_slice_on(slice) { '#' } else { '.' })
-  }
-
-  [size_text(window.size()), window.permissions().letters(), slices]
-}
 
 fn indented_table(rows: [List<Text>]) -> Text {
   unicode.format_table(rows, []).lines().map(line => "  {line}\n").join("")
-}
-
-fn switch_text(accepted: Plan, switch: Switch) -> Text {
-  (from, to) = (accepted.map.tasks[switch.from].name[..], accepted.map.tasks[switch.to].name[..])
-  writes = accepted.writes_at(switch)
-  var text = "switch {from} -> {to}: {writes.size.with_noun("write", "writes")}\n"
-  for write in writes {
-    text.add("  W{write.window}.{write.register.name.upper_ascii()} = {hex(write.value)}\n")
-  }
-
-  text + "\n"
 }
 
 pub fn refusal_text(map: MemoryMap, misfits: [Misfit]) -> Text {

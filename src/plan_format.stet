@@ -1,0 +1,64 @@
+// What someone who follows a printed plan is told to do. This is only for claims, and calls none of
+// the code that prints a plan.
+import ./board { Settings, window_count }
+import ./memory_map { MemoryMap, Switch }
+import ./notation { number_in }
+import ./switching { Write }
+
+// What a line says. Names are kept as they're spelled, so a task's has its colon.
+pub spec type Statement =
+  | task(name: [u8])
+  | columns([u8], [u8], [u8])
+  | window(name: [u8], Int?, Int?, Int?)
+  | switch(from: [u8], to: [u8])
+  | write(register: [u8], value: Int?)
+  | unknown
+
+pub spec fn statements_in(text: [u8]) -> [Statement] {
+  text.line_list().flat_map(line => statement_of(line.word_list()))
+}
+
+// A blank line says nothing, and nor does the closing one. A heading's count is left out, and so
+// are the columns that explain CONTROL.
+pub spec fn statement_of(words: [[u8]]) -> [Statement] {
+  if words.size == 0 or words[0] == "Checked" { return [] }
+  if words.size >= 2 and words[0] == "task" { return [:task(words[1])] }
+  if words.size == 3 and words[1] == "=" { return [:write(words[0], number_in(words[2]))] }
+  if words.size < 4 { return [:unknown] }
+  if words[0] == "switch" and words[2] == "->" { return [:switch(words[1], words[3])] }
+  if words[0] == "window" { return [:columns(words[1], words[2], words[3])] }
+  [:window(words[0], number_in(words[1]), number_in(words[2]), number_in(words[3]))]
+}
+
+// The rest of this file is what a plan's text has to say.
+
+pub spec fn for_task(name: [u8], settings: Settings) -> [Statement] {
+  [:task(name + ":"), :columns("BASE", "TARGET", "CONTROL")] + for_windows(settings, window_count)
+}
+
+pub spec fn for_windows(settings: Settings, count: Int) -> [Statement] {
+  if count <= 0 or count > window_count { return [] }
+  window = settings[count - 1]
+  for_windows(settings, count - 1) + [
+    :window(
+      "W" + signed_decimal(count - 1),
+      Int(window.base),
+      Int(window.target),
+      Int(window.control),
+    ),
+  ]
+}
+
+pub spec fn for_switch(from: [u8], to: [u8], writes: [Write]) -> [Statement] {
+  [:switch(from, to + ":")] + writes.map(write => for_write(write))
+}
+
+pub spec fn for_write(write: Write) -> Statement {
+  register = match write.register {
+    :base => ".BASE"
+    :target => ".TARGET"
+    :control => ".CONTROL"
+  }
+
+  :write("W" + signed_decimal(write.window) + register, Int(write.value))
+}
