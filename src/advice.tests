@@ -1,5 +1,6 @@
 import random
 import ./map_file
+import ./samples { crowded_map }
 
 const steps = 200_000
 
@@ -79,25 +80,6 @@ test "nor if that would undo what padding did for an earlier task" {
 test "but a task that wouldn't fit anyway doesn't stand in its way" {
   expect advice_for("{gap_beside_shared()}task b\nu 4M 256 r-- -> 0x40_0001\n{fillers(7)}")
     == ([(2, 0, 32)], [1])
-}
-
-// A few tasks whose ranges are crowded together, at their addresses and in memory.
-fn crowded_map(edit rng: random.Rng) -> Text {
-  var sections: List<Text> = ["shared\n", "task a\n", "task b\n", "task c\n"], start = 0
-  for _ in 0..rng.between(4, 24) {
-    grain = [8, 32, 32, 256][rng.below(4)]
-    start = (start + rng.below(3000)).round_up(grain)
-    size = grain * rng.between(1, 40)
-    rights = ["r--", "rw-", "rw-", "r-x", "---"][rng.below(5)]
-    target = start + [0, 0, 0, 0x4000, 0x10_0000][rng.below(5)]
-    line = "r {start} {size} {rights} -> {target}\n"
-    section = rng.below(4)
-    sections[section].add(line)
-    if section == 1 and rng.chance(0.2) { sections[2].add(line) }
-    start += size
-  }
-
-  sections.join("")
 }
 
 fn meets(a: (Int, Int), b: (Int, Int)) -> Bool { max(a.0, b.0) < min(a.1, b.1) }

@@ -5,6 +5,7 @@ import cli
 import io
 import system
 import ./advice
+import ./advice_text
 import ./map_file
 import ./memory_map { MemoryMap }
 import ./plan { Plan }
@@ -82,7 +83,7 @@ fn refuse(map: MemoryMap, misfits: [plan.Misfit], steps: Steps) -> u8 {
     return complain(:bug, "bug: the padding failed its check: {fault}")
   }
 
-  io.write_stdout(report.advice_text(suggested))
+  io.write_stdout(advice_text.describe(suggested))
   Exit.no_plan.code
 }
 

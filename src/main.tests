@@ -3,7 +3,7 @@ import random
 import server/scenarios { CommandResult, run_command, start_command }
 import ./board { Window }
 import ./model { on_the_board, ranges_given_by, requested }
-import ./samples { crowded_windows, map_lines }
+import ./samples { crowded_map, crowded_windows, map_lines }
 
 const one_task = """
   task blink
@@ -167,6 +167,65 @@ test "padding is suggested as lines for the map, and isn't applied" with scenari
     expect run_command("", input: "task a\n{line}").exit_code == 0
     expect run_command("", input: input + "task b\nx 0 256 r-- -> 1").stdout
       .contains("With 24 bytes of padding, every task but b would fit:")
+  })
+}
+
+test "several padded lines are lined up, and those that they don't help are named" with scenarios {
+  input = """
+    task a
+      x      0   9K    r-- -> 1K
+      spare  1M  1K    rw-
+    task b
+      buffer 2M  1000  rw-
+      y      3M  10000 r-x
+    task c
+      z      0   256   r-- -> 1
+    """
+  stdout = """
+    No plan was found.
+
+    task a: needs 10 windows, and the board has 8
+      x (line 2) is 9K, but its target's alignment limits its windows to 1K
+    task b: buffer (line 5) has an edge at 0x002003e8, and slices begin at multiples of 32
+    task c: z (line 8) can't go to 0x00000001, since a window moves addresses by a multiple of 256
+
+    With 40 bytes of padding, every task but a, c would fit:
+      buffer  0x00200000  1K     rw-  -> 0x00200000  # line 5: 24 more above
+      y       0x00300000  10016  r-x  -> 0x00300000  # line 6: 16 more above
+    Padding gives access to more memory. If that memory is spare, put these lines in the map.
+
+    """
+  with_tool(() => {
+    expect run_command("", input: input) == CommandResult { exit_code: 1, stdout }
+  })
+}
+
+// Returns the names of the tasks that are said not to fit.
+fn printed_misfits(stdout: Str) -> List<Text> {
+  if not stdout.starts_with("No plan was found.") { return [] }
+  stdout.lines().filter_map(line => line.strip_prefix("task ").map(rest => "{rest.cut(':').0}"))
+}
+
+test "once the printed lines are put in the map, the tasks fit as was said" (seed: u32)
+    with scenarios {
+  var rng = random.new(seed)
+  input = crowded_map(edit rng)
+  with_tool(() => {
+    first = run_command("--steps 200000", input: input)
+    var lines = input.lines().map(line => "{line}"), unhelped = printed_misfits(first.stdout)
+    expect first.exit_code == if unhelped.is_empty() { 0 } else { 1 }
+    for line in first.stdout.lines() {
+      if line.cut_text("# line ").1 is some(comment) {
+        lines[(comment.cut(':').0.to_int() else panic("no line number: {line}")) - 1] = line
+      } else if line.cut_text(", every task").1 is some(rest) {
+        names = rest.trim_prefix(" but").trim_suffix(" would fit:").replace(",", "")
+        unhelped = names.words().map(name => "{name}")
+      }
+    }
+
+    second = run_command("--steps 200000", input: lines.join("\n"))
+    expect printed_misfits(second.stdout) == unhelped
+    expect second.exit_code == if unhelped.is_empty() { 0 } else { 1 }
   })
 }
 

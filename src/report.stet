@@ -1,16 +1,9 @@
-// Words the reasons that there's no plan, and the padding that would help.
-import unicode
+// Words the reasons that there's no plan.
 import ./board { window_count }
 import ./layout
 import ./memory_map { MemoryMap, Range }
 import ./notation { hex, size_text }
-import ./padding_check { Advice }
 import ./plan { Misfit, Reason }
-import ./room
-
-fn indented_table(rows: [List<Text>]) -> Text {
-  unicode.format_table(rows, []).lines().map(line => "  {line}\n").join("")
-}
 
 pub fn refusal_text(map: MemoryMap, misfits: [Misfit]) -> Text {
   var text = "No plan was found.\n\n"
@@ -51,35 +44,3 @@ fn alignment_hints(ranges: [Range]) -> Text {
 }
 
 fn label(range: Range) -> Text { "{range.name} (line {range.line})" }
-
-// Each padded range is written as a line that can replace the map's.
-pub fn advice_text(suggested: Advice) -> Text {
-  if suggested.changes.is_empty() { return "No padding was found that would help.\n" }
-
-  var rows = List<List<Text>>()
-  for _, change in suggested.changes {
-    range = change.padded
-    rows.push([
-      range.name,
-      hex(range.start),
-      size_text(range.size()),
-      range.permissions.letters(),
-      "-> {hex(range.target)}",
-      "# line {range.line}: {margin_text(change.margin())}",
-    ])
-  }
-
-  bytes =
-    suggested.changes.values().sum(change => change.margin().bytes()).with_noun("byte", "bytes")
-  left_out = suggested.unhelped.map(task => suggested.map.tasks[task].name).join(", ")
-  who = if left_out.is_empty() { "every task" } else { "every task but {left_out}" }
-  "With {bytes} of padding, {who} would fit:\n{indented_table(rows)}"
-    + "Padding gives access to more memory. If that memory is spare, put these lines in the map.\n"
-}
-
-fn margin_text(margin: room.Margin) -> Text {
-  var parts = List<Text>()
-  if margin.below > 0 { parts.push("{size_text(margin.below)} more below") }
-  if margin.above > 0 { parts.push("{size_text(margin.above)} more above") }
-  parts.join(", ")
-}

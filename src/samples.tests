@@ -34,3 +34,22 @@ pub fn crowded_windows(edit rng: random.Rng, count: Size) -> List<Window> {
     window_of(base, target, level, rng.below(256) & rng.below(256), rng.below(4))
   })
 }
+
+// A few tasks whose ranges are crowded together, at their addresses and in memory.
+pub fn crowded_map(edit rng: random.Rng) -> Text {
+  var sections: List<Text> = ["shared\n", "task a\n", "task b\n", "task c\n"], start = 0
+  for _ in 0..rng.between(4, 24) {
+    grain = [8, 32, 32, 256][rng.below(4)]
+    start = (start + rng.below(3000)).round_up(grain)
+    size = grain * rng.between(1, 40)
+    rights = ["r--", "rw-", "rw-", "r-x", "---"][rng.below(5)]
+    target = start + [0, 0, 0, 0x4000, 0x10_0000][rng.below(5)]
+    line = "r {start} {size} {rights} -> {target}\n"
+    section = rng.below(4)
+    sections[section].add(line)
+    if section == 1 and rng.chance(0.2) { sections[2].add(line) }
+    start += size
+  }
+
+  sections.join("")
+}
