@@ -19,9 +19,8 @@ type Adviser {
 
 // The changes are in the order of the map's lines.
 pub fn advise(map: MemoryMap, misfits: [Misfit], steps: Int) -> Advice {
-  claim if succeeds {
-    result.map == map and result.steps == steps and padding_check.improves(result, misfits)
-  }
+  claim if succeeds { result.map == map and result.steps == steps }
+  claim if succeeds and plan.are_the_misfits(map, misfits, steps) { padding_check.helps(result) }
 
   padding_check.accept(map, propose(map, misfits, steps), misfits, steps)
 }

@@ -3,13 +3,17 @@
 // Reads a memory map from the named file or standard input, and prints a plan for it.
 import cli
 import io
-import system
+import system { Stdout }
 import ./advice
 import ./advice_text
 import ./map_file
+import ./map_format { describes }
 import ./memory_map { MemoryMap }
+import ./padding_check
 import ./plan { Plan }
+import ./plan_format { Statement, for_plan, for_switches, for_tasks, statements_in }
 import ./plan_text
+import ./printing
 import ./report
 
 table Exit    | code: u8 {
@@ -31,7 +35,29 @@ data Options {
 Options is cli.Cli { map as "MAP", steps as "--steps N" }
 
 fn main() -> u8 {
+  // Apart from help with the options, all of the output and the exit code are `run`'s.
+  claim every run(_) returned code { result == code }
+  claim run.calls.size <= 1
+  claim never uses Stdout except [run, cli.read, cli.report]
+
   options = cli.read<Options>("memplan") catch e { return cli.report(e) }
+  run(options)
+}
+
+fn run(options: Options) -> u8 {
+  // With exit code 0 or 1, all that was printed is a plan or a refusal for the text that was read.
+  claim if result <= 1 {
+    any read_input(_) returned input {
+      any map_file.parse(_) returned map {
+        describes(input.utf8_lossy().lines(), map)
+          and if result == 0 { has_planned(map) } else { has_refused(map, options.steps) }
+      }
+    }
+  }
+
+  // Registers are only printed if every task has them.
+  claim before print_plan(_) { plan.make returned _ }
+
   input = read_input(options.map) catch e { return complain(:bad_input, "{e}") }
   map = map_file.parse(input.utf8_lossy()) catch e { return complain(:bad_input, e.message()) }
   answer(map, options.steps) catch e { complain(:lost_output, "the output is incomplete: {e}") }
@@ -43,6 +69,9 @@ fn read_input(file: cli.File?) -> List<u8> {
 }
 
 fn answer(map: MemoryMap, steps: Steps) -> u8 {
+  claim if succeeds and result == 0 { has_planned(map) }
+  claim if succeeds and result == 1 { has_refused(map, steps) }
+
   accepted = plan.make(map, steps) catch failure {
     match failure {
       plan.NoPlan(no_plan) => return refuse(map, no_plan.misfits, steps)
@@ -58,26 +87,31 @@ fn answer(map: MemoryMap, steps: Steps) -> u8 {
 
 // A plan can be long, so it's printed a piece at a time.
 fn print_plan(accepted: Plan) {
-  io.with_stdout(write => {
-    for index, task in accepted.map.tasks {
-      write(plan_text.task_text(task.name, accepted.settings[index]))
-    }
+  claim if succeeds { has_printed(for_plan(accepted)) }
 
-    for switch in accepted.map.switches {
-      write(
-        plan_text.switch_text(
-          accepted.map.tasks[switch.from].name,
-          accepted.map.tasks[switch.to].name,
-          accepted.writes_at(switch),
-        )
-      )
-    }
+  tasks = accepted.map.tasks
+  for index, task in tasks {
+    invariant has_printed(for_tasks(accepted, index))
 
-    write(plan_text.closing_text(accepted.boundaries))
-  })
+    Stdout.write(plan_text.task_text(task.name, accepted.settings[index]))
+  }
+
+  for index, switch in accepted.map.switches {
+    invariant has_printed(for_tasks(accepted, tasks.size) + for_switches(accepted, index))
+
+    writes = accepted.writes_at(switch)
+    Stdout.write(plan_text.switch_text(tasks[switch.from].name, tasks[switch.to].name, writes))
+  }
+
+  // This flushes the output, and fails if any was lost. The loops can't go inside it, since they
+  // couldn't have their invariants there.
+  io.with_stdout(write => write(plan_text.closing_text(accepted.boundaries)))
 }
 
 fn refuse(map: MemoryMap, misfits: [plan.Misfit], steps: Steps) -> u8 {
+  proved require plan.are_the_misfits(map, misfits, steps)
+  claim if succeeds { result == 4 or (result == 1 and has_refused(map, steps)) }
+
   io.write_stdout(report.refusal_text(map, misfits))
   suggested = advice.advise(map, misfits, steps) catch fault {
     return complain(:bug, "bug: the padding failed its check: {fault}")
@@ -90,4 +124,29 @@ fn refuse(map: MemoryMap, misfits: [plan.Misfit], steps: Steps) -> u8 {
 // Prints the message on standard error, with any control characters escaped, and returns the code.
 fn complain(exit: Exit, message: Str) -> u8 {
   io.report(exit.code, "memplan: {system.unquoted_line(message)}")
+}
+
+// The rest of this file is what the claims say of the output.
+
+spec fn has_planned(map: MemoryMap) -> Bool {
+  any plan.make(_, _) returned accepted { accepted.map == map and has_printed(for_plan(accepted)) }
+}
+
+spec fn has_printed(statements: [Statement]) -> Bool {
+  io.printed() is some(out) and printing.has_whole_lines(out) and statements_in(out) == statements
+}
+
+// It says that there's no plan, and ends with advice that passed its check.
+spec fn has_refused(map: MemoryMap, steps: Int) -> Bool {
+  any advice.advise(_, _, _) returned suggested {
+    suggested.map == map
+      and suggested.steps == steps
+      and padding_check.helps(suggested)
+      and any advice_text.describe(_) returned text {
+        advice_text.shows(text, suggested)
+          and io.printed() is some(out)
+          and out.starts_with("No plan was found.\n")
+          and out.ends_with(text)
+      }
+  }
 }

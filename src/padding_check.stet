@@ -191,7 +191,17 @@ spec fn reaches(range: Range, byte: Int) -> Bool {
 }
 
 // No task stops fitting, and if there's any change, at least one starts to.
-pub spec fn improves(advice: Advice, misfits: [Misfit]) -> Bool {
+pub spec fn helps(advice: Advice) -> Bool {
+  (every index in advice.unhelped {
+    not plan.fits(advice.map, advice.map.tasks[index], advice.steps)
+  })
+    and (advice.changes.is_empty() or any index, task in advice.map.tasks {
+      not plan.fits(advice.map, task, advice.steps) and not advice.unhelped.has(index)
+    })
+}
+
+// The same, if `misfits` are the tasks that didn't fit.
+spec fn improves(advice: Advice, misfits: [Misfit]) -> Bool {
   (every index in advice.unhelped {
     any misfit in misfits { misfit.task == index }
   })

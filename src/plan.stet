@@ -42,11 +42,7 @@ pub fn make(map: MemoryMap, steps: Int) -> Plan {
 
   // It gives up only if a task doesn't fit, and then names just those that don't.
   claim if fails NoPlan(no_plan) {
-    not no_plan.misfits.is_empty()
-      and (every misfit in no_plan.misfits { misfit.task < map.tasks.size })
-      and every index, task in map.tasks {
-        fits(map, task, steps) != no_plan.misfits.any(misfit => misfit.task == index)
-      }
+    not no_plan.misfits.is_empty() and are_the_misfits(map, no_plan.misfits, steps)
   }
 
   var fitted = List<List<Window>>(), misfits = List<Misfit>()
@@ -66,6 +62,12 @@ pub fn make(map: MemoryMap, steps: Int) -> Plan {
 pub fn fits(map: MemoryMap, task: Task, steps: Int) -> Bool {
   _ = fit(map.ranges_of(task), map.smallest, steps) catch _ { return false }
   true
+}
+
+pub spec fn are_the_misfits(map: MemoryMap, misfits: [Misfit], steps: Int) -> Bool {
+  (every misfit in misfits { misfit.task < map.tasks.size }) and every index, task in map.tasks {
+    fits(map, task, steps) != misfits.any(misfit => misfit.task == index)
+  }
 }
 
 // Returns the fewest windows for one task's ranges, from the lowest priority to the highest.

@@ -1,8 +1,9 @@
 // What someone who follows a printed plan is told to do. This is only for claims, and calls none of
 // the code that prints a plan.
 import ./board { Settings, window_count }
-import ./memory_map { MemoryMap, Switch }
 import ./notation { number_in }
+import ./plan { Plan }
+import ./printing
 import ./switching { Write }
 
 // What a line says. Names are kept as they're spelled, so a task's has its colon.
@@ -18,6 +19,17 @@ pub spec fn statements_in(text: [u8]) -> [Statement] {
   text.line_list().flat_map(line => statement_of(line.word_list()))
 }
 
+// Text can be read a piece at a time.
+proof fn statements_join(first: [u8], second: [u8]) {
+  about statements_in(first + second)
+
+  require printing.has_whole_lines(first)
+
+  claim statements_in(first + second) == statements_in(first) + statements_in(second)
+
+  printing.lines_join(first, second)
+}
+
 // A blank line says nothing, and nor does the closing one. A heading's count is left out, and so
 // are the columns that explain CONTROL.
 pub spec fn statement_of(words: [[u8]]) -> [Statement] {
@@ -31,6 +43,26 @@ pub spec fn statement_of(words: [[u8]]) -> [Statement] {
 }
 
 // The rest of this file is what a plan's text has to say.
+
+// Each task's registers, and then each switch's writes.
+pub spec fn for_plan(accepted: Plan) -> [Statement] {
+  for_tasks(accepted, accepted.map.tasks.size) + for_switches(accepted, accepted.map.switches.size)
+}
+
+pub spec fn for_tasks(accepted: Plan, count: Int) -> [Statement] {
+  if count <= 0 or count > accepted.map.tasks.size { return [] }
+  for_tasks(accepted, count - 1)
+    + for_task(accepted.map.tasks[count - 1].name, accepted.settings[count - 1])
+}
+
+pub spec fn for_switches(accepted: Plan, count: Int) -> [Statement] {
+  if count <= 0 or count > accepted.map.switches.size { return [] }
+  (from, to) = (accepted.map.switches[count - 1].from, accepted.map.switches[count - 1].to)
+  if max(from, to) >= accepted.map.tasks.size { return [] }
+  writes = switching.writes_between(accepted.settings[from], accepted.settings[to])
+  for_switches(accepted, count - 1)
+    + for_switch(accepted.map.tasks[from].name, accepted.map.tasks[to].name, writes)
+}
 
 pub spec fn for_task(name: [u8], settings: Settings) -> [Statement] {
   [:task(name + ":"), :columns("BASE", "TARGET", "CONTROL")] + for_windows(settings, window_count)

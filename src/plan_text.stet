@@ -120,7 +120,7 @@ table register_name(register: Register) -> Str {
 }
 
 pub fn closing_text(boundaries: Int) -> Text {
-  claim statements_in(result) == []
+  claim has_whole_lines(result) and statements_in(result) == []
 
   count = boundaries.with_noun("boundary", "boundaries")
   var line = Line(), text = ""

@@ -6,6 +6,8 @@ import ./notation { hex, size_text }
 import ./plan { Misfit, Reason }
 
 pub fn refusal_text(map: MemoryMap, misfits: [Misfit]) -> Text {
+  claim result.starts_with("No plan was found.\n")
+
   var text = "No plan was found.\n\n"
   for misfit in misfits {
     task = map.tasks[misfit.task]

@@ -15,6 +15,7 @@ pub fn value_in(window: Window, register: Register) -> u32 {
 
 pub fn writes_between(from: Settings, to: Settings) -> List<Write> {
   claim turns_into(from, result, to)
+  claim never panics
 
   // No write is wasted on a register that already has the value.
   claim every write in result {
@@ -23,6 +24,7 @@ pub fn writes_between(from: Settings, to: Settings) -> List<Write> {
 
   var writes = List<Write>()
   for number in 0..window_count {
+    invariant writes.size <= 3 * number
     invariant every other in 0..window_count {
       window_after(from[other], other, writes)
         == if other < number { to[other] } else { from[other] }
