@@ -55,9 +55,10 @@ pub fn verify(windows: [Window], ranges: [Range], smallest: Level) -> Int {
 
   var checked_to: Edge = 0, boundaries = 0
   for index, range in ranges {
-    // The ranges so far are right, and so are the gaps before them.
     invariant checked_to == if index == 0 { 0 } else { ranges[index - 1].end }
     invariant 0 <= boundaries <= checked_to
+
+    // The ranges so far are right, and so are the gaps before them.
     invariant gives_all(windows, ranges[..index])
     invariant every address in 0..checked_to {
       is_requested(ranges, address) or board.translate(windows, address) is none

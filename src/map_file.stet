@@ -180,11 +180,6 @@ fn all_switches(task_count: Size) -> List<Switch> {
 
   var switches = List<Switch>()
   for from in 0..task_count {
-    invariant every switch: Switch {
-      switches.has(switch)
-        == (switch.from != switch.to and switch.from < from and switch.to < task_count)
-    }
-
     for to in 0..task_count {
       invariant every switch: Switch {
         switches.has(switch)

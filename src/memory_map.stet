@@ -51,7 +51,6 @@ pub proof fn apart_if_in_order(sorted: [Range], ranges: [Range]) {
   claim are_apart(ranges)
 
   order_is_total(sorted)
-  permutation_all_pairs(sorted, ranges, (a, b) => a.end <= b.start or b.end <= a.start)
 }
 
 pub data Task { name: Name, ranges: List<Range> }

@@ -26,8 +26,6 @@ proof fn statements_join(first: [u8], second: [u8]) {
   require printing.has_whole_lines(first)
 
   claim statements_in(first + second) == statements_in(first) + statements_in(second)
-
-  printing.lines_join(first, second)
 }
 
 // A blank line says nothing, and nor does the closing one. A heading's count is left out, and so

@@ -24,7 +24,6 @@ pub fn writes_between(from: Settings, to: Settings) -> List<Write> {
 
   var writes = List<Write>()
   for number in 0..window_count {
-    invariant writes.size <= 3 * number
     invariant every other in 0..window_count {
       window_after(from[other], other, writes)
         == if other < number { to[other] } else { from[other] }
