@@ -15,6 +15,11 @@ test "$(grep -c '^task ' out)" = 300
 test "$(grep -c '^switch ' out)" = 89700
 tail -n 1 out | grep -q '^Checked at'
 
+# A plan that's lost long before its end isn't reported as printed.
+code=0
+"$PROGRAM" tasks.map > /dev/full 2> err || code=$?
+test "$code" = 3
+
 # A million ranges that touch, and so fit in one window.
 awk 'BEGIN { print "task t"; for (i = 0; i < 1048576; i++) printf "r %d 24 rw-\n", 24 * i }' > touching.map
 "$PROGRAM" touching.map > out
@@ -40,9 +45,24 @@ scattered() {
 scattered 100000
 grep -q '^No padding was found' out
 
-# Putting the suggested lines in the map gives it a plan.
+# Puts the lines that were suggested in the map, which has to give it a plan.
+expect_padding_to_help() {
+  awk 'NR == FNR { if ($7 == "#") padded[$9 + 0] = $0; next } { print FNR in padded ? padded[FNR] : $0 }' \
+    out "$1" > padded.map
+  "$PROGRAM" padded.map > out
+  tail -n 1 out | grep -q '^Checked at'
+}
+
 scattered 1000
-awk 'NR == FNR { if ($7 == "#") padded[$9 + 0] = $0; next } { print FNR in padded ? padded[FNR] : $0 }' \
-  out scattered.map > padded.map
-"$PROGRAM" padded.map > out
-tail -n 1 out | grep -q '^Checked at'
+expect_padding_to_help scattered.map
+
+# 2,000 tasks that all need padding, which takes each one's memory right up to the next one's.
+awk 'BEGIN {
+  for (i = 0; i < 2000; i++) printf "task t%d\nbuffer 0 1000 rw- -> %dK\n", i, i
+  print "switch t0 -> t1"
+}' > ragged.map
+code=0
+"$PROGRAM" ragged.map > out || code=$?
+test "$code" = 1
+grep -q '^With 48,000 bytes of padding, every task would fit' out
+expect_padding_to_help ragged.map
