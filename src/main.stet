@@ -37,7 +37,7 @@ Options is cli.Cli { map as "MAP", steps as "--steps N" }
 fn main() -> u8 {
   // Apart from help with the options, all of the output and the exit code are `run`'s.
   claim every run(_) returned code { result == code }
-  claim run.calls.size <= 1
+  claim run.calls.size == if cli.report called { 0 } else { 1 }
   claim never uses Stdout except [run, cli.read, cli.report]
 
   options = cli.read<Options>("memplan") catch e { return cli.report(e) }
@@ -55,7 +55,8 @@ fn run(options: Options) -> u8 {
     }
   }
 
-  // Registers are only printed if every task has them.
+  // Registers are printed if every task has them, and only then.
+  claim result == 0 or print_plan failed _ or not plan.make returned _
   claim before print_plan(_) { plan.make returned _ }
 
   input = read_input(options.map) catch e { return complain(:bad_input, "{e}") }

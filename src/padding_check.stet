@@ -25,7 +25,7 @@ pub type Advice {
   claim is_pasted(@map, @changes, @padded)
   // Each change pads one of the map's ranges.
   claim every line, change in @changes {
-    line == change.range.line and @map.all_ranges().has(change.range) and only_grows(change)
+    line == change.range.line and @map.all_ranges().has(change.range) and is_padding(change)
   }
   // Padding never takes memory or addresses that another range uses.
   claim every _, change in @changes { takes_only_spare_memory(@map, @changes, change) }
@@ -76,7 +76,7 @@ fn verify_changes(map: MemoryMap, changes: Changes) {
     every line, change in changes {
       line == change.range.line
         and map.all_ranges().has(change.range)
-        and only_grows(change)
+        and is_padding(change)
         and takes_only_spare_memory(map, changes, change)
     }
   }
@@ -99,9 +99,9 @@ fn verify_changes(map: MemoryMap, changes: Changes) {
   }
 }
 
-// The range keeps its name, its permissions and each address's destination, and gains addresses. A
-// guard is never padded.
 fn only_grows(change: Change) -> Bool {
+  claim if result { is_padding(change) }
+
   (range, padded) = (change.range, change.padded)
   padded.name == range.name
     and padded.line == range.line
@@ -164,6 +164,19 @@ spec fn are_pasted(ranges: [Range], changes: Changes, padded: [Range]) -> Bool {
 
 spec fn as_changed(changes: Changes, range: Range) -> Range {
   if changes.has(range.line) { changes[range.line].padded } else { range }
+}
+
+// The range keeps its name, its permissions and each address's destination, and gains addresses. A
+// guard is never padded.
+spec fn is_padding(change: Change) -> Bool {
+  (range, padded) = (change.range, change.padded)
+  (padded.name, padded.line, padded.permissions) == (range.name, range.line, range.permissions)
+    and range.permissions != board.Permissions {}
+    and padded != range
+    and every address in range.start..range.end {
+      padded.start <= address < padded.end
+        and padded.target + (address - padded.start) == range.target + (address - range.start)
+    }
 }
 
 // No byte that the change gains belongs to any range in any task, or to that range's padding,
