@@ -1,13 +1,14 @@
 # Notes
 
 ## Open questions about the spec
-SPEC.md has no data sheet for the board, so these are assumptions. Check them against the hardware.
+SPEC.md has no data sheet for the board, so all but the last of these are assumptions about it. Check them against the hardware.
 
 - **How does a window relocate?** We assume that it replaces an address's upper bits, so both its base and its target have to be multiples of its size. A plan that obeys this also works on a board that adds an offset.
 - **What are the size limits?** We assume 32-bit addresses, and windows from 256 bytes to 4G. A map can give another smallest size. Every window has eight slices, however small it is.
 - **Which window wins?** We assume the one with the highest number. A slice that's off lets the address through to the windows below it, a window with no permissions blocks it, and an address that no window takes faults.
 - **What are the registers?** We assume three for each window, laid out as README.md says.
 - **What runs during a task switch?** We assume that the code that makes the writes bypasses the windows, and that no task runs until it has made them all. Partway through, the registers may give access that neither task has.
+- **What does "another range uses" mean in rule 6?** We take addresses to belong to a task, so padding may take addresses that only another task uses, but not its memory. Two ranges with exactly the same memory count as one buffer, so they may be given the same spare memory.
 
 ## Rules that must always hold
 1. Every address that I asked for goes to exactly the destination that I asked for, with exactly those permissions.
@@ -24,6 +25,7 @@ SPEC.md has no data sheet for the board, so these are assumptions. Check them ag
 - A task's need for windows is counted up to 64. Beyond that, it's reported as more than 8.
 - Finding the windows and finding padding each get the full `--steps`. If the steps run out while padding, the best so far is suggested.
 - Tasks are padded in the map's order, so an earlier one may take spare memory that a later one needed.
+- Padding that fails its check isn't printed. The reasons for having no plan still are, and the exit code is 4.
 - A shared range is only padded if every task that fitted still does.
 - A decimal number can't start with 0, since 08000000 is probably hexadecimal with its 0x left off.
 - Lines end in LF or CR LF. A comment that goes on after a lone CR is refused, since it may be hiding a range.

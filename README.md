@@ -13,7 +13,7 @@ With no file, it reads standard input. `--steps N` bounds the search for each ta
 | 1 | No plan was found |
 | 2 | The map or an option is wrong, or the map can't be read |
 | 3 | The output couldn't be written |
-| 4 | The search's answer failed its check, which is a bug |
+| 4 | A plan or some padding failed its check, which is a bug |
 
 ## The map
     smallest-window 256     # optional: a power of two, from 8 up
@@ -62,15 +62,34 @@ A window is a power of two in size, and sends the addresses from BASE to those f
 Padding is never applied for you. It's printed as lines to put in the map, with the tasks that would then fit. It stays out of the memory of every other range in the map, except one with exactly the same memory, which counts as the same buffer. It can't know about memory that the map leaves out, so list anything that has to stay out of reach as a `---` range. The padding is small, but may not be the least possible.
 
 ## What's proved
-Every plan is checked on every run, before any of it is printed, at the boundaries of its ranges and slices. It's proved that no plan can skip that check, and that passing it means, for all 2^32 addresses of each task:
+The proofs run from the bytes that are read to the bytes that are printed. They're about runs that end with exit code 0 or 1, and they take the board to be as NOTES.md assumes.
+
+**Reading.** A map that's accepted has all that its lines say, and nothing else. Each number and permission is what it spells, each range is in the section that it's written under, and no line is skipped unless it's blank or a comment. The tasks, the switches and the smallest window are those that were given, or the defaults. No task's ranges overlap.
+
+**The plan.** The search isn't proved. Its answer is checked on every run, before any of it is printed, at the boundaries of its ranges and slices. It's proved that no plan can skip that check, that the plan is for the map with nothing widened, and that the check passes if and only if, for all 2^32 addresses of each task:
 - Every address in a range goes to exactly its destination, with exactly its permissions.
 - Every other address faults.
 - Every window that's on obeys the size and alignment limits.
 
-It's also proved that the plan is for the map as it was read, with nothing widened, and that a switch's writes turn one task's registers into exactly the next one's, without writing a value that's already there.
+Those proofs read CONTROL's bits as the table above has them. It's also proved that a switch's writes turn one task's registers into exactly the next one's, without writing a value that's already there.
+
+**Printing.** With exit code 0, the output reads back as each task's name and 24 registers, and then each switch's tasks and writes, with none wrong, missing or added. With exit code 1, it begins "No plan was found", and the code that prints a plan isn't run.
+
+**Padding.** Its search isn't proved either, and its answer too is checked on every run. It's proved that no suggestion can skip that check, that each printed line reads as the padded range and names the line to replace, and that once all of those lines are replaced:
+- Each padded range keeps its name, its permissions, its addresses and their destinations. No `---` range is padded.
+- No padding takes the memory of another range in any task, or of that range's padding, unless the two had exactly the same memory.
+- No task's ranges overlap, counting the shared ones.
+- With the same `--steps`, the search finds windows for every task but those that are named.
+- Every task that fitted still does, and at least one that didn't now does. That's for the lines together, and doesn't say that each is needed.
+
+Claims about whether a task fits assume that its search returns, and doesn't panic.
 
 ## What's only tested
-- **Reading the map, printing the plan, and the positions of CONTROL's bits.** A separate model of the board loads the printed registers, follows the printed switches, and compares what each task can reach.
-- **That a plan is found if one exists, with the fewest windows,** unless the steps run out. The search is compared with trying every sequence of windows on tiny maps, and has to match random sets of up to eight windows at full size.
+- **That a valid map is accepted,** and the messages for one that isn't. Generated maps are written in each style and read back.
+- **That a plan is found if one exists, with the fewest windows,** unless the steps run out, and that the search's answer passes its check. The search is compared with trying every sequence of windows on tiny maps, and has to match random sets of up to eight windows at full size.
 - **That switches take few writes.** Windows are chosen for each task alone and then numbered to suit its neighbors, so the total may not be the least possible.
-- **That padding helps, and keeps clear of other ranges.** Generated maps are padded as suggested and planned again.
+- **That padding is found, is small, and passes its check.** The printed lines are put in generated maps, which are then planned again.
+- **The words that only explain:** the counts of windows, writes, boundaries and bytes, the size, access and slices columns, the reasons that a task doesn't fit, and the amounts in a padded line's comment.
+- **The options, opening the input, and exit codes 2 and 3.**
+
+A separate model of the board also loads the printed registers, follows the printed switches, and compares what each task can reach. Nothing has been tried on a real board.
