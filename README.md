@@ -62,7 +62,7 @@ A window is a power of two in size, and sends the addresses from BASE to those f
 Padding is never applied for you. It's printed as lines to put in the map, with the tasks that would then fit. It stays out of the memory of every other range in the map, except one with exactly the same memory, which counts as the same buffer. It can't know about memory that the map leaves out, so list anything that has to stay out of reach as a `---` range. The padding is small, but may not be the least possible.
 
 ## What's proved
-The proofs run from the bytes that are read to the bytes that are printed. They're about runs that end with exit code 0 or 1, and they take the board to be as NOTES.md assumes.
+The proofs run from the bytes that are read to the bytes that are printed. They're about runs that read a map and end with exit code 0 or 1, and they take the board to be as NOTES.md assumes.
 
 **Reading.** A map that's accepted has all that its lines say, and nothing else. Each number and permission is what it spells, each range is in the section that it's written under, and no line is skipped unless it's blank or a comment. The tasks, the switches and the smallest window are those that were given, or the defaults. No task's ranges overlap.
 
