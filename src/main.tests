@@ -56,6 +56,23 @@ test "a switch lists the writes that it needs" with scenarios {
   })
 }
 
+// 0x20003200 is a multiple of 512 and not of 4K, so the window can only have it while it's small.
+test "a window shrinks before it's moved, and is moved before it grows" with scenarios {
+  input = """
+    task big
+      stack 0x3000_0000 4K  rw- -> 0x2000_2000
+    task small
+      stack 0x3000_0000 512 rw- -> 0x2000_3200
+    """
+  with_tool(() => {
+    stdout = run_command("", input: input).stdout
+    expect paragraph(stdout, "switch big -> small:")
+      == ["  W0.CONTROL = 0x00080031", "  W0.TARGET = 0x20003200"]
+    expect paragraph(stdout, "switch small -> big:")
+      == ["  W0.TARGET = 0x20002000", "  W0.CONTROL = 0x000b0031"]
+  })
+}
+
 fn register_value(word: Str) -> u32 {
   u32(word[2..].parse_digits(16) else panic("not hex: {word}"))
 }
