@@ -2,7 +2,7 @@
 import random
 import server/scenarios { CommandResult, run_command, start_command }
 import ./board { Window }
-import ./model { on_the_board, ranges_given_by, requested }
+import ./model { can_load, on_the_board, ranges_given_by, requested }
 import ./samples { crowded_map, crowded_windows, map_lines }
 
 const one_task = """
@@ -96,6 +96,8 @@ fn make_printed_writes(stdout: Str, from: Int, to: Int, edit windows: List<Windo
       "CONTROL" => window.control = register_value(value)
       else => panic("not a register: {line}")
     }
+
+    if not can_load(window) { panic("the board can't load the window after {line}") }
   }
 }
 

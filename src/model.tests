@@ -8,6 +8,10 @@ pub type Outcome = (Int, Int)?
 
 pub fn level_of(window: Window) -> Int { Int((window.control >> 16) & 31) + 1 }
 
+pub fn can_load(window: Window) -> Bool {
+  window.control & 1 == 0 or Int(window.base | window.target) % (1 << level_of(window)) == 0
+}
+
 pub fn on_the_board(windows: [Window], address: Int) -> Outcome {
   for window in reverse windows {
     if window.control & 1 == 0 { continue }

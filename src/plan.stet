@@ -21,6 +21,7 @@ pub type Plan {
 
 pub fn Plan.writes_at(self, switch: Switch) -> List<Write> {
   claim switching.turns_into(@settings[switch.from], result, @settings[switch.to])
+  claim switching.stay_legal(@settings[switch.from], result, @map.smallest)
 
   switching.writes_between(@settings[switch.from], @settings[switch.to])
 }

@@ -1,5 +1,5 @@
 // The register writes that turn one task's settings into another's.
-import ./board { Settings, Window, window_count }
+import ./board { Level, Settings, Window, window_count }
 
 pub type Register = base | target | control
 
@@ -16,6 +16,11 @@ pub fn value_in(window: Window, register: Register) -> u32 {
 pub fn writes_between(from: Settings, to: Settings) -> List<Write> {
   claim turns_into(from, result, to)
   claim never panics
+
+  // If the board can load both tasks' windows, it can load those that each write leaves.
+  claim every smallest: Level {
+    if are_legal(from, smallest) and are_legal(to, smallest) { stay_legal(from, result, smallest) }
+  }
 
   // No write is wasted on a register that already has the value.
   claim every write in result {
@@ -48,6 +53,19 @@ pub fn writes_between(from: Settings, to: Settings) -> List<Write> {
 
 pub spec fn turns_into(from: Settings, writes: [Write], to: Settings) -> Bool {
   every number in 0..window_count { window_after(from[number], number, writes) == to[number] }
+}
+
+spec fn are_legal(settings: Settings, smallest: Level) -> Bool {
+  every window in settings { board.obeys_limits(window, smallest) }
+}
+
+// Every window obeys the limits after each of the writes, and not only after the last.
+pub spec fn stay_legal(from: Settings, writes: [Write], smallest: Level) -> Bool {
+  every count in 0..=writes.size {
+    every number in 0..window_count {
+      board.obeys_limits(window_after(from[number], number, writes[..count]), smallest)
+    }
+  }
 }
 
 // What the registers of the window with this number hold once the writes have been made in order.
