@@ -13,7 +13,7 @@ SPEC.md has no data sheet for the board, so all but the last of these are assump
 ## Rules that must always hold
 1. Every address that I asked for goes to exactly the destination that I asked for, with exactly those permissions.
 2. A task can't reach any address that I didn't ask for.
-3. The board can load every window: its size is a power of two within the limits, and its base and target are aligned to that size.
+3. The board can load every window: its size is a power of two within the limits, and its base and target are aligned to that size. That holds after each write of a switch, too.
 4. After a switch's writes, the registers are exactly the next task's, with nothing left from the task before.
 5. If no plan is found, I'm told so and get no register settings. My ranges are never widened for me.
 6. Padding that's suggested really helps, and never takes addresses or memory that another range uses.

@@ -47,7 +47,7 @@ For that map, the output has these lines among others:
       W2.CONTROL = 0x000bc031
       W3.CONTROL = 0x00090031
 
-Load all 24 registers for the first task, even those of windows that are off, since a later switch may only turn one on. After that, make each switch's writes.
+Load all 24 registers for the first task, even those of windows that are off, since a later switch may only turn one on. After that, make each switch's writes in the order that they're printed, which keeps every window aligned. Partway through, the windows may give access that neither task has, so the code that makes the writes has to bypass them.
 
 A window is a power of two in size, and sends the addresses from BASE to those from TARGET. Both are multiples of its size. Of the windows that have an address in a slice that's on, the one with the highest number decides, and if there's none, the address faults. **The spec has no data sheet, so NOTES.md lists what's assumed about the board.**
 
@@ -71,7 +71,7 @@ The proofs run from the bytes that are read to the bytes that are printed. They'
 - Every other address faults.
 - Every window that's on obeys the size and alignment limits.
 
-Those proofs read CONTROL's bits as the table above has them. It's also proved that a switch's writes turn one task's registers into exactly the next one's, without writing a value that's already there.
+Those proofs read CONTROL's bits as the table above has them. It's also proved that a switch's writes turn one task's registers into exactly the next one's, without writing a value that's already there, and that every window obeys the limits after each write.
 
 **Printing.** With exit code 0, the output reads back as each task's name and 24 registers, and then each switch's tasks and writes, with none wrong, missing or added. With exit code 1, it begins "No plan was found", and the code that prints a plan isn't run.
 

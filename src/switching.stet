@@ -34,7 +34,24 @@ pub fn writes_between(from: Settings, to: Settings) -> List<Write> {
         == if other < number { to[other] } else { from[other] }
     }
 
+    invariant every smallest: Level {
+      if are_legal(from, smallest) and are_legal(to, smallest) {
+        stay_legal(from, writes, smallest)
+      }
+    }
+
     (before, after) = (from[number], to[number])
+    proof suits_smaller(before, after)
+    proof suits_smaller(after, before)
+
+    // A base or a target that suits a large window suits a small one too, so they're written while
+    // the window is at its smaller size, or off.
+    has_new_control = before.control != after.control
+    is_control_first = alignment(after) < alignment(before)
+    if has_new_control and is_control_first {
+      writes.push(Write { window: number, register: :control, value: after.control })
+    }
+
     if before.base != after.base {
       writes.push(Write { window: number, register: :base, value: after.base })
     }
@@ -43,12 +60,17 @@ pub fn writes_between(from: Settings, to: Settings) -> List<Write> {
       writes.push(Write { window: number, register: :target, value: after.target })
     }
 
-    if before.control != after.control {
+    if has_new_control and not is_control_first {
       writes.push(Write { window: number, register: :control, value: after.control })
     }
   }
 
   writes
+}
+
+// What the window's base and target have to be multiples of.
+fn alignment(window: Window) -> Int {
+  if window.is_on() { window.size() } else { 1 }
 }
 
 pub spec fn turns_into(from: Settings, writes: [Write], to: Settings) -> Bool {
@@ -61,10 +83,16 @@ spec fn are_legal(settings: Settings, smallest: Level) -> Bool {
 
 // Every window obeys the limits after each of the writes, and not only after the last.
 pub spec fn stay_legal(from: Settings, writes: [Write], smallest: Level) -> Bool {
-  every count in 0..=writes.size {
-    every number in 0..window_count {
-      board.obeys_limits(window_after(from[number], number, writes[..count]), smallest)
-    }
+  if writes.size == 0 { return true }
+  stay_legal(from, writes[..writes.size - 1], smallest) and every number in 0..window_count {
+    board.obeys_limits(window_after(from[number], number, writes), smallest)
+  }
+}
+
+proof fn suits_smaller(small: Window, large: Window) {
+  claim if small.is_on() and small.size() <= large.size() {
+    (Int(large.base) % large.size() != 0 or Int(large.base) % small.size() == 0)
+      and (Int(large.target) % large.size() != 0 or Int(large.target) % small.size() == 0)
   }
 }
 
