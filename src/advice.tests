@@ -50,6 +50,13 @@ test "a task's own range is padded if another task leaves a shared one no room" 
   expect advice_for(first + second) == ([(4, 0, 256)], [])
 }
 
+// Each task needs nine windows. Task a alone would have y padded, but only x can help task b.
+test "a task's own range isn't padded if a later task's shared padding makes it fit anyway" {
+  first = "shared\nx 1M 0xff00 r--\ntask a\ny 2M 0xffe0 rw-\n{fillers(5)}"
+  expect advice_for(first) == ([(4, 0, 32)], [])
+  expect advice_for("{first}task b\n{fillers(7)}") == ([(2, 0, 256)], [])
+}
+
 // Task a needs nine windows, one of them just to block the 32 bytes after x. The guard stops y from
 // growing into those, so the least padding is for x to. Any other task then needs two windows for
 // x. The next best is 256 bytes after v.
