@@ -225,7 +225,7 @@ fn printed_misfits(stdout: Str) -> List<Text> {
   stdout.lines().filter_map(line => line.strip_prefix("task ").map(rest => "{rest.cut(':').0}"))
 }
 
-test "once the printed lines are put in the map, the tasks fit as was said" (seed: u32)
+test "with the printed lines in the map, the tasks fit as was said, and need each" (seed: u32)
     with scenarios {
   var rng = random.new(seed)
   input = crowded_map(edit rng)
@@ -245,6 +245,13 @@ test "once the printed lines are put in the map, the tasks fit as was said" (see
     second = run_command("--steps 200000", input: lines.join("\n"))
     expect printed_misfits(second.stdout) == unhelped
     expect second.exit_code == if unhelped.is_empty() { 0 } else { 1 }
+    for index, original in input.lines() {
+      if lines[index] == original { continue }
+      var without = copy lines
+      without[index] = original
+      third = run_command("--steps 200000", input: without.join("\n"))
+      expect printed_misfits(third.stdout).any(name => not unhelped.has(name))
+    }
   })
 }
 

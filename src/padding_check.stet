@@ -35,6 +35,8 @@ pub type Advice {
   claim every index, task in @padded.tasks {
     @unhelped.has(index) != plan.fits(@padded, task, @steps)
   }
+  // No change could be left out, since a task that fits with it wouldn't without it.
+  claim every _, change in @changes { is_needed(@padded, change, @steps) }
 
 // Why padding was refused, which would be a bug in the search for it.
 pub type Fault =
@@ -43,6 +45,7 @@ pub type Fault =
   | takes_addresses(task: Text)
   | breaks(task: Text)
   | helps_no_task
+  | needless(line: Int)
 
 // `misfits` are the tasks that don't fit as the map is.
 pub fn accept(map: MemoryMap, changes: Changes, misfits: [Misfit], steps: Int) -> Advice {
@@ -68,7 +71,46 @@ pub fn accept(map: MemoryMap, changes: Changes, misfits: [Misfit], steps: Int) -
     fail Fault.helps_no_task
   }
 
+  verify_needed(padded, changes, steps)
   Advice { map, changes, padded, steps, unhelped }
+}
+
+fn verify_needed(padded: MemoryMap, changes: Changes, steps: Int) {
+  claim if succeeds {
+    every _, change in changes { is_needed(padded, change, steps) }
+  }
+
+  var needed = Set<Int>()
+  for task in padded.tasks {
+    invariant every line in needed {
+      changes.has(line) and is_needed(padded, changes[line], steps)
+    }
+
+    ranges = padded.ranges_of(task)
+    undecided = ranges.filter(range => changes.has(range.line) and not needed.has(range.line))
+    if undecided.is_empty() or not plan.fits(padded, task, steps) { continue }
+    for range in undecided {
+      invariant every line in needed {
+        changes.has(line) and is_needed(padded, changes[line], steps)
+      }
+
+      without = undone(ranges, changes[range.line])
+      if not plan.ranges_fit(without, padded.smallest, steps) { needed.add(range.line) }
+    }
+  }
+
+  for line, _ in changes {
+    if not needed.has(line) { fail Fault.needless(line) }
+  }
+}
+
+// The ranges as they'd be if one line were left as it was.
+fn undone(ranges: [Range], change: Change) -> List<Range> {
+  claim result.size == ranges.size and every index, range in ranges {
+    result[index] == if range.line == change.range.line { change.range } else { range }
+  }
+
+  ranges.map(range => if range.line == change.range.line { change.range } else { range })
 }
 
 fn verify_changes(map: MemoryMap, changes: Changes) {
@@ -201,6 +243,13 @@ spec fn takes_nothing_of(change: Change, other: Range) -> Bool {
 
 spec fn reaches(range: Range, byte: Int) -> Bool {
   range.target <= byte < range.target + (range.end - range.start)
+}
+
+spec fn is_needed(padded: MemoryMap, change: Change, steps: Int) -> Bool {
+  any task in padded.tasks {
+    plan.fits(padded, task, steps)
+      and not plan.ranges_fit(undone(padded.ranges_of(task), change), padded.smallest, steps)
+  }
 }
 
 // No task stops fitting, and if there's any change, at least one starts to.

@@ -61,6 +61,19 @@ test "padding has to help a task, and can't stop one from fitting" {
   before = "task a\nx 0 1000 r--\ntask b\ny 1M 1K r--"
   expect verdict(before, before) == [0]
   expect verdict(before, "\nx 0 1001 r--\n\ny 1M 1K r--") fails :helps_no_task
-  expect verdict(before, "\nx 0 1K r--\n\ny 1M 2K r--") == []
+  expect verdict(before, "\nx 0 1K r--\n\ny 1M 1K r--") == []
   expect verdict(before, "\nx 0 1K r--\n\ny 1M 1025 r--") fails :breaks("b")
+}
+
+test "each line has to be needed by a task that then fits" {
+  before = "task a\nx 0 1000 r--\ntask b\ny 1M 1K r--"
+  expect verdict(before, "\nx 0 1K r--\n\ny 1M 2K r--") fails :needless(4)
+
+  // Task b doesn't fit either way.
+  ragged = "task a\nx 0 1000 r--\ntask b\ny 1M 1000 r--"
+  expect verdict(ragged, "\nx 0 1K r--\n\ny 1M 1001 r--") fails :needless(4)
+
+  // Only the second task needs the gap after x to be closed.
+  shared = "shared\nx 0 0xffe0 r--\ntask a\ntask b\ny 1M 7K r-- -> 1025K"
+  expect verdict(shared, shared.replace("0xffe0", "64K")) == []
 }

@@ -61,7 +61,12 @@ pub fn make(map: MemoryMap, steps: Int) -> Plan {
 }
 
 pub fn fits(map: MemoryMap, task: Task, steps: Int) -> Bool {
-  _ = fit(map.ranges_of(task), map.smallest, steps) catch _ { return false }
+  ranges_fit(map.ranges_of(task), map.smallest, steps)
+}
+
+// The ranges have to be in order of address.
+pub fn ranges_fit(ranges: [Range], smallest: Level, steps: Int) -> Bool {
+  _ = fit(ranges, smallest, steps) catch _ { return false }
   true
 }
 
