@@ -16,7 +16,7 @@ SPEC.md has no data sheet for the board, so all but the last of these are assump
 3. The board can load every window: its size is a power of two within the limits, and its base and target are aligned to that size. That holds after each write of a switch, too.
 4. After a switch's writes, the registers are exactly the next task's, with nothing left from the task before.
 5. If no plan is found, I'm told so and get no register settings. My ranges are never widened for me.
-6. Padding that's suggested really helps, and never takes addresses or memory that another range uses.
+6. Padding that's suggested really helps, with no line that could be left out, and never takes addresses or memory that another range uses.
 
 ## Other rules
 - If any task doesn't fit, no registers are printed, even for the tasks that do.

@@ -59,7 +59,7 @@ A window is a power of two in size, and sends the addresses from BASE to those f
 | 16 to 20 | n, for a size of 2^(n+1) bytes |
 
 ## Padding
-Padding is never applied for you. It's printed as lines to put in the map, with the tasks that would then fit. It stays out of the memory of every other range in the map, except one with exactly the same memory, which counts as the same buffer. It can't know about memory that the map leaves out, so list anything that has to stay out of reach as a `---` range. The padding is small, but may not be the least possible.
+Padding is never applied for you. It's printed as lines to put in the map, with the tasks that would then fit. It stays out of the memory of every other range in the map, except one with exactly the same memory, which counts as the same buffer. It can't know about memory that the map leaves out, so list anything that has to stay out of reach as a `---` range. Every line is needed, and the padding is small, but it may not be the least possible.
 
 ## What's proved
 The proofs run from the bytes that are read to the bytes that are printed. They're about runs that read a map and end with exit code 0 or 1, and they take the board to be as NOTES.md assumes.
@@ -80,7 +80,8 @@ Those proofs read CONTROL's bits as the table above has them. It's also proved t
 - No padding takes the memory of another range in any task, or of that range's padding, unless the two had exactly the same memory.
 - No task's ranges overlap, counting the shared ones.
 - With the same `--steps`, the search finds windows for every task but those that are named.
-- Every task that fitted still does, and at least one that didn't now does. That's for the lines together, and doesn't say that each is needed.
+- Every task that fitted still does, and at least one that didn't now does.
+- Each line is needed: if it alone were left as it was, a task that fits would stop fitting. A line may still pad more than it has to.
 
 Claims about whether a task fits assume that its search returns, and doesn't panic.
 

@@ -35,6 +35,7 @@ fn propose(map: MemoryMap, misfits: [Misfit], steps: Int) -> padding_check.Chang
       or adviser.pad(misfit.task, may_pad_shared: false)
   }
 
+  adviser.drop_needless()
   to_pad = map.all_ranges().filter(range => adviser.margins.of(range).bytes() > 0)
   Map.of(to_pad.sorted_by(range => range.line), range => {
     (range.line, Change { range, padded: room.padded(range, adviser.margins.of(range)) })
@@ -82,6 +83,35 @@ fn Adviser.pad(edit self, task: Size, may_pad_shared: Bool) -> Bool {
   true
 }
 
+// Padding a shared range for one task may do for an earlier one too, which then doesn't need all of
+// its own. A search that ran out of steps may also have left margins that do nothing.
+fn Adviser.drop_needless(edit self) {
+  if @margins.by_line.is_empty() { return }
+
+  // It may also have helped a task that was given up on, which shouldn't lose that.
+  every_task = List<Size>.filled_by(@fits.size, task => task)
+  for task in every_task { @fits[task] = @fits[task] or @would_fit(task, @margins) }
+
+  // A margin may only have been needed to suit one that's dropped after it.
+  loop {
+    count = @margins.by_line.size
+    for range in @map.shared { @drop_unless_needed(range, every_task) }
+    for position, task in @map.tasks {
+      for range in task.ranges { @drop_unless_needed(range, [position]) }
+    }
+
+    if @margins.by_line.size == count { return }
+  }
+}
+
+// `users` are the tasks that have the range.
+fn Adviser.drop_unless_needed(edit self, range: Range, users: [Size]) {
+  margin = @margins.by_line.swap_remove(range.line) else return
+  if users.any(task => @fits[task] and not @would_fit(task, @margins)) {
+    @margins.by_line[range.line] = margin
+  }
+}
+
 // The room that the other tasks leave for one of this task's ranges.
 fn Adviser.room_for(self, range: Range, task: Size, is_shared: Bool) -> Margin {
   var most = room.in_address_space(range)
@@ -102,6 +132,5 @@ fn Adviser.room_for(self, range: Range, task: Size, is_shared: Bool) -> Margin {
 // Asks just what the planner would, if it were given the padded map.
 fn Adviser.would_fit(self, task: Size, margins: Margins) -> Bool {
   ranges = @map.ranges_of(@map.tasks[task]).map(range => room.padded(range, margins.of(range)))
-  _ = plan.fit(ranges, @map.smallest, @steps) catch _ { return false }
-  true
+  plan.ranges_fit(ranges, @map.smallest, @steps)
 }

@@ -57,6 +57,26 @@ test "a task's own range isn't padded if a later task's shared padding makes it 
   expect advice_for("{first}task b\n{fillers(7)}") == ([(2, 0, 256)], [])
 }
 
+// This map was generated. Line 8's padding is needed until a later line's has been dropped.
+test "padding is dropped even if it takes a second look to see that it isn't needed" {
+  text = """
+    shared
+      r  11520       96   r--
+      r  12512       480  --x  -> 274656
+      r  4294966624  672  --x
+      r  9824        96   rw-
+    task a
+      r  11616       768  r--
+      r  535904      768  r--  -> 11616
+      r  535808      96   rw-  -> 11520
+      r  2784        72   r--
+      r  3632        264  rw-
+      r  992         32   rw-
+    """
+  (changes, unhelped) = advice_for(text)
+  expect changes.map(change => change.0) == [2, 3, 4, 5, 7, 10, 11, 12] and unhelped == []
+}
+
 // Task a needs nine windows, one of them just to block the 32 bytes after x. The guard stops y from
 // growing into those, so the least padding is for x to. Any other task then needs two windows for
 // x. The next best is 256 bytes after v.
