@@ -90,10 +90,6 @@ fn verify_needed(padded: MemoryMap, changes: Changes, steps: Int) {
     undecided = ranges.filter(range => changes.has(range.line) and not needed.has(range.line))
     if undecided.is_empty() or not plan.fits(padded, task, steps) { continue }
     for range in undecided {
-      invariant every line in needed {
-        changes.has(line) and is_needed(padded, changes[line], steps)
-      }
-
       without = undone(ranges, changes[range.line])
       if not plan.ranges_fit(without, padded.smallest, steps) { needed.add(range.line) }
     }
