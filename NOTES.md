@@ -7,8 +7,8 @@ SPEC.md has no data sheet for the board, so all but the last of these are assump
 - **What are the size limits?** We assume 32-bit addresses, and windows from 256 bytes to 4G. A map can give another smallest size. Every window has eight slices, however small it is.
 - **Which window wins?** We assume the one with the highest number. A slice that's off lets the address through to the windows below it, a window with no permissions blocks it, and an address that no window takes faults.
 - **What are the registers?** We assume three for each window, laid out as README.md says.
-- **What runs during a task switch?** We assume that the code that makes the writes bypasses the windows, and that no task runs until it has made them all. Partway through, the registers may give access that neither task has.
-- **What does "another range uses" mean in rule 6?** We take addresses to belong to a task, so padding may take addresses that only another task uses, but not its memory. Two ranges with exactly the same memory count as one buffer, so they may be given the same spare memory.
+- **What runs during a task switch?** We assume that the code that makes the writes bypasses the windows, and that no task runs until it has made them all. Partway through, the registers may give access that neither task has: if a window goes from writable memory to read-only memory, that's writable between its TARGET and its CONTROL. The alternative is to turn a window off while it's moved, which takes up to two more writes.
+- **What does "another range uses" mean in rule 6?** We take addresses to belong to a task, so padding may take addresses that only another task uses, but not its memory. Two ranges with exactly the same memory count as one buffer, so they may be given the same spare memory, even if one task can write it and another can execute it. The alternative is to pad neither, which would leave no plan for a buffer with a ragged edge.
 
 ## Rules that must always hold
 1. Every address that I asked for goes to exactly the destination that I asked for, with exactly those permissions.
@@ -23,8 +23,8 @@ SPEC.md has no data sheet for the board, so all but the last of these are assump
 - Fewer windows come before fewer writes.
 - A range can only be relocated by a multiple of the smallest window. Padding can't mend that.
 - A task's need for windows is counted up to 64. Beyond that, it's reported as more than 8.
-- Finding the windows and finding padding each get the full `--steps`. If the steps run out while padding, the best so far is suggested.
-- Tasks are padded in the map's order, so an earlier one may take spare memory that a later one needed.
+- Finding a task's windows gets the full `--steps`, and so does each try at padding it: one with the shared ranges, and if that fails, one without. If the steps run out while padding, the best so far is suggested, and the output doesn't say that they ran out.
+- Tasks are padded in the map's order, so an earlier one may take spare memory that a later one needed. A task that couldn't be padded isn't tried again, so the padded map may get more suggestions.
 - Padding that fails its check isn't printed. The reasons for having no plan still are, and the exit code is 4.
 - A shared range is only padded if every task that fitted still does.
 - A decimal number can't start with 0, since 08000000 is probably hexadecimal with its 0x left off.

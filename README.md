@@ -30,7 +30,7 @@ With no file, it reads standard input. `--steps N` bounds the search for each ta
 
     switch idle -> radio    # if no switch is listed, any task may follow any other
 
-A range is `NAME START SIZE PERMISSIONS`, with `-> TARGET` if it's relocated. Numbers are decimal or start with `0x`, and may end in K, M or G. A task's ranges can't overlap, but ranges may go to the same memory. A range with the permissions `---` gives no access, and keeps padding out of its addresses and its memory.
+A range is `NAME START SIZE PERMISSIONS`, with `-> TARGET` if it's relocated. Numbers are decimal or start with `0x`, and may end in K, M or G. A task's ranges can't overlap, but ranges may go to the same memory. A range with the permissions `---` gives no access, and keeps padding out of its memory. It keeps only its own task's padding out of its addresses, unless it's shared.
 
 ## The plan
 For that map, the output has these lines among others:
@@ -73,7 +73,7 @@ The proofs run from the bytes that are read to the bytes that are printed. They'
 
 Those proofs read CONTROL's bits as the table above has them. It's also proved that a switch's writes turn one task's registers into exactly the next one's, without writing a value that's already there, and that every window obeys the limits after each write.
 
-**Printing.** With exit code 0, the output reads back as each task's name and 24 registers, and then each switch's tasks and writes, with none wrong, missing or added. With exit code 1, it begins "No plan was found", and the code that prints a plan isn't run.
+**Printing.** With exit code 0, the output reads back as each task's name and 24 registers, and then each switch's tasks and its writes in order, with none wrong, missing or added. With exit code 1, it begins "No plan was found", and the code that prints a plan isn't run.
 
 **Padding.** Its search isn't proved either, and its answer too is checked on every run. It's proved that no suggestion can skip that check, that each printed line reads as the padded range and names the line to replace, and that once all of those lines are replaced:
 - Each padded range keeps its name, its permissions, its addresses and their destinations. No `---` range is padded.
@@ -89,7 +89,7 @@ Claims about whether a task fits assume that its search returns, and doesn't pan
 - **That a valid map is accepted,** and the messages for one that isn't. Generated maps are written in each style and read back.
 - **That a plan is found if one exists, with the fewest windows,** unless the steps run out, and that the search's answer passes its check. The search is compared with trying every sequence of windows on tiny maps, and has to match random sets of up to eight windows at full size.
 - **That switches take few writes.** Windows are chosen for each task alone and then numbered to suit its neighbors, so the total may not be the least possible.
-- **That padding is found, is small, and passes its check.** The printed lines are put in generated maps, which are then planned again.
+- **That padding is found, is small, and passes its check.** "No padding was found" doesn't mean that there's none: a larger `--steps`, or another order of tasks, may find some. The printed lines are put in generated maps, which are then planned again.
 - **The words that only explain:** the counts of windows, writes, boundaries and bytes, the size, access and slices columns, the reasons that a task doesn't fit, and the amounts in a padded line's comment.
 - **The options, opening the input, and exit codes 2 and 3.**
 
