@@ -1,14 +1,9 @@
 # Notes
 
 ## Open questions about the spec
-SPEC.md has no data sheet for the board, so all but the last of these are assumptions about it. Check them against the hardware.
-
-- **How does a window relocate?** We assume that it replaces an address's upper bits, so both its base and its target have to be multiples of its size. A plan that obeys this also works on a board that adds an offset.
-- **What are the size limits?** We assume 32-bit addresses, and windows from 256 bytes to 4G. A map can give another smallest size. Every window has eight slices, however small it is.
-- **Which window wins?** We assume the one with the highest number. A slice that's off lets the address through to the windows below it, a window with no permissions blocks it, and an address that no window takes faults.
-- **What are the registers?** We assume three for each window, laid out as README.md says.
-- **What runs during a task switch?** We assume that the code that makes the writes bypasses the windows, and that no task runs until it has made them all. Partway through, the registers may give access that neither task has: if a window goes from writable memory to read-only memory, that's writable between its TARGET and its CONTROL. The alternative is to turn a window off while it's moved, which takes up to two more writes.
-- **What does "another range uses" mean in rule 6?** We take addresses to belong to a task, so padding may take addresses that only another task uses, but not its memory. Two ranges with exactly the same memory count as one buffer, so they may be given the same spare memory, even if one task can write it and another can execute it. The alternative is to pad neither, which would leave no plan for a buffer with a ragged edge.
+- **When does a pool fail?** We take it to fail only if its buffers can't all be given targets that a window could reach. If they can, but a task then needs too many windows, the task is named, and padding may be suggested.
+- **May the smaller range of a named buffer be padded?** We assume not, as rule 6 has it: it would gain bytes that the larger one uses. Only the largest ranges of a buffer grow.
+- **In the way by hand, does a buffer take up its own size, or the rounded one?** The planner tries both, so it does as well as either.
 
 ## Rules that must always hold
 1. Every address that I asked for goes to exactly the destination that I asked for, with exactly those permissions.
@@ -17,8 +12,27 @@ SPEC.md has no data sheet for the board, so all but the last of these are assump
 4. After a switch's writes, the registers are exactly the next task's, with nothing left from the task before.
 5. If no plan is found, I'm told so and get no register settings. My ranges are never widened for me.
 6. Padding that's suggested really helps, with no line that could be left out, and never takes addresses or memory that another range uses.
+7. A placed buffer stays inside its pool, and never shares a byte with another buffer or with a range whose target I fixed. All ranges of one named buffer get the same target.
+8. The targets that are printed are the ones that the registers use, and rules 1 to 6 hold with them. For rule 6, that's once the lines are in the map and everything is placed anew.
 
 ## Other rules
+The owner has decided these six:
+- **Relocation.** A window replaces an address's upper bits, so both its base and its target have to be multiples of its size.
+- **Sizes.** Addresses have 32 bits, and windows go from 256 bytes to 4G. A map can give another smallest size. Every window has eight slices, however small it is.
+- **Priority.** The window with the highest number wins. A slice that's off lets the address through to the windows below it, a window with no permissions blocks it, and an address that no window takes faults.
+- **Registers.** There are three for each window, laid out as README.md says.
+- **Task switches.** The code that makes the writes bypasses the windows, and no task runs until it has made them all. So partway through, the registers may give access that neither task has.
+- **"Another range uses", in rule 6.** Addresses belong to a task, so padding may take addresses that only another task uses, but not its memory. Two ranges with exactly the same memory count as one buffer, so they may be given the same spare memory, even if one task can write it and another can execute it.
+
+Pools:
+- The same map and options always give the same targets.
+- With the default steps, a map gets a plan whenever placing its buffers by hand would give one, with no more windows in total. README.md describes that way. Where memory is tight, windows are spent on looser alignment. Fifty tasks with four buffers each take seconds at most.
+- Pools, buffers and tasks have separate names, so one of each may be called the same.
+- Of two pools that clash, or two ranges that put one buffer in two pools, the later line is the one that's refused.
+- If the ranges of a named buffer start at addresses that no one target suits, the first of them is suited, and the tasks of the others are named.
+- Padding may take a range with a fixed target into a pool's free memory, if the buffers can still be placed.
+
+The rest:
 - If any task doesn't fit, no registers are printed, even for the tasks that do.
 - Fewer windows come before fewer writes.
 - A range can only be relocated by a multiple of the smallest window. Padding can't mend that.
@@ -29,5 +43,5 @@ SPEC.md has no data sheet for the board, so all but the last of these are assump
 - A shared range is only padded if every task that fitted still does.
 - A decimal number can't start with 0, since 08000000 is probably hexadecimal with its 0x left off.
 - Lines end in LF or CR LF. A comment that goes on after a lone CR is refused, since it may be hiding a range.
-- Names have only letters, digits, `_`, `-` and `.`. Tasks' names have to differ, and ranges' needn't.
+- Names have only letters, digits, `_`, `-` and `.`. Tasks' names have to differ, as do pools', and ranges' needn't.
 - A switch goes one way, and one that's listed twice is printed once.
