@@ -90,15 +90,17 @@ fn answer(map: MemoryMap, steps: Steps) -> u8 {
 fn print_plan(accepted: Plan) {
   claim if succeeds { has_printed(for_plan(accepted)) }
 
+  Stdout.write(plan_text.pools_text(accepted.map))
+  spec pools = plan_format.for_pools(accepted.map, accepted.map.pools.size)
   tasks = accepted.map.tasks
   for index, task in tasks {
-    invariant has_printed(for_tasks(accepted, index))
+    invariant has_printed(pools + for_tasks(accepted, index))
 
     Stdout.write(plan_text.task_text(task.name, accepted.settings[index]))
   }
 
   for index, switch in accepted.map.switches {
-    invariant has_printed(for_tasks(accepted, tasks.size) + for_switches(accepted, index))
+    invariant has_printed(pools + for_tasks(accepted, tasks.size) + for_switches(accepted, index))
 
     writes = accepted.writes_at(switch)
     Stdout.write(plan_text.switch_text(tasks[switch.from].name, tasks[switch.to].name, writes))

@@ -38,6 +38,13 @@ test "a plan, from a file or from standard input" with scenarios {
   })
 }
 
+test "a pool that isn't used has only its heading, and changes nothing else" with scenarios {
+  with_tool(() => {
+    expect run_command("", input: "pool ram 0x2000_0000 16K\n{one_task}").stdout
+      == "pool ram: 0 bytes placed, 12,288 free\n\n" + run_command("in").stdout
+  })
+}
+
 test "a switch lists the writes that it needs" with scenarios {
   input = """
     shared

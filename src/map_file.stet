@@ -3,7 +3,7 @@ part proofs/map_file
 
 import ./board { Level, address_limit }
 import ./map_format { are_read_from, has_every_pair, kind_of, range_lines, task_names, word_at }
-import ./memory_map { MemoryMap, Name, Range, Switch, Task, are_in_order }
+import ./memory_map { MemoryMap, Name, Pool, Range, Switch, Task, are_in_order }
 import ./notation { spells_number }
 
 const default_smallest: Level = 8
@@ -22,11 +22,15 @@ pub type Problem =
   | overlap(other: Range)
   | repeated_task(Text)
   | unknown_task(Text)
+  | empty_pool
+  | pool_past_last_address
+  | pool_overlap(other: Pool)
+  | repeated_pool(Text)
 
 pub fn Problem.message(self) -> Text {
   match self {
     :unknown_line => "expected NAME START SIZE PERMISSIONS [-> TARGET], shared, task NAME, "
-      + "switch FROM -> TO or smallest-window SIZE"
+      + "pool NAME START SIZE, switch FROM -> TO or smallest-window SIZE"
     :return_in_comment => "a comment runs past a carriage return: end lines with LF or CR LF"
     :bad_name(word) => "'{word}' isn't a name: use letters, digits, _, - and ."
     :bad_number(word) => "'{word}' isn't a number such as 4096, 0x2000_0000 or 192K"
@@ -39,6 +43,10 @@ pub fn Problem.message(self) -> Text {
     :overlap(other) => "the range overlaps {other.name}, on line {other.line}"
     :repeated_task(name) => "there's already a task called {name}"
     :unknown_task(name) => "there's no task called '{name}'"
+    :empty_pool => "a pool can't be empty"
+    :pool_past_last_address => "the pool goes past 0xffffffff"
+    :pool_overlap(other) => "the pool overlaps {other.name}, on line {other.line}"
+    :repeated_pool(name) => "there's already a pool called {name}"
   }
 }
 
@@ -64,6 +72,7 @@ type Reader {
   tasks: List<Task> = [],
   task_positions: Map<Text, Size> = Map(),
   switches: List<NamedSwitch> = [],
+  pools: List<Pool> = [],
 }
 
 pub fn parse(text: Str) -> MemoryMap {
@@ -81,6 +90,7 @@ pub fn parse(text: Str) -> MemoryMap {
     switches: reader.resolve_switches(),
     shared: reader.shared,
     tasks: reader.tasks,
+    pools: reader.pools,
   }
 
   proof switches_are_given(as_read, lines, map)
@@ -117,6 +127,9 @@ fn Reader.read_line(edit self, line: Int, words: [Str]) {
     ["shared"] => @section = :shared_ranges
     ["task", name] => @start_task(valid_name(name))
     ["switch", from, "->", to] => @switches.push(NamedSwitch { line, from, to })
+    ["pool", name, start, size] if notation.parse_permissions(size) is none => {
+      @add_pool(parse_pool(line, name, start, size))
+    }
     [name, start, size, permissions] => {
       @add_range(parse_range(line, name, start, size, permissions, target: start))
     }
@@ -146,6 +159,15 @@ fn Reader.add_range(edit self, take range: Range) {
     :shared_ranges => @shared.push(range)
     :task(position) => @tasks[position].ranges.push(range)
   }
+}
+
+fn Reader.add_pool(edit self, take pool: Pool) {
+  for other in @pools {
+    if other.name == pool.name { fail Problem.repeated_pool(pool.name) }
+    if other.start < pool.end and pool.start < other.end { fail Problem.pool_overlap(other) }
+  }
+
+  @pools.push(pool)
 }
 
 // If the map lists no switches, any task may follow any other.
@@ -215,6 +237,13 @@ fn parse_range(
     permissions: notation.parse_permissions(permissions)
       else fail Problem.bad_permissions(permissions),
   }
+}
+
+fn parse_pool(line: Int, name: Str, start: Str, size: Str) -> Pool {
+  (first, bytes) = (number(start), number(size))
+  if bytes == 0 { fail Problem.empty_pool }
+  if first > address_limit - bytes { fail Problem.pool_past_last_address }
+  Pool { name: valid_name(name), line, start: first, end: first + bytes }
 }
 
 fn number(word: Str) -> Int {

@@ -50,6 +50,16 @@ test "ranges may touch, fill the address space, share memory and be named like k
   expect parse("task a\n task 0 1 r--\n switch 1 1 r-- -> 0\ntask b\n shared 0 4G rwx") succeeds
 }
 
+test "a pool may stand anywhere, touch another, and doesn't end a section" {
+  map = parse("pool a 0 1K\ntask a\npool b 1K 0xffff_fc00\npool 0 1K rw-\npool 1K 1K ---")
+  expect map.pools == [
+    Pool { name: "a", line: 1, start: 0, end: 1024 },
+    Pool { name: "b", line: 3, start: 1024, end: 1 << 32 },
+  ]
+
+  expect map.tasks[0].ranges.map(range => range.line) == [4, 5]
+}
+
 fn any_spelling(edit rng: random.Rng, number: Int) -> Text {
   match rng.below(4) {
     0 => "{number}"
@@ -112,6 +122,16 @@ test refusal {
   "task a\nx 8 1 r--\ny 0 9 r--"         => "line 3: the range overlaps x, on line 2"
   "shared\nx 0 9 ---\ntask a\ny 8 1 r--" => "line 4: the range overlaps x, on line 2"
   "smallest-window 8\nsmallest-window 8" => "line 2: the smallest window was already given"
+}
+
+test "a pool that's wrong is refused" {
+  expect refusal("pool p 0 0") == "line 1: a pool can't be empty"
+  expect refusal("pool p {each("1 4G", "4G 1", "1 9223372036854775807")}")
+    == "line 1: the pool goes past 0xffffffff"
+  expect refusal("pool p 8 8\npool q {each("0 9", "15 1", "0 1K")}")
+    == "line 2: the pool overlaps p, on line 1"
+  expect refusal("pool p 0 8\npool p 8 8") == "line 2: there's already a pool called p"
+  expect parse("pool p/q 0 8") fails :on_line(1, :bad_name(_))
 }
 
 test "a smallest window that no board could have, or an unknown line, is refused" {

@@ -1,6 +1,6 @@
 // What a map's text means, as README.md describes it. This is only for claims, and calls none of
 // the code that reads or writes a map.
-import ./memory_map { MemoryMap, Range, Switch }
+import ./memory_map { MemoryMap, Pool, Range, Switch }
 import ./notation { spells_number, spells_permissions }
 
 // The map has all that the lines say, and nothing else.
@@ -9,13 +9,14 @@ pub spec fn describes(lines: [Str], map: MemoryMap) -> Bool {
     and gives_ranges(lines, map)
     and gives_switches(lines, map)
     and gives_smallest(lines, map)
+    and gives_pools(lines, lines.size, map.pools)
 }
 
 // A line's words, without any comment.
 pub spec fn words_of(line: [u8]) -> [[u8]] { line.cut('#').0.word_list() }
 
 // A line that's none of the others has to be a range, so none is skipped for being unknown.
-pub spec type Line = blank | smallest | shared | task | switch | range
+pub spec type Line = blank | smallest | shared | task | switch | pool | range
 
 pub spec fn kind_of(line: [u8]) -> Line {
   words = words_of(line)
@@ -24,7 +25,12 @@ pub spec fn kind_of(line: [u8]) -> Line {
   if words.size == 2 and words[0] == "task" { return :task }
   if words.size == 2 and words[0] == "smallest-window" { return :smallest }
   if words.size == 4 and words[0] == "switch" and words[2] == "->" { return :switch }
+  if words.size == 4 and words[0] == "pool" and not is_permissions(words[3]) { return :pool }
   :range
+}
+
+spec fn is_permissions(word: [u8]) -> Bool {
+  word.size == 3 and word[0] is 'r' | '-' and word[1] is 'w' | '-' and word[2] is 'x' | '-'
 }
 
 // The line's word at this position, or nothing if it has too few.
@@ -138,4 +144,31 @@ spec fn gives_smallest(lines: [Str], map: MemoryMap) -> Bool {
   every line in lines {
     kind_of(line) is not :smallest or spells_number(word_at(line, 1), 1 << map.smallest)
   }
+}
+
+// The numbers of the pools' lines, among the first `count` lines.
+pub spec fn pool_lines(lines: [Str], count: Int) -> [Int] {
+  if count <= 0 or count > lines.size { return [] }
+  earlier = pool_lines(lines, count - 1)
+  if kind_of(lines[count - 1]) is :pool { earlier + [count] } else { earlier }
+}
+
+// There's a pool for each of those lines, and no two have the same name.
+pub spec fn gives_pools(lines: [Str], count: Int, pools: [Pool]) -> Bool {
+  numbers = pool_lines(lines, count)
+  pools.size == numbers.size
+    and (every index, pool in pools {
+      pool.line == numbers[index]
+        and 1 <= pool.line <= lines.size
+        and spells_pool(lines[pool.line - 1], pool)
+    })
+    and every later in 0..pools.size {
+      every earlier in 0..later { pools[earlier].name != pools[later].name }
+    }
+}
+
+pub spec fn spells_pool(line: [u8], pool: Pool) -> Bool {
+  word_at(line, 1) == pool.name
+    and spells_number(word_at(line, 2), pool.start)
+    and spells_number(word_at(line, 3), pool.end - pool.start)
 }

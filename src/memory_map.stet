@@ -1,4 +1,5 @@
-// What the firmware asks for: the ranges that each task needs, and the switches between tasks.
+// What the firmware asks for: the ranges that each task needs, the switches between tasks, and the
+// pools of spare memory.
 import ./board { Address, Edge, Level, Mapping, Permissions, address_limit }
 
 // A name is one word wherever it's printed.
@@ -53,6 +54,9 @@ pub proof fn apart_if_in_order(sorted: [Range], ranges: [Range]) {
   order_is_total(sorted)
 }
 
+// The spare memory `start..end`.
+pub data Pool { name: Name, line: Int, start: Address, end: Edge } where start < end
+
 pub data Task { name: Name, ranges: List<Range> }
 
 // Each end is a position in the map's list of tasks.
@@ -63,6 +67,7 @@ pub data MemoryMap {
   shared: List<Range>,  // what every task needs, as well as its own ranges
   tasks: List<Task>,
   switches: List<Switch>,
+  pools: List<Pool>,
 }
 
 // Returns all that the task needs, in order of address.

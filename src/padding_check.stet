@@ -187,6 +187,7 @@ fn replaced(changes: Changes, range: Range) -> Range {
 spec fn is_pasted(map: MemoryMap, changes: Changes, padded: MemoryMap) -> Bool {
   padded.smallest == map.smallest
     and padded.switches == map.switches
+    and padded.pools == map.pools
     and are_pasted(map.shared, changes, padded.shared)
     and padded.tasks.size == map.tasks.size
     and every index, task in map.tasks {

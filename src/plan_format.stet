@@ -1,6 +1,7 @@
 // What someone who follows a printed plan is told to do. This is only for claims, and calls none of
 // the code that prints a plan.
 import ./board { Settings, window_count }
+import ./memory_map { MemoryMap }
 import ./notation { number_in }
 import ./plan { Plan }
 import ./printing
@@ -8,6 +9,7 @@ import ./switching { Write }
 
 // What a line says. Names are kept as they're spelled, so a task's has its colon.
 pub spec type Statement =
+  | pool(name: [u8])
   | task(name: [u8])
   | columns([u8], [u8], [u8])
   | window(name: [u8], Int?, Int?, Int?)
@@ -32,6 +34,7 @@ proof fn statements_join(first: [u8], second: [u8]) {
 // are the columns that explain CONTROL.
 pub spec fn statement_of(words: [[u8]]) -> [Statement] {
   if words.size == 0 or words[0] == "Checked" { return [] }
+  if words.size >= 2 and words[0] == "pool" { return [:pool(words[1])] }
   if words.size >= 2 and words[0] == "task" { return [:task(words[1])] }
   if words.size == 3 and words[1] == "=" { return [:write(words[0], number_in(words[2]))] }
   if words.size < 4 { return [:unknown] }
@@ -42,9 +45,16 @@ pub spec fn statement_of(words: [[u8]]) -> [Statement] {
 
 // The rest of this file is what a plan's text has to say.
 
-// Each task's registers, and then each switch's writes.
+// Each pool, then each task's registers, and then each switch's writes.
 pub spec fn for_plan(accepted: Plan) -> [Statement] {
-  for_tasks(accepted, accepted.map.tasks.size) + for_switches(accepted, accepted.map.switches.size)
+  for_pools(accepted.map, accepted.map.pools.size)
+    + for_tasks(accepted, accepted.map.tasks.size)
+    + for_switches(accepted, accepted.map.switches.size)
+}
+
+pub spec fn for_pools(map: MemoryMap, count: Int) -> [Statement] {
+  if count <= 0 or count > map.pools.size { return [] }
+  for_pools(map, count - 1) + [:pool(map.pools[count - 1].name.bytes + ":")]
 }
 
 pub spec fn for_tasks(accepted: Plan, count: Int) -> [Statement] {

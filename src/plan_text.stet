@@ -1,10 +1,38 @@
 // Words the paragraphs of a plan.
 import ./board { Settings, Window, slice_count, window_count }
-import ./memory_map { Name }
+import ./memory_map { MemoryMap, Name }
 import ./notation { hex, size_text }
 import ./plan_format { for_switch, for_task, for_windows, for_write, statement_of, statements_in }
+import ./pools
 import ./printing { Line, has_whole_lines, is_one_line }
 import ./switching { Register, Write }
+
+// Returns a paragraph for each pool.
+pub fn pools_text(map: MemoryMap) -> Text {
+  claim has_whole_lines(result)
+    and statements_in(result) == plan_format.for_pools(map, map.pools.size)
+
+  if map.pools.is_empty() { return "" }
+  ranges = map.all_ranges()
+  var text = ""
+  for index, pool in map.pools {
+    invariant has_whole_lines(text) and statements_in(text) == plan_format.for_pools(map, index)
+
+    add_line(edit text, pool_heading(pool.name, 0, pools.free_bytes(pool, ranges)))
+    add_line(edit text, "")
+  }
+
+  text
+}
+
+fn pool_heading(name: Name, placed: Int, free: Int) -> Text {
+  claim says(result, :pool(name.bytes + ":"))
+
+  var line = Line()
+  line.add("pool")
+  line.add("{name}:")
+  line.end("{placed.with_noun("byte", "bytes")} placed, {free.with_commas()} free")
+}
 
 pub fn task_text(name: Name, settings: Settings) -> Text {
   claim has_whole_lines(result) and statements_in(result) == for_task(name, settings)

@@ -7,6 +7,7 @@ spec fn Reader.has_read(self, lines: [Str], count: Int) -> Bool {
     and @has_ranges(lines, count)
     and @has_switches(lines, count)
     and @has_smallest(lines, count)
+    and map_format.gives_pools(lines, count, @pools)
 }
 
 spec fn Reader.has_tasks(self, lines: [Str], count: Int) -> Bool {
