@@ -61,6 +61,7 @@ fn run(options: Options) -> u8 {
 
   input = read_input(options.map) catch e { return complain(:bad_input, "{e}") }
   map = map_file.parse(input.utf8_lossy()) catch e { return complain(:bad_input, e.message()) }
+  if not map.pooled_ranges().is_empty() { return complain(:bad_input, "buffers aren't placed yet") }
   answer(map, options.steps) catch e { complain(:lost_output, "the output is incomplete: {e}") }
 }
 

@@ -3,7 +3,7 @@ part proofs/map_file
 
 import ./board { Level, address_limit }
 import ./map_format { are_read_from, has_every_pair, kind_of, range_lines, task_names, word_at }
-import ./memory_map { MemoryMap, Name, Pool, Range, Switch, Task, are_in_order }
+import ./memory_map { MemoryMap, Name, Pool, Pooled, Range, Switch, Task, are_in_order }
 import ./notation { spells_number }
 
 const default_smallest: Level = 8
@@ -26,11 +26,14 @@ pub type Problem =
   | pool_past_last_address
   | pool_overlap(other: Pool)
   | repeated_pool(Text)
+  | unknown_pool(Text)
+  | guard_in_pool
+  | buffer_in_two_pools(buffer: Text, pool: Text, line: Int)
 
 pub fn Problem.message(self) -> Text {
   match self {
-    :unknown_line => "expected NAME START SIZE PERMISSIONS [-> TARGET], shared, task NAME, "
-      + "pool NAME START SIZE, switch FROM -> TO or smallest-window SIZE"
+    :unknown_line => "expected NAME START SIZE PERMISSIONS [-> TARGET | in POOL [as BUFFER]], "
+      + "shared, task NAME, pool NAME START SIZE, switch FROM -> TO or smallest-window SIZE"
     :return_in_comment => "a comment runs past a carriage return: end lines with LF or CR LF"
     :bad_name(word) => "'{word}' isn't a name: use letters, digits, _, - and ."
     :bad_number(word) => "'{word}' isn't a number such as 4096, 0x2000_0000 or 192K"
@@ -47,6 +50,9 @@ pub fn Problem.message(self) -> Text {
     :pool_past_last_address => "the pool goes past 0xffffffff"
     :pool_overlap(other) => "the pool overlaps {other.name}, on line {other.line}"
     :repeated_pool(name) => "there's already a pool called {name}"
+    :unknown_pool(name) => "there's no pool called '{name}'"
+    :guard_in_pool => "a range with no permissions can't be placed in a pool"
+    :buffer_in_two_pools(buffer, pool, line) => "{buffer} is already in {pool}, on line {line}"
   }
 }
 
@@ -95,6 +101,7 @@ pub fn parse(text: Str) -> MemoryMap {
 
   proof switches_are_given(as_read, lines, map)
   for task in map.tasks { refuse_overlaps(map.ranges_of(task)) }
+  refuse_wrong_pools(map)
   map
 }
 
@@ -135,6 +142,14 @@ fn Reader.read_line(edit self, line: Int, words: [Str]) {
     }
     [name, start, size, permissions, "->", target] => {
       @add_range(parse_range(line, name, start, size, permissions, target))
+    }
+    [name, start, size, permissions, "in", pool] => {
+      range = parse_range(line, name, start, size, permissions, target: start)
+      @add_range(in_pool(range, Pooled { pool: valid_name(pool), buffer: none }))
+    }
+    [name, start, size, permissions, "in", pool, "as", buffer] => {
+      range = parse_range(line, name, start, size, permissions, target: start)
+      @add_range(in_pool(range, Pooled { pool: valid_name(pool), buffer: valid_name(buffer) }))
     }
     else => fail Problem.unknown_line
   }
@@ -239,6 +254,11 @@ fn parse_range(
   }
 }
 
+fn in_pool(take range: Range, take pooled: Pooled) -> Range {
+  if not range.permissions.allow_any() { fail Problem.guard_in_pool }
+  Range { ..range, pooled: Frozen.of(pooled) }
+}
+
 fn parse_pool(line: Int, name: Str, start: Str, size: Str) -> Pool {
   (first, bytes) = (number(start), number(size))
   if bytes == 0 { fail Problem.empty_pool }
@@ -264,6 +284,24 @@ fn refuse_overlaps(ranges: [Range]) {
     if high.start < low.end {
       (earlier, later) = if low.line < high.line { (low, high) } else { (high, low) }
       fail MapError.on_line(later.line, :overlap(earlier))
+    }
+  }
+}
+
+// A pool may be declared after the ranges that are in it.
+fn refuse_wrong_pools(map: MemoryMap) {
+  names = Set.of(map.pools.map(pool => pool.name))
+  var first_uses = Map<Text, (Text, Int)>()
+  for range in map.pooled_ranges() {
+    pooled = range.pooled else continue
+    if not names.has(pooled.pool) {
+      fail MapError.on_line(range.line, :unknown_pool(pooled.pool))
+    }
+
+    buffer = pooled.buffer else continue
+    (pool, line) = first_uses.get_or_insert(buffer, (pooled.pool, range.line))
+    if pool != pooled.pool {
+      fail MapError.on_line(range.line, :buffer_in_two_pools(buffer, pool, line))
     }
   }
 }

@@ -13,6 +13,8 @@ const sample = """
   switch radio -> idle
   """
 
+const pooled_sample = "pool p 0 8K\ntask a\nx 0 1K rw- in p\ny 1K 1K r-- in p as b\n"
+
 test "a map with every kind of line" {
   code = Range {
     name: "code",
@@ -58,6 +60,14 @@ test "a pool may stand anywhere, touch another, and doesn't end a section" {
   ]
 
   expect map.tasks[0].ranges.map(range => range.line) == [4, 5]
+}
+
+test "a range may be in a pool that comes later, and may name its buffer" {
+  map = parse("task a\npool 0 1K rw- in in\nshared\nx 1K 1K r-- in in as as\npool in 1M 1K")
+  expect map.pooled_ranges().map(range => (range.line, range.pooled)) == [
+    (2, Frozen.of(Pooled { pool: "in", buffer: none })),
+    (4, Frozen.of(Pooled { pool: "in", buffer: "as" })),
+  ]
 }
 
 fn any_spelling(edit rng: random.Rng, number: Int) -> Text {
@@ -134,6 +144,19 @@ test "a pool that's wrong is refused" {
   expect parse("pool p/q 0 8") fails :on_line(1, :bad_name(_))
 }
 
+test "a pooled range that's wrong is refused" {
+  pools = "pool p 0 8K\npool q 8K 8K\ntask a\n"
+  expect refusal(pools + "x 0 1K rw- in r") == "line 4: there's no pool called 'r'"
+  expect refusal(pools + "x 0 1K --- in p{each("", " as b")}")
+    == "line 4: a range with no permissions can't be placed in a pool"
+  expect refusal(pools + "x 0 1K rw- in p as b\nshared\ny 1K 1K r-- in q as b")
+    == "line 6: b is already in p, on line 4"
+  expect parse(pools + "x 0 1K rw- in p as a/b") fails :on_line(4, :bad_name(_))
+  for ending in ["in", "in p as", "as b", "in p -> 0", "-> 0 in p", "in p as b c"] {
+    expect parse(pools + "x 0 1K rw- {ending}") fails :on_line(4, :unknown_line)
+  }
+}
+
 test "a smallest window that no board could have, or an unknown line, is refused" {
   expect parse("smallest-window {each("0", "4", "24", "8G")}") fails :on_line(
     1,
@@ -149,7 +172,7 @@ test "a line that ends in a lone CR doesn't turn those after it into a comment" 
 }
 
 test "a damaged map is read or refused, with no panic" (position: u16, new_byte: u8?) {
-  var input = copy sample.bytes
+  var input = copy each(sample, pooled_sample).bytes
   index = Int(position) % input.size
   if new_byte is some(byte) { input[index] = byte } else { input.truncate(index) }
   _ = tasks.isolated(limits: tasks.Limits { cpu: :total(1s) }, () => refusal(input.utf8_lossy()))

@@ -39,15 +39,30 @@ pub spec fn word_at(line: [u8], position: Int) -> [u8] {
   if 0 <= position < words.size { words[position] } else { [] }
 }
 
-// NAME START SIZE PERMISSIONS, with -> TARGET if it's relocated.
+// NAME START SIZE PERMISSIONS, and then where its memory is.
 pub spec fn spells_range(line: [u8], range: Range) -> Bool {
-  count = words_of(line).size
-  (count == 4 or (count == 6 and word_at(line, 4) == "->"))
-    and word_at(line, 0) == range.name
+  word_at(line, 0) == range.name
     and spells_number(word_at(line, 1), range.start)
     and spells_number(word_at(line, 2), range.end - range.start)
     and spells_permissions(word_at(line, 3), range.permissions)
-    and spells_number(word_at(line, if count == 6 { 5 } else { 1 }), range.target)
+    and spells_memory(line, range)
+}
+
+// It ends with nothing, -> TARGET, in POOL, or in POOL as BUFFER.
+spec fn spells_memory(line: [u8], range: Range) -> Bool {
+  count = words_of(line).size
+  pooled = range.pooled else {
+    if count == 4 { return range.target == range.start }
+    return count == 6 and word_at(line, 4) == "->" and spells_number(word_at(line, 5), range.target)
+  }
+
+  range.target == range.start
+    and word_at(line, 4) == "in"
+    and word_at(line, 5) == pooled.pool
+    and match pooled.buffer {
+      some(buffer) => count == 8 and word_at(line, 6) == "as" and word_at(line, 7) == buffer
+      none => count == 6
+    }
 }
 
 // The names of the tasks that the first `count` lines begin.

@@ -10,8 +10,12 @@ pub fn is_name(word: Str) -> Bool {
     and word.bytes.all(byte => byte.is_letter() or byte.is_digit() or byte is '_' | '-' | '.')
 }
 
+// Where the planner is to find a range's memory. With no `buffer`, it's a buffer of its own.
+pub data Pooled { pool: Name, buffer: Name? }
+
 // The addresses `start..end`, which are to go to the memory that begins at `target`. No two ranges
-// come from the same `line` of the map's file, so that identifies one.
+// come from the same `line` of the map's file, so that identifies one. A pooled range's `target` is
+// its `start` until it has been placed.
 pub data Range {
   name: Name,
   line: Int,
@@ -19,11 +23,20 @@ pub data Range {
   end: Edge,
   target: Address,
   permissions: Permissions,
+  pooled: Frozen<Pooled>? = none,  // behind a pointer, since ranges are copied a great deal
 } where start < end and target + (end - start) <= address_limit
 
 pub fn Range.size(self) -> Int { @end - @start }
 
 pub fn Range.mapping(self) -> Mapping { Mapping.between(@start, @target, @permissions) }
+
+// Whether both ranges give the same BUFFER.
+pub fn Range.shares_buffer_with(self, other: Range) -> Bool {
+  @pooled is some(own)
+    and other.pooled is some(others)
+    and own.buffer is not none
+    and own.buffer == others.buffer
+}
 
 // Whether each range ends before the next one starts.
 pub fn are_in_order(ranges: [Range]) -> Bool {
@@ -87,3 +100,15 @@ pub fn MemoryMap.all_ranges(self) -> List<Range> {
 
   @shared + @tasks.flat_map(task => task.ranges)
 }
+
+// Returns the ranges that are to be placed, in the map's order.
+pub fn MemoryMap.pooled_ranges(self) -> List<Range> {
+  claim every range in result { range.pooled is not none and @all_ranges().has(range) }
+  claim every range in @all_ranges() { range.pooled is none or result.has(range) }
+
+  (only_pooled(@shared) + @tasks.flat_map(task => only_pooled(task.ranges))).sorted_by(
+    range => range.line
+  )
+}
+
+fn only_pooled(ranges: [Range]) -> List<Range> { ranges.filter(range => range.pooled is not none) }
