@@ -3,6 +3,7 @@
 import ./board
 import ./memory_map { MemoryMap, Range, Task, are_apart, are_in_order }
 import ./plan { Misfit }
+import ./pool_check { reaches }
 import ./room { Margin }
 
 // One of the map's ranges, and what its line would say instead.
@@ -236,10 +237,6 @@ spec fn takes_nothing_of(change: Change, other: Range) -> Bool {
   every byte in 0..board.address_limit {
     if reaches(change.padded, byte) and reaches(other, byte) { reaches(change.range, byte) }
   }
-}
-
-spec fn reaches(range: Range, byte: Int) -> Bool {
-  range.target <= byte < range.target + (range.end - range.start)
 }
 
 spec fn is_needed(padded: MemoryMap, change: Change, steps: Int) -> Bool {
