@@ -12,13 +12,12 @@ pub fn pools_text(map: MemoryMap) -> Text {
   claim has_whole_lines(result)
     and statements_in(result) == plan_format.for_pools(map, map.pools.size)
 
-  if map.pools.is_empty() { return "" }
-  ranges = map.all_ranges()
+  (placed, free) = (pools.bytes_needed(map, pools.buffers_in(map)), pools.free_memory(map))
   var text = ""
   for index, pool in map.pools {
     invariant has_whole_lines(text) and statements_in(text) == plan_format.for_pools(map, index)
 
-    add_line(edit text, pool_heading(pool.name, 0, pools.free_bytes(pool, ranges)))
+    add_line(edit text, pool_heading(pool.name, placed[index], free[index].bytes() - placed[index]))
     add_line(edit text, "")
   }
 

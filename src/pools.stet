@@ -1,29 +1,94 @@
-// What each pool has to offer.
-import ./memory_map { Pool, Range }
+// What's to be placed in each pool, and the memory that's free for it.
+import ./board { Address }
+import ./memory_map { MemoryMap, Pool, Range }
+import ./pool_check { Targets }
 
-// The memory `start..end`.
-pub data Span { start: Int, end: Int }
+// Ranges that get one target, in the map's order. `pool` is a position in the map's list of pools.
+pub data Buffer { pool: Size, size: Int, ranges: List<Range> }
 
-pub fn Span.size(self) -> Int { @end - @start }
+// They're in the order of their first ranges.
+pub fn buffers_in(map: MemoryMap) -> List<Buffer> {
+  var pool_positions = Map<Text, Size>()
+  for position, pool in map.pools { pool_positions[pool.name] = position }
 
-// Returns the parts of the pool that none of the ranges goes to, lowest first.
-pub fn free_memory(pool: Pool, ranges: [Range]) -> List<Span> {
-  var taken = List<Span>()
-  for range in ranges {
-    span = Span { start: range.target, end: range.target + range.size() }
-    if span.start < pool.end and pool.start < span.end { taken.push(span) }
+  var buffers = List<Buffer>(), named = Map<Text, Size>()
+  for range in map.pooled_ranges() {
+    pooled = range.pooled else panic("it's one of the pooled ranges")
+    count = buffers.size
+    position = if pooled.buffer is some(name) { named.get_or_insert(name, count) } else { count }
+    if position == count {
+      buffers.push(Buffer { pool: pool_positions[pooled.pool], size: 0, ranges: [] })
+    }
+
+    buffers[position].size = max(buffers[position].size, range.size())
+    buffers[position].ranges.push(range)
   }
 
-  var free = List<Span>(), start: Int = pool.start
-  for span in taken.sorted_by(span => span.start) {
-    if start < span.start { free.push(Span { start, end: span.start }) }
+  buffers
+}
+
+// Returns a number for each pool.
+pub fn bytes_needed(map: MemoryMap, buffers: [Buffer]) -> List<Int> {
+  var needed = List.filled(map.pools.size, 0)
+  for buffer in buffers { needed[buffer.pool] += buffer.size }
+  needed
+}
+
+// Where each buffer begins, or none if no room was found for it.
+pub type Spots = List<Address?>
+
+// Returns none unless every buffer has a spot.
+pub fn targets_at(buffers: [Buffer], spots: Spots) -> Targets? {
+  var targets = Targets()
+  for index, buffer in buffers {
+    for range in buffer.ranges { targets[range.line] = try spots[index] }
+  }
+
+  targets
+}
+
+// The memory `start..end`.
+data Span { start: Int, end: Int }
+
+// What's left of a pool, lowest first.
+pub type FreeMemory { spans: List<Span> }
+
+// Returns what the ranges with fixed targets leave of each pool.
+pub fn free_memory(map: MemoryMap) -> List<FreeMemory> {
+  if map.pools.is_empty() { return [] }
+  fixed = map.all_ranges().filter(range => range.pooled is none)
+  taken = fixed.map(range => Span { start: range.target, end: range.target + range.size() })
+  map.pools.map(pool => FreeMemory(pool, taken))
+}
+
+fn FreeMemory.new(pool: Pool, taken: [Span]) -> FreeMemory {
+  var spans = List<Span>(), start: Int = pool.start
+  inside = taken.filter(span => span.start < pool.end and pool.start < span.end)
+  for span in inside.sorted_by(span => span.start) {
+    if start < span.start { spans.push(Span { start, end: span.start }) }
     start = max(start, span.end)
   }
 
-  if start < pool.end { free.push(Span { start, end: pool.end }) }
-  free
+  if start < pool.end { spans.push(Span { start, end: pool.end }) }
+  FreeMemory { spans }
 }
 
-pub fn free_bytes(pool: Pool, ranges: [Range]) -> Int {
-  free_memory(pool, ranges).sum(span => span.size())
+pub fn FreeMemory.bytes(self) -> Int { @spans.sum(span => span.end - span.start) }
+
+// Returns the lowest spot for `size` bytes that's a multiple of 2^level away from `anchor`.
+pub fn FreeMemory.lowest(self, size: Int, anchor: Int, level: Int) -> Address? {
+  for span in @spans {
+    start = span.start + ((anchor - span.start) & ((1 << level) - 1))
+    if start + size <= span.end { return start }
+  }
+
+  none
+}
+
+// Those bytes have to be free.
+pub fn FreeMemory.occupy(edit self, start: Int, size: Int) {
+  index = @spans.partition_point(span => span.end <= start)
+  span = @spans.remove(index)
+  if start + size < span.end { @spans.insert(index, Span { ..span, start: start + size }) }
+  if span.start < start { @spans.insert(index, Span { ..span, end: start }) }
 }
