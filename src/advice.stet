@@ -27,6 +27,7 @@ pub fn advise(map: MemoryMap, misfits: [Misfit], steps: Int) -> Advice {
 
 // It takes the tasks in turn, and each has to keep clear of the padding of those before it.
 fn propose(map: MemoryMap, misfits: [Misfit], steps: Int) -> padding_check.Changes {
+  if not map.pooled_ranges().is_empty() { return Map() }  // Buffers aren't padded yet.
   var adviser = Adviser { map, steps, fits: List.filled(map.tasks.size, true) }
   for misfit in misfits { adviser.fits[misfit.task] = false }
   for misfit in misfits {

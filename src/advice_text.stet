@@ -5,11 +5,13 @@ import ./padding_check { Advice, Change }
 import ./printing { Line, add_line, has_whole_lines, is_one_line }
 import ./room { Margin }
 
+pub const no_padding = "No padding was found that would help.\n"
+
 pub fn describe(suggested: Advice) -> Text {
   claim shows(result, suggested)
 
   changes = suggested.changes.values()
-  if changes.is_empty() { return "No padding was found that would help.\n" }
+  if changes.is_empty() { return no_padding }
 
   name_width = changes.map(change => change.padded.name.size).max() else 0
   size_width = changes.map(change => size_text(change.padded.size()).size).max() else 0

@@ -9,10 +9,12 @@ import ./advice_text
 import ./map_file
 import ./map_format { describes }
 import ./memory_map { MemoryMap }
+import ./packing
 import ./padding_check
 import ./plan { Plan }
 import ./plan_format { Statement, for_plan, for_switches, for_tasks, statements_in }
 import ./plan_text
+import ./pool_check
 import ./printing
 import ./report
 
@@ -50,7 +52,11 @@ fn run(options: Options) -> u8 {
     any read_input(_) returned input {
       any map_file.parse(_) returned map {
         describes(input.utf8_lossy().lines(), map)
-          and if result == 0 { has_planned(map) } else { has_refused(map, options.steps) }
+          and if result == 0 {
+            has_planned(map)
+          } else {
+            has_refused(map, options.steps) or has_refused_pools()
+          }
       }
     }
   }
@@ -61,7 +67,6 @@ fn run(options: Options) -> u8 {
 
   input = read_input(options.map) catch e { return complain(:bad_input, "{e}") }
   map = map_file.parse(input.utf8_lossy()) catch e { return complain(:bad_input, e.message()) }
-  if not map.pooled_ranges().is_empty() { return complain(:bad_input, "buffers aren't placed yet") }
   answer(map, options.steps) catch e { complain(:lost_output, "the output is incomplete: {e}") }
 }
 
@@ -72,11 +77,19 @@ fn read_input(file: cli.File?) -> List<u8> {
 
 fn answer(map: MemoryMap, steps: Steps) -> u8 {
   claim if succeeds and result == 0 { has_planned(map) }
-  claim if succeeds and result == 1 { has_refused(map, steps) }
+  claim if succeeds and result == 1 { has_refused(map, steps) or has_refused_pools() }
 
-  accepted = plan.make(map, steps) catch failure {
+  placed = packing.place(map, steps) catch failure {
     match failure {
-      plan.NoPlan(no_plan) => return refuse(map, no_plan.misfits, steps)
+      packing.NoRoom(no_room) => return refuse_pools(map, no_room.pools)
+      pool_check.Fault(fault) =>
+        return complain(:bug, "bug: the targets failed their check: {fault}")
+    }
+  }
+
+  accepted = plan.make(placed, steps) catch failure {
+    match failure {
+      plan.NoPlan(no_plan) => return refuse(placed, no_plan.misfits, steps)
       plan.FailedCheck(failed) => {
         return complain(:bug, "bug: task {failed.task} failed its check: {failed.fault}")
       }
@@ -125,6 +138,14 @@ fn refuse(map: MemoryMap, misfits: [plan.Misfit], steps: Steps) -> u8 {
   Exit.no_plan.code
 }
 
+fn refuse_pools(map: MemoryMap, failed_pools: [packing.FailedPool]) -> u8 {
+  claim if succeeds { result == 1 and has_refused_pools() }
+
+  io.write_stdout(report.no_room_text(map, failed_pools))
+  io.write_stdout(advice_text.no_padding)
+  Exit.no_plan.code
+}
+
 // Prints the message on standard error, with any control characters escaped, and returns the code.
 fn complain(exit: Exit, message: Str) -> u8 {
   io.report(exit.code, "memplan: {system.unquoted_line(message)}")
@@ -133,7 +154,9 @@ fn complain(exit: Exit, message: Str) -> u8 {
 // The rest of this file is what the claims say of the output.
 
 spec fn has_planned(map: MemoryMap) -> Bool {
-  any plan.make(_, _) returned accepted { accepted.map == map and has_printed(for_plan(accepted)) }
+  any plan.make(_, _) returned accepted {
+    pool_check.is_placed(map, accepted.map) and has_printed(for_plan(accepted))
+  }
 }
 
 spec fn has_printed(statements: [Statement]) -> Bool {
@@ -153,4 +176,11 @@ spec fn has_refused(map: MemoryMap, steps: Int) -> Bool {
           and out.ends_with(text)
       }
   }
+}
+
+// It says that there's no plan, and suggests no padding.
+spec fn has_refused_pools() -> Bool {
+  io.printed() is some(out)
+    and out.starts_with("No plan was found.\n")
+    and out.ends_with("No padding was found that would help.\n")
 }

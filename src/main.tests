@@ -293,3 +293,165 @@ test "a reader that goes away ends the tool with 141" with scenarios {
     expect process.wait_for_exit(1m) == 141
   })
 }
+
+test "a buffer's target is printed first, and so is a pool that isn't used" with scenarios {
+  input = """
+    pool ram 0x2000_1000 4K
+    task a
+      stack 0x3000_0000 3968 rw- in ram
+    pool spare 0x1000_0000 64K
+      pool 0x4000_0000 1K rw-
+    """
+  stdout = """
+    pool ram: 3,968 bytes placed, 128 free
+      line 3: stack -> 0x20001000
+
+    pool spare: 0 bytes placed, 65,536 free
+
+    task a: 3 of 8 windows
+      window  BASE        TARGET      CONTROL     size  access  slices
+      W0      0x40000000  0x40000000  0x00090031  1K    rw-     ########
+      W1      0x30000000  0x20001000  0x000b0031  4K    rw-     ########
+      W2      0x30000f00  0x30000f00  0x00070f01  256   ---     ....####
+      W3      0x00000000  0x00000000  0x00000000  off
+      W4      0x00000000  0x00000000  0x00000000  off
+      W5      0x00000000  0x00000000  0x00000000  off
+      W6      0x00000000  0x00000000  0x00000000  off
+      W7      0x00000000  0x00000000  0x00000000  off
+
+    Checked at 27 boundaries: every address gets exactly what the map asks for.
+
+    """
+  with_tool(() => {
+    expect run_command("", input: input) == CommandResult { stdout }
+  })
+}
+
+test "a named buffer has one target, and a shared one is placed once" with scenarios {
+  input = """
+    shared
+      mailbox 0x2800_0000 512 rw- in fast
+    task camera
+      frame 0x3100_0000 2K rw- in ram as frame
+    task radio
+      header 0x3200_0000 1K r-- in ram as frame
+    switch camera -> radio
+    pool ram 0x2000_0800 2K
+    pool fast 0x1000_0200 512
+    """
+  stdout = """
+    pool ram: 2,048 bytes placed, 0 free
+      line 4: frame -> 0x20000800
+      line 6: header -> 0x20000800
+
+    pool fast: 512 bytes placed, 0 free
+      line 2: mailbox -> 0x10000200
+
+    task camera: 2 of 8 windows
+      window  BASE        TARGET      CONTROL     size  access  slices
+      W0      0x31000000  0x20000800  0x000a0031  2K    rw-     ########
+      W1      0x28000000  0x10000200  0x00080031  512   rw-     ########
+      W2      0x00000000  0x00000000  0x00000000  off
+      W3      0x00000000  0x00000000  0x00000000  off
+      W4      0x00000000  0x00000000  0x00000000  off
+      W5      0x00000000  0x00000000  0x00000000  off
+      W6      0x00000000  0x00000000  0x00000000  off
+      W7      0x00000000  0x00000000  0x00000000  off
+
+    task radio: 2 of 8 windows
+      window  BASE        TARGET      CONTROL     size  access  slices
+      W0      0x32000000  0x20000800  0x00090011  1K    r--     ########
+      W1      0x28000000  0x10000200  0x00080031  512   rw-     ########
+      W2      0x00000000  0x00000000  0x00000000  off
+      W3      0x00000000  0x00000000  0x00000000  off
+      W4      0x00000000  0x00000000  0x00000000  off
+      W5      0x00000000  0x00000000  0x00000000  off
+      W6      0x00000000  0x00000000  0x00000000  off
+      W7      0x00000000  0x00000000  0x00000000  off
+
+    switch camera -> radio: 2 writes
+      W0.CONTROL = 0x00090011
+      W0.BASE = 0x32000000
+
+    Checked at 38 boundaries: every address gets exactly what the map asks for.
+
+    """
+  with_tool(() => {
+    expect run_command("", input: input) == CommandResult { stdout }
+  })
+}
+
+test "each pool that fails is named, and no task is" with scenarios {
+  input = """
+    pool ram 0x2000_0000 8K
+    pool fast 0x1000_0000 4K
+    task a
+      stack 0x3000_0000 3K rw- in ram
+      table 0x3100_0000 3K rw- in fast
+      log 0x2000_1000 4K rw-
+    task b
+      stack 0x3000_0000 2K rw- in ram
+      log 0x2000_1000 4K r--
+      vectors 0x1000_0400 1K r--
+    """
+  stdout = """
+    No plan was found.
+
+    pool ram: needs 5,120 bytes, and has 4,096 free
+    pool fast: no placement was found
+
+    No padding was found that would help.
+
+    """
+  with_tool(() => {
+    expect run_command("", input: input) == CommandResult { exit_code: 1, stdout }
+  })
+}
+
+test "a pool with no room for padding gets none" with scenarios {
+  input = """
+    pool ram 0x2000_0000 1016
+    task a
+      stack 0x3000_0000 1000 rw- in ram
+    """
+  stdout = """
+    No plan was found.
+
+    task a: stack (line 3) has an edge at 0x300003e8, and slices begin at multiples of 32
+
+    No padding was found that would help.
+
+    """
+  with_tool(() => {
+    expect run_command("", input: input) == CommandResult { exit_code: 1, stdout }
+  })
+}
+
+test "an unknown pool, or a buffer in two pools, is refused on its line" with scenarios {
+  unknown = "pool ram 0x2000_0000 8K\ntask a\n  stack 0x3000_0000 1K rw- in sram\n"
+  twice = """
+    pool ram 0x2000_0000 8K
+    pool fast 0x1000_0000 8K
+    task a
+      out 0x3000_0000 1K rw- in ram as queue
+    task b
+      feed 0x3000_0000 1K r-- in fast as queue
+    """
+  with_tool(() => {
+    expect run_command("", input: unknown)
+      == CommandResult { exit_code: 2, stderr: "memplan: line 3: there's no pool called 'sram'\n" }
+    expect run_command("", input: twice) == CommandResult {
+      exit_code: 2,
+      stderr: "memplan: line 6: queue is already in ram, on line 4\n",
+    }
+  })
+}
+
+test "a range that can't share its buffer's target is named, but the target isn't" with scenarios {
+  input = "pool ram 0 8K\ntask a\nx 1M 1K rw- in ram as b\ntask b\ny 0x20 1K r-- in ram as b"
+  with_tool(() => {
+    expect run_command("", input: input).stdout.lines()[2]
+      == "task b: y (line 5) can't go to the target of its buffer's first range, "
+        + "since a window moves addresses by a multiple of 256"
+  })
+}

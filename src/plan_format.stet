@@ -1,7 +1,7 @@
 // What someone who follows a printed plan is told to do. This is only for claims, and calls none of
 // the code that prints a plan.
 import ./board { Settings, window_count }
-import ./memory_map { MemoryMap }
+import ./memory_map { MemoryMap, Range }
 import ./notation { number_in }
 import ./plan { Plan }
 import ./printing
@@ -10,6 +10,7 @@ import ./switching { Write }
 // What a line says. Names are kept as they're spelled, so a task's has its colon.
 pub spec type Statement =
   | pool(name: [u8])
+  | target(line: [u8], name: [u8], Int?)
   | task(name: [u8])
   | columns([u8], [u8], [u8])
   | window(name: [u8], Int?, Int?, Int?)
@@ -37,6 +38,10 @@ pub spec fn statement_of(words: [[u8]]) -> [Statement] {
   if words.size >= 2 and words[0] == "pool" { return [:pool(words[1])] }
   if words.size >= 2 and words[0] == "task" { return [:task(words[1])] }
   if words.size == 3 and words[1] == "=" { return [:write(words[0], number_in(words[2]))] }
+  if words.size == 5 and words[0] == "line" and words[3] == "->" {
+    return [:target(words[1], words[2], number_in(words[4]))]
+  }
+
   if words.size < 4 { return [:unknown] }
   if words[0] == "switch" and words[2] == "->" { return [:switch(words[1], words[3])] }
   if words[0] == "window" { return [:columns(words[1], words[2], words[3])] }
@@ -45,7 +50,7 @@ pub spec fn statement_of(words: [[u8]]) -> [Statement] {
 
 // The rest of this file is what a plan's text has to say.
 
-// Each pool, then each task's registers, and then each switch's writes.
+// The targets in each pool, then each task's registers, and then each switch's writes.
 pub spec fn for_plan(accepted: Plan) -> [Statement] {
   for_pools(accepted.map, accepted.map.pools.size)
     + for_tasks(accepted, accepted.map.tasks.size)
@@ -54,7 +59,23 @@ pub spec fn for_plan(accepted: Plan) -> [Statement] {
 
 pub spec fn for_pools(map: MemoryMap, count: Int) -> [Statement] {
   if count <= 0 or count > map.pools.size { return [] }
-  for_pools(map, count - 1) + [:pool(map.pools[count - 1].name.bytes + ":")]
+  for_pools(map, count - 1) + for_pool(map.pools[count - 1].name, map.pooled_ranges())
+}
+
+pub spec fn for_pool(name: [u8], ranges: [Range]) -> [Statement] {
+  [:pool(name + ":")] + for_targets(name, ranges, ranges.size)
+}
+
+// The targets of those of the first `count` ranges that are in the pool.
+pub spec fn for_targets(pool: [u8], ranges: [Range], count: Int) -> [Statement] {
+  if count <= 0 or count > ranges.size { return [] }
+  (earlier, range) = (for_targets(pool, ranges, count - 1), ranges[count - 1])
+  is_in_pool = range.pooled is some(pooled) and pooled.pool == pool
+  if is_in_pool { earlier + [for_target(range)] } else { earlier }
+}
+
+pub spec fn for_target(range: Range) -> Statement {
+  :target(signed_decimal(range.line) + ":", range.name, Int(range.target))
 }
 
 pub spec fn for_tasks(accepted: Plan, count: Int) -> [Statement] {

@@ -1,6 +1,6 @@
 // Words the paragraphs of a plan.
 import ./board { Settings, Window, slice_count, window_count }
-import ./memory_map { MemoryMap, Name }
+import ./memory_map { MemoryMap, Name, Range }
 import ./notation { hex, size_text }
 import ./plan_format { for_switch, for_task, for_windows, for_write, statement_of, statements_in }
 import ./pools
@@ -13,14 +13,34 @@ pub fn pools_text(map: MemoryMap) -> Text {
     and statements_in(result) == plan_format.for_pools(map, map.pools.size)
 
   (placed, free) = (pools.bytes_needed(map, pools.buffers_in(map)), pools.free_memory(map))
+  ranges = map.pooled_ranges()
   var text = ""
   for index, pool in map.pools {
     invariant has_whole_lines(text) and statements_in(text) == plan_format.for_pools(map, index)
 
-    add_line(edit text, pool_heading(pool.name, placed[index], free[index].bytes() - placed[index]))
-    add_line(edit text, "")
+    text.add(pool_text(pool.name, placed[index], free[index].bytes() - placed[index], ranges))
   }
 
+  text
+}
+
+// `ranges` are those of every pool.
+fn pool_text(name: Name, placed: Int, free: Int, ranges: [Range]) -> Text {
+  claim has_whole_lines(result) and statements_in(result) == plan_format.for_pool(name, ranges)
+
+  var text = ""
+  add_line(edit text, pool_heading(name, placed, free))
+  spec heading = statements_in(text)
+  for index, range in ranges {
+    invariant has_whole_lines(text)
+      and statements_in(text) == heading + plan_format.for_targets(name, ranges, index)
+
+    if range.pooled is some(pooled) and pooled.pool == name {
+      add_line(edit text, target_row(range))
+    }
+  }
+
+  add_line(edit text, "")
   text
 }
 
@@ -31,6 +51,17 @@ fn pool_heading(name: Name, placed: Int, free: Int) -> Text {
   line.add("pool")
   line.add("{name}:")
   line.end("{placed.with_noun("byte", "bytes")} placed, {free.with_commas()} free")
+}
+
+fn target_row(range: Range) -> Text {
+  claim says(result, plan_format.for_target(range))
+
+  var line = Line.indented()
+  line.add("line")
+  line.add("{range.line}:")
+  line.add(range.name)
+  line.add("->")
+  line.end(hex(range.target))
 }
 
 pub fn task_text(name: Name, settings: Settings) -> Text {

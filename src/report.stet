@@ -3,6 +3,7 @@ import ./board { window_count }
 import ./layout
 import ./memory_map { MemoryMap, Range }
 import ./notation { hex, size_text }
+import ./packing { FailedPool, Trouble }
 import ./plan { Misfit, Reason }
 
 pub fn refusal_text(map: MemoryMap, misfits: [Misfit]) -> Text {
@@ -18,9 +19,28 @@ pub fn refusal_text(map: MemoryMap, misfits: [Misfit]) -> Text {
   text + "\n"
 }
 
+pub fn no_room_text(map: MemoryMap, failed_pools: [FailedPool]) -> Text {
+  claim result.starts_with("No plan was found.\n")
+
+  var text = "No plan was found.\n\n"
+  for failed in failed_pools {
+    text.add("pool {map.pools[failed.pool].name}: {trouble_text(failed.trouble)}\n")
+  }
+
+  text + "\n"
+}
+
+fn trouble_text(trouble: Trouble) -> Text {
+  match trouble {
+    :too_small(needed, free) =>
+      "needs {needed.with_noun("byte", "bytes")}, " + "and has {free.with_commas()} free"
+    :no_placement => "no placement was found"
+  }
+}
+
 fn reason_text(map: MemoryMap, reason: Reason) -> Text {
   match reason {
-    :obstacle(:misaligned_target(range)) => "{label(range)} can't go to {hex(range.target)}, "
+    :obstacle(:misaligned_target(range)) => "{label(range)} can't go to {target_text(range)}, "
       + "since a window moves addresses by a multiple of {size_text(1 << map.smallest)}"
     :obstacle(:too_many_mappings) => "has more than {window_count} combinations of relocation and "
       + "permissions, and each needs a window"
@@ -43,6 +63,11 @@ fn alignment_hints(ranges: [Range]) -> Text {
   }
 
   text
+}
+
+// With no plan, no placement is printed. A buffer's target always suits its first range.
+fn target_text(range: Range) -> Text {
+  if range.pooled is none { hex(range.target) } else { "the target of its buffer's first range" }
 }
 
 fn label(range: Range) -> Text { "{range.name} (line {range.line})" }
