@@ -20,12 +20,25 @@ pub type Obstacle =
   | too_many_mappings
   | ragged_edge(Range, edge: Int)  // this end of the range is partway through the smallest slice
 
-pub fn Layout.new(ranges: [Range], smallest: Level) -> Layout {
+// How far some ranges are supposed to be moved, by their lines, in place of what their targets say.
+pub type Offsets = Map<Int, Int>
+
+// Supposes that the line's range can have windows up to this level, and is moved unlike any other.
+pub fn assume(edit offsets: Offsets, line: Int, level: Int) {
+  offsets[line] = ((offsets.size + 1) << (address_bits + 1)) + (1 << level)
+}
+
+pub fn mapping_of(range: Range, offsets: Offsets) -> Mapping {
+  offset = offsets.get(range.line) else return range.mapping()
+  Mapping { offset, permissions: range.permissions }
+}
+
+pub fn Layout.new(ranges: [Range], smallest: Level, offsets: Offsets = Map()) -> Layout {
   require are_in_order(ranges)
 
   var layout = Layout { mappings: [board.no_access], runs: [Run { start: 0, kind: blocked }] }
   for range in ranges {
-    mapping = range.mapping()
+    mapping = mapping_of(range, offsets)
     if largest_level(mapping) < smallest { fail Obstacle.misaligned_target(range) }
     layout.start_run(range.start, layout.kind_of(mapping))
     if range.end < address_limit { layout.start_run(range.end, blocked) }

@@ -1,5 +1,5 @@
 // What's to be placed in each pool, and the memory that's free for it.
-import ./board { Address }
+import ./board { Address, Level, address_bits }
 import ./memory_map { MemoryMap, Pool, Range }
 import ./pool_check { Targets }
 
@@ -25,6 +25,20 @@ pub fn buffers_in(map: MemoryMap) -> List<Buffer> {
   }
 
   buffers
+}
+
+// The level of the largest window that one of its ranges could have, if the buffer had the pool's
+// free memory to itself and a target that suited its first range.
+pub fn Buffer.best_level(self, range: Range, free: FreeMemory, smallest: Level) -> Int {
+  from_first = (range.start - @ranges[0].start).trailing_zeros()
+  if from_first < smallest { return from_first }
+
+  var level: Int = smallest
+  while level < address_bits and free.lowest(@size, range.start, level + 1) is not none {
+    level += 1
+  }
+
+  level
 }
 
 // Returns a number for each pool.

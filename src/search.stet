@@ -12,7 +12,7 @@
 // limit, so if it finishes, nothing takes fewer windows.
 import ./board { Level, Window, address_bits, slice_bits }
 import ./budget { Budget }
-import ./layout { Kind, Layout, Run, blocked }
+import ./layout { Kind, Layout, Offsets, Run, blocked }
 import ./memory_map { Range }
 
 // For a task that doesn't fit, this is how far we count the windows that it would need.
@@ -22,6 +22,8 @@ pub type TooManyWindows {}
 
 // The 2^level addresses from `start`, which is a multiple of their number.
 data Block { start: Int, level: Int }
+
+const everything = Block { start: 0, level: address_bits }
 
 fn Block.halves(self) -> (Block, Block) {
   level = @level - 1
@@ -69,15 +71,34 @@ pub fn fewest_windows(
   edit budget: Budget,
 ) -> List<Window> {
   wanted = Layout(ranges, smallest)
-  var search = Search { smallest, largest: wanted.mappings.map(layout.largest_level), limit }
-  everything = Block { start: 0, level: address_bits }
-  first = search.solve(everything, wanted.runs, edit budget)
-
-  // Any of the root's ways will do, since only `blocked` can be left showing there.
-  best = search.ways[first..].min_by(way => way.windows) else panic("solve leaves a way")
-  var slices = Slices()
+  var search = Search(wanted, smallest, limit), slices = Slices()
+  best = search.best_way(wanted, edit budget)
   search.collect(everything, best, edit slices)
   slices.windows(wanted, smallest)
+}
+
+// Returns how many windows it would take if some of the ranges were moved by `offsets`.
+pub fn count_windows(
+  ranges: [Range],
+  offsets: Offsets,
+  smallest: Level,
+  limit: Int,
+  edit budget: Budget,
+) -> Int {
+  wanted = Layout(ranges, smallest, offsets)
+  var search = Search(wanted, smallest, limit)
+  search.best_way(wanted, edit budget).windows
+}
+
+fn Search.new(wanted: Layout, smallest: Level, limit: Int) -> Search {
+  Search { smallest, largest: wanted.mappings.map(layout.largest_level), limit }
+}
+
+fn Search.best_way(edit self, wanted: Layout, edit budget: Budget) -> Way {
+  first = @solve(everything, wanted.runs, edit budget)
+
+  // Any of the root's ways will do, since only `blocked` can be left showing there.
+  @ways[first..].min_by(way => way.windows) else panic("solve leaves a way")
 }
 
 // Adds the ways to paint a block that holds parts of these runs, and returns the first's position.

@@ -9,6 +9,11 @@ fn checked_search(ranges: [Range], smallest: Level, limit: Int) -> List<Window> 
   var budget = Budget(2_000_000)
   windows = fewest_windows(ranges, smallest, limit, edit budget)
   _ = check.verify(windows, ranges, smallest)
+  budget = Budget(2_000_000)
+  if count_windows(ranges, Map(), smallest, limit, edit budget) != windows.size {
+    panic("miscounted")
+  }
+
   windows
 }
 
