@@ -1,6 +1,6 @@
 import random
 import ./map_file
-import ./samples { crowded_map }
+import ./samples { crowded_map, fillers }
 
 const steps = 200_000
 
@@ -35,11 +35,6 @@ test "two tasks aren't given the same spare memory, unless it's for the same buf
 test "a shared range is padded once, and not into any task's addresses" {
   expect advice_for("shared\nx 0 1000 r--\ntask a\ntask b") == ([(2, 0, 24)], [])
   expect advice_for("shared\nx 0 1000 r--\ntask a\ntask b\ny 1010 1 --- -> 1M") == ([], [0, 1])
-}
-
-// Each of these lines takes a window, however it's padded.
-fn fillers(count: Size) -> Text {
-  List.filled_by(count, i => "f {0x8000_0000 + i * 512} 256 r-- -> {(i + 1) << 28}\n").join("")
 }
 
 test "a task's own range is padded if another task leaves a shared one no room" {

@@ -1,7 +1,7 @@
 // A limit on a search's work. It counts steps and not time, so a map gets the same answer on every
 // machine.
 
-pub type Budget { steps_left: Int }
+pub type Budget { pub readonly steps_left: Int }
 
 pub type OutOfSteps {}
 

@@ -3,7 +3,7 @@ import random
 import server/scenarios { CommandResult, run_command, start_command }
 import ./board { Window }
 import ./model { can_load, on_the_board, ranges_given_by, requested }
-import ./samples { crowded_map, crowded_windows, map_lines }
+import ./samples { crowded_map, crowded_windows, map_lines, pooled_map }
 
 const one_task = """
   task blink
@@ -453,5 +453,104 @@ test "a range that can't share its buffer's target is named, but the target isn'
     expect run_command("", input: input).stdout.lines()[2]
       == "task b: y (line 5) can't go to the target of its buffer's first range, "
         + "since a window moves addresses by a multiple of 256"
+  })
+}
+
+test "buffers go around the memory of ranges with fixed targets" with scenarios {
+  input = """
+    pool ram 0x2000_0000 16K
+    shared
+      kernel 0x2000_0000 4K ---
+    task a
+      stack 0x3000_0000 8K rw- in ram
+    task b
+      stack 0x3000_0000 2K rw- in ram
+      dma 0x5000_0000 2K rw- -> 0x2000_3000
+    """
+  stdout = """
+    pool ram: 10,240 bytes placed, 0 free
+      line 5: stack -> 0x20001000
+      line 7: stack -> 0x20003800
+
+    task a: 2 of 8 windows
+      window  BASE        TARGET      CONTROL     size  access  slices
+      W0      0x30000000  0x20001000  0x000b0031  4K    rw-     ########
+      W1      0x30001000  0x20002000  0x000b0031  4K    rw-     ########
+      W2      0x50000000  0x20003000  0x00000000  off
+      W3      0x00000000  0x00000000  0x00000000  off
+      W4      0x00000000  0x00000000  0x00000000  off
+      W5      0x00000000  0x00000000  0x00000000  off
+      W6      0x00000000  0x00000000  0x00000000  off
+      W7      0x00000000  0x00000000  0x00000000  off
+
+    task b: 2 of 8 windows
+      window  BASE        TARGET      CONTROL     size  access  slices
+      W0      0x30000000  0x20003800  0x000a0031  2K    rw-     ########
+      W1      0x30001000  0x20002000  0x00000000  off
+      W2      0x50000000  0x20003000  0x000a0031  2K    rw-     ########
+      W3      0x00000000  0x00000000  0x00000000  off
+      W4      0x00000000  0x00000000  0x00000000  off
+      W5      0x00000000  0x00000000  0x00000000  off
+      W6      0x00000000  0x00000000  0x00000000  off
+      W7      0x00000000  0x00000000  0x00000000  off
+
+    switch a -> b: 4 writes
+      W0.CONTROL = 0x000a0031
+      W0.TARGET = 0x20003800
+      W1.CONTROL = 0x00000000
+      W2.CONTROL = 0x000a0031
+
+    switch b -> a: 4 writes
+      W0.TARGET = 0x20001000
+      W0.CONTROL = 0x000b0031
+      W1.CONTROL = 0x000b0031
+      W2.CONTROL = 0x00000000
+
+    Checked at 41 boundaries: every address gets exactly what the map asks for.
+
+    """
+  with_tool(() => {
+    expect run_command("", input: input) == CommandResult { stdout }
+  })
+}
+
+test "after the targets, it prints what it would if they were in the map" (seed: u32)
+    with scenarios {
+  var rng = random.new(seed)
+  input = pooled_map(edit rng, 32)
+  with_tool(() => {
+    pooled = run_command("--steps 2000000", input: input)
+    expect pooled == run_command("--steps 2000000", input: input)
+    if pooled.exit_code == 1 { return }
+
+    var lines = input.lines().map(line => "{line}"), memory = List<(Text, Int, Int)>()
+    for pool in ["p", "q"] {
+      for row in paragraph(pooled.stdout, "pool {pool}:") {
+        ["line", number, "r", "->", target] = row.words().list() else panic("not a target: {row}")
+        edit line = lines[(number.trim_suffix(":").to_int() else panic("no line: {row}")) - 1]
+        (range, some(buffer)) = line.cut_text(" in {pool}") else panic("not in {pool}: {line}")
+        size = range.words().list()[2].to_int() else panic("no size: {line}")
+        memory.push(
+          (if buffer == "" { "{number}" } else { "{buffer}" }, register_value(target), size)
+        )
+        line = "{range} -> {target}"
+      }
+    }
+
+    fixed = run_command(
+      "--steps 2000000",
+      input: lines.filter(line => not line.starts_with("pool")).join("\n"),
+    )
+    expect fixed.exit_code == 0
+    expect pooled.stdout.split_text("\n\n").list()[2..].join("\n\n") == fixed.stdout
+    for (buffer, start, size) in memory {
+      for (other, other_start, other_size) in memory {
+        expect if buffer == other {
+          start == other_start
+        } else {
+          start + size <= other_start or other_start + other_size <= start
+        }
+      }
+    }
   })
 }

@@ -5,6 +5,7 @@ import ./memory_map { MemoryMap }
 import ./pool_check { Targets }
 import ./pools { Buffer, FreeMemory, Spots }
 import ./search
+import ./squeeze { Squeezer }
 
 // Why a pool's buffers got no targets.
 pub type Trouble = too_small(needed: Int, free: Int) | no_placement
@@ -41,15 +42,16 @@ fn choose(map: MemoryMap, steps: Int) -> Targets {
   packer.consider(spots)
   roomier = packer.by_hand(takes_rounded_size: true)
   if roomier != spots { packer.consider(roomier) }
-  best = packer.best else fail NoRoom { pools: packer.failed_pools(spots) }
+  if packer.best is none { packer.consider(packer.squeezed_in(spots)) }
+  packer.fit_more_tasks()
+  best = packer.best else panic("every buffer has had a spot")
   best.targets
 }
 
 // This is the way that README.md describes, which the planner promises to match.
 fn Packer.by_hand(self, takes_rounded_size: Bool) -> Spots {
   var free = copy @free, spots = Spots.filled(@buffers.size, none)
-  every_buffer = List<Size>.filled_by(@buffers.size, index => index)
-  for index in every_buffer.sorted_by(index => -@buffers[index].size) {
+  for index in @every_buffer().sorted_by(index => -@buffers[index].size) {
     buffer = @buffers[index]
     level = max((buffer.size - 1).bit_width(), @map.smallest)
     size = if takes_rounded_size { 1 << level } else { buffer.size }
@@ -88,21 +90,44 @@ fn Packer.consider(edit self, spots: Spots) {
 
 fn Choice.cost(self) -> (Int, Int) { (@misfits.size, @windows) }
 
-fn Packer.failed_pools(self, spots: Spots) -> List<FailedPool> {
-  var is_stuck = List.filled(@free.size, false)
-  for index, buffer in @buffers {
-    if spots[index] is none { is_stuck[buffer.pool] = true }
-  }
+// Places each pool anew that has a buffer with no spot, whatever that does to the tasks.
+fn Packer.squeezed_in(self, take spots: Spots) -> Spots {
+  var troubles = @troubles(spots)
+  indexes = @every_buffer().filter(index => troubles[@buffers[index].pool] == :no_placement)
+  buffers = indexes.map(index => @buffers[index])
+  var squeezer = Squeezer(@map, buffers, @free, @steps), squeezed = spots
+  for position, spot in squeezer.any_spots() { squeezed[indexes[position]] = spot }
 
   var failed = List<FailedPool>()
-  for pool, needed in pools.bytes_needed(@map, @buffers) {
-    free = @free[pool].bytes()
-    if needed > free {
-      failed.push(FailedPool { pool, trouble: :too_small(needed, free) })
-    } else if is_stuck[pool] {
-      failed.push(FailedPool { pool, trouble: :no_placement })
-    }
+  for pool, found in @troubles(squeezed) {
+    if found is some(trouble) { failed.push(FailedPool { pool, trouble }) }
   }
 
-  failed
+  if not failed.is_empty() { fail NoRoom { pools: failed } }
+  squeezed
 }
+
+// Returns what's wrong with each pool, if anything is.
+fn Packer.troubles(self, spots: Spots) -> List<Trouble?> {
+  var troubles = List<Trouble?>.filled(@free.size, none)
+  for index, buffer in @buffers {
+    if spots[index] is none { troubles[buffer.pool] = :no_placement }
+  }
+
+  for pool, needed in pools.bytes_needed(@map, @buffers) {
+    free = @free[pool].bytes()
+    if needed > free { troubles[pool] = :too_small(needed, free) }
+  }
+
+  troubles
+}
+
+fn Packer.fit_more_tasks(edit self) {
+  misfits = @best?.misfits.size else panic("every buffer has had a spot")
+  if misfits == 0 { return }
+  var squeezer = Squeezer(@map, @buffers, @free, @steps)
+  spots = squeezer.spots_for_more_than(@map.tasks.size - misfits, @map.tasks.size) else return
+  @consider(spots)
+}
+
+fn Packer.every_buffer(self) -> List<Size> { List.filled_by(@buffers.size, index => index) }

@@ -1,4 +1,8 @@
+import random
 import ./map_file
+import ./memory_map { Range }
+import ./plan
+import ./samples { fillers, pooled_map }
 
 const steps = 200_000_000
 
@@ -29,4 +33,132 @@ test "a pool fails if it's a byte short, or if no window could reach its memory"
   expect targets_for("pool p 0 1K\npool q 0x1010 1K\ntask a\nx 1M 1K rw- in q") fails NoRoom {
     pools: [FailedPool { pool: 1, trouble: :no_placement }],
   }
+}
+
+// Returns none if there's no plan.
+fn windows_in(placed: MemoryMap) -> Int? {
+  accepted = plan.make(placed, steps) catch plan.NoPlan(_) { return none }
+  accepted.settings.sum(settings => settings.count(window => window.is_on()))
+}
+
+fn windows_for(text: Str) -> Int? {
+  placed = place(map_file.parse(text), steps) catch NoRoom(_) { return none }
+  windows_in(placed)
+}
+
+fn misfits_for(text: Str) -> Int {
+  placed = place(map_file.parse(text), steps)
+  placed.tasks.count(task => not plan.fits(placed, task, steps))
+}
+
+// Each task has a 3K stack in the pool p, and this many windows left for it.
+fn stacks(spare_windows: [Size]) -> Text {
+  var text = ""
+  for task, spare in spare_windows {
+    text.add("task t{task}\ns 1M 3K rw- in p\n{fillers(8 - spare)}")
+  }
+
+  text
+}
+
+test "three tasks' 3K stacks fit a pool of 9K, and each gets the alignment that it needs" {
+  expect targets_for("pool p 0 9K\n{stacks([8, 8, 8])}") == [0, 3072, 6144]
+  expect targets_for("pool p 0 9K\n{stacks([2, 3, 1])}") == [6144, 3072, 0]
+  expect targets_for("pool p 1K 9K\n{stacks([1, 3, 3])}")[0] == 4096
+}
+
+test "where not every task can fit, no more are given up than have to be" {
+  expect misfits_for("pool p 0 9K\n{stacks([1, 1, 1])}") == 2
+  expect misfits_for("pool p 0 38K\n{stacks(List.filled(10, 1))}") == 1
+  expect misfits_for("pool p 0 12K\n{stacks([0, 3, 2, 1])}") == 1
+}
+
+test "a range that crosses a round address may need more alignment than its size" {
+  expect windows_for("pool p 2K 62K\ntask a\nx 3K 2K rw- in p\n{fillers(7)}") == 8
+}
+
+test "a named buffer is aligned for the range that needs it, even if that isn't the first" {
+  text = "pool p 0 64K\ntask a\nx 1K 1K r-- in p as b\ntask b\ny 1M 16K rw- in p as b"
+  expect windows_for(text) == 2
+}
+
+test "buffers are shared out among a pool's gaps, even if the largest can't go in the first" {
+  ranges =
+    "shared\nguard 6K 1K ---\ntask a\nx 1M 4K rw- in p\ntask b\ny 1M 3K rw- in p\nz 2M 3K rw- in p"
+  expect targets_for("pool p 0 11K\n{ranges}")[0] == 7168
+}
+
+test "the steps bound the search" {
+  expect place(map_file.parse("pool p 0 9K\n{stacks([8, 8, 8])}"), 1) fails NoRoom {
+    pools: [FailedPool { pool: 0, trouble: :no_placement }],
+  }
+}
+
+fn buffer_name(range: Range) -> Text { range.pooled?.buffer else "line {range.line}" }
+
+// The ticket's way by hand, word for word. It returns none if a buffer finds no room.
+fn plainly_by_hand(map: MemoryMap) -> MemoryMap? {
+  ranges = map.all_ranges().sorted_by(range => range.line)
+  var taken =
+    ranges.filter(range => range.pooled is none).map(range => (Int(range.target), range.size()))
+  firsts = ranges.filter(range => {
+    range.pooled is not none
+      and not ranges.any(
+        other => other.line < range.line and buffer_name(other) == buffer_name(range)
+      )
+  })
+
+  buffers = firsts.map(first => ranges.filter(range => buffer_name(range) == buffer_name(first)))
+  var targets = Targets()
+  for buffer in buffers.sorted_by(buffer => -largest_size(buffer)) {
+    size = largest_size(buffer)
+    var rounded = 1 << map.smallest
+    while rounded < size { rounded *= 2 }
+
+    pool = try map.pools.first_where(pool => buffer[0].pooled?.pool == pool.name)
+    var at = pool.start + (buffer[0].start - pool.start).floor_mod(rounded)
+    while taken.any(((start, bytes)) => at < start + bytes and start < at + size) { at += rounded }
+    if at + size > pool.end { return none }
+    taken.push((at, size))
+    for range in buffer { targets[range.line] = at }
+  }
+
+  pool_check.with_targets(map, targets)
+}
+
+fn largest_size(ranges: [Range]) -> Int { ranges.map(range => range.size()).max() else 0 }
+
+test "it does at least as well as placing the buffers by hand" (seed: u32) {
+  var rng = random.new(seed)
+  text = pooled_map(edit rng, 32)
+  planned = windows_for(text)
+  by_hand = windows_in(plainly_by_hand(map_file.parse(text)) else return) else return
+  expect planned is some(windows) and windows <= by_hand
+}
+
+// The buffers are laid end to end in some order, and each task is left no spare window.
+test "it finds a placement that fills the pool exactly" (seed: u32) {
+  var rng = random.new(seed), text = "", end = 0x0200_0000 + 1024 * rng.below(4)
+  start = end
+  var tasks =
+    List<(Text, Text)>.filled_by(rng.between(2, 5), task => ("task t{task}\n", "task t\n"))
+  for index in 0..tasks.size + 2 {
+    if rng.chance(0.2) {
+      text.add("shared\nguard {end} 1K ---\n")
+      end += 1024
+    }
+
+    size = 1024 * [1, 2, 3, 3, 4][rng.below(5)]
+    edit task = tasks[index % tasks.size]
+    task.0.add("b {index + 1}M {size} rw- in p\n")
+    task.1.add("b {index + 1}M {size} rw- -> {end}\n")
+    end += size
+  }
+
+  rng.shuffle(edit tasks)
+  for (pooled, fixed) in tasks {
+    text.add(pooled + fillers(8 - (windows_for(fixed) else panic("8K takes at most 8 windows"))))
+  }
+
+  expect windows_for("pool p {start} {end - start}\n{text}") is not none
 }

@@ -1,5 +1,5 @@
 // What's to be placed in each pool, and the memory that's free for it.
-import ./board { Address, Level, address_bits }
+import ./board { Level, address_bits }
 import ./memory_map { MemoryMap, Pool, Range }
 import ./pool_check { Targets }
 
@@ -49,7 +49,7 @@ pub fn bytes_needed(map: MemoryMap, buffers: [Buffer]) -> List<Int> {
 }
 
 // Where each buffer begins, or none if no room was found for it.
-pub type Spots = List<Address?>
+pub type Spots = List<Int?>
 
 // Returns none unless every buffer has a spot.
 pub fn targets_at(buffers: [Buffer], spots: Spots) -> Targets? {
@@ -89,8 +89,10 @@ fn FreeMemory.new(pool: Pool, taken: [Span]) -> FreeMemory {
 
 pub fn FreeMemory.bytes(self) -> Int { @spans.sum(span => span.end - span.start) }
 
+pub fn FreeMemory.span_count(self) -> Size { @spans.size }
+
 // Returns the lowest spot for `size` bytes that's a multiple of 2^level away from `anchor`.
-pub fn FreeMemory.lowest(self, size: Int, anchor: Int, level: Int) -> Address? {
+pub fn FreeMemory.lowest(self, size: Int, anchor: Int, level: Int) -> Int? {
   for span in @spans {
     start = span.start + ((anchor - span.start) & ((1 << level) - 1))
     if start + size <= span.end { return start }

@@ -53,3 +53,35 @@ pub fn crowded_map(edit rng: random.Rng) -> Text {
 
   sections.join("")
 }
+
+// Each of these lines takes a window, however it's padded.
+pub fn fillers(count: Size) -> Text {
+  List.filled_by(count, i => "f {0x8000_0000 + i * 512} 256 r-- -> {(i + 1) << 28}\n").join("")
+}
+
+// A few tasks with buffers in two pools, and fixed ranges in and beside those. A `grain` of 32
+// keeps every edge on a slice's.
+pub fn pooled_map(edit rng: random.Rng, grain: Int) -> Text {
+  var sections: List<Text> = ["shared\n", "task a\n", "task b\n", "task c\n"]
+  for index in 0..rng.between(2, 10) {
+    start = ((index + 1) << 20) + [0, 0, 0, 0x400, 0xf00, 0x120 - grain][rng.below(6)]
+    size =
+      [1024, 3072, 1024 - grain, 256 * rng.between(1, 20), grain * rng.between(1, 99)][rng.below(5)]
+    fixed = 0x2000_0000 + 256 * rng.below(48) + start % 256
+    memory = ["in p", "in p", "in q", "in p as x", "in q as y", "-> {fixed}"][rng.below(6)]
+    rights = if memory.starts_with("->") and rng.chance(0.3) {
+      "---"
+    } else {
+      ["rw-", "r--"][rng.below(2)]
+    }
+
+    sections[if rng.chance(0.1) { 0 } else { rng.between(1, 3) }].add(
+      "r {start} {size} {rights} {memory}\n"
+    )
+  }
+
+  sections[1].add(fillers(rng.below(6)))
+  sections.join("")
+    + "pool p {0x2000_0000 + 256 * rng.below(9)} {256 * rng.between(16, 80)}\n"
+    + "pool q {0x3000_0000 + 8 * rng.below(99)} {8 * rng.between(256, 2000)}\n"
+}

@@ -1,0 +1,241 @@
+// Finds spots for buffers where memory is too tight to give each the alignment that it would like.
+//
+// A recipe is an order for the buffers, and an alignment for each. Following it, each buffer takes
+// the lowest spot that's so aligned, or the nearest alignment that there's room for and that its
+// tasks can afford. Any placement could be slid down into one that some recipe gives. The search
+// tries a few likely recipes, and then small random changes to the best, so it may miss one.
+import random
+import ./board { Level }
+import ./budget { Budget, OutOfSteps }
+import ./memory_map { MemoryMap }
+import ./needs { Needs }
+import ./pools { Buffer, FreeMemory, Spots }
+
+data Recipe { order: List<Size>, levels: List<Int> }
+
+// What a recipe gave. The buffers that are stuck got no spot.
+data Attempt { recipe: Recipe, spots: Spots, stuck: List<Size>, stuck_bytes: Int }
+
+pub type Squeezer {
+  smallest: Level,
+  buffers: [Buffer],
+  free: [FreeMemory],
+  anchors: List<List<Int>>,  // for each buffer, the addresses that its target may be aligned with
+  needs: Needs,
+  pub readonly budget: Budget,
+  retry_steps: Int,
+  rng: random.Rng = random.new(0),  // its seed is fixed, so that a map always gets the same targets
+  must_fit: Set<Size> = Set(),
+  best: Attempt? = none,
+}
+
+// Random changes get this fraction of the steps. They seldom help for long, and the search for
+// padding may place a map many times.
+const retry_share = 50
+
+// What it costs to set out on a recipe, however few buffers there are.
+const steps_per_recipe = 100
+
+pub fn Squeezer.new(map: MemoryMap, buffers: [Buffer], free: [FreeMemory], steps: Int) -> Squeezer {
+  Squeezer {
+    smallest: map.smallest,
+    buffers,
+    free,
+    anchors: buffers.map(buffer => anchors_of(buffer, map.smallest)),
+    needs: Needs(map, buffers, free),
+    budget: Budget(steps),
+    retry_steps: steps / retry_share,
+  }
+}
+
+// Returns the starts of the ranges that a window could send where the first goes, largest first.
+fn anchors_of(buffer: Buffer, smallest: Level) -> List<Int> {
+  first = buffer.ranges[0].start
+  reachable = buffer.ranges.filter(range => (range.start - first) % (1 << smallest) == 0)
+  Set.of(reachable.sorted_by(range => -range.size()).map(range => Int(range.start))).keys()
+}
+
+// Returns a spot for as many bytes as it can, whether or not the tasks then fit.
+pub fn Squeezer.any_spots(edit self) -> Spots {
+  @search(may_retry: true) catch OutOfSteps(_) {}
+  best = @best else return Spots.filled(@buffers.size, none)
+  best.spots
+}
+
+// Returns a spot for every buffer, with which more than `count` of the map's tasks fit.
+pub fn Squeezer.spots_for_more_than(edit self, count: Int, task_count: Size) -> Spots? {
+  {
+    nowhere = Spots.filled(@buffers.size, none)
+    for task in 0..task_count {
+      if @needs.fits(task, nowhere, edit @budget) { @must_fit.add(task) }
+    }
+
+    var may_retry = true
+    while @must_fit.size > count {
+      @search(may_retry)
+      best = copy @best else panic("a recipe has been followed")
+      if best.stuck.is_empty() { return best.spots }
+      if not @give_up_tasks(best.stuck) { break }
+      (@best, may_retry) = (none, false)
+    }
+  } catch OutOfSteps(_) {}
+
+  none
+}
+
+// Gives up a task of each buffer that's stuck. If those were given up already, as many others have
+// to make room. Returns false if none can.
+fn Squeezer.give_up_tasks(edit self, stuck: [Size]) -> Bool {
+  count = @must_fit.size
+  for index in stuck { @give_up_user(index) }
+  if @must_fit.size < count { return true }
+
+  full_pools = Set.of(stuck.map(index => @buffers[index].pool))
+  wanted = Set.of(stuck.filter_map(index => @needs.users[index].last())).size
+  for index in reverse 0..@buffers.size {
+    if count - @must_fit.size < wanted and full_pools.has(@buffers[index].pool) {
+      @give_up_user(index)
+    }
+  }
+
+  @must_fit.size < count
+}
+
+fn Squeezer.give_up_user(edit self, index: Size) {
+  task = @needs.users[index].last_where(task => @must_fit.has(task)) else return
+  _ = @must_fit.swap_remove(task)
+}
+
+fn Squeezer.search(edit self, may_retry: Bool) {
+  var attempt = @follow(@recipe_for(copy @needs.best_levels))
+  for is_loosest in [false, true] {
+    if attempt.stuck.is_empty() { return }
+    attempt = @follow(@loosened(attempt, is_loosest))
+    if attempt.stuck.is_empty() { return }
+    attempt = @follow(with_stuck_first(attempt))
+  }
+
+  if may_retry { @retry() }
+}
+
+// The most demanding buffers go first, and the others then fill the gaps.
+fn Squeezer.recipe_for(self, take levels: List<Int>) -> Recipe {
+  every_buffer = List<Size>.filled_by(@buffers.size, index => index)
+  order = every_buffer.sorted_by(index => (-levels[index], -@buffers[index].size))
+  Recipe { order, levels }
+}
+
+// In each pool that had no room, lowers each buffer's alignment until it would leave no gap before
+// another of its size, or else to the loosest, but no further than its tasks can afford.
+fn Squeezer.loosened(edit self, attempt: Attempt, is_loosest: Bool) -> Recipe {
+  full_pools = Set.of(attempt.stuck.map(index => @buffers[index].pool))
+  var levels = copy attempt.recipe.levels, spots = Spots.filled(@buffers.size, none)
+  for index, buffer in @buffers {
+    if not full_pools.has(buffer.pool) { continue }
+    snug = buffer.size.round_up(1 << @smallest).trailing_zeros()
+    for level in (if is_loosest { @smallest } else { snug })..levels[index] {
+      if @would_suit(index, @anchors[index][0] + (1 << level), edit spots) {
+        levels[index] = level
+        break
+      }
+    }
+  }
+
+  @recipe_for(levels)
+}
+
+fn with_stuck_first(take attempt: Attempt) -> Recipe {
+  placed = attempt.recipe.order.filter(index => attempt.spots[index] is not none)
+  Recipe { ..attempt.recipe, order: attempt.stuck + placed }
+}
+
+// Keeps each change that's no worse, and now and then one that is, to get out of a dead end.
+fn Squeezer.retry(edit self) {
+  var current = copy @best else panic("a recipe has been followed")
+  last_step = @budget.steps_left - @retry_steps
+  while not current.stuck.is_empty() and @budget.steps_left > last_step {
+    attempt = @follow(@changed(current))
+    if attempt.stuck_bytes <= current.stuck_bytes or @rng.below(50) == 0 { current = attempt }
+  }
+}
+
+// Gives a few buffers another turn or another alignment. Those that are stuck, and then the others
+// in their pools, are the likeliest to matter.
+fn Squeezer.changed(edit self, attempt: Attempt) -> Recipe {
+  var recipe = copy attempt.recipe
+  stuck = attempt.stuck[@rng.below(attempt.stuck.size)]
+  neighbors = attempt.recipe.order.filter(index => @buffers[index].pool == @buffers[stuck].pool)
+  for _ in 0..=@rng.below(3) {
+    index: Size = match @rng.below(4) {
+      0 => stuck
+      1 => @rng.below(@buffers.size)
+      else => neighbors[@rng.below(neighbors.size)]
+    }
+
+    if @rng.below(3) == 0 {
+      recipe.levels[index] = @smallest + @rng.below(@needs.best_levels[index] - @smallest + 1)
+    } else {
+      recipe.order.retain(other => other != index)
+      recipe.order.insert(@rng.below(@buffers.size), index)
+    }
+  }
+
+  recipe
+}
+
+fn Squeezer.follow(edit self, take recipe: Recipe) -> Attempt {
+  @budget.spend(steps_per_recipe + @free.sum(memory => memory.span_count()))
+  var free = copy @free, spots = Spots.filled(@buffers.size, none), stuck = List<Size>()
+  for index in recipe.order {
+    edit memory = free[@buffers[index].pool]
+    spot = @spot_for(index, recipe.levels[index], memory, edit spots)
+    if spot is some(start) { memory.occupy(start, @buffers[index].size) } else { stuck.push(index) }
+    spots[index] = spot
+  }
+
+  stuck_bytes = stuck.sum(index => @buffers[index].size)
+  attempt = Attempt { recipe, spots, stuck, stuck_bytes }
+  if not (@best is some(best) and best.stuck_bytes <= stuck_bytes) { @best = attempt }
+  attempt
+}
+
+fn Squeezer.spot_for(
+  edit self,
+  index: Size,
+  wanted_level: Int,
+  free: FreeMemory,
+  edit spots: Spots,
+) -> Int? {
+  size = @buffers[index].size
+  for anchor in copy @anchors[index] {
+    var level = wanted_level
+    while level > @smallest and @lowest(free, size, anchor, level) is none { level -= 1 }
+    for stricter in level..=@needs.best_levels[index] {
+      spot = @lowest(free, size, anchor, stricter) else break
+      if @would_suit(index, spot, edit spots) { return spot }
+    }
+  }
+
+  none
+}
+
+fn Squeezer.lowest(edit self, free: FreeMemory, size: Int, anchor: Int, level: Int) -> Int? {
+  @budget.spend(1 + free.span_count() / 4)
+  free.lowest(size, anchor, level)
+}
+
+// Whether the buffer's tasks could still fit if it had this spot. It's left with none.
+fn Squeezer.would_suit(edit self, index: Size, spot: Int, edit spots: Spots) -> Bool {
+  spots[index] = spot
+  var suits = true
+  for position in 0..@needs.users[index].size {
+    task = @needs.users[index][position]
+    if @must_fit.has(task) and not @needs.fits(task, spots, edit @budget) {
+      suits = false
+      break
+    }
+  }
+
+  spots[index] = none
+  suits
+}
