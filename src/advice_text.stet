@@ -1,5 +1,6 @@
 // Words suggested padding, as lines that can replace the map's.
 import ./map_format
+import ./memory_map { Range }
 import ./notation { hex, size_text }
 import ./padding_check { Advice, Change }
 import ./printing { Line, add_line, has_whole_lines, is_one_line }
@@ -55,14 +56,31 @@ fn replacement(change: Change, name_width: Int, size_width: Int) -> Text {
   line.add(hex(range.start), 12)
   line.add(size_text(range.size()), size_width + 2)
   line.add(range.permissions.letters(), 5)
-  line.add("->")
-  line.add(hex(range.target), 12)
+  add_memory(edit line, range)
   spec code = line.text.bytes
   comment = " line {change.range.line}: {margin_text(change.margin())}"
   text = line.end("#" + comment)
   prove text.bytes.find('#') == code.size
   prove text.bytes.cut('#').0 == code and text.bytes.cut('#').1 == comment.bytes
   text
+}
+
+// Adds the words that say where the range's memory is, and two spaces.
+fn add_memory(edit line: Line, range: Range) {
+  pooled = range.pooled else {
+    line.add("->")
+    line.add(hex(range.target), 12)
+    return
+  }
+
+  line.add("in")
+  if pooled.buffer is some(buffer) {
+    line.add(pooled.pool)
+    line.add("as")
+    line.add(buffer, buffer.size + 2)
+  } else {
+    line.add(pooled.pool, pooled.pool.size + 2)
+  }
 }
 
 fn margin_text(margin: Margin) -> Text {

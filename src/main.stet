@@ -89,7 +89,7 @@ fn answer(map: MemoryMap, steps: Steps) -> u8 {
 
   accepted = plan.make(placed, steps) catch failure {
     match failure {
-      plan.NoPlan(no_plan) => return refuse(placed, no_plan.misfits, steps)
+      plan.NoPlan(no_plan) => return refuse(map, placed, no_plan.misfits, steps)
       plan.FailedCheck(failed) => {
         return complain(:bug, "bug: task {failed.task} failed its check: {failed.fault}")
       }
@@ -125,11 +125,12 @@ fn print_plan(accepted: Plan) {
   io.with_stdout(write => write(plan_text.closing_text(accepted.boundaries)))
 }
 
-fn refuse(map: MemoryMap, misfits: [plan.Misfit], steps: Steps) -> u8 {
-  proved require plan.are_the_misfits(map, misfits, steps)
+fn refuse(map: MemoryMap, placed: MemoryMap, misfits: [plan.Misfit], steps: Steps) -> u8 {
+  proved require packing.placement(map, steps) == placed
+    and plan.are_the_misfits(placed, misfits, steps)
   claim if succeeds { result == 4 or (result == 1 and has_refused(map, steps)) }
 
-  io.write_stdout(report.refusal_text(map, misfits))
+  io.write_stdout(report.refusal_text(placed, misfits))
   suggested = advice.advise(map, misfits, steps) catch fault {
     return complain(:bug, "bug: the padding failed its check: {fault}")
   }
@@ -168,7 +169,8 @@ spec fn has_refused(map: MemoryMap, steps: Int) -> Bool {
   any advice.advise(_, _, _) returned suggested {
     suggested.map == map
       and suggested.steps == steps
-      and padding_check.helps(suggested)
+      and packing.placement(map, steps) is some(before)
+      and padding_check.helps(suggested, before)
       and any advice_text.describe(_) returned text {
         advice_text.shows(text, suggested)
           and io.printed() is some(out)

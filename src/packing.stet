@@ -22,6 +22,13 @@ pub fn place(map: MemoryMap, steps: Int) -> MemoryMap {
   pool_check.accept(map, choose(map, steps))
 }
 
+// The same, or none if it fails.
+pub fn placement(map: MemoryMap, steps: Int) -> MemoryMap? {
+  claim if result is some(placed) { pool_check.is_placed(map, placed) }
+
+  place(map, steps) catch _ { none }
+}
+
 // Targets, and how the tasks do with them.
 data Choice { targets: Targets, misfits: List<Size>, windows: Int }
 

@@ -2,8 +2,9 @@
 // only padding that passes becomes Advice.
 import ./board
 import ./memory_map { MemoryMap, Range, Task, are_apart, are_in_order }
+import ./packing
 import ./plan { Misfit }
-import ./pool_check { reaches }
+import ./pool_check { are_one_buffer, reaches }
 import ./room { Margin }
 
 // One of the map's ranges, and what its line would say instead.
@@ -20,10 +21,12 @@ pub type Advice {
   pub readonly map: MemoryMap,
   pub readonly changes: Changes,
   pub readonly padded: MemoryMap,  // the map once the changes have been made
+  pub readonly placed: MemoryMap,  // that map once its buffers have been placed anew
   pub readonly steps: Int,
   pub readonly unhelped: List<Size>,  // the tasks that wouldn't fit even then
 }
   claim is_pasted(@map, @changes, @padded)
+  claim packing.placement(@padded, @steps) == @placed and pool_check.is_placed(@padded, @placed)
   // Each change pads one of the map's ranges.
   claim every line, change in @changes {
     line == change.range.line and @map.all_ranges().has(change.range) and is_padding(change)
@@ -33,17 +36,18 @@ pub type Advice {
   claim every task in @padded.tasks { are_apart(@padded.shared + task.ranges) }
   // The planner would find windows for every task of the padded map but these.
   claim every index in @unhelped { index < @map.tasks.size }
-  claim every index, task in @padded.tasks {
-    @unhelped.has(index) != plan.fits(@padded, task, @steps)
+  claim every index, task in @placed.tasks {
+    @unhelped.has(index) != plan.fits(@placed, task, @steps)
   }
   // No change could be left out, since a task that fits with it wouldn't without it.
-  claim every _, change in @changes { is_needed(@padded, change, @steps) }
+  claim every _, change in @changes { is_needed(@padded, @placed, change, @steps) }
 
 // Why padding was refused, which would be a bug in the search for it.
 pub type Fault =
   | not_padding(line: Int)
   | takes_memory(line: Int, other_line: Int)
   | takes_addresses(task: Text)
+  | cannot_be_placed
   | breaks(task: Text)
   | helps_no_task
   | needless(line: Int)
@@ -58,12 +62,16 @@ pub fn accept(map: MemoryMap, changes: Changes, misfits: [Misfit], steps: Int) -
 
   verify_changes(map, changes)
   padded = paste(map, changes)
-  var unhelped = List<Size>()
-  misfit_tasks = Set.of(misfits.map(misfit => misfit.task))
-  for index, task in padded.tasks {
+  for task in padded.tasks {
     if not are_in_order(padded.ranges_of(task)) { fail Fault.takes_addresses(task.name) }
     proof memory_map.apart_if_in_order(padded.ranges_of(task), padded.shared + task.ranges)
-    if plan.fits(padded, task, steps) { continue }
+  }
+
+  placed = packing.placement(padded, steps) else fail Fault.cannot_be_placed
+  var unhelped = List<Size>()
+  misfit_tasks = Set.of(misfits.map(misfit => misfit.task))
+  for index, task in placed.tasks {
+    if plan.fits(placed, task, steps) { continue }
     if not misfit_tasks.has(index) { fail Fault.breaks(task.name) }
     unhelped.push(index)
   }
@@ -72,32 +80,52 @@ pub fn accept(map: MemoryMap, changes: Changes, misfits: [Misfit], steps: Int) -
     fail Fault.helps_no_task
   }
 
-  verify_needed(padded, changes, steps)
-  Advice { map, changes, padded, steps, unhelped }
+  verify_needed(padded, placed, changes, steps)
+  Advice { map, changes, padded, placed, steps, unhelped }
 }
 
-fn verify_needed(padded: MemoryMap, changes: Changes, steps: Int) {
+fn verify_needed(padded: MemoryMap, placed: MemoryMap, changes: Changes, steps: Int) {
   claim if succeeds {
-    every _, change in changes { is_needed(padded, change, steps) }
+    every _, change in changes { is_needed(padded, placed, change, steps) }
   }
 
   var needed = Set<Int>()
-  for task in padded.tasks {
+  for task in placed.tasks {
     invariant every line in needed {
-      changes.has(line) and is_needed(padded, changes[line], steps)
+      changes.has(line) and is_needed(padded, placed, changes[line], steps)
     }
 
-    ranges = padded.ranges_of(task)
+    ranges = placed.ranges_of(task)
     undecided = ranges.filter(range => changes.has(range.line) and not needed.has(range.line))
-    if undecided.is_empty() or not plan.fits(padded, task, steps) { continue }
+    if undecided.is_empty() or not plan.fits(placed, task, steps) { continue }
     for range in undecided {
       without = undone(ranges, changes[range.line])
-      if not plan.ranges_fit(without, padded.smallest, steps) { needed.add(range.line) }
+      if plan.never_fit(without, placed.smallest, steps) { needed.add(range.line) }
     }
   }
 
-  for line, _ in changes {
-    if not needed.has(line) { fail Fault.needless(line) }
+  // Placing a map takes far longer, so it's left for the lines that are still in doubt.
+  for line, change in changes {
+    if not needed.has(line) and not is_missed(padded, placed, change, steps) {
+      fail Fault.needless(line)
+    }
+  }
+}
+
+// Whether a pool or a task would fail, if the change were left out and the map placed anew.
+fn is_missed(padded: MemoryMap, placed: MemoryMap, change: Change, steps: Int) -> Bool {
+  other = packing.placement(map_without(padded, change), steps) else return true
+  placed.tasks.size.any_below(index => {
+    plan.fits(placed, placed.tasks[index], steps)
+      and not plan.fits(other, other.tasks[index], steps)
+  })
+}
+
+fn map_without(padded: MemoryMap, change: Change) -> MemoryMap {
+  MemoryMap {
+    ..padded,
+    shared: undone(padded.shared, change),
+    tasks: padded.tasks.map(task => Task { ..task, ranges: undone(task.ranges, change) }),
   }
 }
 
@@ -131,9 +159,7 @@ fn verify_changes(map: MemoryMap, changes: Changes) {
     for index, other in ranges {
       invariant every done in ranges[..index] { spares(changes, change, done) }
 
-      if not is_same_buffer(change.range, other) and not keeps_clear(change, grown[index]) {
-        fail Fault.takes_memory(line, other.line)
-      }
+      if not leaves_alone(change, other, grown[index]) { fail Fault.takes_memory(line, other.line) }
     }
   }
 }
@@ -145,11 +171,26 @@ fn only_grows(change: Change) -> Bool {
   padded.name == range.name
     and padded.line == range.line
     and padded.permissions == range.permissions
+    and padded.pooled == range.pooled
+    and (padded.start == range.start or range.pooled?.buffer is none)
     and range.permissions.allow_any()
     and padded.target - padded.start == range.target - range.start
     and padded.start <= range.start
     and range.end <= padded.end
     and padded.size() > range.size()
+}
+
+// `grown` is the other range with its own padding. Placing keeps a buffer clear of all but its own
+// ranges, which begin together.
+fn leaves_alone(change: Change, other: Range, grown: Range) -> Bool {
+  range = change.range
+  if range.pooled is none and other.pooled is none {
+    return is_same_buffer(range, other) or keeps_clear(change, grown)
+  }
+
+  not range.shares_buffer_with(other)
+    or other.size() == range.size()
+    or grown.size() <= range.size()
 }
 
 fn is_same_buffer(a: Range, b: Range) -> Bool { a.target == b.target and a.size() == b.size() }
@@ -165,7 +206,7 @@ fn keeps_clear(change: Change, other: Range) -> Bool {
       >= min(padded.target + padded.size(), other_end)
 }
 
-fn paste(map: MemoryMap, changes: Changes) -> MemoryMap {
+pub fn paste(map: MemoryMap, changes: Changes) -> MemoryMap {
   claim is_pasted(map, changes, result)
 
   MemoryMap {
@@ -207,10 +248,12 @@ spec fn as_changed(changes: Changes, range: Range) -> Range {
 }
 
 // The range keeps its name, its permissions and each address's destination, and gains addresses. A
-// guard is never padded.
+// guard is never padded, and a range of a named buffer only grows upward.
 spec fn is_padding(change: Change) -> Bool {
   (range, padded) = (change.range, change.padded)
   (padded.name, padded.line, padded.permissions) == (range.name, range.line, range.permissions)
+    and padded.pooled == range.pooled
+    and (padded.start == range.start or not are_one_buffer(range, range))
     and range.permissions != board.Permissions {}
     and padded != range
     and every address in range.start..range.end {
@@ -220,7 +263,8 @@ spec fn is_padding(change: Change) -> Bool {
 }
 
 // No byte that the change gains belongs to any range in any task, or to that range's padding,
-// unless the two had exactly the same memory to begin with.
+// unless the two had exactly the same memory to begin with. For a buffer, this only covers its own
+// ranges, and `pool_check.is_placed` covers the rest.
 spec fn takes_only_spare_memory(map: MemoryMap, changes: Changes, change: Change) -> Bool {
   (every other in map.shared { spares(changes, change, other) }) and every task in map.tasks {
     every other in task.ranges { spares(changes, change, other) }
@@ -228,9 +272,16 @@ spec fn takes_only_spare_memory(map: MemoryMap, changes: Changes, change: Change
 }
 
 spec fn spares(changes: Changes, change: Change, other: Range) -> Bool {
-  range = change.range
+  (range, grown) = (change.range, as_changed(changes, other))
+  if range.pooled is not none or other.pooled is not none {
+    size = range.end - range.start
+    return not are_one_buffer(range, other)
+      or other.end - other.start == size
+      or grown.end - grown.start <= size
+  }
+
   (other.target == range.target and other.end - other.start == range.end - range.start)
-    or takes_nothing_of(change, as_changed(changes, other))
+    or takes_nothing_of(change, grown)
 }
 
 spec fn takes_nothing_of(change: Change, other: Range) -> Bool {
@@ -239,20 +290,21 @@ spec fn takes_nothing_of(change: Change, other: Range) -> Bool {
   }
 }
 
-spec fn is_needed(padded: MemoryMap, change: Change, steps: Int) -> Bool {
-  any task in padded.tasks {
-    plan.fits(padded, task, steps)
-      and not plan.ranges_fit(undone(padded.ranges_of(task), change), padded.smallest, steps)
-  }
+spec fn is_needed(padded: MemoryMap, placed: MemoryMap, change: Change, steps: Int) -> Bool {
+  (any task in placed.tasks {
+    plan.fits(placed, task, steps)
+      and plan.never_fit(undone(placed.ranges_of(task), change), placed.smallest, steps)
+  }) or is_missed(padded, placed, change, steps)
 }
 
-// No task stops fitting, and if there's any change, at least one starts to.
-pub spec fn helps(advice: Advice) -> Bool {
+// No task stops fitting, and if there's any change, at least one starts to. `before` is the map as
+// it was placed with no padding.
+pub spec fn helps(advice: Advice, before: MemoryMap) -> Bool {
   (every index in advice.unhelped {
-    not plan.fits(advice.map, advice.map.tasks[index], advice.steps)
+    index < before.tasks.size and not plan.fits(before, before.tasks[index], advice.steps)
   })
-    and (advice.changes.is_empty() or any index, task in advice.map.tasks {
-      not plan.fits(advice.map, task, advice.steps) and not advice.unhelped.has(index)
+    and (advice.changes.is_empty() or any index, task in before.tasks {
+      not plan.fits(before, task, advice.steps) and not advice.unhelped.has(index)
     })
 }
 

@@ -8,7 +8,8 @@ fn verdict(before: Str, after: Str) -> List<Size> {
   var changes = Changes()
   for range in map.all_ranges() {
     line = after.lines()[range.line - 1]
-    padded = Range { ..map_file.parse("task t\n{line}").tasks[0].ranges[0], line: range.line }
+    alone = map_file.parse("pool p 0 1K\npool q 1K 1K\ntask t\n{line}")
+    padded = Range { ..alone.tasks[0].ranges[0], line: range.line }
     if padded != range { changes[range.line] = Change { range, padded } }
   }
 
@@ -16,7 +17,10 @@ fn verdict(before: Str, after: Str) -> List<Size> {
 }
 
 fn misfits_in(map: MemoryMap) -> List<Misfit> {
-  _ = plan.make(map, steps) catch plan.NoPlan(no_plan) { return no_plan.misfits }
+  _ = plan.make(packing.place(map, steps), steps) catch plan.NoPlan(no_plan) {
+    return no_plan.misfits
+  }
+
   []
 }
 
@@ -76,4 +80,45 @@ test "each line has to be needed by a task that then fits" {
   // Only the second task needs the gap after x to be closed.
   shared = "shared\nx 0 0xffe0 r--\ntask a\ntask b\ny 1M 7K r-- -> 1025K"
   expect verdict(shared, shared.replace("0xffe0", "64K")) == []
+}
+
+// Replaces X with one line and then with another.
+fn changing(text: Str, line: Str, padded: Str) -> List<Size> {
+  verdict(text.replace("X", line), text.replace("X", padded))
+}
+
+test "a padded buffer stays in its pool, which has to have room for it" {
+  line = "x 1048 976 rw- in p"
+  expect changing("pool p 0 1K\ntask a\nX", line, "x 1K 1K rw- in p") == []
+  expect changing("pool p 0 1023\ntask a\nX", line, "x 1K 1K rw- in p") fails :cannot_be_placed
+  for ending in ["", "in q", "in p as b"] {
+    expect changing("pool p 0 1K\ntask a\nX", line, "x 1K 1K rw- {ending}") fails :not_padding(3)
+  }
+}
+
+test "a fixed range may be padded into a pool, if the buffers can move over" {
+  tasks = "task a\nX\ntask b\ny 0x3f0 16 r-- in p"
+  expect changing("pool p 1000 280\n{tasks}", "x 0 1000 rw-", "x 0 1K rw-") == [1]
+  expect changing("pool p 1000 279\n{tasks}", "x 0 1000 rw-", "x 0 1K rw-") fails :cannot_be_placed
+}
+
+test "a named buffer's range only grows upward, and not into a larger one's memory" {
+  text = "pool p 0 8K\ntask a\nX\ntask b\ny 1M SIZE r-- in p as b"
+  (line, padded) = ("x 0 1000 rw- in p as b", "x 0 1K rw- in p as b")
+  expect changing(text.replace("SIZE", "992"), line, padded) == []
+  expect changing(text.replace("SIZE", "1000"), line, padded) == [1]
+  expect changing(text.replace("SIZE", each("1001", "2K")), line, padded) fails :takes_memory(3, 5)
+  expect changing("pool p 0 8K\ntask a\nX", "x 8 1016 rw- in p as b", padded) fails :not_padding(3)
+}
+
+// Its pool limits x to windows of 1K, so it takes nine as it is, and eight with 32 more bytes.
+test "a line may be needed only because of where its buffer has to go" {
+  (line, padded) = ("x 1M 0x1fe0 rw- in p", "x 1M 8K rw- in p")
+  expect changing("pool p 1K 8K\ntask a\nX", line, padded) == []
+
+  ragged = "pool p 0 8K\ntask a\nX\ntask b\ny 2M SIZE r--"
+  expect verdict(
+    ragged.replace("X", line).replace("SIZE", "1000"),
+    ragged.replace("X", padded).replace("SIZE", "1K"),
+  ) fails :needless(3)
 }

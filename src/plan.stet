@@ -70,6 +70,23 @@ pub fn ranges_fit(ranges: [Range], smallest: Level, steps: Int) -> Bool {
   true
 }
 
+// Whether the ranges wouldn't fit wherever the pooled ones were placed. Nothing takes fewer windows
+// than moving none of those, nor any range that could share a window with one.
+pub fn never_fit(take ranges: List<Range>, smallest: Level, steps: Int) -> Bool {
+  claim if every range in old ranges { range.pooled is none } {
+    result == not ranges_fit(old ranges, smallest, steps)
+  }
+
+  if ranges.all(range => range.pooled is none) { return not ranges_fit(ranges, smallest, steps) }
+  pooled = Set.of(ranges.filter(range => range.pooled is not none).map(range => range.permissions))
+  for edit range in ranges {
+    if pooled.has(range.permissions) { range.target = range.start }
+  }
+
+  _ = fit(ranges, smallest, steps) catch reason { return reason is not :out_of_steps }
+  false
+}
+
 pub spec fn are_the_misfits(map: MemoryMap, misfits: [Misfit], steps: Int) -> Bool {
   (every misfit in misfits { misfit.task < map.tasks.size }) and every index, task in map.tasks {
     fits(map, task, steps) != misfits.any(misfit => misfit.task == index)

@@ -1,5 +1,7 @@
+import random
 import ./map_file
 import ./model { window_of }
+import ./samples { pooled_map }
 
 const plenty = 1_000_000_000
 
@@ -34,4 +36,32 @@ test "settings that give too much don't become a plan" {
     task: "a",
     fault: :wrong_at(1000),
   }
+}
+
+test "ranges that are said never to fit don't, wherever they're placed" (seed: u32) {
+  var rng = random.new(seed)
+  map = map_file.parse(pooled_map(edit rng, [8, 32][rng.below(2)]))
+  for task in map.tasks {
+    if not never_fit(map.ranges_of(task), map.smallest, plenty) { continue }
+
+    // Ranges that are moved by the same amount may share windows, so that's made likely.
+    offsets = [0, 1 << 30, 256 * rng.below(1 << 16)]
+    placed = map.ranges_of(task).map(range => {
+      Range {
+        ..range,
+        target: if range.pooled is none {
+          range.target
+        } else {
+          range.start + offsets[rng.below(3)]
+        },
+      }
+    })
+
+    expect not ranges_fit(placed, map.smallest, plenty)
+  }
+}
+
+test "running out of steps doesn't show that a buffer never fits" {
+  map = map_file.parse("pool p 0 1K\ntask a\nx 0 1K r-- in p")
+  expect not never_fit(map.tasks[0].ranges, 8, 10)
 }
