@@ -1,8 +1,16 @@
 // Suggests padding for a map that has no plan. The map itself is left as it is.
+part pool_advice
+
+import ./board
+import ./budget { Budget, OutOfSteps }
+import ./layout { Offsets }
 import ./memory_map { MemoryMap, Range }
+import ./needs
+import ./packing
 import ./padding { Paddable }
-import ./padding_check { Advice, Change }
+import ./padding_check { Advice, Change, Changes }
 import ./plan { Misfit }
+import ./pools
 import ./room { Margin }
 
 // The margins that have been chosen, by the line of their range.
@@ -10,9 +18,20 @@ type Margins { by_line: Map<Int, Margin> = Map() }
 
 fn Margins.of(self, range: Range) -> Margin { @by_line.get(range.line) else Margin {} }
 
+// Returns these margins, with those that were found for a task's ranges.
+fn Margins.and_found(self, ranges: [Paddable], found: [Margin]) -> Margins {
+  var margins = copy self
+  for index, margin in found {
+    if margin.bytes() > 0 { margins.by_line[ranges[index].range.line] = margin }
+  }
+
+  margins
+}
+
 type Adviser {
   map: read MemoryMap,
   steps: Int,
+  prospects: Map<Int, Prospect>,  // for each pooled range, by its line
   margins: Margins = Margins {},
   fits: List<Bool>,  // for each task, whether it's known to fit with those margins
 }
@@ -30,20 +49,31 @@ pub fn advise(map: MemoryMap, misfits: [Misfit], steps: Int) -> Advice {
 }
 
 // It takes the tasks in turn, and each has to keep clear of the padding of those before it.
-fn propose(map: MemoryMap, misfits: [Misfit], steps: Int) -> padding_check.Changes {
-  if not map.pooled_ranges().is_empty() { return Map() }  // Buffers aren't padded yet.
-  var adviser = Adviser { map, steps, fits: List.filled(map.tasks.size, true) }
+fn propose(map: MemoryMap, misfits: [Misfit], steps: Int) -> Changes {
+  var adviser = Adviser {
+    map,
+    steps,
+    prospects: prospects_in(map),
+    fits: List.filled(map.tasks.size, true),
+  }
+
   for misfit in misfits { adviser.fits[misfit.task] = false }
+  fitted = copy adviser.fits
   for misfit in misfits {
     if not could_padding_help(misfit.reason) { continue }
     adviser.fits[misfit.task] = adviser.pad(misfit.task, may_pad_shared: true)
       or adviser.pad(misfit.task, may_pad_shared: false)
   }
 
+  if adviser.has_buffers() { adviser.suit_pools(fitted) }
   adviser.drop_needless()
-  to_pad = map.all_ranges().filter(range => adviser.margins.of(range).bytes() > 0)
+  adviser.changes(adviser.margins)
+}
+
+fn Adviser.changes(self, margins: Margins) -> Changes {
+  to_pad = @map.all_ranges().filter(range => margins.of(range).bytes() > 0)
   Map.of(to_pad.sorted_by(range => range.line), range => {
-    (range.line, Change { range, padded: room.padded(range, adviser.margins.of(range)) })
+    (range.line, Change { range, padded: room.padded(range, margins.of(range)) })
   })
 }
 
@@ -59,8 +89,22 @@ fn Adviser.pad(edit self, task: Size, may_pad_shared: Bool) -> Bool {
   if @would_fit(task, @margins) { return true }
   if not may_pad_shared and @map.shared.is_empty() { return false }  // That's been tried.
 
+  ranges = @paddables(task, may_pad_shared)
+  var budget = Budget(@steps)
+  found = padding.find(ranges, @best_offsets(task), @map.smallest, edit budget) else return false
+  margins = @margins.and_found(ranges, found)
+  affects_all = @map.shared.any(range => margins.of(range) != @margins.of(range))
+  for other, fits in @fits {
+    if (other == task or (fits and affects_all)) and not @would_fit(other, margins) { return false }
+  }
+
+  @margins = margins
+  true
+}
+
+fn Adviser.paddables(self, task: Size, may_pad_shared: Bool) -> List<Paddable> {
   shared_lines = Set.of(@map.shared.map(range => range.line))
-  ranges = @map.ranges_of(@map.tasks[task]).map(range => {
+  @map.ranges_of(@map.tasks[task]).map(range => {
     is_shared = shared_lines.has(range.line)
     least = @margins.of(range)
 
@@ -72,20 +116,6 @@ fn Adviser.pad(edit self, task: Size, may_pad_shared: Bool) -> Bool {
       most: if is_fixed { least } else { @room_for(range, task, is_shared) },
     }
   })
-
-  found = padding.find(ranges, @map.smallest, @steps) else return false
-  var margins = copy @margins
-  for index, margin in found {
-    if margin.bytes() > 0 { margins.by_line[ranges[index].range.line] = margin }
-  }
-
-  affects_all = @map.shared.any(range => margins.of(range) != @margins.of(range))
-  for other, fits in @fits {
-    if (other == task or (fits and affects_all)) and not @would_fit(other, margins) { return false }
-  }
-
-  @margins = margins
-  true
 }
 
 // Padding a shared range for one task may do for an earlier one too, which then doesn't need all of
@@ -95,7 +125,9 @@ fn Adviser.drop_needless(edit self) {
 
   // It may also have helped a task that was given up on, which shouldn't lose that.
   every_task = List<Size>.filled_by(@fits.size, task => task)
-  for task in every_task { @fits[task] = @fits[task] or @would_fit(task, @margins) }
+  if not @has_buffers() {
+    for task in every_task { @fits[task] = @fits[task] or @would_fit(task, @margins) }
+  }
 
   // A margin may only have been needed to suit one that's dropped after it.
   loop {
@@ -112,7 +144,11 @@ fn Adviser.drop_needless(edit self) {
 // `users` are the tasks that have the range.
 fn Adviser.drop_unless_needed(edit self, range: Range, users: [Size]) {
   margin = @margins.by_line.swap_remove(range.line) else return
-  if users.any(task => @fits[task] and not @would_fit(task, @margins)) {
+  is_needed = users.any(task => {
+    @fits[task] and plan.never_fit(@padded_ranges(task, @margins), @map.smallest, @steps)
+  })
+
+  if is_needed or (@has_buffers() and not @still_fit_once_placed()) {
     @margins.by_line[range.line] = margin
   }
 }
@@ -120,6 +156,7 @@ fn Adviser.drop_unless_needed(edit self, range: Range, users: [Size]) {
 // The room that the other tasks leave for one of this task's ranges.
 fn Adviser.room_for(self, range: Range, task: Size, is_shared: Bool) -> Margin {
   var most = room.in_address_space(range)
+  if @prospects.get(range.line) is some(prospect) { most = most.within(prospect.room) }
   for position, other_task in @map.tasks {
     if position == task { continue }
     for other in other_task.ranges {
@@ -134,8 +171,17 @@ fn Adviser.room_for(self, range: Range, task: Size, is_shared: Bool) -> Margin {
   most
 }
 
-// Asks just what the planner would, if it were given the padded map.
+// Asks just what the planner would, if it were given the padded map. A task with buffers is taken
+// to get the best targets that its pools have.
 fn Adviser.would_fit(self, task: Size, margins: Margins) -> Bool {
-  ranges = @map.ranges_of(@map.tasks[task]).map(range => room.padded(range, margins.of(range)))
-  plan.ranges_fit(ranges, @map.smallest, @steps)
+  ranges = @padded_ranges(task, margins)
+  offsets = @best_offsets(task)
+  if offsets.is_empty() { return plan.ranges_fit(ranges, @map.smallest, @steps) }
+
+  var budget = Budget(@steps)
+  needs.has_windows(ranges, offsets, @map.smallest, edit budget) catch OutOfSteps(_) { false }
+}
+
+fn Adviser.padded_ranges(self, task: Size, margins: Margins) -> List<Range> {
+  @map.ranges_of(@map.tasks[task]).map(range => room.padded(range, margins.of(range)))
 }

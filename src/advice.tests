@@ -5,7 +5,10 @@ import ./samples { crowded_map, fillers }
 const steps = 200_000
 
 fn misfits_in(map: MemoryMap) -> List<Misfit> {
-  _ = plan.make(map, steps) catch plan.NoPlan(no_plan) { return no_plan.misfits }
+  _ = plan.make(packing.place(map, 10_000_000), steps) catch plan.NoPlan(no_plan) {
+    return no_plan.misfits
+  }
+
   []
 }
 
@@ -139,4 +142,49 @@ test "advice helps the tasks that it says, breaks none, and takes no memory in u
       expect not meets((grown.0, own.0), other) and not meets((own.1, grown.1), other)
     }
   }
+}
+
+test "a buffer is padded up to all that its pool has, and its neighbors move over" {
+  expect advice_for("pool p 0 3K\ntask a\nx 1M 1000 rw- in p\ntask b\ny 1M 2K rw- in p")
+    == ([(3, 0, 24)], [])
+}
+
+test "only the largest ranges of a named buffer grow, and only upward" {
+  text = "pool p 0 8K\ntask a\nx 1M 1000 rw- in p as b\ntask b\ny 2M SIZE r-- in p as b"
+  expect advice_for(text.replace("SIZE", "1000")) == ([(3, 0, 24), (5, 0, 24)], [])
+  expect advice_for(text.replace("SIZE", "512")) == ([(3, 0, 24)], [])
+  expect advice_for(text.replace("SIZE", "2K")) == ([], [0])
+  expect advice_for("pool p 0 8K\ntask a\nx 8 1016 rw- in p") == ([(3, 8, 0)], [])
+  expect advice_for("pool p 0 8K\ntask a\nx 8 1016 rw- in p as b") == ([], [0])
+}
+
+// Task a needs a window of 4K, and the pool has just enough bytes.
+test "padding isn't hidden by where the buffer happened to go" {
+  text = "pool p 3K 8K\ntask a\nx 1M 3000 rw- in p\n{fillers(7)}task b\ny 1M 4K rw- in p\nz 2M 1K rw- in p"
+  expect advice_for(text) == ([(3, 0, 72)], [])
+}
+
+// In the smaller pool, task b needs the only spot that allows a window of 4K, which leaves x 1K.
+test "a buffer gets more padding if it has to make do with a poorer target" {
+  others = "task b\ny 1M 3K rw- in p\n{fillers(7)}"
+  text = "task a\nx 1M 2840 rw- in p\n{fillers(5)}{others}"
+  expect advice_for("{text}pool p 0 64K") == ([(2, 0, 8)], [])
+  expect advice_for("{text}pool p 0 6K") == ([(2, 0, 104)], [])
+}
+
+// Either x or y would save a window, and x takes fewer bytes.
+test "padding that a pool has no room for gives way to padding elsewhere" {
+  tasks = "task a\nx 1M 0xff00 rw- MEMORY\ny 2M 0xfe00 r-x\n{fillers(5)}task b\nz 1M 512 rw- in p\n"
+  pooled = tasks.replace("MEMORY", "in p")
+  expect advice_for("{pooled}pool p 0 65K") == ([(2, 0, 256)], [])
+  expect advice_for("{pooled}pool p 0 0x1_0300\nguard 0xff00 256 ---") == ([(3, 0, 512)], [])
+
+  fixed = tasks.replace("MEMORY", "-> 0")
+  expect advice_for("{fixed}pool p 0xff00 768") == ([(2, 0, 256)], [])
+  expect advice_for("{fixed}pool p 0xff00 512") == ([(3, 0, 512)], [])
+}
+
+test "if a pool has room to pad only some tasks, the first are padded" {
+  tasks = List.filled_by(3, i => "task t{i}\nx 1M 0xff00 rw- in p\n{fillers(7)}").join("")
+  expect advice_for("{tasks}pool p 0 0x2_ff00") == ([(2, 0, 256), (11, 0, 256)], [2])
 }

@@ -232,12 +232,20 @@ fn printed_misfits(stdout: Str) -> List<Text> {
   stdout.lines().filter_map(line => line.strip_prefix("task ").map(rest => "{rest.cut(':').0}"))
 }
 
-test "with the printed lines in the map, the tasks fit as was said, and need each" (seed: u32)
-    with scenarios {
+fn has_failed_pool(run: CommandResult) -> Bool {
+  run.exit_code == 1 and run.stdout.starts_with("No plan was found.\n\npool ")
+}
+
+test "with the printed lines in the map, the tasks fit as was said, and need each" (
+  seed: u32,
+  has_pools: Bool,
+) with scenarios {
   var rng = random.new(seed)
-  input = crowded_map(edit rng)
+  input = if has_pools { pooled_map(edit rng, 8) } else { crowded_map(edit rng) }
   with_tool(() => {
     first = run_command("--steps 200000", input: input)
+    if has_failed_pool(first) { return }
+
     var lines = input.lines().map(line => "{line}"), unhelped = printed_misfits(first.stdout)
     expect first.exit_code == if unhelped.is_empty() { 0 } else { 1 }
     for line in first.stdout.lines() {
@@ -250,14 +258,15 @@ test "with the printed lines in the map, the tasks fit as was said, and need eac
     }
 
     second = run_command("--steps 200000", input: lines.join("\n"))
-    expect printed_misfits(second.stdout) == unhelped
+    expect printed_misfits(second.stdout) == unhelped and not has_failed_pool(second)
     expect second.exit_code == if unhelped.is_empty() { 0 } else { 1 }
     for index, original in input.lines() {
       if lines[index] == original { continue }
       var without = copy lines
       without[index] = original
       third = run_command("--steps 200000", input: without.join("\n"))
-      expect printed_misfits(third.stdout).any(name => not unhelped.has(name))
+      expect has_failed_pool(third)
+        or printed_misfits(third.stdout).any(name => not unhelped.has(name))
     }
   })
 }
@@ -552,5 +561,33 @@ test "after the targets, it prints what it would if they were in the map" (seed:
         }
       }
     }
+  })
+}
+
+test "a padded line keeps its pool" with scenarios {
+  input = """
+    pool ram 0x2000_0000 1K
+    task a
+      stack 0x3000_0000 1000 rw- in ram
+    """
+  stdout = """
+    No plan was found.
+
+    task a: stack (line 3) has an edge at 0x300003e8, and slices begin at multiples of 32
+
+    With 24 bytes of padding, every task would fit:
+      stack  0x30000000  1K  rw-  in ram  # line 3: 24 more above
+    Padding gives access to more memory. If that memory is spare, put these lines in the map.
+
+    """
+  with_tool(() => {
+    expect run_command("", input: input) == CommandResult { exit_code: 1, stdout }
+  })
+}
+
+test "a padded line keeps its buffer's name" with scenarios {
+  with_tool(() => {
+    expect run_command("", input: "pool ram 0 1K\ntask a\nx 1M 1000 rw- in ram as queue").stdout
+      .contains("\n  x  0x00100000  1K  rw-  in ram as queue  # line 3: 24 more above\n")
   })
 }

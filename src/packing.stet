@@ -19,7 +19,8 @@ pub type NoRoom { pub pools: List<FailedPool> }
 pub fn place(map: MemoryMap, steps: Int) -> MemoryMap {
   claim if succeeds { pool_check.is_placed(map, result) }
 
-  pool_check.accept(map, choose(map, steps))
+  var steps_taken = 0
+  pool_check.accept(map, choose(map, steps, edit steps_taken).targets)
 }
 
 // The same, or none if it fails.
@@ -27,6 +28,13 @@ pub fn placement(map: MemoryMap, steps: Int) -> MemoryMap? {
   claim if result is some(placed) { pool_check.is_placed(map, placed) }
 
   place(map, steps) catch _ { none }
+}
+
+// Returns the tasks that wouldn't fit once the map was placed, or none if a pool would fail. The
+// map has to have a pooled range.
+pub fn misfits_once_placed(map: MemoryMap, steps: Int, edit steps_taken: Int) -> List<Size>? {
+  choice = choose(map, steps, edit steps_taken) catch NoRoom(_) { return none }
+  choice.misfits
 }
 
 // Targets, and how the tasks do with them.
@@ -38,21 +46,35 @@ type Packer {
   buffers: List<Buffer>,
   free: List<FreeMemory>,  // for each pool, with no buffer in it
   best: Choice? = none,
+  steps_taken: Int = 0,
 }
 
-fn choose(map: MemoryMap, steps: Int) -> Targets {
+fn choose(map: MemoryMap, steps: Int, edit steps_taken: Int) -> Choice {
   buffers = pools.buffers_in(map)
-  if buffers.is_empty() { return Targets() }
+  if buffers.is_empty() {
+    return Choice { targets: Targets(), misfits: [], windows: 0 }
+  }
 
   var packer = Packer { map, steps, buffers, free: pools.free_memory(map) }
-  spots = packer.by_hand(takes_rounded_size: false)
-  packer.consider(spots)
-  roomier = packer.by_hand(takes_rounded_size: true)
-  if roomier != spots { packer.consider(roomier) }
-  if packer.best is none { packer.consider(packer.squeezed_in(spots)) }
-  packer.fit_more_tasks()
-  best = packer.best else panic("every buffer has had a spot")
-  best.targets
+  failed = packer.run()
+  steps_taken += packer.steps_taken
+  packer.best else fail NoRoom { pools: failed }
+}
+
+// Returns the pools that fail. If there are none, it leaves a best choice.
+fn Packer.run(edit self) -> List<FailedPool> {
+  spots = @by_hand(takes_rounded_size: false)
+  @consider(spots)
+  roomier = @by_hand(takes_rounded_size: true)
+  if roomier != spots { @consider(roomier) }
+  if @best is none {
+    squeezed = @squeezed_in(spots)
+    @consider(squeezed)
+    if @best is none { return @failed_pools(squeezed) }
+  }
+
+  @fit_more_tasks()
+  []
 }
 
 // This is the way that README.md describes, which the planner promises to match.
@@ -78,17 +100,19 @@ fn Packer.consider(edit self, spots: Spots) {
   var choice = Choice { targets, misfits: [], windows: 0 }
   for index, task in placed.tasks {
     var budget = Budget(@steps)
-    windows = search.fewest_windows(
-      placed.ranges_of(task),
+    ranges = placed.ranges_of(task)
+    windows: Int? = search.count_windows(
+      ranges,
+      Map(),
       placed.smallest,
       window_count,
       edit budget,
     ) catch _ {
-      choice.misfits.push(index)
-      continue
+      none
     }
 
-    choice.windows += windows.size
+    if windows is some(count) { choice.windows += count } else { choice.misfits.push(index) }
+    @steps_taken += ranges.size + @steps - budget.steps_left
   }
 
   if @best is some(best) and best.cost() <= choice.cost() { return }
@@ -97,44 +121,44 @@ fn Packer.consider(edit self, spots: Spots) {
 
 fn Choice.cost(self) -> (Int, Int) { (@misfits.size, @windows) }
 
-// Places each pool anew that has a buffer with no spot, whatever that does to the tasks.
-fn Packer.squeezed_in(self, take spots: Spots) -> Spots {
-  var troubles = @troubles(spots)
-  indexes = @every_buffer().filter(index => troubles[@buffers[index].pool] == :no_placement)
+// Places each pool anew that has the bytes but not the spots, whatever that does to the tasks.
+fn Packer.squeezed_in(edit self, spots: Spots) -> Spots {
+  stuck = @failed_pools(spots).filter(failed => failed.trouble is :no_placement)
+  stuck_pools = Set.of(stuck.map(failed => failed.pool))
+  indexes = @every_buffer().filter(index => stuck_pools.has(@buffers[index].pool))
   buffers = indexes.map(index => @buffers[index])
-  var squeezer = Squeezer(@map, buffers, @free, @steps), squeezed = spots
+  var squeezer = Squeezer(@map, buffers, @free, @steps), squeezed = copy spots
   for position, spot in squeezer.any_spots() { squeezed[indexes[position]] = spot }
-
-  var failed = List<FailedPool>()
-  for pool, found in @troubles(squeezed) {
-    if found is some(trouble) { failed.push(FailedPool { pool, trouble }) }
-  }
-
-  if not failed.is_empty() { fail NoRoom { pools: failed } }
+  @steps_taken += @steps - squeezer.budget.steps_left
   squeezed
 }
 
-// Returns what's wrong with each pool, if anything is.
-fn Packer.troubles(self, spots: Spots) -> List<Trouble?> {
-  var troubles = List<Trouble?>.filled(@free.size, none)
+fn Packer.failed_pools(self, spots: Spots) -> List<FailedPool> {
+  var is_stuck = List.filled(@free.size, false)
   for index, buffer in @buffers {
-    if spots[index] is none { troubles[buffer.pool] = :no_placement }
+    if spots[index] is none { is_stuck[buffer.pool] = true }
   }
 
+  var failed = List<FailedPool>()
   for pool, needed in pools.bytes_needed(@map, @buffers) {
     free = @free[pool].bytes()
-    if needed > free { troubles[pool] = :too_small(needed, free) }
+    if needed > free {
+      failed.push(FailedPool { pool, trouble: :too_small(needed, free) })
+    } else if is_stuck[pool] {
+      failed.push(FailedPool { pool, trouble: :no_placement })
+    }
   }
 
-  troubles
+  failed
 }
 
 fn Packer.fit_more_tasks(edit self) {
   misfits = @best?.misfits.size else panic("every buffer has had a spot")
   if misfits == 0 { return }
   var squeezer = Squeezer(@map, @buffers, @free, @steps)
-  spots = squeezer.spots_for_more_than(@map.tasks.size - misfits, @map.tasks.size) else return
-  @consider(spots)
+  spots = squeezer.spots_for_more_than(@map.tasks.size - misfits, @map.tasks.size)
+  @steps_taken += @steps - squeezer.budget.steps_left
+  if spots is some(better) { @consider(better) }
 }
 
 fn Packer.every_buffer(self) -> List<Size> { List.filled_by(@buffers.size, index => index) }

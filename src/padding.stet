@@ -5,7 +5,7 @@
 // least one, and then gives back whatever the result doesn't need. That may miss the least padding.
 import ./board { Level, address_bits, slice_bits, window_count }
 import ./budget { Budget, OutOfSteps }
-import ./layout { Obstacle }
+import ./layout { Obstacle, Offsets, mapping_of }
 import ./memory_map { Range }
 import ./room { Margin }
 import ./search { TooManyWindows, most_counted }
@@ -20,6 +20,7 @@ fn bytes_in(padding: [Margin]) -> Int { padding.sum(margin => margin.bytes()) }
 
 type Padder {
   ranges: List<Paddable>,
+  offsets: read Offsets,
   smallest: Level,
   budget: Budget,
   tried: Set<Padding> = Set(),
@@ -29,9 +30,15 @@ type Padder {
 }
 
 // The ranges have to be in order of address. If the steps run out, it returns the best so far.
-pub fn find(take ranges: List<Paddable>, smallest: Level, steps: Int) -> List<Margin>? {
-  var padder = Padder { ranges, smallest, budget: Budget(steps) }
+pub fn find(
+  take ranges: List<Paddable>,
+  offsets: Offsets,
+  smallest: Level,
+  edit budget: Budget,
+) -> List<Margin>? {
+  var padder = Padder { ranges, offsets, smallest, budget }
   padder.run() catch OutOfSteps(_) {}
+  budget = padder.budget
   padder.best[window_count]
 }
 
@@ -106,14 +113,20 @@ fn Padder.consider(edit self, take padding: Padding, limit: Int) {
 
   @tried.add(padding)
   ranges = List.filled_by(padding.size, index => room.padded(@ranges[index].range, padding[index]))
-  windows = search.fewest_windows(ranges, @smallest, useful_limit, edit @budget) catch failure {
+  windows = search.count_windows(
+    ranges,
+    @offsets,
+    @smallest,
+    useful_limit,
+    edit @budget,
+  ) catch failure {
     match failure {
       Obstacle(_) | TooManyWindows(_) => return
       OutOfSteps(out) => fail out
     }
   }
 
-  @best[max(windows.size, window_count)] = padding
+  @best[max(windows, window_count)] = padding
 }
 
 // Returns the ranges that are treated like this one, and start in the same window with slices of
@@ -123,7 +136,7 @@ fn Padder.window_mates(self, index: Int, level: Int) -> List<Int> {
   var mates = List<Int>()
   for position, other in @ranges {
     is_in_window = (other.range.start ^ range.start) >> (level + slice_bits) == 0
-    if is_in_window and other.range.mapping() == range.mapping() { mates.push(position) }
+    if is_in_window and @are_alike(other.range, range) { mates.push(position) }
   }
 
   mates
@@ -161,7 +174,11 @@ fn Padder.rounded_margin(edit self, padding: Padding, index: Int, level: Int) ->
 
 fn Padder.would_merge(self, padding: Padding, neighbor: Int, range: Range, edge: Int) -> Bool {
   other = room.padded((@ranges.get(neighbor) else return false).range, padding[neighbor])
-  other.mapping() == range.mapping() and (edge == other.start or edge == other.end)
+  @are_alike(other, range) and (edge == other.start or edge == other.end)
+}
+
+fn Padder.are_alike(self, a: Range, b: Range) -> Bool {
+  mapping_of(a, @offsets) == mapping_of(b, @offsets)
 }
 
 fn Padder.room_for(edit self, padding: Padding, index: Int) -> Margin {

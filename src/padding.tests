@@ -6,7 +6,8 @@ fn padding_for(lines: Str, steps: Int = 100_000_000) -> List<(Int, Int)>? {
     Paddable { range, least: Margin {}, most: room.in_address_space(range) }
   })
 
-  (try find(ranges, 8, steps)).map(margin => (margin.below, margin.above))
+  var budget = Budget(steps)
+  (try find(ranges, Map(), 8, edit budget)).map(margin => (margin.below, margin.above))
 }
 
 // Each of these takes a window, and no padding could make two of them share one.

@@ -1,0 +1,165 @@
+// Padding for a map with buffers, which only helps if they can still be placed.
+//
+// Placing a whole map is slow, so each task is first padded as if its buffers would get the best
+// targets that their pools have. That's enough where there's room. Where there isn't, the tasks are
+// padded again for poorer targets, and the map is placed anew after each.
+part of advice
+
+// The most that a pooled range could get from its pool.
+data Prospect { level: Int, room: Margin }
+
+fn prospects_in(map: MemoryMap) -> Map<Int, Prospect> {
+  (buffers, free) = (pools.buffers_in(map), pools.free_memory(map))
+  needed = pools.bytes_needed(map, buffers)
+  var prospects = Map<Int, Prospect>()
+  for buffer in buffers {
+    spare = free[buffer.pool].bytes() - needed[buffer.pool]
+    for range in buffer.ranges {
+      level = buffer.best_level(range, free[buffer.pool], map.smallest)
+      prospects[range.line] = Prospect { level, room: Margin { below: spare, above: spare } }
+    }
+  }
+
+  prospects
+}
+
+fn Adviser.has_buffers(self) -> Bool { not @prospects.is_empty() }
+
+fn Adviser.pooled_lines(self, task: Size) -> List<Int> {
+  if not @has_buffers() { return [] }
+  @map.ranges_of(@map.tasks[task]).map(range => range.line).filter(line => @prospects.has(line))
+}
+
+fn Adviser.best_offsets(self, task: Size) -> Offsets { @offsets(task, [], 0) }
+
+// Supposes that the task's pooled ranges get their best targets, but that those on the lines in
+// `lowered` get no windows above `level`.
+fn Adviser.offsets(self, task: Size, lowered: [Int], level: Int) -> Offsets {
+  var offsets = Offsets()
+  for line in @pooled_lines(task) {
+    best = @prospects[line].level
+    layout.assume(edit offsets, line, if lowered.has(line) { min(best, level) } else { best })
+  }
+
+  offsets
+}
+
+// So far, `fits` says which tasks would fit with the best targets. This makes it say which ones do,
+// and `fitted` says which did with no padding.
+fn Adviser.suit_pools(edit self, fitted: [Bool]) {
+  hopeful = replace(edit @fits, copy fitted)
+  for position, task in @map.tasks {
+    if task.ranges.any(range => @margins.by_line.has(range.line)) { @fits[position] = true }
+  }
+
+  if not @still_fit_once_placed() { (@margins, @fits) = (Margins {}, copy fitted) }
+
+  @pad_the_rest(hopeful) catch OutOfSteps(_) {}
+  if @fits == fitted { @margins = Margins {} }
+}
+
+// These tasks share one budget, since each may have the whole map placed many times.
+fn Adviser.pad_the_rest(edit self, hopeful: [Bool]) {
+  var budget = Budget(@steps)
+  for task, is_hopeful in hopeful {
+    if @fits[task] or not is_hopeful { continue }
+    @pad_for_poorer_targets(task, edit budget, may_pad_shared: true)
+    if @fits[task] or @map.shared.is_empty() { continue }
+    @pad_for_poorer_targets(task, edit budget, may_pad_shared: false)
+  }
+}
+
+// Whether each task that's said to fit does, once the padded map is placed anew. If so, it notes
+// any others that do.
+fn Adviser.still_fit_once_placed(edit self) -> Bool {
+  misfits = @misfits_once_placed(@margins).0 else return false
+  @note_misfits(misfits)
+}
+
+// Returns them, or none if a pool would fail, and the steps that it took.
+fn Adviser.misfits_once_placed(self, margins: Margins) -> (List<Size>?, Size) {
+  var steps_taken = 0
+  misfits = packing.misfits_once_placed(
+    padding_check.paste(@map, @changes(margins)),
+    @steps,
+    edit steps_taken,
+  )
+  (misfits, steps_taken)
+}
+
+// Returns false, and notes nothing, if one of them was said to fit.
+fn Adviser.note_misfits(edit self, misfits: [Size]) -> Bool {
+  if misfits.any(task => @fits[task]) { return false }
+  for edit fits in @fits { fits = true }
+  for task in misfits { @fits[task] = false }
+  true
+}
+
+// Lowers the alignment of all of the task's buffers a level at a time, and then that of each alone,
+// until it finds padding that can be placed.
+fn Adviser.pad_for_poorer_targets(
+  edit self,
+  task: Size,
+  edit budget: Budget,
+  may_pad_shared: Bool,
+) {
+  generous = @paddables(task, may_pad_shared)
+  rooms = [generous, generous.map(paddable => @frugally(paddable))]
+  lines = @pooled_lines(task)
+  var refused: List<Margins> = [@margins], choices: List<List<Int>> = [lines]
+  if lines.size > 1 {
+    for line in lines { choices.push([line]) }
+  }
+
+  for lowered in choices {
+    for ranges in rooms {
+      for level in reverse @map.smallest..=board.address_bits {
+        offsets = @offsets(task, lowered, level)
+
+        // The search would likely come up with the same again.
+        if refused.any(margins => @would_do(margins, ranges, offsets, edit budget)) { continue }
+        found = padding.find(ranges, offsets, @map.smallest, edit budget) else break
+        margins = @margins.and_found(ranges, found)
+        (misfits, steps_taken) = @misfits_once_placed(margins)
+        if misfits is some(tasks) and not tasks.has(task) and @note_misfits(tasks) {
+          @margins = margins
+          return
+        }
+
+        budget.spend(steps_taken)
+        refused.push(margins)
+      }
+    }
+  }
+}
+
+// Whether the margins are within the ranges' room, and would make them fit.
+fn Adviser.would_do(
+  self,
+  margins: Margins,
+  ranges: [Paddable],
+  offsets: Offsets,
+  edit budget: Budget,
+) -> Bool {
+  if ranges.any(
+    paddable => margins.of(paddable.range).within(paddable.most) != margins.of(paddable.range)
+  ) {
+    return false
+  }
+
+  padded = ranges.map(paddable => room.padded(paddable.range, margins.of(paddable.range)))
+  needs.has_windows(padded, offsets, @map.smallest, edit budget)
+}
+
+// Leaves a range only the room that would cost the pools next to nothing. That's what lies outside
+// them, or rounds it out to the smallest window, since few other buffers could have begun there.
+fn Adviser.frugally(self, paddable: Paddable) -> Paddable {
+  range = paddable.range
+  grain = 1 << @map.smallest
+  rounding = Margin { below: range.start % grain, above: range.end.round_up(grain) - range.end }
+  outside = if range.pooled is none { room.beside_pools(range, @map.pools) } else { Margin {} }
+  Paddable {
+    ..paddable,
+    most: paddable.most.within(rounding.widened(outside).widened(paddable.least)),
+  }
+}
