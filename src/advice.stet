@@ -65,8 +65,7 @@ fn propose(map: MemoryMap, misfits: [Misfit], steps: Int) -> Changes {
       or adviser.pad(misfit.task, may_pad_shared: false)
   }
 
-  if adviser.has_buffers() { adviser.suit_pools(fitted) }
-  adviser.drop_needless()
+  if adviser.has_buffers() { adviser.suit_pools(fitted) } else { adviser.drop_all_needless() }
   adviser.changes(adviser.margins)
 }
 
@@ -120,7 +119,13 @@ fn Adviser.paddables(self, task: Size, may_pad_shared: Bool) -> List<Paddable> {
 
 // Padding a shared range for one task may do for an earlier one too, which then doesn't need all of
 // its own. A search that ran out of steps may also have left margins that do nothing.
-fn Adviser.drop_needless(edit self) {
+fn Adviser.drop_all_needless(edit self) {
+  var unlimited = Budget(Int.max_value())
+  @drop_needless(edit unlimited) catch OutOfSteps(_) { panic("no search takes 2^63 steps") }
+}
+
+// The budget is for placing the map anew.
+fn Adviser.drop_needless(edit self, edit budget: Budget) {
   if @margins.by_line.is_empty() { return }
 
   // It may also have helped a task that was given up on, which shouldn't lose that.
@@ -132,9 +137,9 @@ fn Adviser.drop_needless(edit self) {
   // A margin may only have been needed to suit one that's dropped after it.
   loop {
     count = @margins.by_line.size
-    for range in @map.shared { @drop_unless_needed(range, every_task) }
+    for range in @map.shared { @drop_unless_needed(range, every_task, edit budget) }
     for position, task in @map.tasks {
-      for range in task.ranges { @drop_unless_needed(range, [position]) }
+      for range in task.ranges { @drop_unless_needed(range, [position], edit budget) }
     }
 
     if @margins.by_line.size == count { return }
@@ -142,13 +147,13 @@ fn Adviser.drop_needless(edit self) {
 }
 
 // `users` are the tasks that have the range.
-fn Adviser.drop_unless_needed(edit self, range: Range, users: [Size]) {
+fn Adviser.drop_unless_needed(edit self, range: Range, users: [Size], edit budget: Budget) {
   margin = @margins.by_line.swap_remove(range.line) else return
   is_needed = users.any(task => {
     @fits[task] and plan.never_fit(@padded_ranges(task, @margins), @map.smallest, @steps)
   })
 
-  if is_needed or (@has_buffers() and not @still_fit_once_placed()) {
+  if is_needed or (@has_buffers() and not @still_fit_once_placed(edit budget)) {
     @margins.by_line[range.line] = margin
   }
 }

@@ -188,3 +188,9 @@ test "if a pool has room to pad only some tasks, the first are padded" {
   tasks = List.filled_by(3, i => "task t{i}\nx 1M 0xff00 rw- in p\n{fillers(7)}").join("")
   expect advice_for("{tasks}pool p 0 0x2_ff00") == ([(2, 0, 256), (11, 0, 256)], [2])
 }
+
+// Task b fits as it is, but only in the one spot where task a could.
+test "a task that fits is padded, if it can then give up its place to another" {
+  tasks = "task a\nx 1M 5024 rw- in p\n{fillers(6)}task b\ny 1M 1440 rw- in p\n{fillers(6)}"
+  expect advice_for("{tasks}pool p 4K 6656") == ([(2, 0, 96), (10, 0, 96)], [])
+}

@@ -2,7 +2,8 @@
 //
 // Placing a whole map is slow, so each task is first padded as if its buffers would get the best
 // targets that their pools have. That's enough where there's room. Where there isn't, the tasks are
-// padded again for poorer targets, and the map is placed anew after each.
+// padded again for poorer targets, and the map is placed anew after each. The last resort is to
+// round every buffer, since a task that fits may need padding to give up its place to another.
 part of advice
 
 // The most that a pooled range could get from its pool.
@@ -48,14 +49,23 @@ fn Adviser.offsets(self, task: Size, lowered: [Int], level: Int) -> Offsets {
 // and `fitted` says which did with no padding.
 fn Adviser.suit_pools(edit self, fitted: [Bool]) {
   hopeful = replace(edit @fits, copy fitted)
+  ideal = copy @margins
   for position, task in @map.tasks {
     if task.ranges.any(range => @margins.by_line.has(range.line)) { @fits[position] = true }
   }
 
-  if not @still_fit_once_placed() { (@margins, @fits) = (Margins {}, copy fitted) }
+  is_confirmed = @misfits_once_placed(@margins).0 is some(misfits) and @note_misfits(misfits)
+  if not is_confirmed { (@margins, @fits) = (Margins {}, copy fitted) }
 
   @pad_the_rest(hopeful) catch OutOfSteps(_) {}
   if @fits == fitted { @margins = Margins {} }
+  @drop_all_needless()
+
+  // Rounding pads many lines, and each takes a placement to tell whether it's needed.
+  var budget = Budget(@steps)
+  for margins in [copy @margins, ideal] {
+    @round_every_buffer(margins, hopeful, edit budget) catch OutOfSteps(_) { return }
+  }
 }
 
 // These tasks share one budget, since each may have the whole map placed many times.
@@ -71,9 +81,10 @@ fn Adviser.pad_the_rest(edit self, hopeful: [Bool]) {
 
 // Whether each task that's said to fit does, once the padded map is placed anew. If so, it notes
 // any others that do.
-fn Adviser.still_fit_once_placed(edit self) -> Bool {
-  misfits = @misfits_once_placed(@margins).0 else return false
-  @note_misfits(misfits)
+fn Adviser.still_fit_once_placed(edit self, edit budget: Budget) -> Bool {
+  (misfits, steps_taken) = @misfits_once_placed(@margins)
+  budget.spend(steps_taken)
+  misfits is some(tasks) and @note_misfits(tasks)
 }
 
 // Returns them, or none if a pool would fail, and the steps that it took.
@@ -155,11 +166,55 @@ fn Adviser.would_do(
 // them, or rounds it out to the smallest window, since few other buffers could have begun there.
 fn Adviser.frugally(self, paddable: Paddable) -> Paddable {
   range = paddable.range
-  grain = 1 << @map.smallest
-  rounding = Margin { below: range.start % grain, above: range.end.round_up(grain) - range.end }
+  rounding = room.to_round(range, 1 << @map.smallest)
   outside = if range.pooled is none { room.beside_pools(range, @map.pools) } else { Margin {} }
   Paddable {
     ..paddable,
     most: paddable.most.within(rounding.widened(outside).widened(paddable.least)),
+  }
+}
+
+// Starting from `margins`, rounds all pooled ranges ever more coarsely, for as long as the pools
+// hold them. It keeps any result with which more tasks fit.
+fn Adviser.round_every_buffer(
+  edit self,
+  take margins: Margins,
+  hopeful: [Bool],
+  edit budget: Budget,
+) {
+  var rounder = Adviser { ..self, margins }
+  for level in @map.smallest..board.address_bits {
+    if hopeful.size.all_below(task => @fits[task] or not hopeful[task]) { return }
+    before = copy rounder.margins
+    for task in 0..@map.tasks.size { rounder.round_buffers(task, 1 << level) }
+    if level > @map.smallest and rounder.margins == before { continue }
+
+    misfits = @misfits_once_placed(rounder.margins).0 else return
+    var trial = Adviser { ..self, margins: rounder.margins }
+    if misfits.size < @fits.count(fits => not fits) and trial.note_misfits(misfits) {
+      trial.drop_needless(edit budget)
+      (@margins, @fits) = (trial.margins, trial.fits)
+    }
+  }
+}
+
+// Takes each edge of the task's pooled ranges out to a multiple of `grain`, if there's room.
+fn Adviser.round_buffers(edit self, task: Size, grain: Int) {
+  ranges = @paddables(task, may_pad_shared: true)
+  for paddable in ranges {
+    range = paddable.range
+    if range.pooled is none { continue }
+    var most = paddable.most, margin = paddable.least
+    for other in ranges {
+      if other.range.line == range.line { continue }
+      most = most
+        .within(room.beside_addresses(range, other.range, @margins.of(other.range)))
+        .within(room.beside_memory(range, other.range, @margins.of(other.range)))
+    }
+
+    rounding = room.to_round(range, grain)
+    if rounding.below <= most.below { margin.below = max(margin.below, rounding.below) }
+    if rounding.above <= most.above { margin.above = max(margin.above, rounding.above) }
+    if margin.bytes() > 0 { @margins.by_line[range.line] = margin }
   }
 }

@@ -25,6 +25,11 @@ pub fn padded(range: Range, margin: Margin) -> Range {
   }
 }
 
+// The margin that takes both of a range's edges to multiples of `grain`.
+pub fn to_round(range: Range, grain: Int) -> Margin {
+  Margin { below: range.start % grain, above: range.end.round_up(grain) - range.end }
+}
+
 // The room that a range would have if it were alone.
 pub fn in_address_space(range: Range) -> Margin {
   // The ranges of a named buffer begin together, so none can grow downward.
