@@ -3,6 +3,7 @@ part pool_advice
 
 import ./board
 import ./budget { Budget, OutOfSteps }
+import ./joining
 import ./layout { Offsets }
 import ./memory_map { MemoryMap, Range }
 import ./needs

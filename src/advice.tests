@@ -194,3 +194,8 @@ test "a task that fits is padded, if it can then give up its place to another" {
   tasks = "task a\nx 1M 5024 rw- in p\n{fillers(6)}task b\ny 1M 1440 rw- in p\n{fillers(6)}"
   expect advice_for("{tasks}pool p 4K 6656") == ([(2, 0, 96), (10, 0, 96)], [])
 }
+
+test "buffers that have to be placed end to end are padded at their outer edges" {
+  ranges = "stack 1M 1000 rw- in p\nheap 0x10_03e8 3090 rw- in p"
+  expect advice_for("pool p 0 64K\ntask a\n{ranges}") == ([(4, 0, 6)], [])
+}

@@ -1,6 +1,7 @@
 // Chooses a target for each pooled range, so that every task fits if it can.
 import ./board { window_count }
 import ./budget { Budget }
+import ./joining
 import ./memory_map { MemoryMap }
 import ./pool_check { Targets }
 import ./pools { Buffer, FreeMemory, Spots }
@@ -74,6 +75,7 @@ fn Packer.run(edit self) -> List<FailedPool> {
   }
 
   @fit_more_tasks()
+  @try_joining()
   []
 }
 
@@ -92,10 +94,12 @@ fn Packer.by_hand(self, takes_rounded_size: Bool) -> Spots {
   spots
 }
 
-// Keeps the spots if there's one for every buffer, and more tasks fit than did before, or as many
-// with fewer windows.
 fn Packer.consider(edit self, spots: Spots) {
-  targets = pools.targets_at(@buffers, spots) else return
+  @consider_targets(pools.targets_at(@buffers, spots) else return)
+}
+
+// Keeps the targets if more tasks fit than did before, or as many with fewer windows.
+fn Packer.consider_targets(edit self, take targets: Targets) {
   placed = pool_check.with_targets(@map, targets)
   var choice = Choice { targets, misfits: [], windows: 0 }
   for index, task in placed.tasks {
@@ -159,6 +163,14 @@ fn Packer.fit_more_tasks(edit self) {
   spots = squeezer.spots_for_more_than(@map.tasks.size - misfits, @map.tasks.size)
   @steps_taken += @steps - squeezer.budget.steps_left
   if spots is some(better) { @consider(better) }
+}
+
+fn Packer.try_joining(edit self) {
+  if @best?.misfits.size == 0 { return }
+  joined = joining.joined(@map) else return
+  var choice = choose(joined, @steps, edit @steps_taken) catch NoRoom(_) { return }
+  joining.spread(@map, edit choice.targets)
+  @consider_targets(choice.targets)
 }
 
 fn Packer.every_buffer(self) -> List<Size> { List.filled_by(@buffers.size, index => index) }

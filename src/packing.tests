@@ -162,3 +162,13 @@ test "it finds a placement that fills the pool exactly" (seed: u32) {
 
   expect windows_for("pool p {start} {end - start}\n{text}") is not none
 }
+
+test "buffers that meet partway through a slice are placed end to end" {
+  ranges = "heap 0x10_03e8 3096 rw- in p\nstack 1M 1000 rw- in p"
+  expect targets_for("pool p 0 64K\n{each("task a", "task a\nshared")}\n{ranges}") == [1000, 0]
+}
+
+test "more buffers than windows fit if they touch, and so can share one" {
+  ranges = List.filled_by(12, i => "x {0x10_0000 + i * 768} 768 rw- in p\n").join("")
+  expect windows_for("pool p 0 64K\ntask a\n{ranges}") is not none
+}

@@ -26,9 +26,9 @@ fn prospects_in(map: MemoryMap) -> Map<Int, Prospect> {
 
 fn Adviser.has_buffers(self) -> Bool { not @prospects.is_empty() }
 
-fn Adviser.pooled_lines(self, task: Size) -> List<Int> {
+fn Adviser.pooled_ranges(self, task: Size) -> List<Range> {
   if not @has_buffers() { return [] }
-  @map.ranges_of(@map.tasks[task]).map(range => range.line).filter(line => @prospects.has(line))
+  @map.ranges_of(@map.tasks[task]).filter(range => range.pooled is not none)
 }
 
 fn Adviser.best_offsets(self, task: Size) -> Offsets { @offsets(task, [], 0) }
@@ -37,9 +37,20 @@ fn Adviser.best_offsets(self, task: Size) -> Offsets { @offsets(task, [], 0) }
 // `lowered` get no windows above `level`.
 fn Adviser.offsets(self, task: Size, lowered: [Int], level: Int) -> Offsets {
   var offsets = Offsets()
-  for line in @pooled_lines(task) {
-    best = @prospects[line].level
-    layout.assume(edit offsets, line, if lowered.has(line) { min(best, level) } else { best })
+  ranges = @pooled_ranges(task)
+  for index, range in ranges {
+    best = @prospects[range.line].level
+    layout.assume(
+      edit offsets,
+      range.line,
+      if lowered.has(range.line) { min(best, level) } else { best },
+    )
+
+    // Ranges that meet partway through a slice only fit if they're placed as one.
+    is_ragged = range.start % layout.finest_slice(@map.smallest) != 0
+    if is_ragged and index > 0 and joining.are_joinable(ranges[index - 1], range) {
+      offsets[range.line] = offsets[ranges[index - 1].line]
+    }
   }
 
   offsets
@@ -116,7 +127,7 @@ fn Adviser.pad_for_poorer_targets(
 ) {
   generous = @paddables(task, may_pad_shared)
   rooms = [generous, generous.map(paddable => @frugally(paddable))]
-  lines = @pooled_lines(task)
+  lines = @pooled_ranges(task).map(range => range.line)
   var refused: List<Margins> = [@margins], choices: List<List<Int>> = [lines]
   if lines.size > 1 {
     for line in lines { choices.push([line]) }

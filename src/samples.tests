@@ -80,6 +80,12 @@ pub fn pooled_map(edit rng: random.Rng, grain: Int) -> Text {
     )
   }
 
+  // These may be placed as one.
+  if rng.chance(0.3) {
+    size = grain * rng.between(1, 99)
+    sections[2].add("r 0 {size} rw- in p\nr {size} {grain * rng.between(1, 99)} rw- in p\n")
+  }
+
   sections[1].add(fillers(rng.below(6)))
   sections.join("")
     + "pool p {0x2000_0000 + 256 * rng.below(9)} {256 * rng.between(16, 80)}\n"
