@@ -79,6 +79,8 @@ fn answer(map: MemoryMap, steps: Steps) -> u8 {
   claim if succeeds and result == 0 { has_planned(map) }
   claim if succeeds and result == 1 { has_refused(map, steps) or has_refused_pools() }
 
+  // Placing copies the map, which would be a waste if it's long and has nothing to place.
+  if map.pooled_ranges().is_empty() { return plan_placed(map, map, steps) }
   placed = packing.place(map, steps) catch failure {
     match failure {
       packing.NoRoom(no_room) => return refuse_pools(map, no_room.pools)
@@ -86,6 +88,14 @@ fn answer(map: MemoryMap, steps: Steps) -> u8 {
         return complain(:bug, "bug: the targets failed their check: {fault}")
     }
   }
+
+  plan_placed(map, placed, steps)
+}
+
+fn plan_placed(map: MemoryMap, placed: MemoryMap, steps: Steps) -> u8 {
+  proved require packing.placement(map, steps) == placed
+  claim if succeeds and result == 0 { has_planned(map) }
+  claim if succeeds and result == 1 { has_refused(map, steps) }
 
   accepted = plan.make(placed, steps) catch failure {
     match failure {

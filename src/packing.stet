@@ -28,6 +28,7 @@ pub fn place(map: MemoryMap, steps: Int) -> MemoryMap {
 pub fn placement(map: MemoryMap, steps: Int) -> MemoryMap? {
   claim if result is some(placed) { pool_check.is_placed(map, placed) }
 
+  if map.pooled_ranges().is_empty() { return map }
   place(map, steps) catch _ { none }
 }
 
