@@ -40,10 +40,8 @@ type Adviser {
 // The changes are in the order of the map's lines.
 pub fn advise(map: MemoryMap, misfits: [Misfit], steps: Int) -> Advice {
   claim if succeeds { result.map == map and result.steps == steps }
-  claim if succeeds {
-    every before: MemoryMap {
-      if plan.are_the_misfits(before, misfits, steps) { padding_check.helps(result, before) }
-    }
+  claim if succeeds and packing.placement(map, steps) is some(before) {
+    not plan.are_the_misfits(before, misfits, steps) or padding_check.helps(result, before)
   }
 
   padding_check.accept(map, propose(map, misfits, steps), misfits, steps)

@@ -48,6 +48,7 @@ fn heading(suggested: Advice) -> Text {
 }
 
 fn replacement(change: Change, name_width: Int, size_width: Int) -> Text {
+  proved require change.padded.pooled is none or change.padded.target == change.padded.start
   claim is_one_line(result) and replaces(result, change)
 
   range = change.padded

@@ -55,7 +55,7 @@ fn run(options: Options) -> u8 {
           and if result == 0 {
             has_planned(map)
           } else {
-            has_refused(map, options.steps) or has_refused_pools()
+            has_refused(map, options.steps) or has_refused_pools(map, options.steps)
           }
       }
     }
@@ -67,7 +67,17 @@ fn run(options: Options) -> u8 {
 
   input = read_input(options.map) catch e { return complain(:bad_input, "{e}") }
   map = map_file.parse(input.utf8_lossy()) catch e { return complain(:bad_input, e.message()) }
-  answer(map, options.steps) catch e { complain(:lost_output, "the output is incomplete: {e}") }
+  code = answer(map, options.steps) catch e {
+    return complain(:lost_output, "the output is incomplete: {e}")
+  }
+
+  prove describes(input.utf8_lossy().lines(), map)
+  prove if code == 0 { has_planned(map) }
+  prove if code == 1 {
+    has_refused(map, options.steps) or has_refused_pools(map, options.steps)
+  }
+
+  code
 }
 
 fn read_input(file: cli.File?) -> List<u8> {
@@ -77,7 +87,8 @@ fn read_input(file: cli.File?) -> List<u8> {
 
 fn answer(map: MemoryMap, steps: Steps) -> u8 {
   claim if succeeds and result == 0 { has_planned(map) }
-  claim if succeeds and result == 1 { has_refused(map, steps) or has_refused_pools() }
+  claim if succeeds and result == 1 { has_refused(map, steps) or has_refused_pools(map, steps) }
+  claim (succeeds and result == 0) or print_plan failed _ or not plan.make returned _
 
   // Placing copies the map, which would be a waste if it's long and has nothing to place.
   if map.pooled_ranges().is_empty() { return plan_placed(map, map, steps) }
@@ -96,6 +107,7 @@ fn plan_placed(map: MemoryMap, placed: MemoryMap, steps: Steps) -> u8 {
   proved require packing.placement(map, steps) == placed
   claim if succeeds and result == 0 { has_planned(map) }
   claim if succeeds and result == 1 { has_refused(map, steps) }
+  claim (succeeds and result == 0) or print_plan failed _ or not plan.make returned _
 
   accepted = plan.make(placed, steps) catch failure {
     match failure {
@@ -145,12 +157,13 @@ fn refuse(map: MemoryMap, placed: MemoryMap, misfits: [plan.Misfit], steps: Step
     return complain(:bug, "bug: the padding failed its check: {fault}")
   }
 
+  prove padding_check.helps(suggested, placed)
   io.write_stdout(advice_text.describe(suggested))
   Exit.no_plan.code
 }
 
 fn refuse_pools(map: MemoryMap, failed_pools: [packing.FailedPool]) -> u8 {
-  claim if succeeds { result == 1 and has_refused_pools() }
+  claim if succeeds { result == 1 and has_given_up() }
 
   io.write_stdout(report.no_room_text(map, failed_pools))
   io.write_stdout(advice_text.no_padding)
@@ -190,8 +203,12 @@ spec fn has_refused(map: MemoryMap, steps: Int) -> Bool {
   }
 }
 
+spec fn has_refused_pools(map: MemoryMap, steps: Int) -> Bool {
+  packing.placement(map, steps) is none and has_given_up()
+}
+
 // It says that there's no plan, and suggests no padding.
-spec fn has_refused_pools() -> Bool {
+spec fn has_given_up() -> Bool {
   io.printed() is some(out)
     and out.starts_with("No plan was found.\n")
     and out.ends_with("No padding was found that would help.\n")

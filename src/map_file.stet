@@ -119,9 +119,17 @@ fn read_lines(lines: [Str]) -> Reader {
       fail MapError.on_line(index + 1, :return_in_comment)
     }
 
+    spec pools = reader.pools
     reader.read_line(index + 1, code.words().list()) catch problem {
       fail MapError.on_line(index + 1, problem)
     }
+
+    prove if kind_of(line) is not :pool { reader.pools == pools }
+    prove if kind_of(line) is :pool { reader.pools.size == pools.size + 1 }
+    prove if kind_of(line) is :pool { reader.pools[pools.size].line == index + 1 }
+    prove if kind_of(line) is :pool { map_format.spells_pool(line, reader.pools[pools.size]) }
+    prove if kind_of(line) is :pool { adds_pool(pools, line, index + 1, reader.pools) }
+    proof pools_are_given(lines, index, pools, reader.pools)
   }
 
   reader
@@ -176,7 +184,11 @@ fn Reader.add_range(edit self, take range: Range) {
   }
 }
 
-fn Reader.add_pool(edit self, take pool: Pool) {
+fn Reader.add_pool(edit self, pool: Pool) {
+  claim if succeeds {
+    @pools == old @pools + [pool] and every other in old @pools { other.name != pool.name }
+  }
+
   for other in @pools {
     if other.name == pool.name { fail Problem.repeated_pool(pool.name) }
     if other.start < pool.end and pool.start < other.end { fail Problem.pool_overlap(other) }

@@ -1,7 +1,7 @@
 // What a map's text means, as README.md describes it. This is only for claims, and calls none of
 // the code that reads or writes a map.
 import ./memory_map { MemoryMap, Pool, Range, Switch }
-import ./notation { spells_number, spells_permissions }
+import ./notation { is_permissions, spells_number, spells_permissions }
 
 // The map has all that the lines say, and nothing else.
 pub spec fn describes(lines: [Str], map: MemoryMap) -> Bool {
@@ -27,10 +27,6 @@ pub spec fn kind_of(line: [u8]) -> Line {
   if words.size == 4 and words[0] == "switch" and words[2] == "->" { return :switch }
   if words.size == 4 and words[0] == "pool" and not is_permissions(words[3]) { return :pool }
   :range
-}
-
-spec fn is_permissions(word: [u8]) -> Bool {
-  word.size == 3 and word[0] is 'r' | '-' and word[1] is 'w' | '-' and word[2] is 'x' | '-'
 }
 
 // The line's word at this position, or nothing if it has too few.

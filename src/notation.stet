@@ -39,6 +39,8 @@ pub fn parse_permissions(word: Str) -> Permissions? {
     if spells_permissions(word, permissions) { result == permissions }
   }
 
+  claim (result is not none) == is_permissions(word)
+
   permissions = Permissions {
     can_read: word.has('r'),
     can_write: word.has('w'),
@@ -105,6 +107,10 @@ pub spec fn spells_permissions(word: [u8], permissions: Permissions) -> Bool {
     and word[0] == (if permissions.can_read { 'r' } else { '-' })
     and word[1] == (if permissions.can_write { 'w' } else { '-' })
     and word[2] == (if permissions.can_execute { 'x' } else { '-' })
+}
+
+pub spec fn is_permissions(word: [u8]) -> Bool {
+  word.size == 3 and word[0] is 'r' | '-' and word[1] is 'w' | '-' and word[2] is 'x' | '-'
 }
 
 proof fn without_underscores(word: [u8]) {

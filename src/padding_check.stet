@@ -172,6 +172,7 @@ fn only_grows(change: Change) -> Bool {
     and padded.line == range.line
     and padded.permissions == range.permissions
     and padded.pooled == range.pooled
+    and (padded.target == padded.start or range.pooled is none)
     and (padded.start == range.start or range.pooled?.buffer is none)
     and range.permissions.allow_any()
     and padded.target - padded.start == range.target - range.start
@@ -253,6 +254,7 @@ spec fn is_padding(change: Change) -> Bool {
   (range, padded) = (change.range, change.padded)
   (padded.name, padded.line, padded.permissions) == (range.name, range.line, range.permissions)
     and padded.pooled == range.pooled
+    and (padded.target == padded.start or range.pooled is none)
     and (padded.start == range.start or not are_one_buffer(range, range))
     and range.permissions != board.Permissions {}
     and padded != range

@@ -44,7 +44,9 @@ fn verify(placed: MemoryMap) {
   pooled_ranges = placed.pooled_ranges()
   if pooled_ranges.is_empty() { return }
   ranges = placed.all_ranges()
-  for range in pooled_ranges {
+  for index, range in pooled_ranges {
+    invariant every done in pooled_ranges[..index] { is_sound_for(placed, done) }
+
     verify_inside(placed, range)
     for other in ranges { verify_pair(range, other) }
   }
@@ -106,11 +108,11 @@ spec fn is_kept(range: Range, placed: Range) -> Bool {
 }
 
 pub spec fn is_sound(placed: MemoryMap) -> Bool {
-  ranges = placed.all_ranges()
-  every range in ranges {
-    range.pooled is none
-      or (is_in_its_pool(placed, range) and every other in ranges { get_along(range, other) })
-  }
+  every range in placed.all_ranges() { range.pooled is none or is_sound_for(placed, range) }
+}
+
+spec fn is_sound_for(placed: MemoryMap, range: Range) -> Bool {
+  is_in_its_pool(placed, range) and every other in placed.all_ranges() { get_along(range, other) }
 }
 
 spec fn is_in_its_pool(placed: MemoryMap, range: Range) -> Bool {
@@ -130,13 +132,7 @@ spec fn get_along(range: Range, other: Range) -> Bool {
 }
 
 pub spec fn are_one_buffer(a: Range, b: Range) -> Bool {
-  buffer_of(a) is not none and buffer_of(a) == buffer_of(b)
-}
-
-spec fn buffer_of(range: Range) -> [u8]? {
-  pooled = range.pooled else return none
-  buffer = pooled.buffer else return none
-  buffer.bytes
+  a.pooled?.buffer is some(name) and b.pooled?.buffer is some(other) and name == other
 }
 
 pub spec fn reaches(range: Range, byte: Int) -> Bool {

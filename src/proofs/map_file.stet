@@ -90,3 +90,23 @@ proof fn switches_are_given(reader: Reader, lines: [Str], map: MemoryMap) {
 
   if not reader.switches.is_empty() { prove kind_of(lines[reader.switches[0].line - 1]) is :switch }
 }
+
+// The line's pool is added, and has a name of its own.
+spec fn adds_pool(before: [Pool], line: [u8], number: Int, after: [Pool]) -> Bool {
+  after.size == before.size + 1
+    and after[..before.size] == before
+    and after[before.size].line == number
+    and map_format.spells_pool(line, after[before.size])
+    and every other in before { other.name != after[before.size].name }
+}
+
+proof fn pools_are_given(lines: [Str], index: Int, before: [Pool], after: [Pool]) {
+  require 0 <= index < lines.size, map_format.gives_pools(lines, index, before)
+  require if kind_of(lines[index]) is :pool {
+    adds_pool(before, lines[index], index + 1, after)
+  } else {
+    after == before
+  }
+
+  claim map_format.gives_pools(lines, index + 1, after)
+}
