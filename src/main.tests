@@ -591,3 +591,10 @@ test "a padded line keeps its buffer's name" with scenarios {
       .contains("\n  x  0x00100000  1K  rw-  in ram as queue  # line 3: 24 more above\n")
   })
 }
+
+test "with all the steps that there could be, a small pool is still soon given up" with scenarios {
+  input = "pool p 0 3K\ntask a\nx 1M 1000 rw- in p\ny 2M 1K rw- in p\nz 1K 1K {each("--- -> 1M", "--- -> 1000")}"
+  with_tool(() => {
+    expect run_command("--steps {Int.max_value()}", input: input).exit_code == 1
+  })
+}

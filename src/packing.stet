@@ -39,6 +39,9 @@ pub fn misfits_once_placed(map: MemoryMap, steps: Int, edit steps_taken: Int) ->
   choice.misfits
 }
 
+// What it costs to place a range and set up its task's search, in that search's steps.
+const steps_per_range = 400
+
 // Targets, and how the tasks do with them.
 data Choice { targets: Targets, misfits: List<Size>, windows: Int }
 
@@ -117,7 +120,7 @@ fn Packer.consider_targets(edit self, take targets: Targets) {
     }
 
     if windows is some(count) { choice.windows += count } else { choice.misfits.push(index) }
-    @steps_taken += ranges.size + @steps - budget.steps_left
+    @steps_taken += steps_per_range * ranges.size + (@steps - budget.steps_left)
   }
 
   if @best is some(best) and best.cost() <= choice.cost() { return }

@@ -143,12 +143,12 @@ fn Adviser.pad_for_poorer_targets(
         found = padding.find(ranges, offsets, @map.smallest, edit budget) else break
         margins = @margins.and_found(ranges, found)
         (misfits, steps_taken) = @misfits_once_placed(margins)
+        budget.spend(steps_taken)
         if misfits is some(tasks) and not tasks.has(task) and @note_misfits(tasks) {
           @margins = margins
           return
         }
 
-        budget.spend(steps_taken)
         refused.push(margins)
       }
     }
@@ -163,10 +163,9 @@ fn Adviser.would_do(
   offsets: Offsets,
   edit budget: Budget,
 ) -> Bool {
-  if ranges.any(
-    paddable => margins.of(paddable.range).within(paddable.most) != margins.of(paddable.range)
-  ) {
-    return false
+  for paddable in ranges {
+    margin = margins.of(paddable.range)
+    if margin.within(paddable.most) != margin { return false }
   }
 
   padded = ranges.map(paddable => room.padded(paddable.range, margins.of(paddable.range)))

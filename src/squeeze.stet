@@ -153,7 +153,10 @@ fn with_stuck_first(take attempt: Attempt) -> Recipe {
 fn Squeezer.retry(edit self) {
   var current = copy @best else panic("a recipe has been followed")
   last_step = @budget.steps_left - @retry_steps
-  while not current.stuck.is_empty() and @budget.steps_left > last_step {
+
+  // A few buffers have few recipes, however many steps there are.
+  for _ in 0..(@buffers.size * @buffers.size).saturating_mul(100 * @buffers.size) {
+    if current.stuck.is_empty() or @budget.steps_left <= last_step { return }
     attempt = @follow(@changed(current))
     if attempt.stuck_bytes <= current.stuck_bytes or @rng.below(50) == 0 { current = attempt }
   }

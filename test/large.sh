@@ -66,3 +66,47 @@ code=0
 test "$code" = 1
 grep -q '^With 48,000 bytes of padding, every task would fit' out
 expect_padding_to_help ragged.map
+
+# Writes a map of this many tasks, each with buffers of these sizes in one pool.
+pooled() {
+  awk -v count="$1" -v sizes="$2" -v bytes="$3" 'BEGIN {
+    print "pool ram 512M " bytes
+    buffers = split(sizes, size)
+    for (i = 0; i < count; i++) {
+      printf "task t%d\n", i
+      for (k = 1; k <= buffers; k++) printf "b%d %dM %d rw- in ram\n", k, 1024 + 16 * k, size[k]
+    }
+    print "switch t0 -> t1"
+  }' > pooled.map
+  code=0
+  "$PROGRAM" pooled.map > out || code=$?
+}
+
+# Fifty tasks with four buffers each fill their pool exactly, before and after padding.
+pooled 50 '3072 1024 1536 512' 300K
+test "$code" = 0
+grep -q '^pool ram: 307,200 bytes placed, 0 free' out
+
+pooled 50 '3064 1000 1528 500' 300K
+test "$code" = 1
+grep -q '^With 2,600 bytes of padding, every task would fit' out
+expect_padding_to_help pooled.map
+
+# The bytes would suffice, but each buffer has to begin at a multiple of 256.
+pooled 50 '3040 992 1504 480' 299K
+test "$code" = 1
+grep -q '^pool ram: no placement was found' out
+
+pooled 5000 3072 15000K
+test "$code" = 0
+test "$(grep -c '^  line ' out)" = 5000
+
+pooled 2000 1000 2000K
+grep -q '^With 48,000 bytes of padding, every task would fit' out
+expect_padding_to_help pooled.map
+
+# With no room for the last one, the map is placed anew for each task, until the steps run out.
+pooled 2000 1000 2047990
+test "$code" = 1
+grep -q '^With .* every task but .* would fit' out
+test "$(grep -c '# line' out)" -lt 1999
