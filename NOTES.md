@@ -31,6 +31,8 @@ Pools:
 - Of two pools that clash, or two ranges that put one buffer in two pools, the later line is the one that's refused.
 - If the ranges of a named buffer start at addresses that no one target suits, the first of them is suited, and the tasks of the others are named.
 - Padding may take a range with a fixed target into a pool's free memory, if the buffers can still be placed.
+- Placing by hand always runs to its end, whatever `--steps` is. The search after it gets the full `--steps`, of which a fiftieth may go on random retries. If they run out, the output doesn't say so.
+- Where padding doesn't work with the best targets that the pools have, all the tasks that are left share one `--steps` for trying poorer ones. So in a large, tight map, some may be left unhelped that a larger `--steps` would help.
 
 The rest:
 - If any task doesn't fit, no registers are printed, even for the tasks that do.

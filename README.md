@@ -1,11 +1,12 @@
 # memplan
-Fits a firmware's memory map into a board's eight translation windows. Given the ranges that each task needs, it finds the fewest windows that give exactly those, by overlapping windows and switching off slices. It prints each task's registers and the writes at each task switch. If a task doesn't fit, it says why, and suggests padding that would help.
+Fits a firmware's memory map into a board's eight translation windows. Given the ranges that each task needs, it finds the fewest windows that give exactly those, by overlapping windows and switching off slices. It prints each task's registers and the writes at each task switch. If a task doesn't fit, it says why, and suggests padding that would help. It can also choose where stacks and buffers go.
 
     stet build                           # writes tmp/main
     tmp/main examples/sensor-node.map    # prints a plan
     tmp/main examples/too-tight.map      # has no plan, and suggests padding
+    tmp/main examples/pooled.map         # places buffers in a pool
 
-With no file, it reads standard input. `--steps N` bounds the search for each task. The default is about two seconds' work, and only the search for padding usually gets near it.
+With no file, it reads standard input. `--steps N` bounds the search for each task, and the one for targets. The default is about two seconds' work, and only the search for padding usually gets near it.
 
 | Exit code | Meaning |
 |-|-|
@@ -13,7 +14,7 @@ With no file, it reads standard input. `--steps N` bounds the search for each ta
 | 1 | No plan was found |
 | 2 | The map or an option is wrong, or the map can't be read |
 | 3 | The output couldn't be written |
-| 4 | A plan or some padding failed its check, which is a bug |
+| 4 | A plan, a placement or some padding failed its check, which is a bug |
 
 ## The map
     smallest-window 256     # optional: a power of two, from 8 up
@@ -32,8 +33,40 @@ With no file, it reads standard input. `--steps N` bounds the search for each ta
 
 A range is `NAME START SIZE PERMISSIONS`, with `-> TARGET` if it's relocated. Numbers are decimal or start with `0x`, and may end in K, M or G. A task's ranges can't overlap, but ranges may go to the same memory. A range with the permissions `---` gives no access, and keeps padding out of its memory. It keeps only its own task's padding out of its addresses, unless it's shared.
 
+## Pools
+    pool ram 0x2000_0000 11K
+
+    task camera
+      stack   0x3000_0000  3K  rw-  in ram
+      frame   0x3100_0000  2K  rw-  in ram as frame
+
+    task radio
+      header  0x3200_0000  1K  r--  in ram as frame
+
+`pool NAME START SIZE` declares spare memory, and gives no access to it. It may stand anywhere, and doesn't end a section. Pools can't overlap. A line that ends in permissions is a range, even if it's named `pool`.
+
+A range that ends with `in POOL` is a buffer of its own, which is placed once even if it's shared. Ranges that end with `in POOL as BUFFER` and give the same BUFFER get one target, and that buffer is as large as the largest of them. A `---` range can't be placed in a pool.
+
+Each buffer goes whole in its pool's free memory, which is all that no range with a fixed target goes to, in any task. The planner first tries the usual way by hand: it takes the buffers largest first, rounds each size up to a power of two, at least the smallest window, and gives the buffer the lowest free memory that relocates its first range by a multiple of that. If that gets no plan, it searches other orders and alignments, and tries placing buffers that touch as one. The same map and options always give the same targets.
+
+A plan begins with the targets, and the rest is what the map would print with those written in. For examples/pooled.map:
+
+    pool ram: 11,264 bytes placed, 0 free
+      line 8: stack -> 0x20000800
+      line 9: frame -> 0x20000000
+      line 12: stack -> 0x20001400
+      line 13: header -> 0x20000000
+      line 16: stack -> 0x20002000
+
+With no plan, no targets are printed. If a pool fails, it gets one of these lines, and then no task is named and no padding is suggested:
+
+    pool ram: needs 5,120 bytes, and has 4,096 free
+    pool ram: no placement was found
+
+The second means that the bytes would suffice. They may be in gaps that are too small, or out of reach: a buffer can only be moved by a multiple of the smallest window.
+
 ## The plan
-For that map, the output has these lines among others:
+For the first map above, the output has these lines among others:
 
     task idle: 3 of 8 windows
       window  BASE        TARGET      CONTROL     size  access  slices
@@ -49,7 +82,7 @@ For that map, the output has these lines among others:
 
 Load all 24 registers for the first task, even those of windows that are off, since a later switch may only turn one on. After that, make each switch's writes in the order that they're printed, which keeps every window aligned. Partway through, the windows may give access that neither task has, so the code that makes the writes has to bypass them.
 
-A window is a power of two in size, and sends the addresses from BASE to those from TARGET. Both are multiples of its size. Of the windows that have an address in a slice that's on, the one with the highest number decides, and if there's none, the address faults. **The spec has no data sheet, so NOTES.md lists what's assumed about the board.**
+A window is a power of two in size, and sends the addresses from BASE to those from TARGET. Both are multiples of its size. Of the windows that have an address in a slice that's on, the one with the highest number decides, and if there's none, the address faults. **The spec has no data sheet, so NOTES.md lists what the owner has decided about the board.**
 
 | Bits of CONTROL | Meaning |
 |-|-|
@@ -61,36 +94,45 @@ A window is a power of two in size, and sends the addresses from BASE to those f
 ## Padding
 Padding is never applied for you. It's printed as lines to put in the map, with the tasks that would then fit. It stays out of the memory of every other range in the map, except one with exactly the same memory, which counts as the same buffer. It can't know about memory that the map leaves out, so list anything that has to stay out of reach as a `---` range. Every line is needed, and the padding is small, but it may not be the least possible.
 
+A pooled range's line keeps its `in POOL` and any `as BUFFER`, and what's said to fit does once the padded map is placed anew. A range with `as` only grows upward, and only if no range of its buffer is larger. A task that fits may be padded too, if that lets it give up its place to another.
+
 ## What's proved
-The proofs run from the bytes that are read to the bytes that are printed. They're about runs that read a map and end with exit code 0 or 1, and they take the board to be as NOTES.md assumes.
+The proofs run from the bytes that are read to the bytes that are printed. They're about runs that read a map and end with exit code 0 or 1, and they take the board to be as NOTES.md says.
 
-**Reading.** A map that's accepted has all that its lines say, and nothing else. Each number and permission is what it spells, each range is in the section that it's written under, and no line is skipped unless it's blank or a comment. The tasks, the switches and the smallest window are those that were given, or the defaults. No task's ranges overlap.
+**Reading.** A map that's accepted has all that its lines say, and nothing else. Each number and permission is what it spells, each range is in the section that it's written under, and no line is skipped unless it's blank or a comment. The tasks, the switches, the pools and the smallest window are those that were given, or the defaults, and each range has the pool and the buffer that its line names. No two pools have one name, and no task's ranges overlap.
 
-**The plan.** The search isn't proved. Its answer is checked on every run, before any of it is printed, at the boundaries of its ranges and slices. It's proved that no plan can skip that check, that the plan is for the map with nothing widened, and that the check passes if and only if, for all 2^32 addresses of each task:
+**Placing.** The search for targets isn't proved, and its answer is checked on every run. It's proved that no plan can skip that check, and that in the map that's then planned:
+- Only the targets of pooled ranges differ from what was written.
+- Each pooled range's memory is inside the pool that it names.
+- It shares no byte with any other range's, in any task, unless both give the same BUFFER. If they do, they have the same target.
+
+**The plan.** The search isn't proved. Its answer is checked on every run, before any of it is printed, at the boundaries of its ranges and slices. It's proved that no plan can skip that check, that the plan is for the placed map with nothing widened, and that the check passes if and only if, for all 2^32 addresses of each task:
 - Every address in a range goes to exactly its destination, with exactly its permissions.
 - Every other address faults.
 - Every window that's on obeys the size and alignment limits.
 
 Those proofs read CONTROL's bits as the table above has them. It's also proved that a switch's writes turn one task's registers into exactly the next one's, without writing a value that's already there, and that every window obeys the limits after each write.
 
-**Printing.** With exit code 0, the output reads back as each task's name and 24 registers, and then each switch's tasks and its writes in order, with none wrong, missing or added. With exit code 1, it begins "No plan was found", and the code that prints a plan isn't run.
+**Printing.** With exit code 0, the output reads back as each pool's name with its ranges' lines, names and targets, which are the targets that the plan was checked against, then each task's name and 24 registers, and then each switch's tasks and its writes in order, with none wrong, missing or added. With exit code 1, it begins "No plan was found", and the code that prints a plan isn't run.
 
-**Padding.** Its search isn't proved either, and its answer too is checked on every run. It's proved that no suggestion can skip that check, that each printed line reads as the padded range and names the line to replace, and that once all of those lines are replaced:
-- Each padded range keeps its name, its permissions, its addresses and their destinations. No `---` range is padded.
+**Padding.** Its search isn't proved either, and its answer too is checked on every run. It's proved that no suggestion can skip that check, that each printed line reads as the padded range and names the line to replace, and that once all of those lines are replaced and the buffers are placed anew:
+- Each padded range keeps its name, its permissions and its addresses, and either their destinations or its pool and buffer. No `---` range is padded, and none with `as` grows downward.
+- The buffers can be placed, and the rules for placing hold.
 - No padding takes the memory of another range in any task, or of that range's padding, unless the two had exactly the same memory.
 - No task's ranges overlap, counting the shared ones.
 - With the same `--steps`, the search finds windows for every task but those that are named.
 - Every task that fitted still does, and at least one that didn't now does.
-- Each line is needed: if it alone were left as it was, a task that fits would stop fitting. A line may still pad more than it has to.
+- Each line is needed: if it alone were left as it was, a task that fits would stop fitting, or the buffers couldn't be placed. A line may still pad more than it has to. For a task with buffers, the check also accepts that it wouldn't fit even if they, and its other ranges with their permissions, weren't relocated. That no placement could then make it fit is only tested.
 
-Claims about whether a task fits assume that its search returns, and doesn't panic.
+Claims about whether a task fits assume that the searches return, and don't panic.
 
 ## What's only tested
-- **That a valid map is accepted,** and the messages for one that isn't. Generated maps are written in each style and read back.
+- **That a valid map is accepted,** and the messages for one that isn't. Generated maps are written in each style and read back. Refusing pools that overlap, a buffer in two pools and a `---` range in one is only tested too.
+- **That targets are found, and pass their check.** Generated maps have to do as well as a plain copy of the way by hand, and small pools that can be filled exactly have to be. "No placement was found", or a task that's named, doesn't mean that there's no placement: a larger `--steps` may find one. A plan's targets aren't always those with the fewest windows. The rest of the output is compared with that of the map with the targets written in.
 - **That a plan is found if one exists, with the fewest windows,** unless the steps run out, and that the search's answer passes its check. The search is compared with trying every sequence of windows on tiny maps, and has to match random sets of up to eight windows at full size.
 - **That switches take few writes.** Windows are chosen for each task alone and then numbered to suit its neighbors, so the total may not be the least possible.
 - **That padding is found, is small, and passes its check.** "No padding was found" doesn't mean that there's none: a larger `--steps`, or another order of tasks, may find some. The printed lines are put in generated maps, which are then planned again.
-- **The words that only explain:** the counts of windows, writes, boundaries and bytes, the size, access and slices columns, the reasons that a task doesn't fit, and the amounts in a padded line's comment.
+- **The words that only explain:** the counts of windows, writes, boundaries and bytes, the order of a pool's ranges, the size, access and slices columns, the reasons that a pool fails or a task doesn't fit, and the amounts in a padded line's comment.
 - **The options, opening the input, and exit codes 2 and 3.**
 
 A separate model of the board also loads the printed registers, follows the printed switches, and compares what each task can reach. Nothing has been tried on a real board.

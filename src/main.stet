@@ -31,7 +31,7 @@ type Steps = Int where it >= 1
 // Fits each task's memory ranges into eight translation windows.
 data Options {
   map: cli.File?,              // the memory map, or standard input if there's none
-  steps: Steps = 200_000_000,  // how long the search may go on for each task
+  steps: Steps = 200_000_000,  // how long the search may go on for each task, or for targets
 }
 
 Options is cli.Cli { map as "MAP", steps as "--steps N" }
