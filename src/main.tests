@@ -236,12 +236,10 @@ fn has_failed_pool(run: CommandResult) -> Bool {
   run.exit_code == 1 and run.stdout.starts_with("No plan was found.\n\npool ")
 }
 
-test "with the printed lines in the map, the tasks fit as was said, and need each" (
-  seed: u32,
-  has_pools: Bool,
-) with scenarios {
+test "with the printed lines in the map, the tasks fit as was said, and need each" (seed: u32)
+    with scenarios {
   var rng = random.new(seed)
-  input = if has_pools { pooled_map(edit rng, 8) } else { crowded_map(edit rng) }
+  input = if each(false, true) { pooled_map(edit rng, 8) } else { crowded_map(edit rng) }
   with_tool(() => {
     first = run_command("--steps 200000", input: input)
     if has_failed_pool(first) { return }

@@ -114,6 +114,8 @@ fn verify_needed(padded: MemoryMap, placed: MemoryMap, changes: Changes, steps: 
 
 // Whether a pool or a task would fail, if the change were left out and the map placed anew.
 fn is_missed(padded: MemoryMap, placed: MemoryMap, change: Change, steps: Int) -> Bool {
+  claim if result { fails_without(padded, placed, change, steps) }
+
   other = packing.placement(map_without(padded, change), steps) else return true
   placed.tasks.size.any_below(index => {
     plan.fits(placed, placed.tasks[index], steps)
@@ -122,6 +124,12 @@ fn is_missed(padded: MemoryMap, placed: MemoryMap, change: Change, steps: Int) -
 }
 
 fn map_without(padded: MemoryMap, change: Change) -> MemoryMap {
+  claim result.smallest == padded.smallest and result.pools == padded.pools
+  claim result.shared == undone(padded.shared, change) and result.tasks.size == padded.tasks.size
+  claim every index, task in padded.tasks {
+    result.tasks[index].ranges == undone(task.ranges, change)
+  }
+
   MemoryMap {
     ..padded,
     shared: undone(padded.shared, change),
@@ -296,7 +304,16 @@ spec fn is_needed(padded: MemoryMap, placed: MemoryMap, change: Change, steps: I
   (any task in placed.tasks {
     plan.fits(placed, task, steps)
       and plan.never_fit(undone(placed.ranges_of(task), change), placed.smallest, steps)
-  }) or is_missed(padded, placed, change, steps)
+  }) or fails_without(padded, placed, change, steps)
+}
+
+spec fn fails_without(padded: MemoryMap, placed: MemoryMap, change: Change, steps: Int) -> Bool {
+  other = packing.placement(map_without(padded, change), steps) else return true
+  any index, task in placed.tasks {
+    index < other.tasks.size
+      and plan.fits(placed, task, steps)
+      and not plan.fits(other, other.tasks[index], steps)
+  }
 }
 
 // No task stops fitting, and if there's any change, at least one starts to. `before` is the map as
