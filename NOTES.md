@@ -1,28 +1,29 @@
 # Notes
 
 ## Open questions about the spec
-- **When does a pool fail?** We take it to fail only if its buffers can't all be given targets that a window could reach. If they can, but a task then needs too many windows, the task is named, and padding may be suggested.
-- **May the smaller range of a named buffer be padded?** We assume not, as rule 6 has it: it would gain bytes that the larger one uses. Only the largest ranges of a buffer grow.
-- **In the way by hand, does a buffer take up its own size, or the rounded one?** The planner tries both, so it does as well as either.
+- **May the list for `switch * -> TASK` write a CONTROL twice?** We assume so, where rule 3 needs it. If a window is larger than TASK's in one task, and smaller or off in another, there may be no order of single writes that keeps it aligned from both. Only then does the list first switch that window off. It still writes no other register, and has no write that could be left out.
 
 ## Rules that must always hold
 1. Every address that I asked for goes to exactly the destination that I asked for, with exactly those permissions.
 2. A task can't reach any address that I didn't ask for.
-3. The board can load every window: its size is a power of two within the limits, and its base and target are aligned to that size. That holds after each write of a switch, too.
-4. After a switch's writes, the registers are exactly the next task's, with nothing left from the task before.
+3. The board can load every window: its size is a power of two within the limits, and its base and target are aligned to that size. That holds after each write of a switch, too, whichever task was running.
+4. After a switch's writes, the registers are exactly the next task's, with nothing left from the task before. The list for `switch * -> TASK` leaves exactly TASK's registers whichever task was running, even TASK itself.
 5. If no plan is found, I'm told so and get no register settings. My ranges are never widened for me.
 6. Padding that's suggested really helps, with no line that could be left out, and never takes addresses or memory that another range uses.
 7. A placed buffer stays inside its pool, and never shares a byte with another buffer or with a range whose target I fixed. All ranges of one named buffer get the same target.
 8. The targets that are printed are the ones that the registers use, and rules 1 to 6 hold with them. For rule 6, that's once the lines are in the map and everything is placed anew.
 
 ## Other rules
-The owner has decided these six:
+The owner has decided these nine:
 - **Relocation.** A window replaces an address's upper bits, so both its base and its target have to be multiples of its size.
 - **Sizes.** Addresses have 32 bits, and windows go from 256 bytes to 4G. A map can give another smallest size. Every window has eight slices, however small it is.
 - **Priority.** The window with the highest number wins. A slice that's off lets the address through to the windows below it, a window with no permissions blocks it, and an address that no window takes faults.
 - **Registers.** There are three for each window, laid out as README.md says.
 - **Task switches.** The code that makes the writes bypasses the windows, and no task runs until it has made them all. So partway through, the registers may give access that neither task has.
 - **"Another range uses", in rule 6.** Addresses belong to a task, so padding may take addresses that only another task uses, but not its memory. Two ranges with exactly the same memory count as one buffer, so they may be given the same spare memory, even if one task can write it and another can execute it.
+- **When a pool fails.** It fails only if its buffers can't all be given targets that a window could reach. If they can, but a task then needs too many windows, the task is named, and padding may be suggested.
+- **Padding a named buffer.** Only its largest ranges grow. A smaller one would gain bytes that the larger one uses, against rule 6.
+- **A buffer's size, in the way by hand.** It may take up its own size or the rounded one. The planner tries both, so it does as well as either.
 
 Pools:
 - The same map and options always give the same targets.
@@ -47,3 +48,4 @@ The rest:
 - Lines end in LF or CR LF. A comment that goes on after a lone CR is refused, since it may be hiding a range.
 - Names have only letters, digits, `_`, `-` and `.`. Tasks' names have to differ, as do pools', and ranges' needn't.
 - A switch goes one way, and one that's listed twice is printed once.
+- With `switch * -> TASK`, every task gets the registers that it would get with a switch from each other task in that line's place, in the map's order. So an ordinary switch to TASK that's listed as well counts once when windows are numbered, though it keeps its own list.
