@@ -23,7 +23,7 @@ pub fn Plan.writes_at(self, switch: Switch) -> List<Write> {
   claim switching.turns_into(@settings[switch.from], result, @settings[switch.to])
   claim switching.stay_legal(@settings[switch.from], result, @map.smallest)
 
-  switching.writes_between(@settings[switch.from], @settings[switch.to])
+  switching.writes_between(@settings[switch.from..switch.from + 1], @settings[switch.to])
 }
 
 // Why a task got no windows.

@@ -88,7 +88,7 @@ pub spec fn for_switches(accepted: Plan, count: Int) -> [Statement] {
   if count <= 0 or count > accepted.map.switches.size { return [] }
   (from, to) = (accepted.map.switches[count - 1].from, accepted.map.switches[count - 1].to)
   if max(from, to) >= accepted.map.tasks.size { return [] }
-  writes = switching.writes_between(accepted.settings[from], accepted.settings[to])
+  writes = switching.writes_between(accepted.settings[from..from + 1], accepted.settings[to])
   for_switches(accepted, count - 1)
     + for_switch(accepted.map.tasks[from].name, accepted.map.tasks[to].name, writes)
 }

@@ -1,4 +1,4 @@
-// The register writes that turn one task's settings into another's.
+// The register writes that turn one task's settings, or those of any of several, into another's.
 import ./board { Level, Settings, Window, window_count }
 
 pub type Register = base | target | control
@@ -13,60 +13,90 @@ pub fn value_in(window: Window, register: Register) -> u32 {
   }
 }
 
-pub fn writes_between(from: Settings, to: Settings) -> List<Write> {
-  claim turns_into(from, result, to)
+// Returns one list, which works whichever of the `sources` the board holds.
+pub fn writes_between(sources: [Settings], to: Settings) -> List<Write> {
+  claim every from in sources { turns_into(from, result, to) }
   claim never panics
 
-  // If the board can load both tasks' windows, it can load those that each write leaves.
+  // If the board can load all of the tasks' windows, it can load those that each write leaves.
   claim every smallest: Level {
-    if are_legal(from, smallest) and are_legal(to, smallest) { stay_legal(from, result, smallest) }
+    if are_legal(to, smallest) and every from in sources { are_legal(from, smallest) } {
+      every from in sources { stay_legal(from, result, smallest) }
+    }
   }
 
-  // No write is wasted on a register that already has the value.
+  // No write is wasted on a register that always has the value already, or that needn't change.
   claim every write in result {
-    0 <= write.window < window_count and value_in(from[write.window], write.register) != write.value
+    0 <= write.window < window_count
+      and may_differ(sources, write.window, write.register, write.value)
+      and may_differ(
+        sources,
+        write.window,
+        write.register,
+        value_in(to[write.window], write.register),
+      )
   }
 
   var writes = List<Write>()
   for number in 0..window_count {
-    invariant every other in 0..window_count {
-      window_after(from[other], other, writes)
-        == if other < number { to[other] } else { from[other] }
-    }
-
-    invariant every smallest: Level {
-      if are_legal(from, smallest) and are_legal(to, smallest) {
-        stay_legal(from, writes, smallest)
+    invariant every from in sources {
+      every other in 0..window_count {
+        window_after(from[other], other, writes)
+          == if other < number { to[other] } else { from[other] }
       }
     }
 
-    (before, after) = (from[number], to[number])
-    proof suits_smaller(before, after)
-    proof suits_smaller(after, before)
-
-    // A base or a target that suits a large window suits a small one too, so they're written while
-    // the window is at its smaller size, or off.
-    has_new_control = before.control != after.control
-    is_control_first = alignment(after) < alignment(before)
-    if has_new_control and is_control_first {
-      writes.push(Write { window: number, register: :control, value: after.control })
+    invariant every smallest: Level {
+      if are_legal(to, smallest) and every from in sources { are_legal(from, smallest) } {
+        every from in sources { stay_legal(from, writes, smallest) }
+      }
     }
 
-    if before.base != after.base {
-      writes.push(Write { window: number, register: :base, value: after.base })
+    after = to[number]
+    base = Write { window: number, register: :base, value: after.base }
+    target = Write { window: number, register: :target, value: after.target }
+    control = Write { window: number, register: :control, value: after.control }
+    (base_time, target_time) = (time_for(base, after, sources), time_for(target, after, sources))
+    is_switched_off = base_time is :while_off or target_time is :while_off
+    is_base_late = base_time is :after_control and not is_switched_off
+    is_target_late = target_time is :after_control and not is_switched_off
+
+    if is_switched_off {
+      writes.push(Write { ..control, value: board.unused.control })
     }
 
-    if before.target != after.target {
-      writes.push(Write { window: number, register: :target, value: after.target })
-    }
-
-    if has_new_control and not is_control_first {
-      writes.push(Write { window: number, register: :control, value: after.control })
-    }
+    if base_time is not :unneeded and not is_base_late { writes.push(base) }
+    if target_time is not :unneeded and not is_target_late { writes.push(target) }
+    if is_needed(control, sources) { writes.push(control) }
+    if is_base_late { writes.push(base) }
+    if is_target_late { writes.push(target) }
   }
 
   writes
 }
+
+fn is_needed(write: Write, sources: [Settings]) -> Bool {
+  sources.any(from => value_in(from[write.window], write.register) != write.value)
+}
+
+// When a base or a target can be written, so that its window stays aligned.
+type Time = unneeded | before_control | after_control | while_off
+
+// The write is of the base or the target of `after`.
+fn time_for(write: Write, after: Window, sources: [Settings]) -> Time {
+  if not is_needed(write, sources) { return :unneeded }
+
+  // A value that suits a large window suits a small one too. So with one source, it's written while
+  // the window is at its smaller size, or off, and one of the first two cases applies.
+  (number, register) = (write.window, write.register)
+  if sources.all(from => alignment(from[number]) <= alignment(after)) { return :before_control }
+  if sources.all(from => suits(value_in(from[number], register), after)) { return :after_control }
+
+  // The window shrinks from some sources and grows from others.
+  if sources.all(from => suits(write.value, from[number])) { :before_control } else { :while_off }
+}
+
+fn suits(value: u32, window: Window) -> Bool { Int(value) % alignment(window) == 0 }
 
 // What the window's base and target have to be multiples of.
 fn alignment(window: Window) -> Int {
@@ -75,6 +105,12 @@ fn alignment(window: Window) -> Int {
 
 pub spec fn turns_into(from: Settings, writes: [Write], to: Settings) -> Bool {
   every number in 0..window_count { window_after(from[number], number, writes) == to[number] }
+}
+
+spec fn may_differ(sources: [Settings], number: Int, register: Register, value: u32) -> Bool {
+  require 0 <= number < window_count
+
+  any from in sources { value_in(from[number], register) != value }
 }
 
 spec fn are_legal(settings: Settings, smallest: Level) -> Bool {
