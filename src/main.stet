@@ -138,8 +138,8 @@ fn print_plan(accepted: Plan) {
   for index, switch in accepted.map.switches {
     invariant has_printed(pools + for_tasks(accepted, tasks.size) + for_switches(accepted, index))
 
-    writes = accepted.writes_at(switch)
-    Stdout.write(plan_text.switch_text(tasks[switch.from].name, tasks[switch.to].name, writes))
+    from = if switch.from is some(position) { tasks[position].name[..] } else { "*" }
+    Stdout.write(plan_text.switch_text(from, tasks[switch.to].name, accepted.writes_at(switch)))
   }
 
   // This flushes the output, and fails if any was lost. The loops can't go inside it, since they

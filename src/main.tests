@@ -596,3 +596,278 @@ test "with all the steps that there could be, a small pool is still soon given u
     expect run_command("--steps {Int.max_value()}", input: input).exit_code == 1
   })
 }
+
+test "a switch from * writes what differs in any other task" with scenarios {
+  input = """
+    shared
+      code 0 64K r-x -> 0x0800_0000
+    task sensor
+      stack 0x3000_0000 1K rw- -> 0x2000_0000
+      adc 0x4000_0400 1K rw-
+    task radio
+      stack 0x3000_0000 1K rw- -> 0x2000_0400
+    task fault
+      stack 0x3000_0000 1K rw- -> 0x2000_0800
+    switch * -> fault
+    """
+  stdout = """
+    task sensor: 3 of 8 windows
+      window  BASE        TARGET      CONTROL     size  access  slices
+      W0      0x00000000  0x08000000  0x000f0051  64K   r-x     ########
+      W1      0x30000000  0x20000000  0x00090031  1K    rw-     ########
+      W2      0x40000400  0x40000400  0x00090031  1K    rw-     ########
+      W3      0x00000000  0x00000000  0x00000000  off
+      W4      0x00000000  0x00000000  0x00000000  off
+      W5      0x00000000  0x00000000  0x00000000  off
+      W6      0x00000000  0x00000000  0x00000000  off
+      W7      0x00000000  0x00000000  0x00000000  off
+
+    task radio: 2 of 8 windows
+      window  BASE        TARGET      CONTROL     size  access  slices
+      W0      0x00000000  0x08000000  0x000f0051  64K   r-x     ########
+      W1      0x30000000  0x20000400  0x00090031  1K    rw-     ########
+      W2      0x40000400  0x40000400  0x00000000  off
+      W3      0x00000000  0x00000000  0x00000000  off
+      W4      0x00000000  0x00000000  0x00000000  off
+      W5      0x00000000  0x00000000  0x00000000  off
+      W6      0x00000000  0x00000000  0x00000000  off
+      W7      0x00000000  0x00000000  0x00000000  off
+
+    task fault: 2 of 8 windows
+      window  BASE        TARGET      CONTROL     size  access  slices
+      W0      0x00000000  0x08000000  0x000f0051  64K   r-x     ########
+      W1      0x30000000  0x20000800  0x00090031  1K    rw-     ########
+      W2      0x40000400  0x40000400  0x00000000  off
+      W3      0x00000000  0x00000000  0x00000000  off
+      W4      0x00000000  0x00000000  0x00000000  off
+      W5      0x00000000  0x00000000  0x00000000  off
+      W6      0x00000000  0x00000000  0x00000000  off
+      W7      0x00000000  0x00000000  0x00000000  off
+
+    switch * -> fault: 2 writes
+      W1.TARGET = 0x20000800
+      W2.CONTROL = 0x00000000
+
+    Checked at 63 boundaries: every address gets exactly what the map asks for.
+
+    """
+  with_tool(() => {
+    expect run_command("", input: input) == CommandResult { stdout }
+  })
+}
+
+test "a switch from * is printed once, at its place, beside an ordinary one to the same task"
+    with scenarios {
+  input = """
+    task a
+      log 0x2000_0000 1K r--
+      table 0x3000_0000 4K rw- -> 0x2000_1000
+    task b
+      log 0x2000_0000 1K rw-
+      table 0x3000_0000 4K rw- -> 0x2000_2000
+    task fault
+      log 0x2000_0000 1K rw-
+      table 0x3000_0000 4K rw- -> 0x2000_1000
+    switch fault -> a
+    switch * -> fault
+    switch a -> fault
+    switch * -> fault
+    """
+  stdout = """
+    task a: 2 of 8 windows
+      window  BASE        TARGET      CONTROL     size  access  slices
+      W0      0x20000000  0x20000000  0x00090011  1K    r--     ########
+      W1      0x30000000  0x20001000  0x000b0031  4K    rw-     ########
+      W2      0x00000000  0x00000000  0x00000000  off
+      W3      0x00000000  0x00000000  0x00000000  off
+      W4      0x00000000  0x00000000  0x00000000  off
+      W5      0x00000000  0x00000000  0x00000000  off
+      W6      0x00000000  0x00000000  0x00000000  off
+      W7      0x00000000  0x00000000  0x00000000  off
+
+    task b: 2 of 8 windows
+      window  BASE        TARGET      CONTROL     size  access  slices
+      W0      0x20000000  0x20000000  0x00090031  1K    rw-     ########
+      W1      0x30000000  0x20002000  0x000b0031  4K    rw-     ########
+      W2      0x00000000  0x00000000  0x00000000  off
+      W3      0x00000000  0x00000000  0x00000000  off
+      W4      0x00000000  0x00000000  0x00000000  off
+      W5      0x00000000  0x00000000  0x00000000  off
+      W6      0x00000000  0x00000000  0x00000000  off
+      W7      0x00000000  0x00000000  0x00000000  off
+
+    task fault: 2 of 8 windows
+      window  BASE        TARGET      CONTROL     size  access  slices
+      W0      0x20000000  0x20000000  0x00090031  1K    rw-     ########
+      W1      0x30000000  0x20001000  0x000b0031  4K    rw-     ########
+      W2      0x00000000  0x00000000  0x00000000  off
+      W3      0x00000000  0x00000000  0x00000000  off
+      W4      0x00000000  0x00000000  0x00000000  off
+      W5      0x00000000  0x00000000  0x00000000  off
+      W6      0x00000000  0x00000000  0x00000000  off
+      W7      0x00000000  0x00000000  0x00000000  off
+
+    switch fault -> a: 1 write
+      W0.CONTROL = 0x00090011
+
+    switch * -> fault: 2 writes
+      W0.CONTROL = 0x00090031
+      W1.TARGET = 0x20001000
+
+    switch a -> fault: 1 write
+      W0.CONTROL = 0x00090031
+
+    Checked at 57 boundaries: every address gets exactly what the map asks for.
+
+    """
+  with_tool(() => {
+    expect run_command("", input: input) == CommandResult { stdout }
+  })
+}
+
+test "switches from * use the targets that buffers were given" with scenarios {
+  input = """
+    pool ram 0x2000_0000 3K
+    task a
+      stack 0x3000_0000 1K rw- in ram
+    task b
+      stack 0x3000_0000 1K rw- in ram
+    task c
+      stack 0x3000_0000 1K rw- in ram
+    switch * -> c
+    switch * -> a
+    """
+  stdout = """
+    pool ram: 3,072 bytes placed, 0 free
+      line 3: stack -> 0x20000000
+      line 5: stack -> 0x20000400
+      line 7: stack -> 0x20000800
+
+    task a: 1 of 8 windows
+      window  BASE        TARGET      CONTROL     size  access  slices
+      W0      0x30000000  0x20000000  0x00090031  1K    rw-     ########
+      W1      0x00000000  0x00000000  0x00000000  off
+      W2      0x00000000  0x00000000  0x00000000  off
+      W3      0x00000000  0x00000000  0x00000000  off
+      W4      0x00000000  0x00000000  0x00000000  off
+      W5      0x00000000  0x00000000  0x00000000  off
+      W6      0x00000000  0x00000000  0x00000000  off
+      W7      0x00000000  0x00000000  0x00000000  off
+
+    task b: 1 of 8 windows
+      window  BASE        TARGET      CONTROL     size  access  slices
+      W0      0x30000000  0x20000400  0x00090031  1K    rw-     ########
+      W1      0x00000000  0x00000000  0x00000000  off
+      W2      0x00000000  0x00000000  0x00000000  off
+      W3      0x00000000  0x00000000  0x00000000  off
+      W4      0x00000000  0x00000000  0x00000000  off
+      W5      0x00000000  0x00000000  0x00000000  off
+      W6      0x00000000  0x00000000  0x00000000  off
+      W7      0x00000000  0x00000000  0x00000000  off
+
+    task c: 1 of 8 windows
+      window  BASE        TARGET      CONTROL     size  access  slices
+      W0      0x30000000  0x20000800  0x00090031  1K    rw-     ########
+      W1      0x00000000  0x00000000  0x00000000  off
+      W2      0x00000000  0x00000000  0x00000000  off
+      W3      0x00000000  0x00000000  0x00000000  off
+      W4      0x00000000  0x00000000  0x00000000  off
+      W5      0x00000000  0x00000000  0x00000000  off
+      W6      0x00000000  0x00000000  0x00000000  off
+      W7      0x00000000  0x00000000  0x00000000  off
+
+    switch * -> c: 1 write
+      W0.TARGET = 0x20000800
+
+    switch * -> a: 1 write
+      W0.TARGET = 0x20000000
+
+    Checked at 30 boundaries: every address gets exactly what the map asks for.
+
+    """
+  with_tool(() => {
+    expect run_command("", input: input) == CommandResult { stdout }
+  })
+}
+
+test "with one other task, a switch from * has the ordinary writes" with scenarios {
+  input = """
+    task idle
+      stack 0x3000_0000 1K rw- -> 0x2000_0000
+    task irq
+      stack 0x3000_0000 1K rw- -> 0x2000_0400
+      uart 0x4000_0000 256 rw-
+    switch * -> irq
+    """
+  stdout = """
+    task idle: 1 of 8 windows
+      window  BASE        TARGET      CONTROL     size  access  slices
+      W0      0x30000000  0x20000000  0x00090031  1K    rw-     ########
+      W1      0x40000000  0x40000000  0x00000000  off
+      W2      0x00000000  0x00000000  0x00000000  off
+      W3      0x00000000  0x00000000  0x00000000  off
+      W4      0x00000000  0x00000000  0x00000000  off
+      W5      0x00000000  0x00000000  0x00000000  off
+      W6      0x00000000  0x00000000  0x00000000  off
+      W7      0x00000000  0x00000000  0x00000000  off
+
+    task irq: 2 of 8 windows
+      window  BASE        TARGET      CONTROL     size  access  slices
+      W0      0x30000000  0x20000400  0x00090031  1K    rw-     ########
+      W1      0x40000000  0x40000000  0x00070031  256   rw-     ########
+      W2      0x00000000  0x00000000  0x00000000  off
+      W3      0x00000000  0x00000000  0x00000000  off
+      W4      0x00000000  0x00000000  0x00000000  off
+      W5      0x00000000  0x00000000  0x00000000  off
+      W6      0x00000000  0x00000000  0x00000000  off
+      W7      0x00000000  0x00000000  0x00000000  off
+
+    switch * -> irq: 2 writes
+      W0.TARGET = 0x20000400
+      W1.CONTROL = 0x00070031
+
+    Checked at 29 boundaries: every address gets exactly what the map asks for.
+
+    """
+  with_tool(() => {
+    expect run_command("", input: input) == CommandResult { stdout }
+  })
+}
+
+test "with no other task, a switch from * has no writes" with scenarios {
+  input = """
+    task only
+      stack 0x3000_0000 1K rw- -> 0x2000_0000
+    switch * -> only
+    """
+  stdout = """
+    task only: 1 of 8 windows
+      window  BASE        TARGET      CONTROL     size  access  slices
+      W0      0x30000000  0x20000000  0x00090031  1K    rw-     ########
+      W1      0x00000000  0x00000000  0x00000000  off
+      W2      0x00000000  0x00000000  0x00000000  off
+      W3      0x00000000  0x00000000  0x00000000  off
+      W4      0x00000000  0x00000000  0x00000000  off
+      W5      0x00000000  0x00000000  0x00000000  off
+      W6      0x00000000  0x00000000  0x00000000  off
+      W7      0x00000000  0x00000000  0x00000000  off
+
+    switch * -> only: 0 writes
+
+    Checked at 10 boundaries: every address gets exactly what the map asks for.
+
+    """
+  with_tool(() => {
+    expect run_command("", input: input) == CommandResult { stdout }
+  })
+}
+
+test "* after the arrow, or an unknown task after *, is refused on its line" with scenarios {
+  with_tool(() => {
+    expect run_command("", input: "task a\n  log 0x2000_0000 1K rw-\ntask b\nswitch a -> *\n")
+      == CommandResult { exit_code: 2, stderr: "memplan: line 4: there's no task called '*'\n" }
+    input = "task a\n  log 0x2000_0000 1K rw-\nswitch * -> a\nswitch * -> fault\n"
+    expect run_command("", input: input)
+      == CommandResult { exit_code: 2, stderr: "memplan: line 4: there's no task called 'fault'\n" }
+  })
+}

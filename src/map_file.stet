@@ -212,7 +212,7 @@ fn Reader.resolve_switches(self) -> List<Switch> {
       any done in @switches { @resolves(done, switch) }
     }
 
-    from = @find_task(named.from, named.line)
+    from: Size? = if named.from == "*" { none } else { @find_task(named.from, named.line) }
     to = @find_task(named.to, named.line)
     switches.add(Switch { from, to })
   }
@@ -232,9 +232,10 @@ fn all_switches(task_count: Size) -> List<Switch> {
     for to in 0..task_count {
       invariant every switch: Switch {
         switches.has(switch)
-          == (switch.from != switch.to
+          == (switch.from is some(source)
+            and source != switch.to
             and switch.to < task_count
-            and (switch.from < from or (switch.from == from and switch.to < to)))
+            and (source < from or (source == from and switch.to < to)))
       }
 
       if from != to { switches.push(Switch { from, to }) }

@@ -48,6 +48,14 @@ test "by default, windows start at 256 bytes and any task may follow any other" 
     == [(0, 1), (0, 2), (1, 0), (1, 2), (2, 0), (2, 1)]
 }
 
+test "* may stand before a switch's arrow, and not after it" {
+  map = parse("switch * -> b\ntask a\ntask b\nswitch a -> b\nswitch * -> b")
+  expect map.switches == [Switch { from: none, to: 1 }, Switch { from: 0, to: 1 }]
+  expect refusal("task a\nswitch {each("a", "*")} -> *") == "line 2: there's no task called '*'"
+  expect refusal("task a\nswitch ** -> a") == "line 2: there's no task called '**'"
+  expect parse("task *") fails :on_line(1, :bad_name(_))
+}
+
 test "ranges may touch, fill the address space, share memory and be named like keywords" {
   expect parse("task a\n task 0 1 r--\n switch 1 1 r-- -> 0\ntask b\n shared 0 4G rwx") succeeds
 }

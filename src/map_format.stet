@@ -139,14 +139,18 @@ pub spec fn gives_switches(lines: [Str], map: MemoryMap) -> Bool {
 
 pub spec fn has_every_pair(switches: [Switch], task_count: Int) -> Bool {
   every switch: Switch {
-    switches.has(switch) == (switch.from != switch.to and max(switch.from, switch.to) < task_count)
+    switches.has(switch)
+      == (switch.from is some(from) and from != switch.to and max(from, switch.to) < task_count)
   }
 }
 
 pub spec fn spells_switch(line: [u8], map: MemoryMap, switch: Switch) -> Bool {
   kind_of(line) is :switch
-    and max(switch.from, switch.to) < map.tasks.size
-    and word_at(line, 1) == map.tasks[switch.from].name
+    and match switch.from {
+      some(from) => from < map.tasks.size and word_at(line, 1) == map.tasks[from].name
+      none => word_at(line, 1) == "*"
+    }
+    and switch.to < map.tasks.size
     and word_at(line, 3) == map.tasks[switch.to].name
 }
 

@@ -72,8 +72,8 @@ pub data Pool { name: Name, line: Int, start: Address, end: Edge } where start <
 
 pub data Task { name: Name, ranges: List<Range> }
 
-// Each end is a position in the map's list of tasks.
-pub data Switch { from: Size, to: Size }
+// Each end is a position in the map's list of tasks. With no `from`, any task may be running.
+pub data Switch { from: Size?, to: Size }
 
 pub data MemoryMap {
   smallest: Level,      // the level of the board's smallest window

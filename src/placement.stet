@@ -30,13 +30,19 @@ pub fn place(windows: [List<Window>], switches: [Switch]) -> List<Settings> {
   settings
 }
 
-// A task is listed once for each switch to or from it.
+// A task is listed once for each switch to or from it. A switch from * stands for one from each
+// other task, and any of those that the map also lists counts only where it first comes.
 fn neighbors_of_each(task_count: Size, switches: [Switch]) -> List<List<Size>> {
-  var neighbors = List.filled(task_count, List<Size>())
+  may_repeat = Set.of(switches.filter(switch => switch.from is none).map(switch => switch.to))
+  var neighbors = List.filled(task_count, List<Size>()), counted = Set<(Size, Size)>()
   for switch in switches {
-    if switch.from == switch.to { continue }
-    neighbors[switch.from].push(switch.to)
-    neighbors[switch.to].push(switch.from)
+    (first, end) = if switch.from is some(from) { (from, from + 1) } else { (0, task_count) }
+    for from in first..end {
+      if from == switch.to { continue }
+      if may_repeat.has(switch.to) and not counted.add((from, switch.to)) { continue }
+      neighbors[from].push(switch.to)
+      neighbors[switch.to].push(from)
+    }
   }
 
   neighbors

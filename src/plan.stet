@@ -20,10 +20,19 @@ pub type Plan {
   }
 
 pub fn Plan.writes_at(self, switch: Switch) -> List<Write> {
-  claim switching.turns_into(@settings[switch.from], result, @settings[switch.to])
-  claim switching.stay_legal(@settings[switch.from], result, @map.smallest)
+  claim every running, settings in @settings {
+    if switch.from is none or switch.from == running {
+      switching.turns_into(settings, result, @settings[switch.to])
+        and switching.stay_legal(settings, result, @map.smallest)
+    }
+  }
 
-  switching.writes_between(@settings[switch.from..switch.from + 1], @settings[switch.to])
+  sources = match switch.from {
+    some(from) => @settings[from..from + 1]
+    none => @settings[..]
+  }
+
+  switching.writes_between(sources, @settings[switch.to])
 }
 
 // Why a task got no windows.

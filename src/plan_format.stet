@@ -1,7 +1,7 @@
 // What someone who follows a printed plan is told to do. This is only for claims, and calls none of
 // the code that prints a plan.
 import ./board { Settings, window_count }
-import ./memory_map { MemoryMap, Range }
+import ./memory_map { MemoryMap, Range, Switch }
 import ./notation { number_in }
 import ./plan { Plan }
 import ./printing
@@ -86,11 +86,19 @@ pub spec fn for_tasks(accepted: Plan, count: Int) -> [Statement] {
 
 pub spec fn for_switches(accepted: Plan, count: Int) -> [Statement] {
   if count <= 0 or count > accepted.map.switches.size { return [] }
-  (from, to) = (accepted.map.switches[count - 1].from, accepted.map.switches[count - 1].to)
-  if max(from, to) >= accepted.map.tasks.size { return [] }
-  writes = switching.writes_between(accepted.settings[from..from + 1], accepted.settings[to])
-  for_switches(accepted, count - 1)
-    + for_switch(accepted.map.tasks[from].name, accepted.map.tasks[to].name, writes)
+  for_switches(accepted, count - 1) + for_listed(accepted, accepted.map.switches[count - 1])
+}
+
+// The list for a switch from * is the one that serves every task.
+pub spec fn for_listed(accepted: Plan, switch: Switch) -> [Statement] {
+  (tasks, settings, to) = (accepted.map.tasks, accepted.settings, switch.to)
+  if to >= tasks.size { return [] }
+  from = switch.from
+    else return for_switch("*", tasks[to].name, switching.writes_between(settings, settings[to]))
+
+  if from >= tasks.size { return [] }
+  writes = switching.writes_between(settings[from..from + 1], settings[to])
+  for_switch(tasks[from].name, tasks[to].name, writes)
 }
 
 pub spec fn for_task(name: [u8], settings: Settings) -> [Statement] {

@@ -4,7 +4,7 @@ import ./memory_map { MemoryMap, Name, Range }
 import ./notation { hex, size_text }
 import ./plan_format { for_switch, for_task, for_windows, for_write, statement_of, statements_in }
 import ./pools
-import ./printing { Line, has_whole_lines, is_one_line }
+import ./printing { Line, has_whole_lines, is_one_line, is_word }
 import ./switching { Register, Write }
 
 // Returns a paragraph for each pool.
@@ -136,7 +136,9 @@ fn explanation(window: Window) -> Text {
   text
 }
 
-pub fn switch_text(from: Name, to: Name, writes: [Write]) -> Text {
+// `from` is a task's name, or *.
+pub fn switch_text(from: Str, to: Name, writes: [Write]) -> Text {
+  proved require is_word(from)
   claim has_whole_lines(result) and statements_in(result) == for_switch(from, to, writes)
 
   var text = ""
@@ -151,7 +153,8 @@ pub fn switch_text(from: Name, to: Name, writes: [Write]) -> Text {
   text
 }
 
-fn switch_heading(from: Name, to: Name, count: Size) -> Text {
+fn switch_heading(from: Str, to: Name, count: Size) -> Text {
+  proved require is_word(from)
   claim says(result, :switch(from, to.bytes + ":"))
 
   var line = Line()

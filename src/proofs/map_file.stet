@@ -62,7 +62,10 @@ spec fn Reader.has_smallest(self, lines: [Str], count: Int) -> Bool {
 }
 
 spec fn Reader.resolves(self, named: NamedSwitch, switch: Switch) -> Bool {
-  @task_positions.get(named.from) == switch.from and @task_positions.get(named.to) == switch.to
+  @task_positions.get(named.to) == switch.to and match switch.from {
+    some(from) => @task_positions.get(named.from) == from
+    none => named.from == "*"
+  }
 }
 
 spec fn Reader.resolves_to(self, switches: [Switch]) -> Bool {
