@@ -93,8 +93,8 @@ fn printed_settings(stdout: Str, task: Int) -> List<Window> {
   })
 }
 
-fn make_printed_writes(stdout: Str, from: Int, to: Int, edit windows: List<Window>) {
-  for line in paragraph(stdout, "switch t{from} -> t{to}:") {
+fn make_printed_writes(stdout: Str, from: Str, to: Int, edit windows: List<Window>) {
+  for line in paragraph(stdout, "switch {from} -> t{to}:") {
     [register, "=", value] = line.words().list() else panic("not a write: {line}")
     edit window = windows[register[1] - '0']
     match register[3..] {
@@ -133,7 +133,7 @@ test "a board that follows the printed plan gives each task just its ranges" (se
     stdout = run_command("", input: input).stdout
     var windows = printed_settings(stdout, 0), running = 0
     for next in [1, 2, 3, 0, 2, 0, 3, 1, 3, 2, 1, 0] {
-      make_printed_writes(stdout, running, next, edit windows)
+      make_printed_writes(stdout, "t{running}", next, edit windows)
       running = next
       expect windows == printed_settings(stdout, running)
       expect addresses.all(at => on_the_board(windows, at) == requested(wanted[running], at))
@@ -869,5 +869,88 @@ test "* after the arrow, or an unknown task after *, is refused on its line" wit
     input = "task a\n  log 0x2000_0000 1K rw-\nswitch * -> a\nswitch * -> fault\n"
     expect run_command("", input: input)
       == CommandResult { exit_code: 2, stderr: "memplan: line 4: there's no task called 'fault'\n" }
+  })
+}
+
+// The target 0x20000400 doesn't suit big's 4K, and small's 0x20001100 doesn't suit 1K.
+test "a switch from * turns a window off first if nothing else keeps it aligned" with scenarios {
+  input = """
+    task big
+      stack 0x3000_0000 4K  rw- -> 0x2000_2000
+    task small
+      stack 0x3000_0000 256 rw- -> 0x2000_1100
+    task fault
+      stack 0x3000_0000 1K  rw- -> 0x2000_0400
+    switch * -> fault
+    """
+  with_tool(() => {
+    expect paragraph(run_command("", input: input).stdout, "switch * -> fault: 3 writes")
+      == ["  W0.CONTROL = 0x00000000", "  W0.TARGET = 0x20000400", "  W0.CONTROL = 0x00090031"]
+  })
+}
+
+// Five tasks, with windows of various sizes that are often at the same addresses.
+fn five_tasks(edit rng: random.Rng) -> Text {
+  var input = ""
+  for task in 0..5 {
+    input.add("task t{task}\n")
+    for megabyte in rng.sample([1, 2, 3, 4, 5, 6, 7, 8, 9], rng.below(9)) {
+      size = [256, 1024, 4096][rng.below(3)]
+      input.add("r {megabyte}M {size} rw- -> {size * rng.below(3)}\n")
+    }
+  }
+
+  input
+}
+
+test "a board that follows the list for * gets the task's registers, whichever was running" (
+  seed: u32,
+) with scenarios {
+  var rng = random.new(seed)
+  to = rng.below(5)
+  input = five_tasks(edit rng) + "switch * -> t{to}"
+  with_tool(() => {
+    stdout = run_command("", input: input).stdout
+    wanted = printed_settings(stdout, to)
+    var differing = Set<Text>()
+    for running in 0..5 {
+      var windows = printed_settings(stdout, running)
+      for number, window in windows {
+        if window.base != wanted[number].base { differing.add("W{number}.BASE") }
+        if window.target != wanted[number].target { differing.add("W{number}.TARGET") }
+        if window.control != wanted[number].control { differing.add("W{number}.CONTROL") }
+      }
+
+      make_printed_writes(stdout, "*", to, edit windows)
+      expect windows == wanted
+    }
+
+    written = paragraph(stdout, "switch * -> t{to}:").map(line => "{line.trim().cut(' ').0}")
+    expect Set.of(written) == differing
+  })
+}
+
+test "tasks get the registers that they would if * were spelled out" (seed: u32) with scenarios {
+  var rng = random.new(seed)
+  var starred = five_tasks(edit rng)
+  var spelled_out = copy starred
+  for _ in 0..rng.between(1, 8) {
+    to = rng.below(5)
+    if rng.chance(0.3) {
+      starred.add("switch * -> t{to}\n")
+      for from in 0..5 {
+        if from != to { spelled_out.add("switch t{from} -> t{to}\n") }
+      }
+    } else {
+      line = "switch t{rng.below(5)} -> t{to}\n"
+      starred.add(line)
+      spelled_out.add(line)
+    }
+  }
+
+  with_tool(() => {
+    (first, second) = (run_command("", input: starred), run_command("", input: spelled_out))
+    expect first.exit_code == 0
+    expect first.stdout.cut_text("\nswitch ").0 == second.stdout.cut_text("\nswitch ").0
   })
 }

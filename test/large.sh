@@ -20,6 +20,16 @@ code=0
 "$PROGRAM" tasks.map > /dev/full 2> err || code=$?
 test "$code" = 3
 
+# Each of them is entered from anywhere, and gets the registers that it would from each other task.
+awk 'BEGIN { for (i = 0; i < 300; i++) print "switch * -> t" i }' | cat tasks.map - > starred.map
+awk 'BEGIN {
+  for (i = 0; i < 300; i++) for (k = 0; k < 300; k++) if (k != i) print "switch t" k " -> t" i
+}' | cat tasks.map - > spelled.map
+"$PROGRAM" starred.map > out
+test "$(grep -c '^switch ' out)" = 300
+"$PROGRAM" spelled.map > spelled.out
+test "$(sed '/^switch /,$d' out)" = "$(sed '/^switch /,$d' spelled.out)"
+
 # A million ranges that touch, and so fit in one window.
 awk 'BEGIN { print "task t"; for (i = 0; i < 1048576; i++) printf "r %d 24 rw-\n", 24 * i }' > touching.map
 "$PROGRAM" touching.map > out
