@@ -20,59 +20,82 @@ pub fn writes_between(sources: [Settings], to: Settings) -> List<Write> {
 
   // If the board can load all of the tasks' windows, it can load those that each write leaves.
   claim every smallest: Level {
-    if are_legal(to, smallest) and every from in sources { are_legal(from, smallest) } {
+    if are_all_legal(sources, to, smallest) {
       every from in sources { stay_legal(from, result, smallest) }
     }
   }
 
-  // No write is wasted on a register that always has the value already, or that needn't change.
-  claim every write in result {
-    0 <= write.window < window_count
-      and may_differ(sources, write.window, write.register, write.value)
-      and may_differ(
-        sources,
-        write.window,
-        write.register,
-        value_in(to[write.window], write.register),
-      )
-  }
+  claim every write in result { is_useful(write, sources, to) }
 
   var writes = List<Write>()
   for number in 0..window_count {
-    invariant every from in sources {
-      every other in 0..window_count {
-        window_after(from[other], other, writes)
-          == if other < number { to[other] } else { from[other] }
-      }
-    }
-
+    invariant every from in sources { has_reached(from, writes, number, to) }
     invariant every smallest: Level {
-      if are_legal(to, smallest) and every from in sources { are_legal(from, smallest) } {
+      if are_all_legal(sources, to, smallest) {
         every from in sources { stay_legal(from, writes, smallest) }
       }
     }
 
-    after = to[number]
-    base = Write { window: number, register: :base, value: after.base }
-    target = Write { window: number, register: :target, value: after.target }
-    control = Write { window: number, register: :control, value: after.control }
-    (base_time, target_time) = (time_for(base, after, sources), time_for(target, after, sources))
-    is_switched_off = base_time is :while_off or target_time is :while_off
-    is_base_late = base_time is :after_control and not is_switched_off
-    is_target_late = target_time is :after_control and not is_switched_off
+    invariant every write in writes { is_useful(write, sources, to) }
 
-    if is_switched_off {
-      writes.push(Write { ..control, value: board.unused.control })
-    }
-
-    if base_time is not :unneeded and not is_base_late { writes.push(base) }
-    if target_time is not :unneeded and not is_target_late { writes.push(target) }
-    if is_needed(control, sources) { writes.push(control) }
-    if is_base_late { writes.push(base) }
-    if is_target_late { writes.push(target) }
+    add_window(edit writes, number, sources, to)
   }
 
   writes
+}
+
+// Adds the writes to one window, once those to the lower ones are there.
+fn add_window(edit writes: List<Write>, number: Int, sources: [Settings], to: Settings) {
+  proved require 0 <= number < window_count
+  proved require every from in sources { has_reached(from, writes, number, to) }
+  claim every from in sources { has_reached(from, writes, number + 1, to) }
+  claim every smallest: Level {
+    every from in sources {
+      if are_all_legal(sources, to, smallest) and stay_legal(from, old writes, smallest) {
+        stay_legal(from, writes, smallest)
+      }
+    }
+  }
+
+  claim every write in writes { (old writes).has(write) or is_useful(write, sources, to) }
+
+  after = to[number]
+  base = Write { window: number, register: :base, value: after.base }
+  target = Write { window: number, register: :target, value: after.target }
+  control = Write { window: number, register: :control, value: after.control }
+  (base_time, target_time) = (time_for(base, after, sources), time_for(target, after, sources))
+  is_switched_off = base_time is :while_off or target_time is :while_off
+  is_base_late = base_time is :after_control and not is_switched_off
+  is_target_late = target_time is :after_control and not is_switched_off
+
+  add_if(edit writes, is_switched_off, Write { ..control, value: board.unused.control })
+  add_if(edit writes, base_time is not :unneeded and not is_base_late, base)
+  add_if(edit writes, target_time is not :unneeded and not is_target_late, target)
+  add_if(edit writes, is_needed(control, sources), control)
+  add_if(edit writes, is_base_late, base)
+  add_if(edit writes, is_target_late, target)
+}
+
+// Its claims let the proof follow the writes one at a time, and not each combination of them.
+fn add_if(edit writes: List<Write>, is_wanted: Bool, write: Write) {
+  claim every other in writes { (old writes).has(other) or (is_wanted and other == write) }
+  claim every window: Window {
+    every number in 0..window_count {
+      before = window_after(window, number, old writes)
+      window_after(window, number, writes)
+        == if is_wanted and number == write.window { written(before, write) } else { before }
+    }
+  }
+
+  claim every from: Settings {
+    every smallest: Level {
+      if stay_legal(from, old writes, smallest) and leave_legal(from, writes, smallest) {
+        stay_legal(from, writes, smallest)
+      }
+    }
+  }
+
+  if is_wanted { writes.push(write) }
 }
 
 fn is_needed(write: Write, sources: [Settings]) -> Bool {
@@ -84,6 +107,26 @@ type Time = unneeded | before_control | after_control | while_off
 
 // The write is of the base or the target of `after`.
 fn time_for(write: Write, after: Window, sources: [Settings]) -> Time {
+  proved require 0 <= write.window < window_count
+  claim every from in sources {
+    (before, register) = (from[write.window], write.register)
+    match result {
+      :unneeded => value_in(before, register) == write.value
+      :before_control => suits(write.value, before) or not suits(write.value, after)
+      :after_control => suits(value_in(before, register), after)
+      :while_off => true
+    }
+  }
+
+  prove every from in sources {
+    before = from[write.window]
+    if alignment(before) <= alignment(after) and suits(write.value, after) {
+      suits(write.value, before)
+    }
+  } by {
+    suits_smaller(write.value, from[write.window], after)
+  }
+
   if not is_needed(write, sources) { return :unneeded }
 
   // A value that suits a large window suits a small one too. So with one source, it's written while
@@ -107,10 +150,26 @@ pub spec fn turns_into(from: Settings, writes: [Write], to: Settings) -> Bool {
   every number in 0..window_count { window_after(from[number], number, writes) == to[number] }
 }
 
-spec fn may_differ(sources: [Settings], number: Int, register: Register, value: u32) -> Bool {
-  require 0 <= number < window_count
+// The windows below `count` are those of `to`, and the rest are as they were.
+spec fn has_reached(from: Settings, writes: [Write], count: Int, to: Settings) -> Bool {
+  every number in 0..window_count {
+    window_after(from[number], number, writes)
+      == if number < count { to[number] } else { from[number] }
+  }
+}
 
-  any from in sources { value_in(from[number], register) != value }
+// The register has to change from some source, and doesn't hold this value in all of them.
+spec fn is_useful(write: Write, sources: [Settings], to: Settings) -> Bool {
+  (number, register) = (write.window, write.register)
+  0 <= number < window_count
+    and (any from in sources {
+      value_in(from[number], register) != value_in(to[number], register)
+    })
+    and any from in sources { value_in(from[number], register) != write.value }
+}
+
+spec fn are_all_legal(sources: [Settings], to: Settings, smallest: Level) -> Bool {
+  are_legal(to, smallest) and every from in sources { are_legal(from, smallest) }
 }
 
 spec fn are_legal(settings: Settings, smallest: Level) -> Bool {
@@ -120,26 +179,30 @@ spec fn are_legal(settings: Settings, smallest: Level) -> Bool {
 // Every window obeys the limits after each of the writes, and not only after the last.
 pub spec fn stay_legal(from: Settings, writes: [Write], smallest: Level) -> Bool {
   if writes.size == 0 { return true }
-  stay_legal(from, writes[..writes.size - 1], smallest) and every number in 0..window_count {
+  stay_legal(from, writes[..writes.size - 1], smallest) and leave_legal(from, writes, smallest)
+}
+
+spec fn leave_legal(from: Settings, writes: [Write], smallest: Level) -> Bool {
+  every number in 0..window_count {
     board.obeys_limits(window_after(from[number], number, writes), smallest)
   }
 }
 
-proof fn suits_smaller(small: Window, large: Window) {
-  claim if small.is_on() and small.size() <= large.size() {
-    (Int(large.base) % large.size() != 0 or Int(large.base) % small.size() == 0)
-      and (Int(large.target) % large.size() != 0 or Int(large.target) % small.size() == 0)
-  }
+proof fn suits_smaller(value: u32, small: Window, large: Window) {
+  claim if alignment(small) <= alignment(large) and suits(value, large) { suits(value, small) }
 }
 
 // What the registers of the window with this number hold once the writes have been made in order.
 spec fn window_after(window: Window, number: Int, writes: [Write]) -> Window {
   last = writes.last() else return window
   before = window_after(window, number, writes[..writes.size - 1])
-  if last.window != number { return before }
-  match last.register {
-    :base => Window { ..before, base: last.value }
-    :target => Window { ..before, target: last.value }
-    :control => Window { ..before, control: last.value }
+  if last.window == number { written(before, last) } else { before }
+}
+
+spec fn written(window: Window, write: Write) -> Window {
+  match write.register {
+    :base => Window { ..window, base: write.value }
+    :target => Window { ..window, target: write.value }
+    :control => Window { ..window, control: write.value }
   }
 }
