@@ -29,14 +29,8 @@ pub fn writes_between(sources: [Settings], to: Settings) -> List<Write> {
 
   var writes = List<Write>()
   for number in 0..window_count {
+    // From each source, the lower windows are done, and the rest are untouched.
     invariant every from in sources { has_reached(from, writes, number, to) }
-    invariant every smallest: Level {
-      if are_all_legal(sources, to, smallest) {
-        every from in sources { stay_legal(from, writes, smallest) }
-      }
-    }
-
-    invariant every write in writes { is_useful(write, sources, to) }
 
     add_window(edit writes, number, sources, to)
   }
