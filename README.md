@@ -33,6 +33,8 @@ With no file, it reads standard input. `--steps N` bounds the search for each ta
 
 A range is `NAME START SIZE PERMISSIONS`, with `-> TARGET` if it's relocated. Numbers are decimal or start with `0x`, and may end in K, M or G. A task's ranges can't overlap, but ranges may go to the same memory. A range with the permissions `---` gives no access, and keeps padding out of its memory. It keeps only its own task's padding out of its addresses, unless it's shared.
 
+`switch * -> TASK` asks for one list of writes that works whichever task was running, as for a fault handler. It counts as a listed switch. `*` can't stand after the arrow.
+
 ## Pools
     pool ram 0x2000_0000 11K
 
@@ -91,6 +93,22 @@ A window is a power of two in size, and sends the addresses from BASE to those f
 | 8 to 15 | Each switches off an eighth of the window, lowest first |
 | 16 to 20 | n, for a size of 2^(n+1) bytes |
 
+## Entering a task from anywhere
+    switch * -> fault: 2 writes
+      W1.TARGET = 0x20000800
+      W2.CONTROL = 0x00000000
+
+This list leaves exactly `fault`'s registers whichever task was running, even `fault` itself. It writes each register that differs between `fault` and any other task, and no other, with the lowest window first. No write could be left out. With only one other task it's the ordinary switch from that one, and with none it's empty.
+
+It's printed at its place among the switches, and an ordinary switch to the same task keeps its own list. Every task gets the registers that it would get if the line were replaced by a switch from each other task, in the map's order.
+
+A window may have to shrink from one task and grow from another, so that no order of single writes keeps it aligned from both. Only then is it switched off first, and its CONTROL written twice. Here the stack is to be 1K, from 4K in one task and from 256 bytes at 0x20001100 in another:
+
+    switch * -> fault: 3 writes
+      W0.CONTROL = 0x00000000
+      W0.TARGET = 0x20000400
+      W0.CONTROL = 0x00090031
+
 ## Padding
 Padding is never applied for you. It's printed as lines to put in the map, with the tasks that would then fit. It stays out of the memory of every other range in the map, except one with exactly the same memory, which counts as the same buffer. It can't know about memory that the map leaves out, so list anything that has to stay out of reach as a `---` range. Every line is needed, and the padding is small, but it may not be the least possible.
 
@@ -111,9 +129,9 @@ The proofs run from the bytes that are read to the bytes that are printed. They'
 - Every other address faults.
 - Every window that's on obeys the size and alignment limits.
 
-Those proofs read CONTROL's bits as the table above has them. It's also proved that a switch's writes turn one task's registers into exactly the next one's, without writing a value that's already there, and that every window obeys the limits after each write.
+Those proofs read CONTROL's bits as the table above has them. It's also proved that a switch's writes turn one task's registers into exactly the next one's, without writing a value that's already there, and that every window obeys the limits after each write. The list for `switch * -> TASK` is proved to leave exactly TASK's registers, and to keep to the limits after each write, from every task in the map. It's proved to write only registers that differ between TASK and some task, and no value that every task already has.
 
-**Printing.** With exit code 0, the output reads back as each pool's name with its ranges' lines, names and targets, which are the targets that the plan was checked against, then each task's name and 24 registers, and then each switch's tasks and its writes in order, with none wrong, missing or added. With exit code 1, it begins "No plan was found", and the code that prints a plan isn't run.
+**Printing.** With exit code 0, the output reads back as each pool's name with its ranges' lines, names and targets, which are the targets that the plan was checked against, then each task's name and 24 registers, and then each switch's tasks, or its `*`, and its writes in order, with none wrong, missing or added. With exit code 1, it begins "No plan was found", and the code that prints a plan isn't run.
 
 **Padding.** Its search isn't proved either, and its answer too is checked on every run. It's proved that no suggestion can skip that check, that each printed line reads as the padded range and names the line to replace, and that once all of those lines are replaced and the buffers are placed anew:
 - Each padded range keeps its name, its permissions and its addresses, and either their destinations or its pool and buffer. No `---` range is padded, and none with `as` grows downward.
@@ -131,6 +149,7 @@ Claims about whether a task fits assume that the searches return, and don't pani
 - **That targets are found, and pass their check.** Generated maps have to do as well as a plain copy of the way by hand, and small pools that can be filled exactly have to be. "No placement was found", or a task that's named, doesn't mean that there's no placement: a larger `--steps` may find one. A plan's targets aren't always those with the fewest windows. The rest of the output is compared with that of the map with the targets written in.
 - **That a plan is found if one exists, with the fewest windows,** unless the steps run out, and that the search's answer passes its check. The search is compared with trying every sequence of windows on tiny maps, and has to match random sets of up to eight windows at full size.
 - **That switches take few writes.** Windows are chosen for each task alone and then numbered to suit its neighbors, so the total may not be the least possible.
+- **The rest of what's said of `switch * -> TASK`:** that its windows come lowest first, that no write could be left out, that CONTROL is only written twice where no order of single writes works, and that the tasks get the same registers as with the switches spelled out.
 - **That padding is found, is small, and passes its check.** "No padding was found" doesn't mean that there's none: a larger `--steps`, or another order of tasks, may find some. The printed lines are put in generated maps, which are then planned again.
 - **The words that only explain:** the counts of windows, writes, boundaries and bytes, the order of a pool's ranges, the size, access and slices columns, the reasons that a pool fails or a task doesn't fit, and the amounts in a padded line's comment.
 - **The options, opening the input, and exit codes 2 and 3.**
