@@ -149,7 +149,7 @@ Claims about whether a task fits assume that the searches return, and don't pani
 - **That targets are found, and pass their check.** Generated maps have to do as well as a plain copy of the way by hand, and small pools that can be filled exactly have to be. "No placement was found", or a task that's named, doesn't mean that there's no placement: a larger `--steps` may find one. A plan's targets aren't always those with the fewest windows. The rest of the output is compared with that of the map with the targets written in.
 - **That a plan is found if one exists, with the fewest windows,** unless the steps run out, and that the search's answer passes its check. The search is compared with trying every sequence of windows on tiny maps, and has to match random sets of up to eight windows at full size.
 - **That switches take few writes.** Windows are chosen for each task alone and then numbered to suit its neighbors, so the total may not be the least possible.
-- **The rest of what's said of `switch * -> TASK`:** that its windows come lowest first, that no write could be left out, that CONTROL is only written twice where no order of single writes works, and that the tasks get the same registers as with the switches spelled out.
+- **The rest of what's said of `switch * -> TASK`:** that its windows come lowest first, that no write could be left out, that CONTROL is only written twice where no order of single writes works, that with one other task it matches the ordinary switch, and that the tasks get the same registers as with the switches spelled out.
 - **That padding is found, is small, and passes its check.** "No padding was found" doesn't mean that there's none: a larger `--steps`, or another order of tasks, may find some. The printed lines are put in generated maps, which are then planned again.
 - **The words that only explain:** the counts of windows, writes, boundaries and bytes, the order of a pool's ranges, the size, access and slices columns, the reasons that a pool fails or a task doesn't fit, and the amounts in a padded line's comment.
 - **The options, opening the input, and exit codes 2 and 3.**
