@@ -124,34 +124,42 @@ The proofs run from the bytes that are read to the bytes that are printed. They'
 - Each pooled range's memory is inside the pool that it names.
 - It shares no byte with any other range's, in any task, unless both give the same BUFFER. If they do, they have the same target.
 
-**The plan.** The search isn't proved. Its answer is checked on every run, before any of it is printed, at the boundaries of its ranges and slices. It's proved that no plan can skip that check, that the plan is for the placed map with nothing widened, and that the check passes if and only if, for all 2^32 addresses of each task:
+**The plan.** The search isn't proved. Its answer is checked on every run, before any of it is printed, at the boundaries of its ranges and slices. It's proved that no plan can skip that check, that the plan is for the placed map with nothing widened, and that the check reads CONTROL's bits as the table above has them. It passes if and only if, for all 2^32 addresses of each task:
 - Every address in a range goes to exactly its destination, with exactly its permissions.
 - Every other address faults.
 - Every window that's on obeys the size and alignment limits.
 
-Those proofs read CONTROL's bits as the table above has them. It's also proved that a switch's writes turn one task's registers into exactly the next one's, without writing a value that's already there, and that every window obeys the limits after each write. The list for `switch * -> TASK` is proved to leave exactly TASK's registers, and to keep to the limits after each write, from every task in the map. It's proved to write only registers that differ between TASK and some task, and no value that every task already has.
+**Switches.** For `switch * -> TASK`, these hold whichever task in the map was running:
+- A switch's writes leave exactly the next task's registers.
+- Every window obeys the size and alignment limits after each write.
+- A register is only written if the next task has a different value there from a task that may be running.
 
-**Printing.** With exit code 0, the output reads back as each pool's name with its ranges' lines, names and targets, which are the targets that the plan was checked against, then each task's name and 24 registers, and then each switch's tasks, or its `*`, and its writes in order, with none wrong, missing or added. With exit code 1, it begins "No plan was found", and the code that prints a plan isn't run.
+**Printing.** With exit code 0, the output has all of these, with none wrong, missing or added:
+- Each pool's name, and its ranges' lines, names and targets. Those are the targets that the plan was checked against.
+- Each task's name and 24 registers.
+- Each switch's tasks, or its `*`, and its writes in order.
 
-**Padding.** Its search isn't proved either, and its answer too is checked on every run. It's proved that no suggestion can skip that check, that each printed line reads as the padded range and names the line to replace, and that once all of those lines are replaced and the buffers are placed anew:
+With exit code 1, the output begins "No plan was found", and the code that prints a plan isn't run.
+
+**Padding.** Its search isn't proved either, and its answer too is checked on every run. It's proved that no suggestion can skip that check, and that each printed line reads as the padded range and names the line to replace. Once all of those lines are replaced and the buffers are placed anew:
 - Each padded range keeps its name, its permissions and its addresses, and either their destinations or its pool and buffer. No `---` range is padded, and none with `as` grows downward.
 - The buffers can be placed, and the rules for placing hold.
 - No padding takes the memory of another range in any task, or of that range's padding, unless the two had exactly the same memory.
 - No task's ranges overlap, counting the shared ones.
-- With the same `--steps`, the search finds windows for every task but those that are named.
+- Every task fits, except those that the suggestion names after "every task but".
 - Every task that fitted still does, and at least one that didn't now does.
-- Each line is needed: if it alone were left as it was, a task that fits would stop fitting, or the buffers couldn't be placed. A line may still pad more than it has to. For a task with buffers, the check also accepts that it wouldn't fit even if they, and its other ranges with their permissions, weren't relocated. That no placement could then make it fit is only tested.
+- Each line is needed: if it alone were left as it was, a task would stop fitting, or the buffers couldn't be placed. For a task with buffers, this is only partly proved. The check may just try that task with its buffers, and its other ranges with the same permissions, not relocated at all. That no targets could do better is only tested.
 
-Claims about whether a task fits assume that the searches return, and don't panic.
+Here "fits" and "can be placed" mean that the planner's searches succeed with the same `--steps`, and the proofs assume that those searches end without a panic. So a line that's needed may pad more than it has to, and a larger `--steps` or targets chosen by hand may do without it.
 
 ## What's only tested
 - **That a valid map is accepted,** and the messages for one that isn't. Generated maps are written in each style and read back. Refusing pools that overlap, a buffer in two pools and a `---` range in one is only tested too.
-- **That targets are found, and pass their check.** Generated maps have to do as well as a plain copy of the way by hand, and small pools that can be filled exactly have to be. "No placement was found", or a task that's named, doesn't mean that there's no placement: a larger `--steps` may find one. A plan's targets aren't always those with the fewest windows. The rest of the output is compared with that of the map with the targets written in.
+- **That targets are found, and pass their check.** Generated maps have to do as well as a plain copy of the way by hand, and up to seven buffers of 1K to 4K, at round addresses, have to fill their pool exactly. "No placement was found", or a task that's named, doesn't mean that there's no placement. A larger `--steps` may find one, but some are missed however large it is. A plan's targets aren't always those with the fewest windows. The rest of the output is compared with that of the map with the targets written in.
 - **That a plan is found if one exists, with the fewest windows,** unless the steps run out, and that the search's answer passes its check. The search is compared with trying every sequence of windows on tiny maps, and has to match random sets of up to eight windows at full size.
 - **That switches take few writes.** Windows are chosen for each task alone and then numbered to suit its neighbors, so the total may not be the least possible.
-- **The rest of what's said of `switch * -> TASK`:** that its windows come lowest first, that no write could be left out, that CONTROL is only written twice where no order of single writes works, that with one other task it matches the ordinary switch, and that the tasks get the same registers as with the switches spelled out.
+- **The rest of what's said of `switch * -> TASK`:** that it's printed once and at its place, that its windows come lowest first, that no write could be left out, that CONTROL is only written twice where no order of single writes works, that with one other task it matches the ordinary switch, and that the tasks get the same registers as with the switches spelled out.
 - **That padding is found, is small, and passes its check.** "No padding was found" doesn't mean that there's none: a larger `--steps`, or another order of tasks, may find some. The printed lines are put in generated maps, which are then planned again.
-- **The words that only explain:** the counts of windows, writes, boundaries and bytes, the order of a pool's ranges, the size, access and slices columns, the reasons that a pool fails or a task doesn't fit, and the amounts in a padded line's comment.
+- **The words that only explain:** the counts of windows, writes, boundaries and bytes, the order of a pool's ranges, the size, access and slices columns, which pools and tasks are blamed when there's no plan and why, and the amounts in a padded line's comment.
 - **The options, opening the input, and exit codes 2 and 3.**
 
 A separate model of the board also loads the printed registers, follows the printed switches, and compares what each task can reach. Nothing has been tried on a real board.
