@@ -1,7 +1,7 @@
 # Notes
 
 ## Open questions about the spec
-- **May the list for `switch * -> TASK` write a CONTROL twice?** We assume so, where rule 3 needs it. If a window is larger than TASK's in one task, and smaller or off in another, there may be no order of single writes that keeps it aligned from both. Only then does the list first switch that window off. It still writes no other register, and has no write that could be left out.
+None.
 
 ## Rules that must always hold
 1. Every address that I asked for goes to exactly the destination that I asked for, with exactly those permissions.
@@ -14,7 +14,7 @@
 8. The targets that are printed are the ones that the registers use, and rules 1 to 6 hold with them. For rule 6, that's once the lines are in the map and everything is placed anew.
 
 ## Other rules
-The owner has decided these nine:
+The owner has decided these thirteen:
 - **Relocation.** A window replaces an address's upper bits, so both its base and its target have to be multiples of its size.
 - **Sizes.** Addresses have 32 bits, and windows go from 256 bytes to 4G. A map can give another smallest size. Every window has eight slices, however small it is.
 - **Priority.** The window with the highest number wins. A slice that's off lets the address through to the windows below it, a window with no permissions blocks it, and an address that no window takes faults.
@@ -24,6 +24,10 @@ The owner has decided these nine:
 - **When a pool fails.** It fails only if its buffers can't all be given targets that a window could reach. If they can, but a task then needs too many windows, the task is named, and padding may be suggested.
 - **Padding a named buffer.** Only its largest ranges grow. A smaller one would gain bytes that the larger one uses, against rule 6.
 - **A buffer's size, in the way by hand.** It may take up its own size or the rounded one. The planner tries both, so it does as well as either.
+- **Writing a CONTROL twice.** The list for `switch * -> TASK` may, where rule 3 needs it: if no order of single writes keeps a window aligned from every task, it's switched off first. The list still writes no other register, and has no write that could be left out.
+- **Padding a device.** Padding may grow a device's range like any other. A `---` range prevents that.
+- **Buffers that don't touch,** even once padded, needn't share a relocation.
+- **Whose `--steps`.** Each task gets its own, and pools may share theirs.
 
 Pools:
 - The same map and options always give the same targets.

@@ -6,7 +6,7 @@ Fits a firmware's memory map into a board's eight translation windows. Given the
     tmp/main examples/too-tight.map      # has no plan, and suggests padding
     tmp/main examples/pooled.map         # places buffers in a pool
 
-With no file, it reads standard input. `--steps N` bounds the search for each task, and the one for targets. The default is about two seconds' work, and only the search for padding usually gets near it.
+With no file, it reads standard input. `--steps N` bounds the search for each task, and the one for targets. The default is about two seconds' work, and only the search for padding usually gets near it. Each task gets its own steps, so many tasks that are hard to pad can take that long each. Pools may share theirs, so two tight pools in one map may need more steps than either would alone.
 
 | Exit code | Meaning |
 |-|-|
@@ -50,6 +50,8 @@ A range is `NAME START SIZE PERMISSIONS`, with `-> TARGET` if it's relocated. Nu
 A range that ends with `in POOL` is a buffer of its own, which is placed once even if it's shared. Ranges that end with `in POOL as BUFFER` and give the same BUFFER get one target, and that buffer is as large as the largest of them. A `---` range can't be placed in a pool.
 
 Each buffer goes whole in its pool's free memory, which is all that no range with a fixed target goes to, in any task. The planner first tries the usual way by hand: it takes the buffers largest first, rounds each size up to a power of two, at least the smallest window, and gives the buffer the lowest free memory that relocates its first range by a multiple of that. If that gets no plan, it searches other orders and alignments, and tries placing buffers that touch as one. The same map and options always give the same targets.
+
+Buffers that don't touch, even once padded, aren't made to share a relocation. So a task with more than eight of those may be refused, though targets chosen by hand would let them share windows.
 
 A plan begins with the targets, and the rest is what the map would print with those written in. For examples/pooled.map:
 
@@ -110,7 +112,7 @@ A window may have to shrink from one task and grow from another, so that no orde
       W0.CONTROL = 0x00090031
 
 ## Padding
-Padding is never applied for you. It's printed as lines to put in the map, with the tasks that would then fit. It stays out of the memory of every other range in the map, except one with exactly the same memory, which counts as the same buffer. It can't know about memory that the map leaves out, so list anything that has to stay out of reach as a `---` range. Every line is needed, and the padding is small, but it may not be the least possible.
+Padding is never applied for you. It's printed as lines to put in the map, with the tasks that would then fit. It stays out of the memory of every other range in the map, except one with exactly the same memory, which counts as the same buffer. It can't know about memory that the map leaves out, so list anything that has to stay out of reach as a `---` range. That goes for devices too: padding may grow a device's range over its neighbors, unless a `---` range is in the way. Every line is needed, and the padding is small, but it may not be the least possible.
 
 A pooled range's line keeps its `in POOL` and any `as BUFFER`, and what's said to fit does once the padded map is placed anew. A range with `as` only grows upward, and only if no range of its buffer is larger. A task that fits may be padded too, if that lets it give up its place to another.
 
