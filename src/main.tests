@@ -954,3 +954,131 @@ test "tasks get the registers that they would if * were spelled out" (seed: u32)
     expect first.stdout.cut_text("\nswitch ").0 == second.stdout.cut_text("\nswitch ").0
   })
 }
+
+test "six buffers that fill their pool in only one order are placed" with scenarios {
+  input = """
+    pool ram 0x20000000 3296
+    task a
+      x 0x30000000 320 rw- in ram
+    task b
+      x 0x340000c0 608 rw- in ram
+    task c
+      x 0x35000020 704 rw- in ram
+    task d
+      x 0x31000040 512 rw- in ram
+    task e
+      x 0x32000040 672 rw- in ram
+    task f
+      x 0x330000e0 480 rw- in ram
+    switch a -> b
+    """
+  stdout = """
+    pool ram: 3,296 bytes placed, 0 free
+      line 3: x -> 0x20000000
+      line 5: x -> 0x200007c0
+      line 7: x -> 0x20000a20
+      line 9: x -> 0x20000140
+      line 11: x -> 0x20000340
+      line 13: x -> 0x200005e0
+
+    task a: 1 of 8 windows
+      window  BASE        TARGET      CONTROL     size  access  slices
+      W0      0x30000000  0x20000000  0x0008e031  512   rw-     #####...
+      W1      0x34000000  0x20000700  0x00000000  off
+      W2      0x34000100  0x20000800  0x00000000  off
+      W3      0x34000200  0x20000900  0x00000000  off
+      W4      0x34000300  0x20000a00  0x00000000  off
+      W5      0x35000000  0x35000000  0x00000000  off
+      W6      0x35000200  0x20000c00  0x00000000  off
+      W7      0x31000200  0x20000300  0x00000000  off
+
+    task b: 4 of 8 windows
+      window  BASE        TARGET      CONTROL     size  access  slices
+      W0      0x30000000  0x20000000  0x00000000  off
+      W1      0x34000000  0x20000700  0x00073f31  256   rw-     ......##
+      W2      0x34000100  0x20000800  0x00070031  256   rw-     ########
+      W3      0x34000200  0x20000900  0x00070031  256   rw-     ########
+      W4      0x34000300  0x20000a00  0x0007fe31  256   rw-     #.......
+      W5      0x35000000  0x35000000  0x00000000  off
+      W6      0x35000200  0x20000c00  0x00000000  off
+      W7      0x31000200  0x20000300  0x00000000  off
+
+    task c: 3 of 8 windows
+      window  BASE        TARGET      CONTROL     size  access  slices
+      W0      0x30000000  0x20000000  0x00000000  off
+      W1      0x34000000  0x20000700  0x00000000  off
+      W2      0x34000100  0x20000800  0x00000000  off
+      W3      0x34000200  0x20000900  0x00000000  off
+      W4      0x35000000  0x20000a00  0x00080031  512   rw-     ########
+      W5      0x35000000  0x35000000  0x0007fe01  256   ---     #.......
+      W6      0x35000200  0x20000c00  0x00078031  256   rw-     #######.
+      W7      0x31000200  0x20000300  0x00000000  off
+
+    task d: 3 of 8 windows
+      window  BASE        TARGET      CONTROL     size  access  slices
+      W0      0x30000000  0x20000000  0x00000000  off
+      W1      0x34000000  0x20000700  0x00000000  off
+      W2      0x34000100  0x20000800  0x00000000  off
+      W3      0x34000200  0x20000900  0x00000000  off
+      W4      0x31000000  0x20000100  0x00070331  256   rw-     ..######
+      W5      0x31000100  0x20000200  0x00070031  256   rw-     ########
+      W6      0x35000200  0x20000c00  0x00000000  off
+      W7      0x31000200  0x20000300  0x0007fc31  256   rw-     ##......
+
+    task e: 3 of 8 windows
+      window  BASE        TARGET      CONTROL     size  access  slices
+      W0      0x30000000  0x20000000  0x00000000  off
+      W1      0x34000000  0x20000700  0x00000000  off
+      W2      0x34000100  0x20000800  0x00000000  off
+      W3      0x34000200  0x20000900  0x00000000  off
+      W4      0x32000000  0x20000300  0x00070331  256   rw-     ..######
+      W5      0x32000100  0x20000400  0x00070031  256   rw-     ########
+      W6      0x35000200  0x20000c00  0x00000000  off
+      W7      0x32000200  0x20000500  0x00078031  256   rw-     #######.
+
+    task f: 3 of 8 windows
+      window  BASE        TARGET      CONTROL     size  access  slices
+      W0      0x30000000  0x20000000  0x00000000  off
+      W1      0x33000200  0x20000700  0x0007c031  256   rw-     ######..
+      W2      0x34000100  0x20000800  0x00000000  off
+      W3      0x34000200  0x20000900  0x00000000  off
+      W4      0x32000000  0x20000300  0x00000000  off
+      W5      0x33000100  0x20000600  0x00070031  256   rw-     ########
+      W6      0x35000200  0x20000c00  0x00000000  off
+      W7      0x33000000  0x20000500  0x00077f31  256   rw-     .......#
+
+    switch a -> b: 5 writes
+      W0.CONTROL = 0x00000000
+      W1.CONTROL = 0x00073f31
+      W2.CONTROL = 0x00070031
+      W3.CONTROL = 0x00070031
+      W4.CONTROL = 0x0007fe31
+
+    Checked at 144 boundaries: every address gets exactly what the map asks for.
+
+    """
+  with_tool(() => {
+    expect run_command("", input: input) == CommandResult { stdout }
+  })
+}
+
+test "a pool fails if its bytes would suffice, but are out of a window's reach" with scenarios {
+  input = """
+    pool ram 0x20000000 640
+    task a
+      x 0x30000000 320 rw- in ram
+    task b
+      x 0x30000000 320 rw- in ram
+    """
+  stdout = """
+    No plan was found.
+
+    pool ram: no placement was found
+
+    No padding was found that would help.
+
+    """
+  with_tool(() => {
+    expect run_command("", input: input) == CommandResult { exit_code: 1, stdout }
+  })
+}
