@@ -172,3 +172,67 @@ test "more buffers than windows fit if they touch, and so can share one" {
   ranges = List.filled_by(12, i => "x {0x10_0000 + i * 768} 768 rw- in p\n").join("")
   expect windows_for("pool p 0 64K\ntask a\n{ranges}") is not none
 }
+
+fn failed_pools_for(text: Str) -> List<Size> {
+  _ = place(map_file.parse(text), steps) catch NoRoom(no_room) {
+    return no_room.pools.map(failed => failed.pool)
+  }
+
+  []
+}
+
+// A pool with buffers that were laid end to end in it, and are listed in another order.
+fn full_pool(edit rng: random.Rng, name: Str, start: Int, count: Size) -> Text {
+  var end = start, text = "", tasks = List<Text>()
+  for index in 0..count {
+    if rng.chance(0.3) {
+      text.add("shared\nguard {end} 96 ---\n")
+      end += 96
+    }
+
+    size = 32 * rng.between(1, 40)
+    tasks.push("task {name}{index}\nx {0x3000_0000 + end % 256} {size} rw- in {name}\n")
+    end += size
+  }
+
+  rng.shuffle(edit tasks)
+  "pool {name} {start} {end - start}\n{text}{tasks.join("")}"
+}
+
+test "a pool of up to twelve buffers that can be placed doesn't fail, even if another does" (
+  seed: u32,
+) {
+  var rng = random.new(seed)
+  text = full_pool(edit rng, "p", 32 * rng.below(8), [rng.between(1, 12), 12][rng.below(2)])
+  if rng.chance(0.8) {
+    expect failed_pools_for(text) == []
+  } else {
+    // Each of these has to begin at a multiple of 256, and the search spends its steps on them.
+    others = List.filled_by(20, i => "task q{i}\nx 1M 288 rw- in q\n").join("")
+    expect failed_pools_for("{text}pool q 2M 8K\n{others}") == [1]
+  }
+}
+
+// Tries each buffer first, at the lowest target from `at` that a window could reach.
+fn fit_in_some_order(buffers: [Range], at: Int, guard: Range, end: Int) -> Bool {
+  buffers.is_empty() or buffers.any(first => {
+    var target = at + (first.start - at).floor_mod(256)
+    while target < guard.end and guard.start < target + first.size() { target += 256 }
+    rest = buffers.filter(other => other.line != first.line)
+    target + first.size() <= end and fit_in_some_order(rest, target + first.size(), guard, end)
+  })
+}
+
+test "a small pool fails just when no order of its buffers would do" (seed: u32) {
+  var rng = random.new(seed), text = "shared\nguard {rng.below(4000)} 40 ---\n", end = 40
+  for task in 0..rng.between(1, 7) {
+    size = 32 * rng.between(1, 30)
+    text.add("task t{task}\nx {0x10_0000 + 32 * rng.below(8)} {size} rw- in p\n")
+    end += size + rng.below(200)
+  }
+
+  text.add("pool p 0 {end}")
+  map = map_file.parse(text)
+  expect failed_pools_for(text).is_empty()
+    == fit_in_some_order(map.pooled_ranges(), 0, map.shared[0], end)
+}
