@@ -12,6 +12,7 @@ None.
 6. Padding that's suggested really helps, with no line that could be left out, and never takes addresses or memory that another range uses.
 7. A placed buffer stays inside its pool, and never shares a byte with another buffer or with a range whose target I fixed. All ranges of one named buffer get the same target.
 8. The targets that are printed are the ones that the registers use, and rules 1 to 6 hold with them. For rule 6, that's once the lines are in the map and everything is placed anew.
+9. With the default steps, a pool of up to twelve buffers fails only if they can't be placed.
 
 ## Other rules
 The owner has decided these thirteen:

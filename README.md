@@ -67,7 +67,7 @@ With no plan, no targets are printed. If a pool fails, it gets one of these line
     pool ram: needs 5,120 bytes, and has 4,096 free
     pool ram: no placement was found
 
-The second means that the bytes would suffice. They may be in gaps that are too small, or out of reach: a buffer can only be moved by a multiple of the smallest window.
+The second means that the bytes would suffice. They may be in gaps that are too small, or out of reach: a buffer can only be moved by a multiple of the smallest window. With the default steps, a pool of up to twelve buffers only gets this line if there's no placement, whatever other pools the map has. With more buffers, one may be missed.
 
 ## The plan
 For the first map above, the output has these lines among others:
@@ -156,7 +156,7 @@ Here "fits" and "can be placed" mean that the planner's searches succeed with th
 
 ## What's only tested
 - **That a valid map is accepted,** and the messages for one that isn't. Generated maps are written in each style and read back. Refusing pools that overlap, a buffer in two pools and a `---` range in one is only tested too.
-- **That targets are found, and pass their check.** Generated maps have to do as well as a plain copy of the way by hand, and up to seven buffers of 1K to 4K, at round addresses, have to fill their pool exactly. "No placement was found", or a task that's named, doesn't mean that there's no placement. A larger `--steps` may find one, but some are missed however large it is. A plan's targets aren't always those with the fewest windows. The rest of the output is compared with that of the map with the targets written in.
+- **That targets are found, and pass their check.** Generated maps have to do as well as a plain copy of the way by hand, and up to seven buffers of 1K to 4K, at round addresses, have to fill their pool exactly with a plan. Up to twelve, at any slice's edge, have to be placed in a pool that they fill, and up to six are compared with trying every order. "No placement was found" for a larger pool, or a task that's named, doesn't mean that no placement would work. A larger `--steps` may find one, but some are missed however large it is. A plan's targets aren't always those with the fewest windows. The rest of the output is compared with that of the map with the targets written in.
 - **That a plan is found if one exists, with the fewest windows,** unless the steps run out, and that the search's answer passes its check. The search is compared with trying every sequence of windows on tiny maps, and has to match random sets of up to eight windows at full size.
 - **That switches take few writes.** Windows are chosen for each task alone and then numbered to suit its neighbors, so the total may not be the least possible.
 - **The rest of what's said of `switch * -> TASK`:** that it's printed once and at its place, that its windows come lowest first, that no write could be left out, that CONTROL is only written twice where no order of single writes works, that with one other task it matches the ordinary switch, and that the tasks get the same registers as with the switches spelled out.

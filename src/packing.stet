@@ -1,11 +1,12 @@
 // Chooses a target for each pooled range, so that every task fits if it can.
 import ./board { window_count }
-import ./budget { Budget }
+import ./budget { Budget, OutOfSteps }
 import ./joining
 import ./memory_map { MemoryMap }
 import ./pool_check { Targets }
 import ./pools { Buffer, FreeMemory, Spots }
 import ./search
+import ./small_pool
 import ./squeeze { Squeezer }
 
 // Why a pool's buffers got no targets.
@@ -90,7 +91,7 @@ fn Packer.by_hand(self, takes_rounded_size: Bool) -> Spots {
     buffer = @buffers[index]
     level = max((buffer.size - 1).bit_width(), @map.smallest)
     size = if takes_rounded_size { 1 << level } else { buffer.size }
-    spot = free[buffer.pool].lowest(size, buffer.ranges[0].start, level) else continue
+    spot = free[buffer.pool].lowest(size, buffer.anchor(), level) else continue
     free[buffer.pool].occupy(spot, size)
     spots[index] = spot
   }
@@ -131,14 +132,59 @@ fn Choice.cost(self) -> (Int, Int) { (@misfits.size, @windows) }
 
 // Places each pool anew that has the bytes but not the spots, whatever that does to the tasks.
 fn Packer.squeezed_in(edit self, spots: Spots) -> Spots {
-  stuck = @failed_pools(spots).filter(failed => failed.trouble is :no_placement)
-  stuck_pools = Set.of(stuck.map(failed => failed.pool))
-  indexes = @every_buffer().filter(index => stuck_pools.has(@buffers[index].pool))
+  by_pool = @every_buffer().group_by(index => @buffers[index].pool)
+  var settled = copy spots, stuck = Set<Size>(), undecided = Set<Size>(), is_hopeless = false
+  for failed in @failed_pools(spots) {
+    if failed.trouble is :too_small(_, _) {
+      is_hopeless = true
+      continue
+    }
+
+    stuck.add(failed.pool)
+    match @settle(by_pool[failed.pool], edit settled) {
+      :placed => {}
+      :impossible => is_hopeless = true
+      :undecided => undecided.add(failed.pool)
+    }
+  }
+
+  // The squeezer's spots tend to be better aligned, which is of no use if a pool fails anyway.
+  squeezed = @squeeze(if is_hopeless { undecided } else { stuck }, settled)
+  unplaced = Set.of(@failed_pools(squeezed).map(failed => failed.pool))
+  List.filled_by(@buffers.size, index => {
+    if unplaced.has(@buffers[index].pool) { settled[index] } else { squeezed[index] }
+  })
+}
+
+type Settlement = placed | impossible | undecided
+
+// Gives spots to all of a pool's buffers, if they're few and can be placed. Each pool gets its own
+// steps for this, so that no other can make it fail.
+fn Packer.settle(edit self, indexes: [Size], edit spots: Spots) -> Settlement {
+  if indexes.size > small_pool.most_buffers { return :undecided }
   buffers = indexes.map(index => @buffers[index])
-  var squeezer = Squeezer(@map, buffers, @free, @steps), squeezed = copy spots
-  for position, spot in squeezer.any_spots() { squeezed[indexes[position]] = spot }
+  var budget = Budget(@steps)
+  settlement: Settlement = {
+    found = small_pool.spots(buffers, @free[buffers[0].pool], @map.smallest, edit budget)
+    for position, start in found else [] { spots[indexes[position]] = start }
+    if found is none { :impossible } else { :placed }
+  } catch OutOfSteps(_) {
+    :undecided
+  }
+
+  @steps_taken += @steps - budget.steps_left
+  settlement
+}
+
+// Returns the spots, with those in these pools as the squeezer would have them.
+fn Packer.squeeze(edit self, in_pools: Set<Size>, take spots: Spots) -> Spots {
+  if in_pools.is_empty() { return spots }
+  indexes = @every_buffer().filter(index => in_pools.has(@buffers[index].pool))
+  buffers = indexes.map(index => @buffers[index])
+  var squeezer = Squeezer(@map, buffers, @free, @steps)
+  for position, spot in squeezer.any_spots() { spots[indexes[position]] = spot }
   @steps_taken += @steps - squeezer.budget.steps_left
-  squeezed
+  spots
 }
 
 fn Packer.failed_pools(self, spots: Spots) -> List<FailedPool> {

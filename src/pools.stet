@@ -27,6 +27,9 @@ pub fn buffers_in(map: MemoryMap) -> List<Buffer> {
   buffers
 }
 
+// A window can only reach the buffer at a spot that's a round distance from this.
+pub fn Buffer.anchor(self) -> Int { @ranges[0].start }
+
 // The level of the largest window that one of its ranges could have, if the buffer had the pool's
 // free memory to itself and a target that suited its first range.
 pub fn Buffer.best_level(self, range: Range, free: FreeMemory, smallest: Level) -> Int {
@@ -64,6 +67,11 @@ pub fn targets_at(buffers: [Buffer], spots: Spots) -> Targets? {
 // The memory `start..end`.
 data Span { start: Int, end: Int }
 
+fn Span.lowest(self, size: Int, anchor: Int, level: Int) -> Int? {
+  start = @start + ((anchor - @start) & ((1 << level) - 1))
+  if start + size <= @end { start } else { none }
+}
+
 // What's left of a pool, lowest first.
 pub type FreeMemory { spans: List<Span> }
 
@@ -94,11 +102,25 @@ pub fn FreeMemory.span_count(self) -> Size { @spans.size }
 // Returns the lowest spot for `size` bytes that's a multiple of 2^level away from `anchor`.
 pub fn FreeMemory.lowest(self, size: Int, anchor: Int, level: Int) -> Int? {
   for span in @spans {
-    start = span.start + ((anchor - span.start) & ((1 << level) - 1))
-    if start + size <= span.end { return start }
+    if span.lowest(size, anchor, level) is some(start) { return start }
   }
 
   none
+}
+
+// The same, but no lower than `floor`.
+pub fn FreeMemory.lowest_from(self, floor: Int, size: Int, anchor: Int, level: Int) -> Int? {
+  for span in @spans[@spans.partition_point(span => span.end <= floor)..] {
+    rest = Span { ..span, start: max(span.start, floor) }
+    if rest.lowest(size, anchor, level) is some(start) { return start }
+  }
+
+  none
+}
+
+// Returns just the gaps that have such a spot.
+pub fn FreeMemory.holding(self, size: Int, anchor: Int, level: Int) -> FreeMemory {
+  FreeMemory { spans: @spans.filter(span => span.lowest(size, anchor, level) is not none) }
 }
 
 // Those bytes have to be free.
