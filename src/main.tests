@@ -1082,3 +1082,70 @@ test "a pool fails if its bytes would suffice, but are out of a window's reach" 
     expect run_command("", input: input) == CommandResult { exit_code: 1, stdout }
   })
 }
+
+test "a named buffer is placed end to end with the one that it touches" with scenarios {
+  input = """
+    pool ram 0x20000000 1M
+    task a
+      data  0x30000000 1500 rw- in ram as log
+      bss   0x300005dc 548  rw- in ram
+      stack 0x31000000 3K   rw- in ram
+    """
+  stdout = """
+    pool ram: 5,120 bytes placed, 1,043,456 free
+      line 3: data -> 0x20001000
+      line 4: bss -> 0x200015dc
+      line 5: stack -> 0x20000000
+
+    task a: 2 of 8 windows
+      window  BASE        TARGET      CONTROL     size  access  slices
+      W0      0x31000000  0x20000000  0x000bc031  4K    rw-     ######..
+      W1      0x30000000  0x20001000  0x000a0031  2K    rw-     ########
+      W2      0x00000000  0x00000000  0x00000000  off
+      W3      0x00000000  0x00000000  0x00000000  off
+      W4      0x00000000  0x00000000  0x00000000  off
+      W5      0x00000000  0x00000000  0x00000000  off
+      W6      0x00000000  0x00000000  0x00000000  off
+      W7      0x00000000  0x00000000  0x00000000  off
+
+    Checked at 20 boundaries: every address gets exactly what the map asks for.
+
+    """
+  with_tool(() => {
+    expect run_command("", input: input) == CommandResult { stdout }
+  })
+}
+
+test "a shared buffer is placed end to end with a task's" with scenarios {
+  input = """
+    pool ram 0x20000000 1M
+    shared
+      data  0x30000000 1500 rw- in ram
+    task a
+      bss   0x300005dc 548  rw- in ram
+      stack 0x31000000 3K   rw- in ram
+    """
+  stdout = """
+    pool ram: 5,120 bytes placed, 1,043,456 free
+      line 3: data -> 0x20001000
+      line 5: bss -> 0x200015dc
+      line 6: stack -> 0x20000000
+
+    task a: 2 of 8 windows
+      window  BASE        TARGET      CONTROL     size  access  slices
+      W0      0x31000000  0x20000000  0x000bc031  4K    rw-     ######..
+      W1      0x30000000  0x20001000  0x000a0031  2K    rw-     ########
+      W2      0x00000000  0x00000000  0x00000000  off
+      W3      0x00000000  0x00000000  0x00000000  off
+      W4      0x00000000  0x00000000  0x00000000  off
+      W5      0x00000000  0x00000000  0x00000000  off
+      W6      0x00000000  0x00000000  0x00000000  off
+      W7      0x00000000  0x00000000  0x00000000  off
+
+    Checked at 20 boundaries: every address gets exactly what the map asks for.
+
+    """
+  with_tool(() => {
+    expect run_command("", input: input) == CommandResult { stdout }
+  })
+}
