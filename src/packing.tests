@@ -2,7 +2,7 @@ import random
 import ./map_file
 import ./memory_map { Range }
 import ./plan
-import ./samples { fillers, pooled_map }
+import ./samples { fillers, pooled_map, sections }
 
 const steps = 200_000_000
 
@@ -235,4 +235,41 @@ test "a small pool fails just when no order of its buffers would do" (seed: u32)
   map = map_file.parse(text)
   expect failed_pools_for(text).is_empty()
     == fit_in_some_order(map.pooled_ranges(), 0, map.shared[0], end)
+}
+
+// The pool is often tight, and cut in two, so that not all that touch can be placed as one.
+test "an `as` that no other range gives never costs a plan" (seed: u32) {
+  var rng = random.new(seed), lines = List<Text>()
+  for task in 0..rng.between(1, 3) {
+    lines.push("task t{task}\nstack 2M 3K rw- in p\n{fillers(rng.below(4))}")
+    lines.append(sections(edit rng, 1 << 20, rng.between(2, 6), [4, 256][rng.below(2)]))
+  }
+
+  bytes = map_file.parse("pool p 0 1\n{lines.join("\n")}").pooled_ranges().sum(r => r.size())
+  size = bytes + 256 * [1, 4, 999][rng.below(3)]
+  pool = "pool p 0 {size}\nshared\nguard {rng.below(size).round_down(256)} 256 ---\n"
+  var had_plan = windows_for(pool + lines.join("\n")) is not none
+  for index in rng.sample(List<Size>.filled_by(lines.size, index => index), 3) {
+    if not lines[index].ends_with("in p") { continue }
+    lines[index].add(" as b{index}")
+    has_plan = windows_for(pool + lines.join("\n")) is not none
+    expect has_plan or not had_plan
+    had_plan = has_plan
+  }
+}
+
+test "buffers that touch get a plan in a roomy pool, whichever are shared or named" (seed: u32) {
+  var rng = random.new(seed), parts: List<Text> = ["shared\n", "task a\n", "task b\n"]
+  lines = sections(edit rng, 1 << 20, rng.between(2, 12), [4, 256][rng.below(2)])
+
+  // Task b has them all too, as the same buffers, or there's no task b.
+  has_twin = rng.chance(0.5)
+  for index, line in lines {
+    section = rng.below(2)
+    name = if has_twin or rng.chance(0.5) { " as b{index}" } else { "" }
+    parts[section].add("{line}{name}\n")
+    if section == 1 { parts[2].add("{line}{name}\n") }
+  }
+
+  expect windows_for("pool p 0 1M\n{parts[..2 + Int(has_twin)].join("")}") is not none
 }

@@ -91,3 +91,15 @@ pub fn pooled_map(edit rng: random.Rng, grain: Int) -> Text {
     + "pool p {0x2000_0000 + 256 * rng.below(9)} {256 * rng.between(16, 80)}\n"
     + "pool q {0x3000_0000 + 8 * rng.below(99)} {8 * rng.between(256, 2000)}\n"
 }
+
+// The lines of some buffers in the pool p, which follow each other from `start` as a linker's
+// sections do. Each size is a multiple of `grain`, and the last ends at a multiple of 256.
+pub fn sections(edit rng: random.Rng, start: Int, count: Size, grain: Int) -> List<Text> {
+  var end = start
+  List.filled_by(count, index => {
+    from = end
+    end = from + grain * rng.between(1, 2048 / grain)
+    if index == count - 1 { end = end.round_up(256) }
+    "s {from} {end - from} rw- in p"
+  })
+}
