@@ -51,6 +51,8 @@ A range that ends with `in POOL` is a buffer of its own, which is placed once ev
 
 Each buffer goes whole in its pool's free memory, which is all that no range with a fixed target goes to, in any task. The planner first tries the usual way by hand: it takes the buffers largest first, rounds each size up to a power of two, at least the smallest window, and gives the buffer the lowest free memory that relocates its first range by a multiple of that. If that gets no plan, it searches other orders and alignments, and tries placing buffers that touch as one. The same map and options always give the same targets.
 
+Buffers are placed as one where a task's ranges touch, and have the same pool and permissions, even if they're shared or named. Only one buffer can lie on each side of another, so where several tasks want that memory, it's tried for the first of them in the map. The others need windows of their own, and don't fit if their ranges meet partway through a slice. Nothing can follow a range that's smaller than its named buffer.
+
 Buffers that don't touch, even once padded, aren't made to share a relocation. So a task with more than eight of those may be refused, though targets chosen by hand would let them share windows.
 
 A plan begins with the targets, and the rest is what the map would print with those written in. For examples/pooled.map:

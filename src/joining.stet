@@ -1,52 +1,89 @@
 // Buffers that touch at their addresses can share windows if they touch in memory too. They have
 // to, if they meet partway through a slice. So it's worth trying to place them as one.
-import ./memory_map { MemoryMap, Range, Task }
-import ./pool_check { Targets }
+import ./memory_map { MemoryMap, Range }
+import ./pools { Buffer, Piece }
 
 // Whether `next` begins where `range` ends, and one window could hold both.
 pub fn are_joinable(range: Range, next: Range) -> Bool {
   range.end == next.start
     and range.permissions == next.permissions
     and range.pooled is some(pooled)
-    and pooled.buffer is none
-    and range.pooled == next.pooled
+    and next.pooled?.pool == pooled.pool
 }
 
-// Returns the map with each run of joinable ranges in a section made into one, or none if it has no
-// such run.
-pub fn joined(map: MemoryMap) -> MemoryMap? {
-  fewer = MemoryMap {
-    ..map,
-    shared: join_runs(map.shared),
-    tasks: map.tasks.map(task => Task { name: task.name, ranges: join_runs(task.ranges) }),
+// A task wants the buffer `upper` to begin where `lower` ends. Both are positions in a list of
+// buffers. It's local if each has just one range, and those are in the same section.
+pub data Seam { lower: Size, upper: Size, is_local: Bool }
+
+// Returns seams that can all be made at once. Where tasks disagree, the first has its way.
+pub fn seams_in(map: MemoryMap, buffers: [Buffer]) -> List<Seam> {
+  shared_lines = Set.of(map.shared.map(range => range.line))
+  owners = reachable_pieces(map, buffers)
+  var seams = List<Seam>(), runs = Runs(buffers.size)
+  for task in map.tasks {
+    ranges = map.ranges_of(task)
+    for index in 1..ranges.size {
+      (range, next) = (ranges[index - 1], ranges[index])
+      if not are_joinable(range, next) { continue }
+      lower = owners.get(range.line) else continue
+      upper = owners.get(next.line) else continue
+
+      // A smaller range of a named buffer ends inside it, where no other can begin.
+      if range.size() < buffers[lower].size or not runs.link(lower, upper) { continue }
+      is_local = buffers[lower].pieces.size == 1
+        and buffers[upper].pieces.size == 1
+        and shared_lines.has(range.line) == shared_lines.has(next.line)
+      seams.push(Seam { lower, upper, is_local })
+    }
   }
 
-  if fewer.pooled_ranges().size < map.pooled_ranges().size { fewer } else { none }
+  seams
 }
 
-fn join_runs(ranges: [Range]) -> List<Range> {
-  var runs = List<Range>()
-  for range in ranges.sorted_by(range => range.start) {
-    if runs.last() is some(run) and are_joinable(run, range) {
-      runs[runs.size - 1].end = range.end
-    } else {
-      runs.push(range)
+// Returns the buffer of each line that a window could send where the buffer's first range goes.
+fn reachable_pieces(map: MemoryMap, buffers: [Buffer]) -> Map<Int, Size> {
+  var owners = Map<Int, Size>()
+  for index, buffer in buffers {
+    for piece in buffer.reachable(map.smallest) { owners[piece.range.line] = index }
+  }
+
+  owners
+}
+
+// Returns the buffers with each run of them made into one, which takes the place of its lowest.
+pub fn joined(buffers: [Buffer], seams: [Seam]) -> List<Buffer> {
+  above = Map.of(seams, seam => (seam.lower, seam.upper))
+  uppers = Set.of(seams.map(seam => seam.upper))
+  var runs = List<Buffer>()
+  for lowest, buffer in buffers {
+    if uppers.has(lowest) { continue }
+    var run = copy buffer, top = lowest
+    while above.get(top) is some(next) {
+      run.pieces.append(buffers[next].pieces.map(piece => Piece { ..piece, at: run.size }))
+      run.size += buffers[next].size
+      top = next
     }
+
+    runs.push(run)
   }
 
   runs
 }
 
-// Given targets for the joined map, adds those of the ranges that were joined to another.
-pub fn spread(map: MemoryMap, edit targets: Targets) {
-  spread_in(map.shared, edit targets)
-  for task in map.tasks { spread_in(task.ranges, edit targets) }
+// The runs of buffers so far: the highest of each by its lowest, and the other way around.
+type Runs { highest: List<Size?>, lowest: List<Size?> }
+
+fn Runs.new(count: Size) -> Runs {
+  alone = List<Size?>.filled_by(count, index => index)
+  Runs { highest: alone, lowest: alone }
 }
 
-fn spread_in(ranges: [Range], edit targets: Targets) {
-  sorted = ranges.sorted_by(range => range.start)
-  for index in 1..sorted.size {
-    (range, next) = (sorted[index - 1], sorted[index])
-    if are_joinable(range, next) { targets[next.line] = targets[range.line] + range.size() }
-  }
+// Returns false, and does nothing, if either side is taken or it would make a ring.
+fn Runs.link(edit self, lower: Size, upper: Size) -> Bool {
+  first = @lowest[lower] else return false
+  last = @highest[upper] else return false
+  if first == upper { return false }
+  (@lowest[lower], @highest[upper]) = (none, none)
+  (@highest[first], @lowest[last]) = (last, first)
+  true
 }

@@ -23,9 +23,11 @@ pub type Obstacle =
 // How far some ranges are supposed to be moved, by their lines, in place of what their targets say.
 pub type Offsets = Map<Int, Int>
 
-// Supposes that the line's range can have windows up to this level, and is moved unlike any other.
-pub fn assume(edit offsets: Offsets, line: Int, level: Int) {
-  offsets[line] = ((offsets.size + 1) << (address_bits + 1)) + (1 << level)
+// Supposes that the lines' ranges can have windows up to this level, and are moved like each other
+// and unlike any other.
+pub fn assume(edit offsets: Offsets, lines: [Int], level: Int) {
+  offset = ((offsets.size + 1) << (address_bits + 1)) + (1 << level)
+  for line in lines { offsets[line] = offset }
 }
 
 pub fn mapping_of(range: Range, offsets: Offsets) -> Mapping {

@@ -1,16 +1,17 @@
 // Says whether tasks could fit while only some of their buffers have spots.
 //
-// A buffer's target only matters for how large a window it allows, unless it happens to move two
-// ranges by the same amount. That can only save windows, and isn't counted on here.
+// A buffer's target only matters for how large a window it allows, unless it happens to move it by
+// the same amount as another. That can only save windows, and isn't counted on here.
 import ./board { Level, window_count }
 import ./budget { Budget, OutOfSteps }
 import ./layout { Obstacle, Offsets }
 import ./memory_map { MemoryMap, Range }
-import ./pools { Buffer, FreeMemory }
+import ./pools { Buffer, FreeMemory, Piece }
 import ./search { TooManyWindows }
 
-// One of a buffer's ranges, and the level of the largest window that it could both have and use.
-data Member { buffer: Size, line: Int, start: Int, best_level: Int }
+// The ranges that a task has of one buffer, and that are moved by the same amount. `best_level` is
+// that of the largest window that they could both have and use.
+data Member { buffer: Size, anchor: Int, lines: List<Int>, best_level: Int }
 
 pub type Needs {
   map: read MemoryMap,
@@ -21,36 +22,42 @@ pub type Needs {
 }
 
 pub fn Needs.new(map: MemoryMap, buffers: [Buffer], free: [FreeMemory]) -> Needs {
-  var by_line = Map<Int, Member>(), best_levels = List.filled(buffers.size, Int(map.smallest))
+  var by_line = Map<Int, (Size, Piece)>()
   for index, buffer in buffers {
-    for range in buffer.ranges {
-      available = buffer.best_level(range, free[buffer.pool], map.smallest)
-      best_level = min(available, max(covering_level(range), map.smallest))
-      by_line[range.line] = Member {
-        buffer: index,
-        line: range.line,
-        start: range.start,
-        best_level,
-      }
-
-      best_levels[index] = max(best_levels[index], best_level)
-    }
+    for piece in buffer.pieces { by_line[piece.range.line] = (index, piece) }
   }
 
-  shared = map.shared.filter_map(range => by_line.get(range.line))
-  members = map.tasks.map(task => shared + task.ranges.filter_map(range => by_line.get(range.line)))
+  members = map.tasks.map(task => {
+    own = map.ranges_of(task).filter_map(range => by_line.get(range.line))
+    own.group_by(((index, piece)) => (index, piece.anchor())).values().map(group => {
+      (index, pieces) = (group[0].0, group.map(((_, piece)) => piece))
+      available = buffers[index].best_level(pieces[0], free[buffers[index].pool], map.smallest)
+      Member {
+        buffer: index,
+        anchor: pieces[0].anchor(),
+        lines: pieces.map(piece => piece.range.line),
+        best_level: min(available, max(covering_level(pieces), map.smallest)),
+      }
+    })
+  })
+
   var users = List.filled(buffers.size, List<Size>())
+  var best_levels = List.filled(buffers.size, Int(map.smallest))
   for task, own in members {
     for member in own {
       if users[member.buffer].last() != task { users[member.buffer].push(task) }
+      best_levels[member.buffer] = max(best_levels[member.buffer], member.best_level)
     }
   }
 
   Needs { map, members, users, best_levels }
 }
 
-// The level of the smallest window that holds the whole range. A larger one can do no more for it.
-fn covering_level(range: Range) -> Int { (range.start ^ (range.end - 1)).bit_width() }
+// The level of the smallest window that holds all of them, which have to be in order of address. A
+// larger one can do no more for them.
+fn covering_level(pieces: [Piece]) -> Int {
+  (pieces[0].range.start ^ (pieces[pieces.size - 1].range.end - 1)).bit_width()
+}
 
 // Whether the task fits if each buffer that has no spot yet gets the best that it could.
 pub fn Needs.fits(edit self, task: Size, spots: [Int?], edit budget: Budget) -> Bool {
@@ -64,7 +71,7 @@ pub fn Needs.fits(edit self, task: Size, spots: [Int?], edit budget: Budget) -> 
 
   var offsets = Offsets()
   for member in members {
-    layout.assume(edit offsets, member.line, member.level(spots))
+    layout.assume(edit offsets, member.lines, member.level(spots))
   }
 
   fits = has_windows(@map.ranges_of(@map.tasks[task]), offsets, @map.smallest, edit budget)
@@ -74,7 +81,7 @@ pub fn Needs.fits(edit self, task: Size, spots: [Int?], edit budget: Budget) -> 
 
 fn Member.level(self, spots: [Int?]) -> Int {
   spot = spots[@buffer] else return @best_level
-  min((spot - @start).trailing_zeros(), @best_level)
+  min((spot - @anchor).trailing_zeros(), @best_level)
 }
 
 // Whether the ranges fit if some of them are moved by `offsets`.

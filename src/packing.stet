@@ -1,7 +1,7 @@
 // Chooses a target for each pooled range, so that every task fits if it can.
 import ./board { window_count }
 import ./budget { Budget, OutOfSteps }
-import ./joining
+import ./joining { Seam }
 import ./memory_map { MemoryMap }
 import ./pool_check { Targets }
 import ./pools { Buffer, FreeMemory, Spots }
@@ -63,6 +63,7 @@ fn choose(map: MemoryMap, steps: Int, edit steps_taken: Int) -> Choice {
 
   var packer = Packer { map, steps, buffers, free: pools.free_memory(map) }
   failed = packer.run()
+  if failed.is_empty() and packer.has_misfits() { packer.try_joining() }
   steps_taken += packer.steps_taken
   packer.best else fail NoRoom { pools: failed }
 }
@@ -80,7 +81,6 @@ fn Packer.run(edit self) -> List<FailedPool> {
   }
 
   @fit_more_tasks()
-  @try_joining()
   []
 }
 
@@ -100,11 +100,7 @@ fn Packer.by_hand(self, takes_rounded_size: Bool) -> Spots {
 }
 
 fn Packer.consider(edit self, spots: Spots) {
-  @consider_targets(pools.targets_at(@buffers, spots) else return)
-}
-
-// Keeps the targets if more tasks fit than did before, or as many with fewer windows.
-fn Packer.consider_targets(edit self, take targets: Targets) {
+  targets = pools.targets_at(@buffers, spots) else return
   placed = pool_check.with_targets(@map, targets)
   var choice = Choice { targets, misfits: [], windows: 0 }
   for index, task in placed.tasks {
@@ -124,9 +120,16 @@ fn Packer.consider_targets(edit self, take targets: Targets) {
     @steps_taken += steps_per_range * ranges.size + (@steps - budget.steps_left)
   }
 
+  @keep_if_better(choice)
+}
+
+// It's better if more tasks fit than did before, or as many with fewer windows.
+fn Packer.keep_if_better(edit self, take choice: Choice) {
   if @best is some(best) and best.cost() <= choice.cost() { return }
   @best = choice
 }
+
+fn Packer.has_misfits(self) -> Bool { @best?.misfits.size != 0 }
 
 fn Choice.cost(self) -> (Int, Int) { (@misfits.size, @windows) }
 
@@ -215,12 +218,34 @@ fn Packer.fit_more_tasks(edit self) {
   if spots is some(better) { @consider(better) }
 }
 
+// A longer run takes fewer windows, but is harder to find room for. So the local seams are tried by
+// themselves, with and without those of named buffers, before all of them are.
 fn Packer.try_joining(edit self) {
-  if @best?.misfits.size == 0 { return }
-  joined = joining.joined(@map) else return
-  var choice = choose(joined, @steps, edit @steps_taken) catch NoRoom(_) { return }
-  joining.spread(@map, edit choice.targets)
-  @consider_targets(choice.targets)
+  seams = joining.seams_in(@map, @buffers)
+  local = seams.filter(seam => seam.is_local)
+  @try_seams(local)
+
+  unnamed = local.filter(seam => not @is_named(seam.lower) and not @is_named(seam.upper))
+  if unnamed != local { @try_seams(unnamed) }
+  if seams != local and @has_misfits() { @try_seams(seams) }
+}
+
+fn Packer.is_named(self, buffer: Size) -> Bool {
+  @buffers[buffer].pieces[0].range.pooled?.buffer is not none
+}
+
+fn Packer.try_seams(edit self, seams: [Seam]) {
+  if seams.is_empty() { return }
+  var packer = Packer {
+    map: @map,
+    steps: @steps,
+    buffers: joining.joined(@buffers, seams),
+    free: @free,
+  }
+
+  _ = packer.run()
+  @steps_taken += packer.steps_taken
+  if take packer.best is some(choice) { @keep_if_better(choice) }
 }
 
 fn Packer.every_buffer(self) -> List<Size> { List.filled_by(@buffers.size, index => index) }

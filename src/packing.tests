@@ -273,3 +273,18 @@ test "buffers that touch get a plan in a roomy pool, whichever are shared or nam
 
   expect windows_for("pool p 0 1M\n{parts[..2 + Int(has_twin)].join("")}") is not none
 }
+
+test "one task may have a buffer below a named one, and another above it" {
+  first = "task a\nx 1M 1K rw- in p\nlog 0x10_0400 1K rw- in p as log\n{fillers(7)}"
+  second = "task b\nlog 0x20_0400 1K rw- in p as log\ny 0x20_0800 1K rw- in p\n{fillers(7)}"
+  expect windows_for("pool p 0 1M\n{first}{second}task c\nz 3M 2K rw- in p") == 17
+}
+
+test "buffers aren't joined in a ring, or partway through a named one" {
+  ring = "task a\nx 0 1000 rw- in p as x\ny 1000 24 rw- in p as y\n"
+    + "task b\ny 1000 24 rw- in p as y\nx 1024 1000 rw- in p as x"
+  expect misfits_for("pool p 0 1M\n{ring}") == 1
+
+  inside = "task a\nx 0 1000 rw- in p as x\ny 1000 24 rw- in p\ntask b\nx 0 2K rw- in p as x"
+  expect misfits_for("pool p 0 1M\n{inside}") == 1
+}

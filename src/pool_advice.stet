@@ -15,9 +15,9 @@ fn prospects_in(map: MemoryMap) -> Map<Int, Prospect> {
   var prospects = Map<Int, Prospect>()
   for buffer in buffers {
     spare = free[buffer.pool].bytes() - needed[buffer.pool]
-    for range in buffer.ranges {
-      level = buffer.best_level(range, free[buffer.pool], map.smallest)
-      prospects[range.line] = Prospect { level, room: Margin { below: spare, above: spare } }
+    for piece in buffer.pieces {
+      level = buffer.best_level(piece, free[buffer.pool], map.smallest)
+      prospects[piece.range.line] = Prospect { level, room: Margin { below: spare, above: spare } }
     }
   }
 
@@ -42,7 +42,7 @@ fn Adviser.offsets(self, task: Size, lowered: [Int], level: Int) -> Offsets {
     best = @prospects[range.line].level
     layout.assume(
       edit offsets,
-      range.line,
+      [range.line],
       if lowered.has(range.line) { min(best, level) } else { best },
     )
 

@@ -3,10 +3,16 @@ import ./board { Level, address_bits }
 import ./memory_map { MemoryMap, Pool, Range }
 import ./pool_check { Targets }
 
-// Ranges that get one target, in the map's order. `pool` is a position in the map's list of pools.
-pub data Buffer { pool: Size, size: Int, ranges: List<Range> }
+// Ranges that are placed together. `pool` is a position in the map's list of pools.
+pub data Buffer { pool: Size, size: Int, pieces: List<Piece> }
 
-// They're in the order of their first ranges.
+// A range that begins `at` bytes into its buffer. That's 0, unless buffers were joined.
+pub data Piece { range: Range, at: Int = 0 }
+
+// The range is relocated by the distance from this to its buffer's spot.
+pub fn Piece.anchor(self) -> Int { @range.start - @at }
+
+// They're in the order of their first ranges, and each one's ranges are in the map's order.
 pub fn buffers_in(map: MemoryMap) -> List<Buffer> {
   var pool_positions = Map<Text, Size>()
   for position, pool in map.pools { pool_positions[pool.name] = position }
@@ -17,27 +23,32 @@ pub fn buffers_in(map: MemoryMap) -> List<Buffer> {
     count = buffers.size
     position = if pooled.buffer is some(name) { named.get_or_insert(name, count) } else { count }
     if position == count {
-      buffers.push(Buffer { pool: pool_positions[pooled.pool], size: 0, ranges: [] })
+      buffers.push(Buffer { pool: pool_positions[pooled.pool], size: 0, pieces: [] })
     }
 
     buffers[position].size = max(buffers[position].size, range.size())
-    buffers[position].ranges.push(range)
+    buffers[position].pieces.push(Piece { range })
   }
 
   buffers
 }
 
-// A window can only reach the buffer at a spot that's a round distance from this.
-pub fn Buffer.anchor(self) -> Int { @ranges[0].start }
+// A buffer's spot always suits its first range.
+pub fn Buffer.anchor(self) -> Int { @pieces[0].anchor() }
+
+// Returns the pieces that a window could reach at such a spot.
+pub fn Buffer.reachable(self, smallest: Level) -> List<Piece> {
+  @pieces.filter(piece => (piece.anchor() - @anchor()) % (1 << smallest) == 0)
+}
 
 // The level of the largest window that one of its ranges could have, if the buffer had the pool's
 // free memory to itself and a target that suited its first range.
-pub fn Buffer.best_level(self, range: Range, free: FreeMemory, smallest: Level) -> Int {
-  from_first = (range.start - @ranges[0].start).trailing_zeros()
+pub fn Buffer.best_level(self, piece: Piece, free: FreeMemory, smallest: Level) -> Int {
+  from_first = (piece.anchor() - @anchor()).trailing_zeros()
   if from_first < smallest { return from_first }
 
   var level: Int = smallest
-  while level < address_bits and free.lowest(@size, range.start, level + 1) is not none {
+  while level < address_bits and free.lowest(@size, piece.anchor(), level + 1) is not none {
     level += 1
   }
 
@@ -58,7 +69,7 @@ pub type Spots = List<Int?>
 pub fn targets_at(buffers: [Buffer], spots: Spots) -> Targets? {
   var targets = Targets()
   for index, buffer in buffers {
-    for range in buffer.ranges { targets[range.line] = try spots[index] }
+    for piece in buffer.pieces { targets[piece.range.line] = (try spots[index]) + piece.at }
   }
 
   targets

@@ -48,11 +48,10 @@ pub fn Squeezer.new(map: MemoryMap, buffers: [Buffer], free: [FreeMemory], steps
   }
 }
 
-// Returns the starts of the ranges that a window could send where the first goes, largest first.
+// Returns those of the ranges that a window could reach, largest first.
 fn anchors_of(buffer: Buffer, smallest: Level) -> List<Int> {
-  first = buffer.ranges[0].start
-  reachable = buffer.ranges.filter(range => (range.start - first) % (1 << smallest) == 0)
-  Set.of(reachable.sorted_by(range => -range.size()).map(range => Int(range.start))).keys()
+  largest_first = buffer.reachable(smallest).sorted_by(piece => -piece.range.size())
+  Set.of(largest_first.map(piece => piece.anchor())).keys()
 }
 
 // Returns a spot for as many bytes as it can, whether or not the tasks then fit.
