@@ -1,7 +1,7 @@
 # Notes
 
 ## Open questions about the spec
-None.
+- **Which gives way, if a lone `as` happens to be what gets a map its plan?** Such a range used to be left out of a run of buffers that touch, which can cut the run just where a tight pool needs it. That's still tried, since a map with a plan has to keep one. Rule 10 then needs every other way to cut to be tried too, and with many buffers that touch, the steps run out first. So a map that already has such an `as` can, rarely, lose its plan to more of them, until `--steps` is raised. A map with none can't. We assume that this is better than taking away a plan that works today.
 
 ## Rules that must always hold
 1. Every address that I asked for goes to exactly the destination that I asked for, with exactly those permissions.
@@ -13,6 +13,7 @@ None.
 7. A placed buffer stays inside its pool, and never shares a byte with another buffer or with a range whose target I fixed. All ranges of one named buffer get the same target.
 8. The targets that are printed are the ones that the registers use, and rules 1 to 6 hold with them. For rule 6, that's once the lines are in the map and everything is placed anew.
 9. With the default steps, a pool of up to twelve buffers fails only if they can't be placed.
+10. An `as` that no other range gives never costs me a plan.
 
 ## Other rules
 The owner has decided these thirteen:

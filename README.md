@@ -53,6 +53,8 @@ Each buffer goes whole in its pool's free memory, which is all that no range wit
 
 Buffers are placed as one where a task's ranges touch, and have the same pool and permissions, even if they're shared or named. Only one buffer can lie on each side of another, so where several tasks want that memory, it's tried for the first of them in the map. The others need windows of their own, and don't fit if their ranges meet partway through a slice. Nothing can follow a range that's smaller than its named buffer.
 
+If a map has a plan with no lone `as`, which is one that no other range gives, it has one with any. A lone `as` may even gain a plan in a tight pool, since the planner then tries cutting runs of buffers in each place. If the steps run out there, a further `as` may lose that plan again.
+
 Buffers that don't touch, even once padded, aren't made to share a relocation. So a task with more than eight of those may be refused, though targets chosen by hand would let them share windows.
 
 A plan begins with the targets, and the rest is what the map would print with those written in. For examples/pooled.map:

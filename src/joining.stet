@@ -1,5 +1,6 @@
 // Buffers that touch at their addresses can share windows if they touch in memory too. They have
 // to, if they meet partway through a slice. So it's worth trying to place them as one.
+import ./layout
 import ./memory_map { MemoryMap, Range }
 import ./pools { Buffer, Piece }
 
@@ -12,8 +13,13 @@ pub fn are_joinable(range: Range, next: Range) -> Bool {
 }
 
 // A task wants the buffer `upper` to begin where `lower` ends. Both are positions in a list of
-// buffers. It's local if each has just one range, and those are in the same section.
-pub data Seam { lower: Size, upper: Size, is_local: Bool }
+// buffers.
+pub data Seam {
+  lower: Size,
+  upper: Size,
+  is_local: Bool,   // each has just one range, and those are in the same section
+  is_ragged: Bool,  // they meet partway through a slice
+}
 
 // Returns seams that can all be made at once. Where tasks disagree, the first has its way.
 pub fn seams_in(map: MemoryMap, buffers: [Buffer]) -> List<Seam> {
@@ -33,7 +39,8 @@ pub fn seams_in(map: MemoryMap, buffers: [Buffer]) -> List<Seam> {
       is_local = buffers[lower].pieces.size == 1
         and buffers[upper].pieces.size == 1
         and shared_lines.has(range.line) == shared_lines.has(next.line)
-      seams.push(Seam { lower, upper, is_local })
+      is_ragged = next.start % layout.finest_slice(map.smallest) != 0
+      seams.push(Seam { lower, upper, is_local, is_ragged })
     }
   }
 

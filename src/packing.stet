@@ -3,6 +3,7 @@ import ./board { window_count }
 import ./budget { Budget, OutOfSteps }
 import ./joining { Seam }
 import ./memory_map { MemoryMap }
+import ./plan
 import ./pool_check { Targets }
 import ./pools { Buffer, FreeMemory, Spots }
 import ./search
@@ -42,6 +43,9 @@ pub fn misfits_once_placed(map: MemoryMap, steps: Int, edit steps_taken: Int) ->
 
 // What it costs to place a range and set up its task's search, in that search's steps.
 const steps_per_range = 400
+
+// Trying ways to cut runs gets this fraction of the steps.
+const cutting_share = 5
 
 // Targets, and how the tasks do with them.
 data Choice { targets: Targets, misfits: List<Size>, windows: Int }
@@ -223,11 +227,35 @@ fn Packer.fit_more_tasks(edit self) {
 fn Packer.try_joining(edit self) {
   seams = joining.seams_in(@map, @buffers)
   local = seams.filter(seam => seam.is_local)
-  @try_seams(local)
-
   unnamed = local.filter(seam => not @is_named(seam.lower) and not @is_named(seam.upper))
+  @try_seams(local)
   if unnamed != local { @try_seams(unnamed) }
   if seams != local and @has_misfits() { @try_seams(seams) }
+  if unnamed != local and @has_misfits() { @try_cuts(local) }
+}
+
+// Leaving named buffers out of a run may happen to cut it at the right place. One more name would
+// move the cuts, and mustn't cost the plan. So this tries every way to cut, whatever the names are.
+fn Packer.try_cuts(edit self, seams: [Seam]) {
+  for task in @map.tasks {
+    if plan.never_fit(@map.ranges_of(task), @map.smallest, @steps) { return }
+  }
+
+  (ragged, optional) =
+    (seams.filter(seam => seam.is_ragged), seams.filter(seam => not seam.is_ragged))
+  last_step = @steps_taken + @steps / cutting_share
+  for turn in 0..1 << min(optional.size, 62) {
+    if not @has_misfits() or @steps_taken >= last_step { return }
+
+    // An odd factor shuffles the turns, so that the first few already vary every seam.
+    bits = u64(turn) *% 0x9e37_79b9_7f4a_7c15
+    var kept = copy ragged
+    for index, seam in optional {
+      if (bits >> (index % 64)) & 1 == 1 { kept.push(seam) }
+    }
+
+    if kept.size < seams.size { @try_seams(kept) }
+  }
 }
 
 fn Packer.is_named(self, buffer: Size) -> Bool {
@@ -244,7 +272,7 @@ fn Packer.try_seams(edit self, seams: [Seam]) {
   }
 
   _ = packer.run()
-  @steps_taken += packer.steps_taken
+  @steps_taken += steps_per_range * @buffers.size + packer.steps_taken
   if take packer.best is some(choice) { @keep_if_better(choice) }
 }
 

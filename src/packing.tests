@@ -288,3 +288,11 @@ test "buffers aren't joined in a ring, or partway through a named one" {
   inside = "task a\nx 0 1000 rw- in p as x\ny 1000 24 rw- in p\ntask b\nx 0 2K rw- in p as x"
   expect misfits_for("pool p 0 1M\n{inside}") == 1
 }
+
+// The guard leaves room for one buffer below it and three above, which have to be placed as one.
+test "a run that's too long for its pool is cut, wherever the names are" {
+  first = each("", " as first")
+  ranges = "w 0 768 rw- in p{first}\nx 768 768 rw- in p\ny 1536 768 rw- in p\nz 2304 768 rw- in p"
+  expect windows_for("pool p 0 3328\ntask a\nguard 1M 256 --- -> 768\n{fillers(2)}{ranges} as z")
+    is not none
+}
