@@ -1149,3 +1149,54 @@ test "a shared buffer is placed end to end with a task's" with scenarios {
     expect run_command("", input: input) == CommandResult { stdout }
   })
 }
+
+test "a section is padded up to the next, a few bytes on" with scenarios {
+  input = """
+    pool ram 0x20000000 1M
+    task a
+      data 0x30000000 1004 rw- in ram
+      bss  0x300003f0 1040 rw- in ram
+    """
+  stdout = """
+    No plan was found.
+
+    task a: data (line 3) has an edge at 0x300003ec, and slices begin at multiples of 32
+
+    With 4 bytes of padding, every task would fit:
+      data  0x30000000  1008  rw-  in ram  # line 3: 4 more above
+    Padding gives access to more memory. If that memory is spare, put these lines in the map.
+
+    """
+  with_tool(() => {
+    expect run_command("", input: input) == CommandResult { exit_code: 1, stdout }
+  })
+}
+
+test "nine buffers that touch are padded as one" with scenarios {
+  input = """
+    pool ram 0x20000000 1M
+    task a
+      b0 0x30000000 1024 rw- in ram
+      b1 0x30000400 1024 rw- in ram
+      b2 0x30000800 1024 rw- in ram
+      b3 0x30000c00 1024 rw- in ram
+      b4 0x30001000 1024 rw- in ram
+      b5 0x30001400 1024 rw- in ram
+      b6 0x30001800 1024 rw- in ram
+      b7 0x30001c00 1024 rw- in ram
+      b8 0x30002000 1000 rw- in ram
+    """
+  stdout = """
+    No plan was found.
+
+    task a: b8 (line 11) has an edge at 0x300023e8, and slices begin at multiples of 32
+
+    With 24 bytes of padding, every task would fit:
+      b8  0x30002000  1K  rw-  in ram  # line 11: 24 more above
+    Padding gives access to more memory. If that memory is spare, put these lines in the map.
+
+    """
+  with_tool(() => {
+    expect run_command("", input: input) == CommandResult { exit_code: 1, stdout }
+  })
+}
