@@ -199,3 +199,21 @@ test "buffers that have to be placed end to end are padded at their outer edges"
   ranges = "stack 1M 1000 rw- in p\nheap 0x10_03e8 3090 rw- in p"
   expect advice_for("pool p 0 64K\ntask a\n{ranges}") == ([(4, 0, 6)], [])
 }
+
+// Closing the gaps and rounding the end leaves one run of under 32K, which takes a few windows.
+test "a linker's sections get no more padding than it takes to make them one" (seed: u32) {
+  var rng = random.new(seed), text = "pool p 0 1M\ntask a\nstack 2M 3K rw- in p\n", end = 1 << 20
+  var gaps = 0
+  alignment = [1, 8, 16][rng.below(3)]
+  for index in 0..rng.between(2, 12) {
+    start = end.round_up(alignment)
+    gaps += start - end
+    end = start + [4, 256][rng.below(2)] * rng.between(1, 8) + 256 * rng.below(4)
+    line = "s {start} {end - start} rw- in p{if rng.chance(0.2) { " as b{index}" } else { "" }}\n"
+    text = if index == 0 and rng.chance(0.3) { "shared\n{line}{text}" } else { text + line }
+  }
+
+  (changes, unhelped) = advice_for(text)
+  expect unhelped == []
+  expect changes.sum(((_, below, above)) => below + above) <= gaps + end.round_up(32) - end
+}
