@@ -3,7 +3,7 @@ part pool_advice
 
 import ./board
 import ./budget { Budget, OutOfSteps }
-import ./joining
+import ./joining { Guess, Joins }
 import ./layout { Offsets }
 import ./memory_map { MemoryMap, Range }
 import ./needs
@@ -59,7 +59,7 @@ fn propose(map: MemoryMap, misfits: [Misfit], steps: Int) -> Changes {
   for misfit in misfits { adviser.fits[misfit.task] = false }
   fitted = copy adviser.fits
   for misfit in misfits {
-    if not could_padding_help(misfit.reason) { continue }
+    if not adviser.could_padding_help(misfit) { continue }
     adviser.fits[misfit.task] = adviser.pad(misfit.task, may_pad_shared: true)
       or adviser.pad(misfit.task, may_pad_shared: false)
   }
@@ -75,10 +75,12 @@ fn Adviser.changes(self, margins: Margins) -> Changes {
   })
 }
 
-fn could_padding_help(reason: plan.Reason) -> Bool {
-  match reason {
+fn Adviser.could_padding_help(self, misfit: Misfit) -> Bool {
+  match misfit.reason {
     :too_many_windows(_) | :obstacle(:ragged_edge(_, _)) => true
-    :obstacle(:misaligned_target(_) | :too_many_mappings) | :out_of_steps => false
+    // Buffers that are padded until they touch can share a mapping.
+    :obstacle(:too_many_mappings) => not @pooled_ranges(misfit.task).is_empty()
+    :obstacle(:misaligned_target(_)) | :out_of_steps => false
   }
 }
 
@@ -89,7 +91,7 @@ fn Adviser.pad(edit self, task: Size, may_pad_shared: Bool) -> Bool {
 
   ranges = @paddables(task, may_pad_shared)
   var budget = Budget(@steps)
-  found = padding.find(ranges, @best_offsets(task), @map.smallest, edit budget) else return false
+  found = padding.find(ranges, @best_guess(task), @map.smallest, edit budget) else return false
   margins = @margins.and_found(ranges, found)
   affects_all = @map.shared.any(range => margins.of(range) != @margins.of(range))
   for other, fits in @fits {
@@ -179,7 +181,7 @@ fn Adviser.room_for(self, range: Range, task: Size, is_shared: Bool) -> Margin {
 // to get the best targets that its pools have.
 fn Adviser.would_fit(self, task: Size, margins: Margins) -> Bool {
   ranges = @padded_ranges(task, margins)
-  offsets = @best_offsets(task)
+  offsets = @best_guess(task).offsets(ranges, @map.smallest)
   if offsets.is_empty() { return plan.ranges_fit(ranges, @map.smallest, @steps) }
 
   var budget = Budget(@steps)

@@ -1,15 +1,42 @@
 // Buffers that touch at their addresses can share windows if they touch in memory too. They have
 // to, if they meet partway through a slice. So it's worth trying to place them as one.
-import ./layout
+import ./board { Level }
+import ./layout { Offsets }
 import ./memory_map { MemoryMap, Range }
 import ./pools { Buffer, Piece }
 
-// Whether `next` begins where `range` ends, and one window could hold both.
-pub fn are_joinable(range: Range, next: Range) -> Bool {
-  range.end == next.start
-    and range.permissions == next.permissions
-    and range.pooled is some(pooled)
-    and next.pooled?.pool == pooled.pool
+// Whether one window could hold both ranges, if they were placed as one.
+pub fn are_alike(a: Range, b: Range) -> Bool {
+  a.pooled is some(pooled) and a.permissions == b.permissions and b.pooled?.pool == pooled.pool
+}
+
+fn are_joinable(range: Range, next: Range) -> Bool {
+  range.end == next.start and are_alike(range, next)
+}
+
+fn starts_ragged(range: Range, smallest: Level) -> Bool {
+  range.start % layout.finest_slice(smallest) != 0
+}
+
+// Which ranges that touch are supposed to be placed as one.
+pub type Joins = every_seam | ragged_seams
+
+// How a task's pooled ranges are supposed to be placed. `apart` has an offset for each.
+pub data Guess { apart: Offsets = Map(), joins: Joins = :every_seam }
+
+// Padding decides which ranges touch, so this is asked anew for each. They have to be in order of
+// address.
+pub fn Guess.offsets(self, ranges: [Range], smallest: Level) -> Offsets {
+  if @apart.is_empty() { return Offsets() }
+  var offsets = copy @apart
+  for index in 1..ranges.size {
+    (range, next) = (ranges[index - 1], ranges[index])
+    if are_joinable(range, next) and (@joins is :every_seam or starts_ragged(next, smallest)) {
+      offsets[next.line] = offsets[range.line]
+    }
+  }
+
+  offsets
 }
 
 // A task wants the buffer `upper` to begin where `lower` ends. Both are positions in a list of
@@ -39,8 +66,7 @@ pub fn seams_in(map: MemoryMap, buffers: [Buffer]) -> List<Seam> {
       is_local = buffers[lower].pieces.size == 1
         and buffers[upper].pieces.size == 1
         and shared_lines.has(range.line) == shared_lines.has(next.line)
-      is_ragged = next.start % layout.finest_slice(map.smallest) != 0
-      seams.push(Seam { lower, upper, is_local, is_ragged })
+      seams.push(Seam { lower, upper, is_local, is_ragged: starts_ragged(next, map.smallest) })
     }
   }
 

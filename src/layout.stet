@@ -30,7 +30,7 @@ pub fn assume(edit offsets: Offsets, lines: [Int], level: Int) {
   for line in lines { offsets[line] = offset }
 }
 
-pub fn mapping_of(range: Range, offsets: Offsets) -> Mapping {
+fn mapping_of(range: Range, offsets: Offsets) -> Mapping {
   offset = offsets.get(range.line) else return range.mapping()
   Mapping { offset, permissions: range.permissions }
 }

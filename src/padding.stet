@@ -5,7 +5,8 @@
 // least one, and then gives back whatever the result doesn't need. That may miss the least padding.
 import ./board { Level, address_bits, slice_bits, window_count }
 import ./budget { Budget, OutOfSteps }
-import ./layout { Obstacle, Offsets, mapping_of }
+import ./joining { Guess }
+import ./layout { Obstacle }
 import ./memory_map { Range }
 import ./room { Margin }
 import ./search { TooManyWindows, most_counted }
@@ -20,7 +21,7 @@ fn bytes_in(padding: [Margin]) -> Int { padding.sum(margin => margin.bytes()) }
 
 type Padder {
   ranges: List<Paddable>,
-  offsets: read Offsets,
+  guess: read Guess,
   smallest: Level,
   budget: Budget,
   tried: Set<Padding> = Set(),
@@ -32,11 +33,11 @@ type Padder {
 // The ranges have to be in order of address. If the steps run out, it returns the best so far.
 pub fn find(
   take ranges: List<Paddable>,
-  offsets: Offsets,
+  guess: Guess,
   smallest: Level,
   edit budget: Budget,
 ) -> List<Margin>? {
-  var padder = Padder { ranges, offsets, smallest, budget }
+  var padder = Padder { ranges, guess, smallest, budget }
   padder.run() catch OutOfSteps(_) {}
   budget = padder.budget
   padder.best[window_count]
@@ -115,7 +116,7 @@ fn Padder.consider(edit self, take padding: Padding, limit: Int) {
   ranges = List.filled_by(padding.size, index => room.padded(@ranges[index].range, padding[index]))
   windows = search.count_windows(
     ranges,
-    @offsets,
+    @guess.offsets(ranges, @smallest),
     @smallest,
     useful_limit,
     edit @budget,
@@ -136,7 +137,7 @@ fn Padder.window_mates(self, index: Int, level: Int) -> List<Int> {
   var mates = List<Int>()
   for position, other in @ranges {
     is_in_window = (other.range.start ^ range.start) >> (level + slice_bits) == 0
-    if is_in_window and @are_alike(other.range, range) { mates.push(position) }
+    if is_in_window and are_alike(other.range, range) { mates.push(position) }
   }
 
   mates
@@ -174,11 +175,13 @@ fn Padder.rounded_margin(edit self, padding: Padding, index: Int, level: Int) ->
 
 fn Padder.would_merge(self, padding: Padding, neighbor: Int, range: Range, edge: Int) -> Bool {
   other = room.padded((@ranges.get(neighbor) else return false).range, padding[neighbor])
-  @are_alike(other, range) and (edge == other.start or edge == other.end)
+  are_alike(other, range) and (edge == other.start or edge == other.end)
 }
 
-fn Padder.are_alike(self, a: Range, b: Range) -> Bool {
-  mapping_of(a, @offsets) == mapping_of(b, @offsets)
+// Buffers count as alike, since they can be placed as one once they touch.
+fn are_alike(a: Range, b: Range) -> Bool {
+  if a.pooled is none and b.pooled is none { return a.mapping() == b.mapping() }
+  joining.are_alike(a, b)
 }
 
 fn Padder.room_for(edit self, padding: Padding, index: Int) -> Margin {

@@ -7,7 +7,7 @@ fn padding_for(lines: Str, steps: Int = 100_000_000) -> List<(Int, Int)>? {
   })
 
   var budget = Budget(steps)
-  (try find(ranges, Map(), 8, edit budget)).map(margin => (margin.below, margin.above))
+  (try find(ranges, Guess {}, 8, edit budget)).map(margin => (margin.below, margin.above))
 }
 
 // Each of these takes a window, and no padding could make two of them share one.

@@ -31,29 +31,22 @@ fn Adviser.pooled_ranges(self, task: Size) -> List<Range> {
   @map.ranges_of(@map.tasks[task]).filter(range => range.pooled is not none)
 }
 
-fn Adviser.best_offsets(self, task: Size) -> Offsets { @offsets(task, [], 0) }
+fn Adviser.best_guess(self, task: Size) -> Guess { @guess(task, :every_seam, [], 0) }
 
 // Supposes that the task's pooled ranges get their best targets, but that those on the lines in
 // `lowered` get no windows above `level`.
-fn Adviser.offsets(self, task: Size, lowered: [Int], level: Int) -> Offsets {
-  var offsets = Offsets()
-  ranges = @pooled_ranges(task)
-  for index, range in ranges {
+fn Adviser.guess(self, task: Size, joins: Joins, lowered: [Int], level: Int) -> Guess {
+  var apart = Offsets()
+  for range in @pooled_ranges(task) {
     best = @prospects[range.line].level
     layout.assume(
-      edit offsets,
+      edit apart,
       [range.line],
       if lowered.has(range.line) { min(best, level) } else { best },
     )
-
-    // Ranges that meet partway through a slice only fit if they're placed as one.
-    is_ragged = range.start % layout.finest_slice(@map.smallest) != 0
-    if is_ragged and index > 0 and joining.are_joinable(ranges[index - 1], range) {
-      offsets[range.line] = offsets[ranges[index - 1].line]
-    }
   }
 
-  offsets
+  Guess { apart, joins }
 }
 
 // So far, `fits` says which tasks would fit with the best targets. This makes it say which ones do,
@@ -118,7 +111,7 @@ fn Adviser.note_misfits(edit self, misfits: [Size]) -> Bool {
 }
 
 // Lowers the alignment of all of the task's buffers a level at a time, and then that of each alone,
-// until it finds padding that can be placed.
+// until it finds padding that can be placed. Buffers that touch may have to lie apart for that.
 fn Adviser.pad_for_poorer_targets(
   edit self,
   task: Size,
@@ -135,21 +128,23 @@ fn Adviser.pad_for_poorer_targets(
 
   for lowered in choices {
     for ranges in rooms {
-      for level in reverse @map.smallest..=board.address_bits {
-        offsets = @offsets(task, lowered, level)
+      for joins in Joins.all {
+        for level in reverse @map.smallest..=board.address_bits {
+          guess = @guess(task, joins, lowered, level)
 
-        // The search would likely come up with the same again.
-        if refused.any(margins => @would_do(margins, ranges, offsets, edit budget)) { continue }
-        found = padding.find(ranges, offsets, @map.smallest, edit budget) else break
-        margins = @margins.and_found(ranges, found)
-        (misfits, steps_taken) = @misfits_once_placed(margins)
-        budget.spend(steps_taken)
-        if misfits is some(tasks) and not tasks.has(task) and @note_misfits(tasks) {
-          @margins = margins
-          return
+          // The search would likely come up with the same again.
+          if refused.any(margins => @would_do(margins, ranges, guess, edit budget)) { continue }
+          found = padding.find(ranges, guess, @map.smallest, edit budget) else break
+          margins = @margins.and_found(ranges, found)
+          (misfits, steps_taken) = @misfits_once_placed(margins)
+          budget.spend(steps_taken)
+          if misfits is some(tasks) and not tasks.has(task) and @note_misfits(tasks) {
+            @margins = margins
+            return
+          }
+
+          refused.push(margins)
         }
-
-        refused.push(margins)
       }
     }
   }
@@ -160,7 +155,7 @@ fn Adviser.would_do(
   self,
   margins: Margins,
   ranges: [Paddable],
-  offsets: Offsets,
+  guess: Guess,
   edit budget: Budget,
 ) -> Bool {
   for paddable in ranges {
@@ -169,7 +164,7 @@ fn Adviser.would_do(
   }
 
   padded = ranges.map(paddable => room.padded(paddable.range, margins.of(paddable.range)))
-  needs.has_windows(padded, offsets, @map.smallest, edit budget)
+  needs.has_windows(padded, guess.offsets(padded, @map.smallest), @map.smallest, edit budget)
 }
 
 // Leaves a range only the room that would cost the pools next to nothing. That's what lies outside
