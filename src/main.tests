@@ -1200,3 +1200,40 @@ test "nine buffers that touch are padded as one" with scenarios {
     expect run_command("", input: input) == CommandResult { exit_code: 1, stdout }
   })
 }
+
+test "a refusal ends by saying that the steps ran out" with scenarios {
+  input = """
+    task a
+      stack 0x30000000 3K rw- -> 0x20000000
+    """
+  stdout = """
+    No plan was found.
+
+    task a: the search ran out of steps, so a plan may exist. Try a larger --steps
+
+    No padding was found that would help.
+
+    The steps ran out. A larger --steps may do better.
+
+    """
+  with_tool(() => {
+    expect run_command("--steps 1", input: input) == CommandResult { exit_code: 1, stdout }
+  })
+}
+
+const ran_out = "\n\nThe steps ran out. A larger --steps may do better.\n"
+
+test "a count of windows isn't given as final if other targets weren't tried" with scenarios {
+  var input = "pool ram 0x20000000 79616\nshared\nguard 0x20009300 512 ---\n"
+  sizes = [(6144, 14336), (7168, 1536), (6912, 8704), (10240, 5120), (10240, 768), (1792, 6144)]
+  for task, (x, y) in sizes {
+    input.add("task t{task}\nx 0x30000000 {x} rw- in ram\ny 0x31000000 {y} rw- in ram\n")
+  }
+
+  with_tool(() => {
+    stdout = run_command("", input: input).stdout
+    expect stdout.starts_with("No plan was found.\n\ntask t0: needs 62 windows")
+    expect stdout.ends_with(ran_out)
+    expect run_command("--steps 2000000000", input: input).exit_code == 0
+  })
+}
