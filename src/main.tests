@@ -3,7 +3,7 @@ import random
 import server/scenarios { CommandResult, run_command, start_command }
 import ./board { Window }
 import ./model { can_load, on_the_board, ranges_given_by, requested }
-import ./samples { crowded_map, crowded_windows, map_lines, pooled_map }
+import ./samples { crowded_map, crowded_windows, map_lines, pooled_map, tight_map }
 
 const one_task = """
   task blink
@@ -1235,5 +1235,30 @@ test "a count of windows isn't given as final if other targets weren't tried" wi
     expect stdout.starts_with("No plan was found.\n\ntask t0: needs 62 windows")
     expect stdout.ends_with(ran_out)
     expect run_command("--steps 2000000000", input: input).exit_code == 0
+  })
+}
+
+test "a refusal that doesn't say that the steps ran out is the same with more" (seed: u32)
+    with scenarios {
+  var rng = random.new(seed)
+  input = match rng.below(3) {
+    0 => crowded_map(edit rng)
+    1 => pooled_map(edit rng, [8, 32][rng.below(2)])
+    else => tight_map(edit rng)
+  }
+
+  with_tool(() => {
+    var final: CommandResult? = none, steps = rng.between(1, 8)
+    while steps < 50_000_000 {
+      run = run_command("--steps {steps}", input: input)
+      expect run.exit_code <= 1 and (final is none or final == run)
+      if run.exit_code == 0 {
+        expect not run.stdout.contains("steps")
+        return
+      }
+
+      if not run.stdout.ends_with(ran_out) { final = run }
+      steps *= 8
+    }
   })
 }

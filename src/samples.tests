@@ -103,3 +103,18 @@ pub fn sections(edit rng: random.Rng, start: Int, count: Size, grain: Int) -> Li
     "s {from} {end - from} rw- in p"
   })
 }
+
+// A few tasks with buffers that may touch or be named, in a pool with little to spare.
+pub fn tight_map(edit rng: random.Rng) -> Text {
+  var text = ""
+  for task in 0..rng.between(1, 4) {
+    text.add("task t{task}\n{fillers(rng.below(6))}x 2M {8 * rng.between(1, 400)} rw- in p\n")
+    for index, line in sections(edit rng, 1 << 20, rng.below(4), [4, 256][rng.below(2)]) {
+      text.add(if rng.chance(0.3) { "{line} as b{task}.{index}\n" } else { "{line}\n" })
+    }
+  }
+
+  bytes = map_file.parse("pool p 0 1\n{text}").pooled_ranges().sum(range => range.size())
+  size = bytes + 256 * rng.between(1, 8)
+  "pool p 0 {size}\n{text}shared\nguard 3M 256 --- -> {rng.below(size).round_down(256)}\n"
+}
