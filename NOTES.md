@@ -14,6 +14,7 @@
 8. The targets that are printed are the ones that the registers use, and rules 1 to 6 hold with them. For rule 6, that's once the lines are in the map and everything is placed anew.
 9. With the default steps, a pool of up to twelve buffers fails only if they can't be placed.
 10. An `as` that no other range gives never costs me a plan.
+11. If a refusal doesn't say that the steps ran out, a larger `--steps` gives the same answer.
 
 ## Other rules
 The owner has decided these thirteen:
@@ -38,7 +39,7 @@ Pools:
 - Of two pools that clash, or two ranges that put one buffer in two pools, the later line is the one that's refused.
 - If the ranges of a named buffer start at addresses that no one target suits, the first of them is suited, and the tasks of the others are named.
 - Padding may take a range with a fixed target into a pool's free memory, if the buffers can still be placed.
-- Placing by hand always runs to its end, whatever `--steps` is. The search after it gets the full `--steps`, of which a fiftieth may go on random retries. If they run out, the output doesn't say so.
+- Placing by hand always runs to its end, whatever `--steps` is. The search after it gets the full `--steps`, of which a fiftieth may go on random retries. So does each way of joining buffers that touch, and a fifth may go on cutting their runs. Using up one of those shares counts as running out of steps.
 - Where padding doesn't work with the best targets that the pools have, all the tasks that are left share one `--steps` for trying poorer ones. So in a large, tight map, some may be left unhelped that a larger `--steps` would help.
 
 The rest:
@@ -46,7 +47,7 @@ The rest:
 - Fewer windows come before fewer writes.
 - A range can only be relocated by a multiple of the smallest window. Padding can't mend that.
 - A task's need for windows is counted up to 64. Beyond that, it's reported as more than 8.
-- Finding a task's windows gets the full `--steps`, and so does each try at padding it: one with the shared ranges, and if that fails, one without. If the steps run out while padding, the best so far is suggested, and the output doesn't say that they ran out.
+- Finding a task's windows gets the full `--steps`, and so does each try at padding it: one with the shared ranges, and if that fails, one without. If the steps run out while padding, the best so far is suggested.
 - Tasks are padded in the map's order, so an earlier one may take spare memory that a later one needed. A task that couldn't be padded isn't tried again, so the padded map may get more suggestions.
 - Padding that fails its check isn't printed. The reasons for having no plan still are, and the exit code is 4.
 - A shared range is only padded if every task that fitted still does.

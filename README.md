@@ -6,7 +6,11 @@ Fits a firmware's memory map into a board's eight translation windows. Given the
     tmp/main examples/too-tight.map      # has no plan, and suggests padding
     tmp/main examples/pooled.map         # places buffers in a pool
 
-With no file, it reads standard input. `--steps N` bounds the search for each task, and the one for targets. The default is about two seconds' work, and only the search for padding usually gets near it. Each task gets its own steps, so many tasks that are hard to pad can take that long each. Pools may share theirs, so two tight pools in one map may need more steps than either would alone.
+With no file, it reads standard input. `--steps N` bounds the search for each task, and the one for targets. The default is about two seconds' work, and only padding and tight pools usually get near it. Each task gets its own steps, so many tasks that are hard to pad can take that long each. Pools may share theirs, so two tight pools in one map may need more steps than either would alone.
+
+If there's no plan, and the steps cut short any search, for windows, targets or padding, the output ends with a blank line and this one. Without it, a larger `--steps` gives the same answer.
+
+    The steps ran out. A larger --steps may do better.
 
 | Exit code | Meaning |
 |-|-|
@@ -165,6 +169,7 @@ Here "fits" and "can be placed" mean that the planner's searches succeed with th
 - **That switches take few writes.** Windows are chosen for each task alone and then numbered to suit its neighbors, so the total may not be the least possible.
 - **The rest of what's said of `switch * -> TASK`:** that it's printed once and at its place, that its windows come lowest first, that no write could be left out, that CONTROL is only written twice where no order of single writes works, that with one other task it matches the ordinary switch, and that the tasks get the same registers as with the switches spelled out.
 - **That padding is found, is small, and passes its check.** "No padding was found" doesn't mean that there's none: a larger `--steps`, or another order of tasks, may find some. The printed lines are put in generated maps, which are then planned again. A linker's sections in a roomy pool have to be offered no more than would close their gaps and round their end.
+- **That a refusal says when the steps ran out.** Generated maps are run with ever more steps, and a refusal that doesn't say so has to stay the same.
 - **The words that only explain:** the counts of windows, writes, boundaries and bytes, the order of a pool's ranges, the size, access and slices columns, which pools and tasks are blamed when there's no plan and why, and the amounts in a padded line's comment.
 - **The options, opening the input, and exit codes 2 and 3.**
 

@@ -2,7 +2,7 @@
 part pool_advice
 
 import ./board
-import ./budget { Budget, OutOfSteps }
+import ./budget { Budget, Effort, OutOfSteps }
 import ./joining { Guess, Joins }
 import ./layout { Offsets }
 import ./memory_map { MemoryMap, Range }
@@ -35,20 +35,21 @@ type Adviser {
   prospects: Map<Int, Prospect>,  // for each pooled range, by its line
   margins: Margins = Margins {},
   fits: List<Bool>,  // for each task, whether it's known to fit with those margins
+  effort: Effort = Effort {},
 }
 
 // The changes are in the order of the map's lines.
-pub fn advise(map: MemoryMap, misfits: [Misfit], steps: Int) -> Advice {
+pub fn advise(map: MemoryMap, misfits: [Misfit], steps: Int, edit effort: Effort) -> Advice {
   claim if succeeds { result.map == map and result.steps == steps }
   claim if succeeds and packing.placement(map, steps) is some(before) {
     not plan.are_the_misfits(before, misfits, steps) or padding_check.helps(result, before)
   }
 
-  padding_check.accept(map, propose(map, misfits, steps), misfits, steps)
+  padding_check.accept(map, propose(map, misfits, steps, edit effort), misfits, steps)
 }
 
 // It takes the tasks in turn, and each has to keep clear of the padding of those before it.
-fn propose(map: MemoryMap, misfits: [Misfit], steps: Int) -> Changes {
+fn propose(map: MemoryMap, misfits: [Misfit], steps: Int, edit effort: Effort) -> Changes {
   var adviser = Adviser {
     map,
     steps,
@@ -65,6 +66,7 @@ fn propose(map: MemoryMap, misfits: [Misfit], steps: Int) -> Changes {
   }
 
   if adviser.has_buffers() { adviser.suit_pools(fitted) } else { adviser.drop_all_needless() }
+  effort.add(adviser.effort)
   adviser.changes(adviser.margins)
 }
 
@@ -77,7 +79,7 @@ fn Adviser.changes(self, margins: Margins) -> Changes {
 
 fn Adviser.could_padding_help(self, misfit: Misfit) -> Bool {
   match misfit.reason {
-    :too_many_windows(_) | :obstacle(:ragged_edge(_, _)) => true
+    :too_many_windows(_) | :uncounted | :obstacle(:ragged_edge(_, _)) => true
     // Buffers that are padded until they touch can share a mapping.
     :obstacle(:too_many_mappings) => not @pooled_ranges(misfit.task).is_empty()
     :obstacle(:misaligned_target(_)) | :out_of_steps => false
@@ -86,19 +88,23 @@ fn Adviser.could_padding_help(self, misfit: Misfit) -> Bool {
 
 // Adds margins with which the task fits and no other stops fitting, and returns whether it could.
 fn Adviser.pad(edit self, task: Size, may_pad_shared: Bool) -> Bool {
-  if @would_fit(task, @margins) { return true }
+  if @would_fit(task) { return true }
   if not may_pad_shared and @map.shared.is_empty() { return false }  // That's been tried.
 
   ranges = @paddables(task, may_pad_shared)
   var budget = Budget(@steps)
-  found = padding.find(ranges, @best_guess(task), @map.smallest, edit budget) else return false
-  margins = @margins.and_found(ranges, found)
-  affects_all = @map.shared.any(range => margins.of(range) != @margins.of(range))
-  for other, fits in @fits {
-    if (other == task or (fits and affects_all)) and not @would_fit(other, margins) { return false }
+  found = padding.find(ranges, @best_guess(task), @map.smallest, edit budget)
+  @effort.add(budget.effort())
+  margins = @margins.and_found(ranges, found else return false)
+  before = replace(edit @margins, margins)
+  affects_all = @map.shared.any(range => before.of(range) != @margins.of(range))
+  for other in 0..@fits.size {
+    if (other == task or (@fits[other] and affects_all)) and not @would_fit(other) {
+      @margins = before
+      return false
+    }
   }
 
-  @margins = margins
   true
 }
 
@@ -123,6 +129,7 @@ fn Adviser.paddables(self, task: Size, may_pad_shared: Bool) -> List<Paddable> {
 fn Adviser.drop_all_needless(edit self) {
   var unlimited = Budget(Int.max_value())
   @drop_needless(edit unlimited) catch OutOfSteps(_) { panic("no search takes 2^63 steps") }
+  @effort.add(unlimited.effort())
 }
 
 // The budget is for placing the map anew.
@@ -131,11 +138,10 @@ fn Adviser.drop_needless(edit self, edit budget: Budget) {
 
   // It may also have helped a task that was given up on, which shouldn't lose that.
   every_task = List<Size>.filled_by(@fits.size, task => task)
-  if not @has_buffers() {
-    for task in every_task { @fits[task] = @fits[task] or @would_fit(task, @margins) }
-  }
+  if not @has_buffers() { @try_the_unhelped() }
 
   // A margin may only have been needed to suit one that's dropped after it.
+  first_count = @margins.by_line.size
   loop {
     count = @margins.by_line.size
     for range in @map.shared { @drop_unless_needed(range, every_task, edit budget) }
@@ -143,16 +149,22 @@ fn Adviser.drop_needless(edit self, edit budget: Budget) {
       for range in task.ranges { @drop_unless_needed(range, [position], edit budget) }
     }
 
-    if @margins.by_line.size == count { return }
+    if @margins.by_line.size == count { break }
   }
+
+  // The check will search for their windows with the margins that are left, and may run out of
+  // steps.
+  if not @has_buffers() and @margins.by_line.size < first_count { @try_the_unhelped() }
+}
+
+fn Adviser.try_the_unhelped(edit self) {
+  for task in 0..@fits.size { @fits[task] = @fits[task] or @would_fit(task) }
 }
 
 // `users` are the tasks that have the range.
 fn Adviser.drop_unless_needed(edit self, range: Range, users: [Size], edit budget: Budget) {
   margin = @margins.by_line.swap_remove(range.line) else return
-  is_needed = users.any(task => {
-    @fits[task] and plan.never_fit(@padded_ranges(task, @margins), @map.smallest, @steps)
-  })
+  is_needed = users.any(task => { @fits[task] and @never_fits(task) })
 
   if is_needed or (@has_buffers() and not @still_fit_once_placed(edit budget)) {
     @margins.by_line[range.line] = margin
@@ -179,15 +191,26 @@ fn Adviser.room_for(self, range: Range, task: Size, is_shared: Bool) -> Margin {
 
 // Asks just what the planner would, if it were given the padded map. A task with buffers is taken
 // to get the best targets that its pools have.
-fn Adviser.would_fit(self, task: Size, margins: Margins) -> Bool {
-  ranges = @padded_ranges(task, margins)
+fn Adviser.would_fit(edit self, task: Size) -> Bool {
+  ranges = @padded_ranges(task)
   offsets = @best_guess(task).offsets(ranges, @map.smallest)
-  if offsets.is_empty() { return plan.ranges_fit(ranges, @map.smallest, @steps) }
+  if offsets.is_empty() { return not @never_fits(task) }
 
   var budget = Budget(@steps)
-  needs.has_windows(ranges, offsets, @map.smallest, edit budget) catch OutOfSteps(_) { false }
+  fits = needs.has_windows(ranges, offsets, @map.smallest, edit budget) catch OutOfSteps(_) {
+    false
+  }
+
+  @effort.add(budget.effort())
+  fits
 }
 
-fn Adviser.padded_ranges(self, task: Size, margins: Margins) -> List<Range> {
-  @map.ranges_of(@map.tasks[task]).map(range => room.padded(range, margins.of(range)))
+fn Adviser.never_fits(edit self, task: Size) -> Bool {
+  best_case = plan.best_case(@padded_ranges(task), @map.smallest, @steps)
+  @effort.add(Effort { was_cut_short: best_case.was_cut_short })
+  best_case.never_fit
+}
+
+fn Adviser.padded_ranges(self, task: Size) -> List<Range> {
+  @map.ranges_of(@map.tasks[task]).map(range => room.padded(range, @margins.of(range)))
 }

@@ -5,7 +5,7 @@ import ./samples { crowded_map, fillers }
 const steps = 200_000
 
 fn misfits_in(map: MemoryMap) -> List<Misfit> {
-  _ = plan.make(packing.place(map, 10_000_000), steps) catch plan.NoPlan(no_plan) {
+  _ = plan.make(packing.place(map, 10_000_000).map, steps) catch plan.NoPlan(no_plan) {
     return no_plan.misfits
   }
 
@@ -15,7 +15,8 @@ fn misfits_in(map: MemoryMap) -> List<Misfit> {
 // Returns each change as (line, below, above), and the tasks that it doesn't help.
 fn advice_for(text: Str) -> (List<(Int, Int, Int)>, List<Size>) {
   map = map_file.parse(text)
-  advice = advise(map, misfits_in(map), 10_000_000)
+  var effort = Effort {}
+  advice = advise(map, misfits_in(map), 10_000_000, edit effort)
   changes = advice.changes.values().map(change => {
     (change.range.line, change.margin().below, change.margin().above)
   })
@@ -114,7 +115,8 @@ test "advice helps the tasks that it says, breaks none, and takes no memory in u
   text = crowded_map(edit rng)
   map = map_file.parse(text)
   misfits = misfits_in(map)
-  advice = advise(map, misfits, steps)
+  var effort = Effort {}
+  advice = advise(map, misfits, steps, edit effort)
 
   var lines = text.lines().map(line => "{line}"), memory = Map<Int, (Int, Int)>()
   ranges = map.shared + map.tasks.flat_map(task => task.ranges)

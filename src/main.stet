@@ -6,6 +6,7 @@ import io
 import system { Stdout }
 import ./advice
 import ./advice_text
+import ./budget { Effort }
 import ./map_file
 import ./map_format { describes }
 import ./memory_map { MemoryMap }
@@ -91,19 +92,19 @@ fn answer(map: MemoryMap, steps: Steps) -> u8 {
   claim (succeeds and result == 0) or print_plan failed _ or not plan.make returned _
 
   // Placing copies the map, which would be a waste if it's long and has nothing to place.
-  if map.pooled_ranges().is_empty() { return plan_placed(map, map, steps) }
+  if map.pooled_ranges().is_empty() { return plan_placed(map, map, Effort {}, steps) }
   placed = packing.place(map, steps) catch failure {
     match failure {
-      packing.NoRoom(no_room) => return refuse_pools(map, no_room.pools)
+      packing.NoRoom(no_room) => return refuse_pools(map, no_room)
       pool_check.Fault(fault) =>
         return complain(:bug, "bug: the targets failed their check: {fault}")
     }
   }
 
-  plan_placed(map, placed, steps)
+  plan_placed(map, placed.map, placed.effort, steps)
 }
 
-fn plan_placed(map: MemoryMap, placed: MemoryMap, steps: Steps) -> u8 {
+fn plan_placed(map: MemoryMap, placed: MemoryMap, placing: Effort, steps: Steps) -> u8 {
   proved require packing.placement(map, steps) == placed
   claim if succeeds and result == 0 { has_planned(map) }
   claim if succeeds and result == 1 { has_refused(map, steps) }
@@ -111,7 +112,7 @@ fn plan_placed(map: MemoryMap, placed: MemoryMap, steps: Steps) -> u8 {
 
   accepted = plan.make(placed, steps) catch failure {
     match failure {
-      plan.NoPlan(no_plan) => return refuse(map, placed, no_plan.misfits, steps)
+      plan.NoPlan(no_plan) => return refuse(map, placed, no_plan.misfits, placing, steps)
       plan.FailedCheck(failed) => {
         return complain(:bug, "bug: task {failed.task} failed its check: {failed.fault}")
       }
@@ -147,26 +148,38 @@ fn print_plan(accepted: Plan) {
   io.with_stdout(write => write(plan_text.closing_text(accepted.boundaries)))
 }
 
-fn refuse(map: MemoryMap, placed: MemoryMap, misfits: [plan.Misfit], steps: Steps) -> u8 {
+fn refuse(
+  map: MemoryMap,
+  placed: MemoryMap,
+  misfits: [plan.Misfit],
+  placing: Effort,
+  steps: Steps,
+) -> u8 {
   proved require packing.placement(map, steps) == placed
     and plan.are_the_misfits(placed, misfits, steps)
   claim if succeeds { result == 4 or (result == 1 and has_refused(map, steps)) }
 
   io.write_stdout(report.refusal_text(placed, misfits))
-  suggested = advice.advise(map, misfits, steps) catch fault {
+  var effort = placing
+  suggested = advice.advise(map, misfits, steps, edit effort) catch fault {
     return complain(:bug, "bug: the padding failed its check: {fault}")
   }
 
   prove padding_check.helps(suggested, placed)
   io.write_stdout(advice_text.describe(suggested))
+  if effort.was_cut_short or misfits.any(misfit => misfit.reason.was_cut_short()) {
+    io.write_stdout(report.steps_ran_out)
+  }
+
   Exit.no_plan.code
 }
 
-fn refuse_pools(map: MemoryMap, failed_pools: [packing.FailedPool]) -> u8 {
+fn refuse_pools(map: MemoryMap, no_room: packing.NoRoom) -> u8 {
   claim if succeeds { result == 1 and has_given_up() }
 
-  io.write_stdout(report.no_room_text(map, failed_pools))
+  io.write_stdout(report.no_room_text(map, no_room.pools))
   io.write_stdout(advice_text.no_padding)
+  if no_room.effort.was_cut_short { io.write_stdout(report.steps_ran_out) }
   Exit.no_plan.code
 }
 
@@ -189,7 +202,7 @@ spec fn has_printed(statements: [Statement]) -> Bool {
 
 // It says that there's no plan, and ends with advice that passed its check.
 spec fn has_refused(map: MemoryMap, steps: Int) -> Bool {
-  any advice.advise(_, _, _) returned suggested {
+  any advice.advise(_, _, _, _) returned suggested {
     suggested.map == map
       and suggested.steps == steps
       and packing.placement(map, steps) is some(before)
@@ -198,7 +211,7 @@ spec fn has_refused(map: MemoryMap, steps: Int) -> Bool {
         advice_text.shows(text, suggested)
           and io.printed() is some(out)
           and out.starts_with("No plan was found.\n")
-          and out.ends_with(text)
+          and closes_with(out, text)
       }
   }
 }
@@ -211,5 +224,11 @@ spec fn has_refused_pools(map: MemoryMap, steps: Int) -> Bool {
 spec fn has_given_up() -> Bool {
   io.printed() is some(out)
     and out.starts_with("No plan was found.\n")
-    and out.ends_with("No padding was found that would help.\n")
+    and closes_with(out, "No padding was found that would help.\n")
+}
+
+// Nothing follows the text, unless it's the line about the steps.
+spec fn closes_with(out: [u8], text: [u8]) -> Bool {
+  out.ends_with(text)
+    or out.ends_with(text + "\nThe steps ran out. A larger --steps may do better.\n")
 }

@@ -277,6 +277,8 @@ test "a search that's cut short says so" with scenarios {
 
     No padding was found that would help.
 
+    The steps ran out. A larger --steps may do better.
+
     """
   with_tool(() => {
     expect run_command("in --steps 10") == CommandResult { exit_code: 1, stdout }

@@ -1,6 +1,6 @@
 // Chooses a target for each pooled range, so that every task fits if it can.
 import ./board { window_count }
-import ./budget { Budget, OutOfSteps }
+import ./budget { Budget, Effort, OutOfSteps }
 import ./joining { Seam }
 import ./memory_map { MemoryMap }
 import ./plan
@@ -16,14 +16,16 @@ pub type Trouble = too_small(needed: Int, free: Int) | no_placement
 // `pool` is a position in the map's list of pools.
 pub data FailedPool { pool: Size, trouble: Trouble }
 
-pub type NoRoom { pub pools: List<FailedPool> }
+pub type NoRoom { pub pools: List<FailedPool>, pub effort: Effort }
+
+pub data Placed { map: MemoryMap, effort: Effort }
 
 // Returns the map with its pooled ranges placed. Some tasks may not fit even so.
-pub fn place(map: MemoryMap, steps: Int) -> MemoryMap {
-  claim if succeeds { pool_check.is_placed(map, result) }
+pub fn place(map: MemoryMap, steps: Int) -> Placed {
+  claim if succeeds { pool_check.is_placed(map, result.map) }
 
-  var steps_taken = 0
-  pool_check.accept(map, choose(map, steps, edit steps_taken).targets)
+  (choice, effort) = choose(map, steps)
+  Placed { map: pool_check.accept(map, choice.targets), effort }
 }
 
 // The same, or none if it fails.
@@ -31,14 +33,20 @@ pub fn placement(map: MemoryMap, steps: Int) -> MemoryMap? {
   claim if result is some(placed) { pool_check.is_placed(map, placed) }
 
   if map.pooled_ranges().is_empty() { return map }
-  place(map, steps) catch _ { none }
+  placed = place(map, steps) catch _ { return none }
+  placed.map
 }
 
-// Returns the tasks that wouldn't fit once the map was placed, or none if a pool would fail. The
-// map has to have a pooled range.
-pub fn misfits_once_placed(map: MemoryMap, steps: Int, edit steps_taken: Int) -> List<Size>? {
-  choice = choose(map, steps, edit steps_taken) catch NoRoom(_) { return none }
-  choice.misfits
+// The tasks that wouldn't fit once a map was placed, or none if a pool would fail.
+pub data Outcome { misfits: List<Size>?, effort: Effort }
+
+// The map has to have a pooled range.
+pub fn outcome(map: MemoryMap, steps: Int) -> Outcome {
+  (choice, effort) = choose(map, steps) catch NoRoom(no_room) {
+    return Outcome { misfits: none, effort: no_room.effort }
+  }
+
+  Outcome { misfits: choice.misfits, effort }
 }
 
 // What it costs to place a range and set up its task's search, in that search's steps.
@@ -56,20 +64,20 @@ type Packer {
   buffers: List<Buffer>,
   free: List<FreeMemory>,  // for each pool, with no buffer in it
   best: Choice? = none,
-  steps_taken: Int = 0,
+  effort: Effort = Effort {},
 }
 
-fn choose(map: MemoryMap, steps: Int, edit steps_taken: Int) -> Choice {
+fn choose(map: MemoryMap, steps: Int) -> (Choice, Effort) {
   buffers = pools.buffers_in(map)
   if buffers.is_empty() {
-    return Choice { targets: Targets(), misfits: [], windows: 0 }
+    return (Choice { targets: Targets(), misfits: [], windows: 0 }, Effort {})
   }
 
   var packer = Packer { map, steps, buffers, free: pools.free_memory(map) }
   failed = packer.run()
   if failed.is_empty() and packer.has_misfits() { packer.try_joining() }
-  steps_taken += packer.steps_taken
-  packer.best else fail NoRoom { pools: failed }
+  best = packer.best else fail NoRoom { pools: failed, effort: packer.effort }
+  (best, packer.effort)
 }
 
 // Returns the pools that fail. If there are none, it leaves a best choice.
@@ -121,7 +129,8 @@ fn Packer.consider(edit self, spots: Spots) {
     }
 
     if windows is some(count) { choice.windows += count } else { choice.misfits.push(index) }
-    @steps_taken += steps_per_range * ranges.size + (@steps - budget.steps_left)
+    @effort.steps += steps_per_range * ranges.size
+    @effort.add(budget.effort())
   }
 
   @keep_if_better(choice)
@@ -179,7 +188,7 @@ fn Packer.settle(edit self, indexes: [Size], edit spots: Spots) -> Settlement {
     :undecided
   }
 
-  @steps_taken += @steps - budget.steps_left
+  @effort.add(budget.effort())
   settlement
 }
 
@@ -190,7 +199,7 @@ fn Packer.squeeze(edit self, in_pools: Set<Size>, take spots: Spots) -> Spots {
   buffers = indexes.map(index => @buffers[index])
   var squeezer = Squeezer(@map, buffers, @free, @steps)
   for position, spot in squeezer.any_spots() { spots[indexes[position]] = spot }
-  @steps_taken += @steps - squeezer.budget.steps_left
+  @effort.add(squeezer.budget.effort())
   spots
 }
 
@@ -218,7 +227,7 @@ fn Packer.fit_more_tasks(edit self) {
   if misfits == 0 { return }
   var squeezer = Squeezer(@map, @buffers, @free, @steps)
   spots = squeezer.spots_for_more_than(@map.tasks.size - misfits, @map.tasks.size)
-  @steps_taken += @steps - squeezer.budget.steps_left
+  @effort.add(squeezer.budget.effort())
   if spots is some(better) { @consider(better) }
 }
 
@@ -238,14 +247,20 @@ fn Packer.try_joining(edit self) {
 // move the cuts, and mustn't cost the plan. So this tries every way to cut, whatever the names are.
 fn Packer.try_cuts(edit self, seams: [Seam]) {
   for task in @map.tasks {
-    if plan.never_fit(@map.ranges_of(task), @map.smallest, @steps) { return }
+    best_case = plan.best_case(@map.ranges_of(task), @map.smallest, @steps)
+    @effort.add(Effort { was_cut_short: best_case.was_cut_short })
+    if best_case.never_fit { return }
   }
 
   (ragged, optional) =
     (seams.filter(seam => seam.is_ragged), seams.filter(seam => not seam.is_ragged))
-  last_step = @steps_taken + @steps / cutting_share
+  last_step = @effort.steps + @steps / cutting_share
   for turn in 0..1 << min(optional.size, 62) {
-    if not @has_misfits() or @steps_taken >= last_step { return }
+    if not @has_misfits() { return }
+    if @effort.steps >= last_step {
+      @effort.was_cut_short = true
+      return
+    }
 
     // An odd factor shuffles the turns, so that the first few already vary every seam.
     bits = u64(turn) *% 0x9e37_79b9_7f4a_7c15
@@ -272,7 +287,8 @@ fn Packer.try_seams(edit self, seams: [Seam]) {
   }
 
   _ = packer.run()
-  @steps_taken += steps_per_range * @buffers.size + packer.steps_taken
+  @effort.steps += steps_per_range * @buffers.size
+  @effort.add(packer.effort)
   if take packer.best is some(choice) { @keep_if_better(choice) }
 }
 

@@ -7,7 +7,7 @@ import ./samples { fillers, pooled_map, sections }
 const steps = 200_000_000
 
 fn targets_for(text: Str) -> List<Int> {
-  place(map_file.parse(text), steps).pooled_ranges().map(range => Int(range.target))
+  place(map_file.parse(text), steps).map.pooled_ranges().map(range => Int(range.target))
 }
 
 test "with room to spare, the largest buffer goes first, and ties go in the map's order" {
@@ -28,10 +28,12 @@ test "a named buffer is as large as its largest range" {
 test "a pool fails if it's a byte short, or if no window could reach its memory" {
   expect targets_for("pool p 0 1023\ntask a\nx 1M 1K rw- in p") fails NoRoom {
     pools: [FailedPool { pool: 0, trouble: :too_small(1024, 1023) }],
+    ..,
   }
 
   expect targets_for("pool p 0 1K\npool q 0x1010 1K\ntask a\nx 1M 1K rw- in q") fails NoRoom {
     pools: [FailedPool { pool: 1, trouble: :no_placement }],
+    ..,
   }
 }
 
@@ -43,11 +45,11 @@ fn windows_in(placed: MemoryMap) -> Int? {
 
 fn windows_for(text: Str) -> Int? {
   placed = place(map_file.parse(text), steps) catch NoRoom(_) { return none }
-  windows_in(placed)
+  windows_in(placed.map)
 }
 
 fn misfits_for(text: Str) -> Int {
-  placed = place(map_file.parse(text), steps)
+  placed = place(map_file.parse(text), steps).map
   placed.tasks.count(task => not plan.fits(placed, task, steps))
 }
 
@@ -91,6 +93,7 @@ test "buffers are shared out among a pool's gaps, even if the largest can't go i
 test "the steps bound the search" {
   expect place(map_file.parse("pool p 0 9K\n{stacks([8, 8, 8])}"), 1) fails NoRoom {
     pools: [FailedPool { pool: 0, trouble: :no_placement }],
+    effort: Effort { was_cut_short: true, .. },
   }
 }
 

@@ -17,7 +17,7 @@ fn verdict(before: Str, after: Str) -> List<Size> {
 }
 
 fn misfits_in(map: MemoryMap) -> List<Misfit> {
-  _ = plan.make(packing.place(map, steps), steps) catch plan.NoPlan(no_plan) {
+  _ = plan.make(packing.place(map, steps).map, steps) catch plan.NoPlan(no_plan) {
     return no_plan.misfits
   }
 

@@ -36,7 +36,13 @@ pub fn Plan.writes_at(self, switch: Switch) -> List<Write> {
 }
 
 // Why a task got no windows.
-pub type Reason = obstacle(Obstacle) | too_many_windows(needed: Int?) | out_of_steps
+pub type Reason =
+  | obstacle(Obstacle)
+  | too_many_windows(needed: Int?)  // none if it's too many to count
+  | uncounted                       // too many too, and the steps ran out while counting them
+  | out_of_steps
+
+pub fn Reason.was_cut_short(self) -> Bool { self is :uncounted | :out_of_steps }
 
 pub data Misfit { task: Size, reason: Reason }
 
@@ -79,21 +85,41 @@ pub fn ranges_fit(ranges: [Range], smallest: Level, steps: Int) -> Bool {
   true
 }
 
-// Whether the ranges wouldn't fit wherever the pooled ones were placed. Nothing takes fewer windows
-// than moving none of those, nor any range that could share a window with one.
-pub fn never_fit(take ranges: List<Range>, smallest: Level, steps: Int) -> Bool {
+// Whether the ranges wouldn't fit wherever the pooled ones were placed.
+pub fn never_fit(ranges: [Range], smallest: Level, steps: Int) -> Bool {
+  claim if every range in ranges { range.pooled is none } {
+    result == not ranges_fit(ranges, smallest, steps)
+  }
+
+  best_case(ranges, smallest, steps).never_fit
+}
+
+pub data BestCase { never_fit: Bool, was_cut_short: Bool }
+
+// Nothing takes fewer windows than moving no pooled range, nor any range that could share a window
+// with one.
+pub fn best_case(take ranges: List<Range>, smallest: Level, steps: Int) -> BestCase {
   claim if every range in old ranges { range.pooled is none } {
-    result == not ranges_fit(old ranges, smallest, steps)
+    result.never_fit == not ranges_fit(old ranges, smallest, steps)
   }
 
-  if ranges.all(range => range.pooled is none) { return not ranges_fit(ranges, smallest, steps) }
-  pooled = Set.of(ranges.filter(range => range.pooled is not none).map(range => range.permissions))
-  for edit range in ranges {
-    if pooled.has(range.permissions) { range.target = range.start }
+  has_buffers = ranges.any(range => range.pooled is not none)
+  if has_buffers {
+    pooled =
+      Set.of(ranges.filter(range => range.pooled is not none).map(range => range.permissions))
+    for edit range in ranges {
+      if pooled.has(range.permissions) { range.target = range.start }
+    }
   }
 
-  _ = fit(ranges, smallest, steps) catch reason { return reason is not :out_of_steps }
-  false
+  _ = fit(ranges, smallest, steps) catch reason {
+    return BestCase {
+      never_fit: not has_buffers or reason is not :out_of_steps,
+      was_cut_short: reason.was_cut_short(),
+    }
+  }
+
+  BestCase { never_fit: false, was_cut_short: false }
 }
 
 pub spec fn are_the_misfits(map: MemoryMap, misfits: [Misfit], steps: Int) -> Bool {
@@ -108,19 +134,18 @@ pub fn fit(ranges: [Range], smallest: Level, steps: Int) -> List<Window> fails R
   search.fewest_windows(ranges, smallest, window_count, edit budget) catch failure {
     fail match failure {
       Obstacle(obstacle) => Reason.obstacle(obstacle)
-      TooManyWindows(_) => Reason.too_many_windows(count_windows(ranges, smallest, edit budget))
+      TooManyWindows(_) => count_windows(ranges, smallest, edit budget)
       OutOfSteps(_) => Reason.out_of_steps
     }
   }
 }
 
-// Returns none if it's too many to count, or the steps run out.
-fn count_windows(ranges: [Range], smallest: Level, edit budget: Budget) -> Int? {
-  windows = search.fewest_windows(ranges, smallest, most_counted, edit budget) catch _ {
-    return none
+fn count_windows(ranges: [Range], smallest: Level, edit budget: Budget) -> Reason {
+  windows = search.fewest_windows(ranges, smallest, most_counted, edit budget) catch failure {
+    return if failure is OutOfSteps(_) { :uncounted } else { :too_many_windows(none) }
   }
 
-  windows.size
+  :too_many_windows(windows.size)
 }
 
 fn accept(map: MemoryMap, settings: [Settings]) -> Plan {

@@ -58,23 +58,26 @@ fn Adviser.suit_pools(edit self, fitted: [Bool]) {
     if task.ranges.any(range => @margins.by_line.has(range.line)) { @fits[position] = true }
   }
 
-  is_confirmed = @misfits_once_placed(@margins).0 is some(misfits) and @note_misfits(misfits)
+  is_confirmed = @misfits_once_placed(@margins) is some(misfits) and @note_misfits(misfits)
   if not is_confirmed { (@margins, @fits) = (Margins {}, copy fitted) }
 
-  @pad_the_rest(hopeful) catch OutOfSteps(_) {}
+  var budget = Budget(@steps)
+  @pad_the_rest(hopeful, edit budget) catch OutOfSteps(_) {}
+  @effort.add(budget.effort())
   if @fits == fitted { @margins = Margins {} }
   @drop_all_needless()
 
   // Rounding pads many lines, and each takes a placement to tell whether it's needed.
-  var budget = Budget(@steps)
+  budget = Budget(@steps)
   for margins in [copy @margins, ideal] {
-    @round_every_buffer(margins, hopeful, edit budget) catch OutOfSteps(_) { return }
+    @round_every_buffer(margins, hopeful, edit budget) catch OutOfSteps(_) { break }
   }
+
+  @effort.add(budget.effort())
 }
 
 // These tasks share one budget, since each may have the whole map placed many times.
-fn Adviser.pad_the_rest(edit self, hopeful: [Bool]) {
-  var budget = Budget(@steps)
+fn Adviser.pad_the_rest(edit self, hopeful: [Bool], edit budget: Budget) {
   for task, is_hopeful in hopeful {
     if @fits[task] or not is_hopeful { continue }
     @pad_for_poorer_targets(task, edit budget, may_pad_shared: true)
@@ -86,20 +89,20 @@ fn Adviser.pad_the_rest(edit self, hopeful: [Bool]) {
 // Whether each task that's said to fit does, once the padded map is placed anew. If so, it notes
 // any others that do.
 fn Adviser.still_fit_once_placed(edit self, edit budget: Budget) -> Bool {
-  (misfits, steps_taken) = @misfits_once_placed(@margins)
-  budget.spend(steps_taken)
-  misfits is some(tasks) and @note_misfits(tasks)
+  outcome = @outcome(@margins)
+  budget.pay(outcome.effort)
+  outcome.misfits is some(tasks) and @note_misfits(tasks)
 }
 
-// Returns them, or none if a pool would fail, and the steps that it took.
-fn Adviser.misfits_once_placed(self, margins: Margins) -> (List<Size>?, Size) {
-  var steps_taken = 0
-  misfits = packing.misfits_once_placed(
-    padding_check.paste(@map, @changes(margins)),
-    @steps,
-    edit steps_taken,
-  )
-  (misfits, steps_taken)
+// Returns none if a pool would fail.
+fn Adviser.misfits_once_placed(edit self, margins: Margins) -> List<Size>? {
+  outcome = @outcome(margins)
+  @effort.add(outcome.effort)
+  outcome.misfits
+}
+
+fn Adviser.outcome(self, margins: Margins) -> packing.Outcome {
+  packing.outcome(padding_check.paste(@map, @changes(margins)), @steps)
 }
 
 // Returns false, and notes nothing, if one of them was said to fit.
@@ -136,9 +139,9 @@ fn Adviser.pad_for_poorer_targets(
           if refused.any(margins => @would_do(margins, ranges, guess, edit budget)) { continue }
           found = padding.find(ranges, guess, @map.smallest, edit budget) else break
           margins = @margins.and_found(ranges, found)
-          (misfits, steps_taken) = @misfits_once_placed(margins)
-          budget.spend(steps_taken)
-          if misfits is some(tasks) and not tasks.has(task) and @note_misfits(tasks) {
+          outcome = @outcome(margins)
+          budget.pay(outcome.effort)
+          if outcome.misfits is some(tasks) and not tasks.has(task) and @note_misfits(tasks) {
             @margins = margins
             return
           }
@@ -194,11 +197,11 @@ fn Adviser.round_every_buffer(
     for task in 0..@map.tasks.size { rounder.round_buffers(task, 1 << level) }
     if level > @map.smallest and rounder.margins == before { continue }
 
-    misfits = @misfits_once_placed(rounder.margins).0 else return
+    misfits = @misfits_once_placed(rounder.margins) else return
     var trial = Adviser { ..self, margins: rounder.margins }
     if misfits.size < @fits.count(fits => not fits) and trial.note_misfits(misfits) {
       trial.drop_needless(edit budget)
-      (@margins, @fits) = (trial.margins, trial.fits)
+      self = trial
     }
   }
 }

@@ -155,7 +155,7 @@ fn Squeezer.retry(edit self) {
 
   // A few buffers have few recipes, however many steps there are.
   for _ in 0..(@buffers.size * @buffers.size).saturating_mul(100 * @buffers.size) {
-    if current.stuck.is_empty() or @budget.steps_left <= last_step { return }
+    if current.stuck.is_empty() or @budget.stops_at(last_step) { return }
     attempt = @follow(@changed(current))
     if attempt.stuck_bytes <= current.stuck_bytes or @rng.below(50) == 0 { current = attempt }
   }
