@@ -120,3 +120,20 @@ pooled 2000 1000 2047990
 test "$code" = 1
 grep -q '^With .* every task but .* would fit' out
 test "$(grep -c '# line' out)" -lt 1999
+
+# Fifty tasks in a tight pool, where most padded lines are only needed to make room. The limit leaves
+# room for a busy machine.
+awk 'BEGIN {
+  print "pool ram 0x20000000 1812K\nshared\ncode 0 184K r-x -> 128M"
+  print "io0 1024M 1K rw-\nio1 1025M 1K rw-"
+  for (i = 0; i < 50; i++) {
+    print "task t" i
+    for (k = 0; k < 4; k++)
+      printf "b%d 0x3%d000000 %d rw- in ram\n", k, k, 128 * (1 + (13 * i + 29 * k) % 128)
+  }
+}' > fifty.map
+code=0
+timeout 25 "$PROGRAM" fifty.map > out || code=$?
+test "$code" = 1
+grep -q '^With ' out
+test "$(grep '^With ' out | grep -o ' t[0-9]' | wc -l)" -le 5
