@@ -58,6 +58,35 @@ pub fn Layout.new(ranges: [Range], smallest: Level, offsets: Offsets = Map()) ->
 
 pub fn finest_slice(smallest: Level) -> Int { 1 << (smallest - slice_bits) }
 
+// The level of the smallest window that holds `start..end`. A larger one can do no more for them.
+pub fn covering_level(start: Int, end: Int, smallest: Level) -> Int {
+  max((start ^ (end - 1)).bit_width(), smallest)
+}
+
+// Splits the ranges that give access into groups that have no use for each other's windows, so that
+// each group's can be counted alone. The ranges have to be in order of address.
+pub fn independent_groups(ranges: [Range], offsets: Offsets, smallest: Level) -> List<List<Range>> {
+  giving = ranges.filter(range => range.permissions.allow_any())
+
+  // A mapping's own windows needn't reach beyond the one that covers it. One that blocks part of
+  // that has smaller slices, and so is at most four times as large.
+  zones = giving.group_by(range => mapping_of(range, offsets)).values().map(alike => {
+    size = 4 << covering_level(alike[0].start, alike[alike.size - 1].end, smallest)
+    (alike[0].start.round_down(size), alike[0].start.round_down(size) + size)
+  })
+
+  // Zones are aligned, so of two that overlap, one holds the other.
+  var groups = List<List<Range>>(), taken = 0
+  for (_, end) in zones.sorted_by(((start, end)) => (start, -end)) {
+    count = giving.partition_point(range => range.start < end)
+    if count <= taken { continue }
+    groups.push(copy giving[taken..count])
+    taken = count
+  }
+
+  groups
+}
+
 // A window's base and target are both multiples of its size, so their difference is too.
 pub fn largest_level(mapping: Mapping) -> Int {
   if mapping.offset == 0 { address_bits } else { mapping.offset.trailing_zeros() }

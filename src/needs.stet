@@ -13,12 +13,21 @@ import ./search { TooManyWindows }
 // that of the largest window that they could both have and use.
 data Member { buffer: Size, anchor: Int, lines: List<Int>, best_level: Int }
 
+// Some of a task's ranges, whose windows can be counted alone. One buffer's alignment then only has
+// to be tried once, and not with each of the others'.
+type Part {
+  ranges: List<Range>,
+  members: List<Member>,
+  known: Map<Int, Int> = Map(),  // how many windows it takes, by its members' levels
+}
+
 pub type Needs {
   map: read MemoryMap,
   members: List<List<Member>>,            // for each task
   pub readonly users: List<List<Size>>,   // for each buffer, the tasks that have a range of it
   pub readonly best_levels: List<Int>,    // for each buffer, the highest of its members'
   known: Map<(Size, Int), Bool> = Map(),  // by task, and its members' levels
+  parts: Map<Size, List<Part>> = Map(),   // for each task that's been asked about
 }
 
 pub fn Needs.new(map: MemoryMap, buffers: [Buffer], free: [FreeMemory]) -> Needs {
@@ -32,11 +41,12 @@ pub fn Needs.new(map: MemoryMap, buffers: [Buffer], free: [FreeMemory]) -> Needs
     own.group_by(((index, piece)) => (index, piece.anchor())).values().map(group => {
       (index, pieces) = (group[0].0, group.map(((_, piece)) => piece))
       available = buffers[index].best_level(pieces[0], free[buffers[index].pool], map.smallest)
+      (start, end) = (pieces[0].range.start, pieces[pieces.size - 1].range.end)
       Member {
         buffer: index,
         anchor: pieces[0].anchor(),
         lines: pieces.map(piece => piece.range.line),
-        best_level: min(available, max(covering_level(pieces), map.smallest)),
+        best_level: min(available, layout.covering_level(start, end, map.smallest)),
       }
     })
   })
@@ -53,30 +63,75 @@ pub fn Needs.new(map: MemoryMap, buffers: [Buffer], free: [FreeMemory]) -> Needs
   Needs { map, members, users, best_levels }
 }
 
-// The level of the smallest window that holds all of them, which have to be in order of address. A
-// larger one can do no more for them.
-fn covering_level(pieces: [Piece]) -> Int {
-  (pieces[0].range.start ^ (pieces[pieces.size - 1].range.end - 1)).bit_width()
-}
-
 // Whether the task fits if each buffer that has no spot yet gets the best that it could.
 pub fn Needs.fits(edit self, task: Size, spots: [Int?], edit budget: Budget) -> Bool {
   members = @members[task]
   if members.size > window_count { return false }
 
   budget.spend(members.size + 1)
-  var levels = 0
-  for member in members { levels = (levels << 6) | member.level(spots) }
+  levels = levels_of(members, spots)
   if @known.get((task, levels)) is some(fits) { return fits }
 
+  if not @parts.has(task) {
+    ranges = @map.ranges_of(@map.tasks[task])
+    budget.spend(ranges.size)
+    @parts[task] = parts_of(ranges, members, @map.smallest)
+  }
+
+  var windows = 0
+  for edit part in @parts[task] {
+    if windows <= window_count { windows += part.windows(spots, @map.smallest, edit budget) }
+  }
+
+  @known[(task, levels)] = windows <= window_count
+  windows <= window_count
+}
+
+fn parts_of(ranges: [Range], members: [Member], smallest: Level) -> List<Part> {
   var offsets = Offsets()
-  for member in members {
+  for member in members { layout.assume(edit offsets, member.lines, smallest) }
+  layout.independent_groups(ranges, offsets, smallest).map(group => {
+    lines = Set.of(group.map(range => range.line))
+    Part {
+      ranges: group,
+      members: members.filter(member => member.lines.any(line => lines.has(line))),
+    }
+  })
+}
+
+// Returns one more than the board has if it takes more, or no number would do.
+fn Part.windows(edit self, spots: [Int?], smallest: Level, edit budget: Budget) -> Int {
+  levels = levels_of(@members, spots)
+  if @known.get(levels) is some(windows) { return windows }
+
+  var offsets = Offsets()
+  for member in @members {
     layout.assume(edit offsets, member.lines, member.level(spots))
   }
 
-  fits = has_windows(@map.ranges_of(@map.tasks[task]), offsets, @map.smallest, edit budget)
-  @known[(task, levels)] = fits
-  fits
+  budget.spend(@ranges.size)
+  windows = search.count_windows_nearby(
+    @ranges,
+    offsets,
+    smallest,
+    window_count,
+    edit budget,
+  ) catch failure {
+    match failure {
+      Obstacle(_) | TooManyWindows(_) => window_count + 1
+      OutOfSteps(out) => fail out
+    }
+  }
+
+  @known[levels] = windows
+  windows
+}
+
+// Packs the levels of up to ten members into one number.
+fn levels_of(members: [Member], spots: [Int?]) -> Int {
+  var levels = 0
+  for member in members { levels = (levels << 6) | member.level(spots) }
+  levels
 }
 
 fn Member.level(self, spots: [Int?]) -> Int {

@@ -65,6 +65,7 @@ type Packer {
   free: List<FreeMemory>,  // for each pool, with no buffer in it
   best: Choice? = none,
   effort: Effort = Effort {},
+  has_retried: Bool = false,  // whether the search for more tasks came to random retries
 }
 
 fn choose(map: MemoryMap, steps: Int) -> (Choice, Effort) {
@@ -75,7 +76,9 @@ fn choose(map: MemoryMap, steps: Int) -> (Choice, Effort) {
 
   var packer = Packer { map, steps, buffers, free: pools.free_memory(map) }
   failed = packer.run()
-  if failed.is_empty() and packer.has_misfits() { packer.try_joining() }
+
+  // A plan from random retries is luck, and mustn't hide one with fewer windows.
+  if failed.is_empty() and (packer.has_misfits() or packer.has_retried) { packer.try_joining() }
   best = packer.best else fail NoRoom { pools: failed, effort: packer.effort }
   (best, packer.effort)
 }
@@ -228,6 +231,7 @@ fn Packer.fit_more_tasks(edit self) {
   var squeezer = Squeezer(@map, @buffers, @free, @steps)
   spots = squeezer.spots_for_more_than(@map.tasks.size - misfits, @map.tasks.size)
   @effort.add(squeezer.budget.effort())
+  @has_retried = squeezer.has_retried
   if spots is some(better) { @consider(better) }
 }
 

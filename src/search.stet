@@ -72,7 +72,7 @@ pub fn fewest_windows(
 ) -> List<Window> {
   wanted = Layout(ranges, smallest)
   var search = Search(wanted, smallest, limit), slices = Slices()
-  best = search.best_way(wanted, edit budget)
+  best = search.best_way(everything, wanted, edit budget)
   search.collect(everything, best, edit slices)
   slices.windows(wanted, smallest)
 }
@@ -87,18 +87,36 @@ pub fn count_windows(
 ) -> Int {
   wanted = Layout(ranges, smallest, offsets)
   var search = Search(wanted, smallest, limit)
-  search.best_way(wanted, edit budget).windows
+  search.best_way(everything, wanted, edit budget).windows
+}
+
+// The same in fewer steps, since it only searches the smallest block that has all of the ranges.
+// There has to be one.
+pub fn count_windows_nearby(
+  ranges: [Range],
+  offsets: Offsets,
+  smallest: Level,
+  limit: Int,
+  edit budget: Budget,
+) -> Int {
+  wanted = Layout(ranges, smallest, offsets)
+  var search = Search(wanted, smallest, limit)
+  level = layout.covering_level(ranges[0].start, ranges[ranges.size - 1].end, smallest)
+  top = Block { start: ranges[0].start.round_down(1 << level), level }
+  search.best_way(top, wanted, edit budget).windows
 }
 
 fn Search.new(wanted: Layout, smallest: Level, limit: Int) -> Search {
   Search { smallest, largest: wanted.mappings.map(layout.largest_level), limit }
 }
 
-fn Search.best_way(edit self, wanted: Layout, edit budget: Budget) -> Way {
-  first = @solve(everything, wanted.runs, edit budget)
-
-  // Any of the root's ways will do, since only `blocked` can be left showing there.
-  @ways[first..].min_by(way => way.windows) else panic("solve leaves a way")
+// All addresses outside `top` have to be blocked.
+fn Search.best_way(edit self, top: Block, wanted: Layout, edit budget: Budget) -> Way {
+  first_run = wanted.runs.partition_point(run => run.start <= top.start) - 1
+  end_run = wanted.runs.partition_point(run => run.start < top.start + (1 << top.level))
+  first = @solve(top, wanted.runs[first_run..end_run], edit budget)
+  complete = @ways[first..].filter(way => way.shows is none or way.shows == blocked)
+  complete.min_by(way => way.windows) else fail TooManyWindows {}
 }
 
 // Adds the ways to paint a block that holds parts of these runs, and returns the first's position.

@@ -121,3 +121,23 @@ test "it takes exactly as few windows as trying every sequence does" (seed: u32,
     expect checked_search(ranges, smallest, fewest - 1) fails TooManyWindows {}
   }
 }
+
+test "groups that are counted alone add up to the fewest windows" (seed: u32) {
+  var rng = random.new(seed), lines = "", end = rng.below(1 << 31).round_down(256)
+  for _ in 0..rng.between(1, 7) {
+    start = end + 32 * rng.below(1 << rng.below(12))
+    end = start + 32 * rng.between(1, 2 << rng.below(8))
+    rights = ["rw-", "r--", "r-x", "---"][rng.below(4)]
+    lines.add(
+      "r {start} {end - start} {rights} -> {start + [0, 0, 1 << 10, 1 << 20][rng.below(4)]}\n"
+    )
+  }
+
+  ranges = ranges_in(lines)
+  var budget = Budget(1 << 40), total = 0
+  for group in layout.independent_groups(ranges, Map(), 8) {
+    total += count_windows_nearby(group, Map(), 8, most_counted, edit budget)
+  }
+
+  expect total == count_windows(ranges, Map(), 8, most_counted, edit budget)
+}

@@ -27,6 +27,7 @@ pub type Squeezer {
   rng: random.Rng = random.new(0),  // its seed is fixed, so that a map always gets the same targets
   must_fit: Set<Size> = Set(),
   best: Attempt? = none,
+  pub readonly has_retried: Bool = false,
 }
 
 // Random changes get this fraction of the steps. They seldom help for long, and the search for
@@ -156,6 +157,7 @@ fn Squeezer.retry(edit self) {
   // A few buffers have few recipes, however many steps there are.
   for _ in 0..(@buffers.size * @buffers.size).saturating_mul(100 * @buffers.size) {
     if current.stuck.is_empty() or @budget.stops_at(last_step) { return }
+    @has_retried = true
     attempt = @follow(@changed(current))
     if attempt.stuck_bytes <= current.stuck_bytes or @rng.below(50) == 0 { current = attempt }
   }
