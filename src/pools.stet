@@ -1,5 +1,5 @@
 // What's to be placed in each pool, and the memory that's free for it.
-import ./board { Level, address_bits }
+import ./board { Edge, Level, address_bits }
 import ./memory_map { MemoryMap, Pool, Range }
 import ./pool_check { Targets }
 
@@ -76,7 +76,7 @@ pub fn targets_at(buffers: [Buffer], spots: Spots) -> Targets? {
 }
 
 // The memory `start..end`.
-data Span { start: Int, end: Int }
+data Span { start: Edge, end: Edge }
 
 fn Span.lowest(self, size: Int, anchor: Int, level: Int) -> Int? {
   start = @start + ((anchor - @start) & ((1 << level) - 1))
@@ -113,6 +113,8 @@ pub fn FreeMemory.span_count(self) -> Size { @spans.size }
 // Returns the lowest spot for `size` bytes that's a multiple of 2^level away from `anchor`.
 pub fn FreeMemory.lowest(self, size: Int, anchor: Int, level: Int) -> Int? {
   for span in @spans {
+    // Most gaps in a tight pool are too small, and this is the quickest way to pass them.
+    if span.end - span.start < size { continue }
     if span.lowest(size, anchor, level) is some(start) { return start }
   }
 
@@ -137,7 +139,13 @@ pub fn FreeMemory.holding(self, size: Int, anchor: Int, level: Int) -> FreeMemor
 // Those bytes have to be free.
 pub fn FreeMemory.occupy(edit self, start: Int, size: Int) {
   index = @spans.partition_point(span => span.end <= start)
-  span = @spans.remove(index)
-  if start + size < span.end { @spans.insert(index, Span { ..span, start: start + size }) }
-  if span.start < start { @spans.insert(index, Span { ..span, end: start }) }
+  span = @spans[index]
+  if start + size < span.end {
+    @spans[index].start = start + size
+    if span.start < start { @spans.insert(index, Span { ..span, end: start }) }
+  } else if span.start < start {
+    @spans[index].end = start
+  } else {
+    _ = @spans.remove(index)
+  }
 }

@@ -211,12 +211,22 @@ fn Squeezer.spot_for(
   edit spots: Spots,
 ) -> Int? {
   size = @buffers[index].size
-  for anchor in copy @anchors[index] {
-    var level = wanted_level
-    while level > @smallest and @lowest(free, size, anchor, level) is none { level -= 1 }
-    for stricter in level..=@needs.best_levels[index] {
-      spot = @lowest(free, size, anchor, stricter) else break
+  for position in 0..@anchors[index].size {
+    anchor = @anchors[index][position]
+    var level = wanted_level, found = @lowest(free, size, anchor, level)
+    while level > @smallest and found is none {
+      level -= 1
+      found = @lowest(free, size, anchor, level)
+    }
+
+    // The charges set how many retries there are. Less would only make a map that fails slower, and
+    // more might cost one the plan that it has.
+    if level > @smallest { @budget.spend(lookup_steps(free)) }
+    while found is some(spot) {
       if @would_suit(index, spot, edit spots) { return spot }
+      level += 1
+      if level > @needs.best_levels[index] { break }
+      found = @lowest(free, size, anchor, level)
     }
   }
 
@@ -224,9 +234,11 @@ fn Squeezer.spot_for(
 }
 
 fn Squeezer.lowest(edit self, free: FreeMemory, size: Int, anchor: Int, level: Int) -> Int? {
-  @budget.spend(1 + free.span_count() / 4)
+  @budget.spend(lookup_steps(free))
   free.lowest(size, anchor, level)
 }
+
+fn lookup_steps(free: FreeMemory) -> Size { 1 + free.span_count() / 4 }
 
 // Whether the buffer's tasks could still fit if it had this spot. It's left with none.
 fn Squeezer.would_suit(edit self, index: Size, spot: Int, edit spots: Spots) -> Bool {
