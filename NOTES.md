@@ -34,13 +34,14 @@ The owner has decided these thirteen:
 
 Pools:
 - The same map and options always give the same targets.
-- With the default steps, a map gets a plan whenever placing its buffers by hand would give one, with no more windows in total. README.md describes that way. Where memory is tight, windows are spent on looser alignment. Fifty tasks with four buffers each take seconds at most.
+- With the default steps, a map gets a plan whenever placing its buffers by hand would give one, with no more windows in total. README.md describes that way. Where memory is tight, windows are spent on looser alignment. Fifty tasks with four buffers each take under ten seconds, however tight the pool.
 - Pools, buffers and tasks have separate names, so one of each may be called the same.
 - Of two pools that clash, or two ranges that put one buffer in two pools, the later line is the one that's refused.
 - If the ranges of a named buffer start at addresses that no one target suits, the first of them is suited, and the tasks of the others are named.
 - Padding may take a range with a fixed target into a pool's free memory, if the buffers can still be placed.
-- Placing by hand always runs to its end, whatever `--steps` is. The search after it gets the full `--steps`, of which a fiftieth may go on random retries. So does each way of joining buffers that touch, and a fifth may go on cutting their runs. Using up one of those shares counts as running out of steps.
+- Placing by hand always runs to its end, whatever `--steps` is. The search after it gets the full `--steps`, of which a fiftieth may go on random retries, or a fifth of that if there are over 64 buffers and some task can't fit anyway. Each way of joining buffers that touch gets the same, and a fifth may go on cutting their runs. Using up one of those shares counts as running out of steps.
 - Where padding doesn't work with the best targets that the pools have, all the tasks that are left share one `--steps` for trying poorer ones. So in a large, tight map, some may be left unhelped that a larger `--steps` would help.
+- Telling which padded lines are needed gets seven times `--steps` for placing the map. If those run out, the last third of the lines are taken back and it's tried again with a third of the steps, so fewer tasks are helped.
 
 The rest:
 - If any task doesn't fit, no registers are printed, even for the tasks that do.

@@ -122,7 +122,7 @@ A window may have to shrink from one task and grow from another, so that no orde
 ## Padding
 Padding is never applied for you. It's printed as lines to put in the map, with the tasks that would then fit. It stays out of the memory of every other range in the map, except one with exactly the same memory, which counts as the same buffer. It can't know about memory that the map leaves out, so list anything that has to stay out of reach as a `---` range. That goes for devices too: padding may grow a device's range over its neighbors, unless a `---` range is in the way. Every line is needed, and the padding is small, but it may not be the least possible.
 
-A pooled range's line keeps its `in POOL` and any `as BUFFER`, and what's said to fit does once the padded map is placed anew. A range with `as` only grows upward, and only if no range of its buffer is larger. A buffer may be padded up to the next, so that they can be placed as one. A task that fits may be padded too, if that lets it give up its place to another.
+A pooled range's line keeps its `in POOL` and any `as BUFFER`, and what's said to fit does once the padded map is placed anew. In a tight pool, it takes a placement of the whole map to tell whether a line is needed. That uses several cores, and if the steps run out, fewer tasks are padded. Fifty tasks with four buffers each take under ten seconds on four cores. A range with `as` only grows upward, and only if no range of its buffer is larger. A buffer may be padded up to the next, so that they can be placed as one. A task that fits may be padded too, if that lets it give up its place to another.
 
 ## What's proved
 The proofs run from the bytes that are read to the bytes that are printed. They're about runs that read a map and end with exit code 0 or 1, and they take the board to be as NOTES.md says.
@@ -169,6 +169,7 @@ Here "fits" and "can be placed" mean that the planner's searches succeed with th
 - **That switches take few writes.** Windows are chosen for each task alone and then numbered to suit its neighbors, so the total may not be the least possible.
 - **The rest of what's said of `switch * -> TASK`:** that it's printed once and at its place, that its windows come lowest first, that no write could be left out, that CONTROL is only written twice where no order of single writes works, that with one other task it matches the ordinary switch, and that the tasks get the same registers as with the switches spelled out.
 - **That padding is found, is small, and passes its check.** "No padding was found" doesn't mean that there's none: a larger `--steps`, or another order of tasks, may find some. The printed lines are put in generated maps, which are then planned again. A linker's sections in a roomy pool have to be offered no more than would close their gaps and round their end.
+- **The time that it takes.** slow/fifty.sh times fifty tasks in pools from full to roomy.
 - **That a refusal says when the steps ran out.** Generated maps are run with ever more steps, and a refusal that doesn't say so has to stay the same.
 - **The words that only explain:** the counts of windows, writes, boundaries and bytes, the order of a pool's ranges, the size, access and slices columns, which pools and tasks are blamed when there's no plan and why, and the amounts in a padded line's comment.
 - **The options, opening the input, and exit codes 2 and 3.**

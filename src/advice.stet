@@ -1,13 +1,14 @@
 // Suggests padding for a map that has no plan. The map itself is left as it is.
 part pool_advice
 
+import parallel
 import ./board
 import ./budget { Budget, Effort, OutOfSteps }
 import ./joining { Guess, Joins }
 import ./layout { Offsets }
 import ./memory_map { MemoryMap, Range }
 import ./needs
-import ./packing
+import ./packing { Outcome }
 import ./padding { Paddable }
 import ./padding_check { Advice, Change, Changes }
 import ./plan { Misfit }
@@ -124,51 +125,103 @@ fn Adviser.paddables(self, task: Size, may_pad_shared: Bool) -> List<Paddable> {
   })
 }
 
-// Padding a shared range for one task may do for an earlier one too, which then doesn't need all of
-// its own. A search that ran out of steps may also have left margins that do nothing.
-fn Adviser.drop_all_needless(edit self) {
-  var unlimited = Budget(Int.max_value())
-  @drop_needless(edit unlimited) catch OutOfSteps(_) { panic("no search takes 2^63 steps") }
-  @effort.add(unlimited.effort())
+// One of the map's ranges, and the tasks that have it.
+data Used { range: Range, users: List<Size> }
+
+fn Adviser.padded_lines(self) -> List<Used> {
+  every_task = List<Size>.filled_by(@fits.size, task => task)
+  var lines = List<Used>()
+  for range in @map.shared {
+    if @margins.by_line.has(range.line) { lines.push(Used { range, users: every_task }) }
+  }
+
+  for position, task in @map.tasks {
+    for range in task.ranges {
+      if @margins.by_line.has(range.line) { lines.push(Used { range, users: [position] }) }
+    }
+  }
+
+  lines
 }
 
-// The budget is for placing the map anew.
-fn Adviser.drop_needless(edit self, edit budget: Budget) {
-  if @margins.by_line.is_empty() { return }
+// Padding a shared range for one task may do for an earlier one too, which then doesn't need all of
+// its own. A search that ran out of steps may also have left margins that do nothing. This is for a
+// map with no buffers.
+fn Adviser.drop_all_needless(edit self) {
+  count = @margins.by_line.size
+  if count == 0 { return }
 
   // It may also have helped a task that was given up on, which shouldn't lose that.
-  every_task = List<Size>.filled_by(@fits.size, task => task)
-  if not @has_buffers() { @try_the_unhelped() }
-
-  // A margin may only have been needed to suit one that's dropped after it.
-  first_count = @margins.by_line.size
-  loop {
-    count = @margins.by_line.size
-    for range in @map.shared { @drop_unless_needed(range, every_task, edit budget) }
-    for position, task in @map.tasks {
-      for range in task.ranges { @drop_unless_needed(range, [position], edit budget) }
-    }
-
-    if @margins.by_line.size == count { break }
-  }
+  @try_the_unhelped()
+  var budget = Budget(0)
+  @drop_needless(edit budget) catch OutOfSteps(_) { panic("there's nothing to place") }
+  @effort.add(budget.effort())
 
   // The check will search for their windows with the margins that are left, and may run out of
   // steps.
-  if not @has_buffers() and @margins.by_line.size < first_count { @try_the_unhelped() }
+  if @margins.by_line.size < count { @try_the_unhelped() }
 }
 
 fn Adviser.try_the_unhelped(edit self) {
   for task in 0..@fits.size { @fits[task] = @fits[task] or @would_fit(task) }
 }
 
-// `users` are the tasks that have the range.
-fn Adviser.drop_unless_needed(edit self, range: Range, users: [Size], edit budget: Budget) {
-  margin = @margins.by_line.swap_remove(range.line) else return
-  is_needed = users.any(task => { @fits[task] and @never_fits(task) })
+// This many lines are tried at once, on as many cores. The answer is that of trying them in turn.
+const lines_at_once = 8
 
-  if is_needed or (@has_buffers() and not @still_fit_once_placed(edit budget)) {
-    @margins.by_line[range.line] = margin
+// The budget is for placing the map anew. A margin may only have been needed to suit one that's
+// dropped after it, so this goes round until each has been kept since the last was dropped.
+fn Adviser.drop_needless(edit self, edit budget: Budget) {
+  var lines = @padded_lines(), next = 0, kept = 0
+  while kept < lines.size {
+    count = min(min(1 + kept, lines_at_once), lines.size - kept)
+    trials = parallel.filled_by(count, turn => @try_without(lines[(next + turn) % lines.size]))
+    for trial in trials {
+      budget.pay(trial.effort)
+      next %= lines.size
+      if trial.misfits is some(tasks) and @note_misfits(tasks) {
+        _ = @margins.by_line.swap_remove(lines.remove(next).range.line)
+        kept = 0
+        break
+      }
+
+      (next, kept) = (next + 1, kept + 1)
+    }
   }
+}
+
+// Returns the tasks that wouldn't fit without the line's padding, or none if it's sure to be
+// needed.
+fn Adviser.try_without(self, line: Used) -> Outcome {
+  var effort = Effort {}
+  if @is_plainly_needed(line, edit effort) { return Outcome { misfits: none, effort } }
+  if not @has_buffers() { return Outcome { misfits: @unhelped(), effort } }
+
+  var margins = copy @margins
+  _ = margins.by_line.swap_remove(line.range.line)
+  var outcome = @outcome(margins)
+  outcome.effort.add(effort)
+  outcome
+}
+
+// Whether a task that fits wouldn't without the line's padding, wherever its buffers went.
+fn Adviser.is_plainly_needed(self, line: Used, edit effort: Effort) -> Bool {
+  for task in line.users {
+    if not @fits[task] { continue }
+    ranges = @padded_ranges(task).map(range => {
+      if range.line == line.range.line { line.range } else { range }
+    })
+
+    best_case = plan.best_case(ranges, @map.smallest, @steps)
+    effort.add(best_case.effort)
+    if best_case.never_fit { return true }
+  }
+
+  false
+}
+
+fn Adviser.unhelped(self) -> List<Size> {
+  List<Size>.filled_by(@fits.size, task => task).filter(task => not @fits[task])
 }
 
 // The room that the other tasks leave for one of this task's ranges.
@@ -194,7 +247,11 @@ fn Adviser.room_for(self, range: Range, task: Size, is_shared: Bool) -> Margin {
 fn Adviser.would_fit(edit self, task: Size) -> Bool {
   ranges = @padded_ranges(task)
   offsets = @best_guess(task).offsets(ranges, @map.smallest)
-  if offsets.is_empty() { return not @never_fits(task) }
+  if offsets.is_empty() {
+    best_case = plan.best_case(ranges, @map.smallest, @steps)
+    @effort.add(best_case.effort)
+    return not best_case.never_fit
+  }
 
   var budget = Budget(@steps)
   fits = needs.has_windows(ranges, offsets, @map.smallest, edit budget) catch OutOfSteps(_) {
@@ -203,12 +260,6 @@ fn Adviser.would_fit(edit self, task: Size) -> Bool {
 
   @effort.add(budget.effort())
   fits
-}
-
-fn Adviser.never_fits(edit self, task: Size) -> Bool {
-  best_case = plan.best_case(@padded_ranges(task), @map.smallest, @steps)
-  @effort.add(Effort { was_cut_short: best_case.was_cut_short })
-  best_case.never_fit
 }
 
 fn Adviser.padded_ranges(self, task: Size) -> List<Range> {

@@ -252,7 +252,7 @@ fn Packer.try_joining(edit self) {
 fn Packer.try_cuts(edit self, seams: [Seam]) {
   for task in @map.tasks {
     best_case = plan.best_case(@map.ranges_of(task), @map.smallest, @steps)
-    @effort.add(Effort { was_cut_short: best_case.was_cut_short })
+    @effort.add(best_case.effort)
     if best_case.never_fit { return }
   }
 

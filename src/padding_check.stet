@@ -1,5 +1,6 @@
 // Decides whether padding may be suggested. It knows nothing of how the padding was found, and
 // only padding that passes becomes Advice.
+import parallel
 import ./board
 import ./memory_map { MemoryMap, Range, Task, are_apart, are_in_order }
 import ./packing
@@ -105,11 +106,12 @@ fn verify_needed(padded: MemoryMap, placed: MemoryMap, changes: Changes, steps: 
   }
 
   // Placing a map takes far longer, so it's left for the lines that are still in doubt.
-  for line, change in changes {
-    if not needed.has(line) and not is_missed(padded, placed, change, steps) {
-      fail Fault.needless(line)
-    }
-  }
+  entries = changes.entry_list()
+  verdicts = parallel.map(entries, entry => {
+    needed.has(entry.key) or is_missed(padded, placed, entry.value, steps)
+  })
+
+  if verdicts.find(false) is some(index) { fail Fault.needless(entries[index].key) }
 }
 
 // Whether a pool or a task would fail, if the change were left out and the map placed anew.

@@ -1,7 +1,7 @@
 // Plans a whole map. The search proposes settings, and only those that pass the check become a
 // Plan.
 import ./board { Level, Settings, Window, window_count }
-import ./budget { Budget, OutOfSteps }
+import ./budget { Budget, Effort, OutOfSteps }
 import ./check
 import ./layout { Obstacle }
 import ./memory_map { MemoryMap, Range, Switch, Task }
@@ -94,7 +94,8 @@ pub fn never_fit(ranges: [Range], smallest: Level, steps: Int) -> Bool {
   best_case(ranges, smallest, steps).never_fit
 }
 
-pub data BestCase { never_fit: Bool, was_cut_short: Bool }
+// Its steps aren't counted, since each task has its own.
+pub data BestCase { never_fit: Bool, effort: Effort = Effort {} }
 
 // Nothing takes fewer windows than moving no pooled range, nor any range that could share a window
 // with one.
@@ -115,11 +116,11 @@ pub fn best_case(take ranges: List<Range>, smallest: Level, steps: Int) -> BestC
   _ = fit(ranges, smallest, steps) catch reason {
     return BestCase {
       never_fit: not has_buffers or reason is not :out_of_steps,
-      was_cut_short: reason.was_cut_short(),
+      effort: Effort { was_cut_short: reason.was_cut_short() },
     }
   }
 
-  BestCase { never_fit: false, was_cut_short: false }
+  BestCase { never_fit: false }
 }
 
 pub spec fn are_the_misfits(map: MemoryMap, misfits: [Misfit], steps: Int) -> Bool {

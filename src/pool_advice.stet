@@ -65,10 +65,13 @@ fn Adviser.suit_pools(edit self, fitted: [Bool]) {
   @pad_the_rest(hopeful, edit budget) catch OutOfSteps(_) {}
   @effort.add(budget.effort())
   if @fits == fitted { @margins = Margins {} }
-  @drop_all_needless()
 
-  // Rounding pads many lines, and each takes a placement to tell whether it's needed.
-  budget = Budget(@steps)
+  steps_before = @effort.steps
+  @drop_in_time(fitted)
+
+  // Rounding pads more lines still, and each takes a placement to tell whether it's needed. So it
+  // only gets the steps that the fewer lines have left.
+  budget = Budget(@steps - (@effort.steps - steps_before))
   for margins in [copy @margins, ideal] {
     @round_every_buffer(margins, hopeful, edit budget) catch OutOfSteps(_) { break }
   }
@@ -86,12 +89,35 @@ fn Adviser.pad_the_rest(edit self, hopeful: [Bool], edit budget: Budget) {
   }
 }
 
-// Whether each task that's said to fit does, once the padded map is placed anew. If so, it notes
-// any others that do.
-fn Adviser.still_fit_once_placed(edit self, edit budget: Budget) -> Bool {
-  outcome = @outcome(@margins)
-  budget.pay(outcome.effort)
-  outcome.misfits is some(tasks) and @note_misfits(tasks)
+// Telling which lines are needed gets this many times the steps. It runs on several cores.
+const dropping_factor = 7
+
+// No line may be suggested unless it's needed. If the steps run out before that's settled, this
+// tries again for fewer tasks, which leaves more room and so fewer lines in doubt.
+fn Adviser.drop_in_time(edit self, fitted: [Bool]) {
+  var steps = @steps.saturating_mul(dropping_factor)
+  loop {
+    var budget = Budget(steps)
+    var is_done = true
+    @drop_needless(edit budget) catch OutOfSteps(_) { is_done = false }
+    @effort.add(budget.effort())
+    if is_done { return }
+    @give_up_a_third(fitted)
+    steps /= 3
+  }
+}
+
+// Takes back the last third of the lines of tasks that didn't fit, or if that won't do, all
+// padding.
+fn Adviser.give_up_a_third(edit self, fitted: [Bool]) {
+  padded = @padded_lines().filter(line => line.users.size == 1 and not fitted[line.users[0]])
+  count = @margins.by_line.size
+  for line in padded[padded.size * 2 / 3..] { _ = @margins.by_line.swap_remove(line.range.line) }
+  @fits = copy fitted
+  is_confirmed = @margins.by_line.size < count
+    and @misfits_once_placed(@margins) is some(misfits)
+    and @note_misfits(misfits)
+  if not is_confirmed or @fits == fitted { (@margins, @fits) = (Margins {}, copy fitted) }
 }
 
 // Returns none if a pool would fail.
@@ -101,7 +127,7 @@ fn Adviser.misfits_once_placed(edit self, margins: Margins) -> List<Size>? {
   outcome.misfits
 }
 
-fn Adviser.outcome(self, margins: Margins) -> packing.Outcome {
+fn Adviser.outcome(self, margins: Margins) -> Outcome {
   packing.outcome(padding_check.paste(@map, @changes(margins)), @steps)
 }
 

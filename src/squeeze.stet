@@ -34,6 +34,10 @@ pub type Squeezer {
 // padding may place a map many times.
 const retry_share = 50
 
+// With more buffers than this, they get a fifth of that if there can be no plan anyway. Each padded
+// line may take a placement, and these maps have many.
+const many_buffers = 64
+
 // What it costs to set out on a recipe, however few buffers there are.
 const steps_per_recipe = 100
 
@@ -70,6 +74,7 @@ pub fn Squeezer.spots_for_more_than(edit self, count: Int, task_count: Size) -> 
       if @needs.fits(task, nowhere, edit @budget) { @must_fit.add(task) }
     }
 
+    if @must_fit.size < task_count and @buffers.size > many_buffers { @retry_steps /= 5 }
     var may_retry = true
     while @must_fit.size > count {
       @search(may_retry)
