@@ -1,7 +1,7 @@
 # Notes
 
 ## Open questions about the spec
-- **Which gives way, if a lone `as` happens to be what gets a map its plan?** Such a range used to be left out of a run of buffers that touch, which can cut the run just where a tight pool needs it. That's still tried, since a map with a plan has to keep one. Rule 10 then needs every other way to cut to be tried too, and with many buffers that touch, the steps run out first. So a map that already has such an `as` can, rarely, lose its plan to more of them, until `--steps` is raised. A map with none can't. We assume that this is better than taking away a plan that works today.
+- **Which gives way, if a lone `as` happens to be what gets a map its plan?** Leaving such a range out of a run of buffers that touch can cut the run just where a tight pool needs it. That has to be tried, since maps that have a plan that way must keep one. Rule 10 then needs every other way to cut to be tried too, and with many buffers that touch, the steps run out first. So a map that already has such an `as` can, rarely, lose its plan to more of them, until `--steps` is raised. A map with none can't. We assume that this is better than taking away a plan that works today.
 
 ## Rules that must always hold
 1. Every address that I asked for goes to exactly the destination that I asked for, with exactly those permissions.
@@ -13,7 +13,7 @@
 7. A placed buffer stays inside its pool, and never shares a byte with another buffer or with a range whose target I fixed. All ranges of one named buffer get the same target.
 8. The targets that are printed are the ones that the registers use, and rules 1 to 6 hold with them. For rule 6, that's once the lines are in the map and everything is placed anew.
 9. With the default steps, a pool of up to twelve buffers fails only if they can't be placed.
-10. An `as` that no other range gives never costs me a plan.
+10. An `as` that no other range gives never costs me a plan. The question above has the one known exception.
 11. If a refusal doesn't say that the steps ran out, a larger `--steps` gives the same answer.
 
 ## Other rules
@@ -39,7 +39,7 @@ Pools:
 - Of two pools that clash, or two ranges that put one buffer in two pools, the later line is the one that's refused.
 - If the ranges of a named buffer start at addresses that no one target suits, the first of them is suited, and the tasks of the others are named.
 - Padding may take a range with a fixed target into a pool's free memory, if the buffers can still be placed.
-- Placing by hand always runs to its end, whatever `--steps` is. The search after it gets the full `--steps`, of which a fiftieth may go on random retries, or a fifth of that if there are over 64 buffers and some task can't fit anyway. Each way of joining buffers that touch gets the same, and a fifth may go on cutting their runs. Using up one of those shares counts as running out of steps.
+- Placing by hand always runs to its end, whatever `--steps` is. The search after it gets the full `--steps`, of which a fiftieth may go on random retries, or a fifth of that if there are over 64 buffers and some task can't fit anyway. Each way of joining buffers that touch gets its own `--steps` too, and a fifth of `--steps` may go on cutting their runs. Using up one of those shares counts as running out of steps.
 - Where padding doesn't work with the best targets that the pools have, all the tasks that are left share one `--steps` for trying poorer ones. So in a large, tight map, some may be left unhelped that a larger `--steps` would help.
 - Telling which padded lines are needed gets seven times `--steps` for placing the map. If those run out, the last third of the lines are taken back and it's tried again with a third of the steps, so fewer tasks are helped.
 

@@ -55,9 +55,9 @@ A range that ends with `in POOL` is a buffer of its own, which is placed once ev
 
 Each buffer goes whole in its pool's free memory, which is all that no range with a fixed target goes to, in any task. The planner first tries the usual way by hand: it takes the buffers largest first, rounds each size up to a power of two, at least the smallest window, and gives the buffer the lowest free memory that relocates its first range by a multiple of that. If that gets no plan, it searches other orders and alignments, and tries placing buffers that touch as one. The same map and options always give the same targets.
 
-Buffers are placed as one where a task's ranges touch, and have the same pool and permissions, even if they're shared or named. Only one buffer can lie on each side of another, so where several tasks want that memory, it's tried for the first of them in the map. The others need windows of their own, and don't fit if their ranges meet partway through a slice. Nothing can follow a range that's smaller than its named buffer.
+Buffers may be placed as one where a task's ranges touch, and have the same pool and permissions, even if they're shared or named. Only one buffer can lie on each side of another, so where several tasks want that memory, it's tried for the first of them in the map. The others need windows of their own, and don't fit if their ranges meet partway through a slice. Nothing can follow a range that's smaller than its named buffer.
 
-If a map has a plan with no lone `as`, which is one that no other range gives, it has one with any. A lone `as` may even gain a plan in a tight pool, since the planner then tries cutting runs of buffers in each place. If the steps run out there, a further `as` may lose that plan again.
+An `as` that no other range gives doesn't cost a plan that the map has without such names. It may even gain one in a tight pool, since the planner then also tries cutting runs of buffers in each place. If the steps run out there, more such names may lose that gain again.
 
 Buffers that don't touch, even once padded, aren't made to share a relocation. So a task with more than eight of those may be refused, though targets chosen by hand would let them share windows.
 
@@ -165,6 +165,7 @@ Here "fits" and "can be placed" mean that the planner's searches succeed with th
 ## What's only tested
 - **That a valid map is accepted,** and the messages for one that isn't. Generated maps are written in each style and read back. Refusing pools that overlap, a buffer in two pools and a `---` range in one is only tested too.
 - **That targets are found, and pass their check.** Generated maps have to do as well as a plain copy of the way by hand, and up to seven buffers of 1K to 4K, at round addresses, have to fill their pool exactly with a plan. Up to twelve, at any slice's edge, have to be placed in a pool that they fill, and up to six are compared with trying every order. "No placement was found" for a larger pool, or a task that's named, doesn't mean that no placement would work. A larger `--steps` may find one, but some are missed however large it is. A plan's targets aren't always those with the fewest windows. The rest of the output is compared with that of the map with the targets written in.
+- **That naming or sharing a buffer doesn't cost a plan.** Names are added to generated maps in tight and roomy pools, and buffers that touch have to get a plan in a roomy one, whichever are shared.
 - **That a plan is found if one exists, with the fewest windows,** unless the steps run out, and that the search's answer passes its check. The search is compared with trying every sequence of windows on tiny maps, and has to match random sets of up to eight windows at full size.
 - **That switches take few writes.** Windows are chosen for each task alone and then numbered to suit its neighbors, so the total may not be the least possible.
 - **The rest of what's said of `switch * -> TASK`:** that it's printed once and at its place, that its windows come lowest first, that no write could be left out, that CONTROL is only written twice where no order of single writes works, that with one other task it matches the ordinary switch, and that the tasks get the same registers as with the switches spelled out.

@@ -95,3 +95,6 @@ README.md or NOTES.md allows each of these, so they aren't counted as bugs.
 - **Should buffers that don't touch be able to share a relocation?** One task with nine 512-byte buffers, 1K apart from 0x30000000, in a pool of 1M, gets `has more than 8 combinations of relocation and permissions` and no padding. That reads as a fact about the map, but the planner chose those relocations. With targets 1K apart from 0x20000000, the task takes 3 windows.
 - **Should one pool's answer depend on another's?** Of 676 pairs of tight maps that each had a plan, and had no pool or task in common, 16 had none when put in one file. The output gave counts such as `needs 51 windows`. A larger `--steps` mended all 11 that were tried, each within 1.5 s. This adds to the question above about saying when the steps ran out.
 - **Should `--steps` bound the whole run?** It's given anew for each task, so maps with no buffers can be slow too. Fifty tasks that differ only in their stack's target, and share 48 device ranges that can't be made to fit, took 40 s to get no padding, and one of them alone took 0.7 s. Fifty tasks with 33 ranges each took 79 s, with four runs going at once.
+
+## Since then
+All four bugs are fixed, and a refusal now says when the steps ran out. NOTES.md has the owner's answers to the other questions.
