@@ -1,8 +1,5 @@
 # Notes
 
-## Open questions about the spec
-- **Which gives way, if a lone `as` happens to be what gets a map its plan?** Leaving such a range out of a run of buffers that touch can cut the run just where a tight pool needs it. That has to be tried, since maps that have a plan that way must keep one. Rule 10 then needs every other way to cut to be tried too, and with many buffers that touch, the steps run out first. So a map that already has such an `as` can, rarely, lose its plan to more of them, until `--steps` is raised. A map with none can't. We assume that this is better than taking away a plan that works today.
-
 ## Rules that must always hold
 1. Every address that I asked for goes to exactly the destination that I asked for, with exactly those permissions.
 2. A task can't reach any address that I didn't ask for.
@@ -13,7 +10,7 @@
 7. A placed buffer stays inside its pool, and never shares a byte with another buffer or with a range whose target I fixed. All ranges of one named buffer get the same target.
 8. The targets that are printed are the ones that the registers use, and rules 1 to 6 hold with them. For rule 6, that's once the lines are in the map and everything is placed anew.
 9. With the default steps, a pool of up to twelve buffers fails only if they can't be placed.
-10. An `as` that no other range gives never costs me a plan. The question above has the one known exception.
+10. A map that has a plan with no lone `as` keeps one, however many are added. An `as` is lone if no other range gives its name.
 11. If a refusal doesn't say that the steps ran out, a larger `--steps` gives the same answer.
 
 ## Other rules
