@@ -16,6 +16,23 @@ fn with_tool(scene: fn()) {
   scenarios.run(main, autostart: false, files: [("in", one_task)], scene)
 }
 
+// What the tool gives for a plan. Each task's table may stop after the last window that matters,
+// and the rest then have to be all zeros.
+fn planned(stdout: Str) -> CommandResult {
+  paragraphs = stdout.split_text("\n\n").map(text => {
+    var full = "{text}"
+    if text.starts_with("task ") {
+      for number in text.lines()[2..].size..8 {
+        full.add("\n  W{number}      0x00000000  0x00000000  0x00000000  off")
+      }
+    }
+
+    full
+  })
+
+  CommandResult { stdout: paragraphs.join("\n\n") }
+}
+
 test "a plan, from a file or from standard input" with scenarios {
   stdout = """
     task blink: 2 of 8 windows
@@ -322,18 +339,11 @@ test "a buffer's target is printed first, and so is a pool that isn't used" with
       W0      0x40000000  0x40000000  0x00090031  1K    rw-     ########
       W1      0x30000000  0x20001000  0x000b0031  4K    rw-     ########
       W2      0x30000f00  0x30000f00  0x00070f01  256   ---     ....####
-      W3      0x00000000  0x00000000  0x00000000  off
-      W4      0x00000000  0x00000000  0x00000000  off
-      W5      0x00000000  0x00000000  0x00000000  off
-      W6      0x00000000  0x00000000  0x00000000  off
-      W7      0x00000000  0x00000000  0x00000000  off
 
     Checked at 27 boundaries: every address gets exactly what the map asks for.
 
     """
-  with_tool(() => {
-    expect run_command("", input: input) == CommandResult { stdout }
-  })
+  with_tool(() => { expect run_command("", input: input) == planned(stdout) })
 }
 
 test "a named buffer has one target, and a shared one is placed once" with scenarios {
@@ -360,23 +370,11 @@ test "a named buffer has one target, and a shared one is placed once" with scena
       window  BASE        TARGET      CONTROL     size  access  slices
       W0      0x31000000  0x20000800  0x000a0031  2K    rw-     ########
       W1      0x28000000  0x10000200  0x00080031  512   rw-     ########
-      W2      0x00000000  0x00000000  0x00000000  off
-      W3      0x00000000  0x00000000  0x00000000  off
-      W4      0x00000000  0x00000000  0x00000000  off
-      W5      0x00000000  0x00000000  0x00000000  off
-      W6      0x00000000  0x00000000  0x00000000  off
-      W7      0x00000000  0x00000000  0x00000000  off
 
     task radio: 2 of 8 windows
       window  BASE        TARGET      CONTROL     size  access  slices
       W0      0x32000000  0x20000800  0x00090011  1K    r--     ########
       W1      0x28000000  0x10000200  0x00080031  512   rw-     ########
-      W2      0x00000000  0x00000000  0x00000000  off
-      W3      0x00000000  0x00000000  0x00000000  off
-      W4      0x00000000  0x00000000  0x00000000  off
-      W5      0x00000000  0x00000000  0x00000000  off
-      W6      0x00000000  0x00000000  0x00000000  off
-      W7      0x00000000  0x00000000  0x00000000  off
 
     switch camera -> radio: 2 writes
       W0.CONTROL = 0x00090011
@@ -385,9 +383,7 @@ test "a named buffer has one target, and a shared one is placed once" with scena
     Checked at 38 boundaries: every address gets exactly what the map asks for.
 
     """
-  with_tool(() => {
-    expect run_command("", input: input) == CommandResult { stdout }
-  })
+  with_tool(() => { expect run_command("", input: input) == planned(stdout) })
 }
 
 test "each pool that fails is named, and no task is" with scenarios {
@@ -486,22 +482,12 @@ test "buffers go around the memory of ranges with fixed targets" with scenarios 
       W0      0x30000000  0x20001000  0x000b0031  4K    rw-     ########
       W1      0x30001000  0x20002000  0x000b0031  4K    rw-     ########
       W2      0x50000000  0x20003000  0x00000000  off
-      W3      0x00000000  0x00000000  0x00000000  off
-      W4      0x00000000  0x00000000  0x00000000  off
-      W5      0x00000000  0x00000000  0x00000000  off
-      W6      0x00000000  0x00000000  0x00000000  off
-      W7      0x00000000  0x00000000  0x00000000  off
 
     task b: 2 of 8 windows
       window  BASE        TARGET      CONTROL     size  access  slices
       W0      0x30000000  0x20003800  0x000a0031  2K    rw-     ########
       W1      0x30001000  0x20002000  0x00000000  off
       W2      0x50000000  0x20003000  0x000a0031  2K    rw-     ########
-      W3      0x00000000  0x00000000  0x00000000  off
-      W4      0x00000000  0x00000000  0x00000000  off
-      W5      0x00000000  0x00000000  0x00000000  off
-      W6      0x00000000  0x00000000  0x00000000  off
-      W7      0x00000000  0x00000000  0x00000000  off
 
     switch a -> b: 4 writes
       W0.CONTROL = 0x000a0031
@@ -518,9 +504,7 @@ test "buffers go around the memory of ranges with fixed targets" with scenarios 
     Checked at 41 boundaries: every address gets exactly what the map asks for.
 
     """
-  with_tool(() => {
-    expect run_command("", input: input) == CommandResult { stdout }
-  })
+  with_tool(() => { expect run_command("", input: input) == planned(stdout) })
 }
 
 test "after the targets, it prints what it would if they were in the map" (seed: u32)
@@ -618,33 +602,18 @@ test "a switch from * writes what differs in any other task" with scenarios {
       W0      0x00000000  0x08000000  0x000f0051  64K   r-x     ########
       W1      0x30000000  0x20000000  0x00090031  1K    rw-     ########
       W2      0x40000400  0x40000400  0x00090031  1K    rw-     ########
-      W3      0x00000000  0x00000000  0x00000000  off
-      W4      0x00000000  0x00000000  0x00000000  off
-      W5      0x00000000  0x00000000  0x00000000  off
-      W6      0x00000000  0x00000000  0x00000000  off
-      W7      0x00000000  0x00000000  0x00000000  off
 
     task radio: 2 of 8 windows
       window  BASE        TARGET      CONTROL     size  access  slices
       W0      0x00000000  0x08000000  0x000f0051  64K   r-x     ########
       W1      0x30000000  0x20000400  0x00090031  1K    rw-     ########
       W2      0x40000400  0x40000400  0x00000000  off
-      W3      0x00000000  0x00000000  0x00000000  off
-      W4      0x00000000  0x00000000  0x00000000  off
-      W5      0x00000000  0x00000000  0x00000000  off
-      W6      0x00000000  0x00000000  0x00000000  off
-      W7      0x00000000  0x00000000  0x00000000  off
 
     task fault: 2 of 8 windows
       window  BASE        TARGET      CONTROL     size  access  slices
       W0      0x00000000  0x08000000  0x000f0051  64K   r-x     ########
       W1      0x30000000  0x20000800  0x00090031  1K    rw-     ########
       W2      0x40000400  0x40000400  0x00000000  off
-      W3      0x00000000  0x00000000  0x00000000  off
-      W4      0x00000000  0x00000000  0x00000000  off
-      W5      0x00000000  0x00000000  0x00000000  off
-      W6      0x00000000  0x00000000  0x00000000  off
-      W7      0x00000000  0x00000000  0x00000000  off
 
     switch * -> fault: 2 writes
       W1.TARGET = 0x20000800
@@ -653,9 +622,7 @@ test "a switch from * writes what differs in any other task" with scenarios {
     Checked at 63 boundaries: every address gets exactly what the map asks for.
 
     """
-  with_tool(() => {
-    expect run_command("", input: input) == CommandResult { stdout }
-  })
+  with_tool(() => { expect run_command("", input: input) == planned(stdout) })
 }
 
 test "a switch from * is printed once, at its place, beside an ordinary one to the same task"
@@ -680,34 +647,16 @@ test "a switch from * is printed once, at its place, beside an ordinary one to t
       window  BASE        TARGET      CONTROL     size  access  slices
       W0      0x20000000  0x20000000  0x00090011  1K    r--     ########
       W1      0x30000000  0x20001000  0x000b0031  4K    rw-     ########
-      W2      0x00000000  0x00000000  0x00000000  off
-      W3      0x00000000  0x00000000  0x00000000  off
-      W4      0x00000000  0x00000000  0x00000000  off
-      W5      0x00000000  0x00000000  0x00000000  off
-      W6      0x00000000  0x00000000  0x00000000  off
-      W7      0x00000000  0x00000000  0x00000000  off
 
     task b: 2 of 8 windows
       window  BASE        TARGET      CONTROL     size  access  slices
       W0      0x20000000  0x20000000  0x00090031  1K    rw-     ########
       W1      0x30000000  0x20002000  0x000b0031  4K    rw-     ########
-      W2      0x00000000  0x00000000  0x00000000  off
-      W3      0x00000000  0x00000000  0x00000000  off
-      W4      0x00000000  0x00000000  0x00000000  off
-      W5      0x00000000  0x00000000  0x00000000  off
-      W6      0x00000000  0x00000000  0x00000000  off
-      W7      0x00000000  0x00000000  0x00000000  off
 
     task fault: 2 of 8 windows
       window  BASE        TARGET      CONTROL     size  access  slices
       W0      0x20000000  0x20000000  0x00090031  1K    rw-     ########
       W1      0x30000000  0x20001000  0x000b0031  4K    rw-     ########
-      W2      0x00000000  0x00000000  0x00000000  off
-      W3      0x00000000  0x00000000  0x00000000  off
-      W4      0x00000000  0x00000000  0x00000000  off
-      W5      0x00000000  0x00000000  0x00000000  off
-      W6      0x00000000  0x00000000  0x00000000  off
-      W7      0x00000000  0x00000000  0x00000000  off
 
     switch fault -> a: 1 write
       W0.CONTROL = 0x00090011
@@ -722,9 +671,7 @@ test "a switch from * is printed once, at its place, beside an ordinary one to t
     Checked at 57 boundaries: every address gets exactly what the map asks for.
 
     """
-  with_tool(() => {
-    expect run_command("", input: input) == CommandResult { stdout }
-  })
+  with_tool(() => { expect run_command("", input: input) == planned(stdout) })
 }
 
 test "switches from * use the targets that buffers were given" with scenarios {
@@ -748,35 +695,14 @@ test "switches from * use the targets that buffers were given" with scenarios {
     task a: 1 of 8 windows
       window  BASE        TARGET      CONTROL     size  access  slices
       W0      0x30000000  0x20000000  0x00090031  1K    rw-     ########
-      W1      0x00000000  0x00000000  0x00000000  off
-      W2      0x00000000  0x00000000  0x00000000  off
-      W3      0x00000000  0x00000000  0x00000000  off
-      W4      0x00000000  0x00000000  0x00000000  off
-      W5      0x00000000  0x00000000  0x00000000  off
-      W6      0x00000000  0x00000000  0x00000000  off
-      W7      0x00000000  0x00000000  0x00000000  off
 
     task b: 1 of 8 windows
       window  BASE        TARGET      CONTROL     size  access  slices
       W0      0x30000000  0x20000400  0x00090031  1K    rw-     ########
-      W1      0x00000000  0x00000000  0x00000000  off
-      W2      0x00000000  0x00000000  0x00000000  off
-      W3      0x00000000  0x00000000  0x00000000  off
-      W4      0x00000000  0x00000000  0x00000000  off
-      W5      0x00000000  0x00000000  0x00000000  off
-      W6      0x00000000  0x00000000  0x00000000  off
-      W7      0x00000000  0x00000000  0x00000000  off
 
     task c: 1 of 8 windows
       window  BASE        TARGET      CONTROL     size  access  slices
       W0      0x30000000  0x20000800  0x00090031  1K    rw-     ########
-      W1      0x00000000  0x00000000  0x00000000  off
-      W2      0x00000000  0x00000000  0x00000000  off
-      W3      0x00000000  0x00000000  0x00000000  off
-      W4      0x00000000  0x00000000  0x00000000  off
-      W5      0x00000000  0x00000000  0x00000000  off
-      W6      0x00000000  0x00000000  0x00000000  off
-      W7      0x00000000  0x00000000  0x00000000  off
 
     switch * -> c: 1 write
       W0.TARGET = 0x20000800
@@ -787,9 +713,7 @@ test "switches from * use the targets that buffers were given" with scenarios {
     Checked at 30 boundaries: every address gets exactly what the map asks for.
 
     """
-  with_tool(() => {
-    expect run_command("", input: input) == CommandResult { stdout }
-  })
+  with_tool(() => { expect run_command("", input: input) == planned(stdout) })
 }
 
 test "with one other task, a switch from * has the ordinary writes" with scenarios {
@@ -806,23 +730,11 @@ test "with one other task, a switch from * has the ordinary writes" with scenari
       window  BASE        TARGET      CONTROL     size  access  slices
       W0      0x30000000  0x20000000  0x00090031  1K    rw-     ########
       W1      0x40000000  0x40000000  0x00000000  off
-      W2      0x00000000  0x00000000  0x00000000  off
-      W3      0x00000000  0x00000000  0x00000000  off
-      W4      0x00000000  0x00000000  0x00000000  off
-      W5      0x00000000  0x00000000  0x00000000  off
-      W6      0x00000000  0x00000000  0x00000000  off
-      W7      0x00000000  0x00000000  0x00000000  off
 
     task irq: 2 of 8 windows
       window  BASE        TARGET      CONTROL     size  access  slices
       W0      0x30000000  0x20000400  0x00090031  1K    rw-     ########
       W1      0x40000000  0x40000000  0x00070031  256   rw-     ########
-      W2      0x00000000  0x00000000  0x00000000  off
-      W3      0x00000000  0x00000000  0x00000000  off
-      W4      0x00000000  0x00000000  0x00000000  off
-      W5      0x00000000  0x00000000  0x00000000  off
-      W6      0x00000000  0x00000000  0x00000000  off
-      W7      0x00000000  0x00000000  0x00000000  off
 
     switch * -> irq: 2 writes
       W0.TARGET = 0x20000400
@@ -831,9 +743,7 @@ test "with one other task, a switch from * has the ordinary writes" with scenari
     Checked at 29 boundaries: every address gets exactly what the map asks for.
 
     """
-  with_tool(() => {
-    expect run_command("", input: input) == CommandResult { stdout }
-  })
+  with_tool(() => { expect run_command("", input: input) == planned(stdout) })
 }
 
 test "with no other task, a switch from * has no writes" with scenarios {
@@ -846,22 +756,13 @@ test "with no other task, a switch from * has no writes" with scenarios {
     task only: 1 of 8 windows
       window  BASE        TARGET      CONTROL     size  access  slices
       W0      0x30000000  0x20000000  0x00090031  1K    rw-     ########
-      W1      0x00000000  0x00000000  0x00000000  off
-      W2      0x00000000  0x00000000  0x00000000  off
-      W3      0x00000000  0x00000000  0x00000000  off
-      W4      0x00000000  0x00000000  0x00000000  off
-      W5      0x00000000  0x00000000  0x00000000  off
-      W6      0x00000000  0x00000000  0x00000000  off
-      W7      0x00000000  0x00000000  0x00000000  off
 
     switch * -> only: 0 writes
 
     Checked at 10 boundaries: every address gets exactly what the map asks for.
 
     """
-  with_tool(() => {
-    expect run_command("", input: input) == CommandResult { stdout }
-  })
+  with_tool(() => { expect run_command("", input: input) == planned(stdout) })
 }
 
 test "* after the arrow, or an unknown task after *, is refused on its line" with scenarios {
@@ -1103,19 +1004,11 @@ test "a named buffer is placed end to end with the one that it touches" with sce
       window  BASE        TARGET      CONTROL     size  access  slices
       W0      0x31000000  0x20000000  0x000bc031  4K    rw-     ######..
       W1      0x30000000  0x20001000  0x000a0031  2K    rw-     ########
-      W2      0x00000000  0x00000000  0x00000000  off
-      W3      0x00000000  0x00000000  0x00000000  off
-      W4      0x00000000  0x00000000  0x00000000  off
-      W5      0x00000000  0x00000000  0x00000000  off
-      W6      0x00000000  0x00000000  0x00000000  off
-      W7      0x00000000  0x00000000  0x00000000  off
 
     Checked at 20 boundaries: every address gets exactly what the map asks for.
 
     """
-  with_tool(() => {
-    expect run_command("", input: input) == CommandResult { stdout }
-  })
+  with_tool(() => { expect run_command("", input: input) == planned(stdout) })
 }
 
 test "a shared buffer is placed end to end with a task's" with scenarios {
@@ -1137,19 +1030,11 @@ test "a shared buffer is placed end to end with a task's" with scenarios {
       window  BASE        TARGET      CONTROL     size  access  slices
       W0      0x31000000  0x20000000  0x000bc031  4K    rw-     ######..
       W1      0x30000000  0x20001000  0x000a0031  2K    rw-     ########
-      W2      0x00000000  0x00000000  0x00000000  off
-      W3      0x00000000  0x00000000  0x00000000  off
-      W4      0x00000000  0x00000000  0x00000000  off
-      W5      0x00000000  0x00000000  0x00000000  off
-      W6      0x00000000  0x00000000  0x00000000  off
-      W7      0x00000000  0x00000000  0x00000000  off
 
     Checked at 20 boundaries: every address gets exactly what the map asks for.
 
     """
-  with_tool(() => {
-    expect run_command("", input: input) == CommandResult { stdout }
-  })
+  with_tool(() => { expect run_command("", input: input) == planned(stdout) })
 }
 
 test "a section is padded up to the next, a few bytes on" with scenarios {
