@@ -1,22 +1,14 @@
 import random
 import ./map_file
-import ./samples { crowded_map, fillers }
+import ./samples { crowded_map, fillers, misfits_in }
 
-const steps = 200_000
-
-fn misfits_in(map: MemoryMap) -> List<Misfit> {
-  _ = plan.make(packing.place(map, 10_000_000).map, steps) catch plan.NoPlan(no_plan) {
-    return no_plan.misfits
-  }
-
-  []
-}
+const plenty = 10_000_000
 
 // Returns each change as (line, below, above), and the tasks that it doesn't help.
 fn advice_for(text: Str) -> (List<(Int, Int, Int)>, List<Size>) {
   map = map_file.parse(text)
   var effort = Effort {}
-  advice = advise(map, misfits_in(map), 10_000_000, edit effort)
+  advice = advise(map, misfits_in(map, plenty), plenty, edit effort)
   changes = advice.changes.values().map(change => {
     (change.range.line, change.margin().below, change.margin().above)
   })
@@ -114,7 +106,8 @@ test "advice helps the tasks that it says, breaks none, and takes no memory in u
   var rng = random.new(seed)
   text = crowded_map(edit rng)
   map = map_file.parse(text)
-  misfits = misfits_in(map)
+  steps = 200_000
+  misfits = misfits_in(map, steps)
   var effort = Effort {}
   advice = advise(map, misfits, steps, edit effort)
 
@@ -135,7 +128,8 @@ test "advice helps the tasks that it says, breaks none, and takes no memory in u
   }
 
   // Parsing would fail if a range had grown into another's addresses.
-  expect misfits_in(map_file.parse(lines.join("\n"))).map(misfit => misfit.task) == advice.unhelped
+  padded = map_file.parse(lines.join("\n"))
+  expect misfits_in(padded, steps).map(misfit => misfit.task) == advice.unhelped
   expect advice.unhelped.all(task => misfits.any(misfit => misfit.task == task))
   for line, grown in memory {
     own = before[line]
@@ -237,7 +231,8 @@ test "if there's no time to drop every needless line, fewer tasks are padded" {
   }
 
   adviser.drop_in_time(List.filled(12, false))
-  advice = padding_check.accept(map, adviser.changes(adviser.margins), misfits_in(map), allowed)
+  advice =
+    padding_check.accept(map, adviser.changes(adviser.margins), misfits_in(map, plenty), allowed)
   expect (advice.changes.size, advice.unhelped.size) == (helped, 12 - helped)
   expect adviser.effort.was_cut_short == (helped < 12)
 }

@@ -99,7 +99,8 @@ test "the steps bound the search" {
 
 fn buffer_name(range: Range) -> Text { range.pooled?.buffer else "line {range.line}" }
 
-// The ticket's way by hand, word for word. It returns none if a buffer finds no room.
+// The way by hand that README.md describes under "Pools", word for word. It returns none if a
+// buffer finds no room.
 fn plainly_by_hand(map: MemoryMap) -> MemoryMap? {
   ranges = map.all_ranges().sorted_by(range => range.line)
   var taken =

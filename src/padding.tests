@@ -1,4 +1,4 @@
-import ./samples { ranges_in }
+import ./samples { fillers, ranges_in }
 
 // Returns the margins as (below, above), for a task that has the board to itself.
 fn padding_for(lines: Str, steps: Int = 100_000_000) -> List<(Int, Int)>? {
@@ -8,14 +8,6 @@ fn padding_for(lines: Str, steps: Int = 100_000_000) -> List<(Int, Int)>? {
 
   var budget = Budget(steps)
   (try find(ranges, Guess {}, 8, edit budget)).map(margin => (margin.below, margin.above))
-}
-
-// Each of these takes a window, and no padding could make two of them share one.
-fn with_fillers(count: Size, lines: Str) -> Text {
-  lines
-    + List
-      .filled_by(count, i => "\nfiller {0x8000_0000 + i * 512} 256 r-- -> {(i + 1) << 28}")
-      .join("")
 }
 
 test "ragged edges are rounded out to the nearest slice" {
@@ -29,17 +21,17 @@ test "a gap closes between ranges that are treated alike, and is split between o
 }
 
 test "the cheaper of two ways to save a window is chosen" {
-  padding = padding_for(with_fillers(5, "a 0 0xff00 rw-\nb 1M 0xffe0 r-x")) else []
+  padding = padding_for("a 0 0xff00 rw-\nb 1M 0xffe0 r-x\n{fillers(5)}") else []
   expect padding == [(0, 0), (0, 32)] + List.filled(5, (0, 0))
 }
 
 test "two ranges grow together if they can then share a window" {
-  padding = padding_for(with_fillers(7, "a 0 1K rw-\nb 14K 1K rw-")) else []
+  padding = padding_for("a 0 1K rw-\nb 14K 1K rw-\n{fillers(7)}") else []
   expect padding == [(0, 1024), (0, 1024)] + List.filled(7, (0, 0))
 }
 
 test "ranges that are treated differently meet at the roundest address between them" {
-  padding = padding_for(with_fillers(6, "a 0 0x7f_ffe0 rw-\nb 0x81_1120 0x7e_eee0 r--")) else []
+  padding = padding_for("a 0 0x7f_ffe0 rw-\nb 0x81_1120 0x7e_eee0 r--\n{fillers(6)}") else []
   expect padding == [(0, 32), (0x1_1120, 0)] + List.filled(6, (0, 0))
 }
 

@@ -1,4 +1,5 @@
 import ./map_file
+import ./samples { misfits_in }
 
 const steps = 1_000_000
 
@@ -13,15 +14,7 @@ fn verdict(before: Str, after: Str) -> List<Size> {
     if padded != range { changes[range.line] = Change { range, padded } }
   }
 
-  accept(map, changes, misfits_in(map), steps).unhelped
-}
-
-fn misfits_in(map: MemoryMap) -> List<Misfit> {
-  _ = plan.make(packing.place(map, steps).map, steps) catch plan.NoPlan(no_plan) {
-    return no_plan.misfits
-  }
-
-  []
+  accept(map, changes, misfits_in(map, steps), steps).unhelped
 }
 
 // Puts 24 more bytes on each side of x.

@@ -1,14 +1,9 @@
 import random
 import ./map_file
 import ./model { window_of }
-import ./samples { pooled_map }
+import ./samples { misfits_in, pooled_map }
 
 const plenty = 1_000_000_000
-
-fn misfits_in(text: Str, steps: Int) -> List<Misfit> {
-  _ = make(map_file.parse(text), steps) catch NoPlan(no_plan) { return no_plan.misfits }
-  []
-}
 
 test "each task gets the shared ranges and its own" {
   plan = make(map_file.parse("shared\ncode 0 1K r-x\ntask a\ndata 1M 1K rw-\ntask b"), plenty)
@@ -19,14 +14,15 @@ test "each task gets the shared ranges and its own" {
 
 test "every task that doesn't fit is named, with what it would need" {
   text = "task a\nx 0 9K r-- -> 1K\ntask b\nx 0 8K r-- -> 1K\ntask c\nx 0 65K r-- -> 1K"
-  expect misfits_in(text, plenty) == [
+  expect misfits_in(map_file.parse(text), plenty) == [
     Misfit { task: 0, reason: :too_many_windows(9) },
     Misfit { task: 2, reason: :too_many_windows(none) },
   ]
 }
 
 test "running out of steps isn't mistaken for needing too many windows" {
-  expect misfits_in("task a\nx 0 1K r--", 10) == [Misfit { task: 0, reason: :out_of_steps }]
+  map = map_file.parse("task a\nx 0 1K r--")
+  expect misfits_in(map, 10) == [Misfit { task: 0, reason: :out_of_steps }]
 }
 
 test "settings that give too much don't become a plan" {

@@ -1,14 +1,25 @@
-// Helpers that write requests for tests.
+// Helpers that write maps for tests, and read them.
 import random
 import ./board { Window }
 import ./map_file
-import ./memory_map { Range }
+import ./memory_map { MemoryMap, Range }
 import ./model { window_of }
+import ./packing
+import ./plan { Misfit }
 
 // Reads ranges as they're written in a map, and puts them in order as the planner does.
 pub fn ranges_in(lines: Str) -> List<Range> {
   map = map_file.parse("task t\n{lines}")
   map.ranges_of(map.tasks[0])
+}
+
+// Places the map's buffers, if it has any, and returns the tasks that then don't fit.
+pub fn misfits_in(map: MemoryMap, steps: Int) -> List<Misfit> {
+  _ = plan.make(packing.place(map, steps).map, steps) catch plan.NoPlan(no_plan) {
+    return no_plan.misfits
+  }
+
+  []
 }
 
 pub fn map_lines(ranges: [Range]) -> Text {
@@ -54,7 +65,7 @@ pub fn crowded_map(edit rng: random.Rng) -> Text {
   sections.join("")
 }
 
-// Each of these lines takes a window, however it's padded.
+// Each of these lines takes a window, and no padding could make two of them share one.
 pub fn fillers(count: Size) -> Text {
   List.filled_by(count, i => "f {0x8000_0000 + i * 512} 256 r-- -> {(i + 1) << 28}\n").join("")
 }

@@ -1,12 +1,14 @@
 // What --steps does, and the line that says that they ran out.
 import random
 import server/scenarios { CommandResult, run_command }
-import ../main { with_tool }
+import ../main { one_task, with_tool }
 import ../samples { crowded_map, pooled_map, tight_map }
 
 const ran_out = "\n\nThe steps ran out. A larger --steps may do better.\n"
 
-test "a search that's cut short says so" with scenarios {
+test "a task whose search is cut short says so, and so does the refusal's last line"
+    with scenarios {
+  (input, steps) = each((one_task, 10), ("task blink\nstack 0x30000000 3K rw- -> 0x20000000", 1))
   stdout = """
     No plan was found.
 
@@ -18,27 +20,7 @@ test "a search that's cut short says so" with scenarios {
 
     """
   with_tool(() => {
-    expect run_command("in --steps 10") == CommandResult { exit_code: 1, stdout }
-  })
-}
-
-test "a refusal ends by saying that the steps ran out" with scenarios {
-  input = """
-    task a
-      stack 0x30000000 3K rw- -> 0x20000000
-    """
-  stdout = """
-    No plan was found.
-
-    task a: the search ran out of steps, so a plan may exist. Try a larger --steps
-
-    No padding was found that would help.
-
-    The steps ran out. A larger --steps may do better.
-
-    """
-  with_tool(() => {
-    expect run_command("--steps 1", input: input) == CommandResult { exit_code: 1, stdout }
+    expect run_command("--steps {steps}", input: input) == CommandResult { exit_code: 1, stdout }
   })
 }
 
