@@ -45,6 +45,14 @@ test "bad input exits with 2" with scenarios {
   })
 }
 
+test "a shared range that overlaps an earlier task's is refused on its line" with scenarios {
+  input = "task a\n  stack 0x2000_0000 2K rw-\nshared\n  mailbox 0x2000_07ff 256 rw-\n"
+  stderr = "memplan: line 4: the range overlaps stack, on line 2\n"
+  with_tool(() => {
+    expect run_command("", input: input) == CommandResult { exit_code: 2, stderr }
+  })
+}
+
 test "an unknown pool, or a buffer in two pools, is refused on its line" with scenarios {
   unknown = "pool ram 0x2000_0000 8K\ntask a\n  stack 0x3000_0000 1K rw- in sram\n"
   twice = """

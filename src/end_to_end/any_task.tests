@@ -162,17 +162,35 @@ test "a switch from * is printed once, at its place, beside an ordinary one to t
 test "a switch from * turns a window off first if nothing else keeps it aligned" with scenarios {
   input = """
     task big
-      stack 0x3000_0000 4K  rw- -> 0x2000_2000
+      stack 0x3000_0000 4K rw- -> 0x2000_2000
     task small
       stack 0x3000_0000 256 rw- -> 0x2000_1100
     task fault
-      stack 0x3000_0000 1K  rw- -> 0x2000_0400
+      stack 0x3000_0000 1K rw- -> 0x2000_0400
     switch * -> fault
     """
-  with_tool(() => {
-    expect paragraph(run_command("", input: input).stdout, "switch * -> fault: 3 writes")
-      == ["  W0.CONTROL = 0x00000000", "  W0.TARGET = 0x20000400", "  W0.CONTROL = 0x00090031"]
-  })
+  stdout = """
+    task big: 1 of 8 windows
+      window  BASE        TARGET      CONTROL     size  access  slices
+      W0      0x30000000  0x20002000  0x000b0031  4K    rw-     ########
+
+    task small: 1 of 8 windows
+      window  BASE        TARGET      CONTROL     size  access  slices
+      W0      0x30000000  0x20001100  0x00070031  256   rw-     ########
+
+    task fault: 1 of 8 windows
+      window  BASE        TARGET      CONTROL     size  access  slices
+      W0      0x30000000  0x20000400  0x00090031  1K    rw-     ########
+
+    switch * -> fault: 3 writes
+      W0.CONTROL = 0x00000000
+      W0.TARGET = 0x20000400
+      W0.CONTROL = 0x00090031
+
+    Checked at 30 boundaries: every address gets exactly what the map asks for.
+
+    """
+  with_tool(() => { expect run_command("", input: input) == planned(stdout) })
 }
 
 test "switches from * use the targets that buffers were given" with scenarios {

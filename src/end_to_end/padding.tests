@@ -56,6 +56,33 @@ test "several padded lines are lined up, and those that they don't help are name
   })
 }
 
+test "a shared range is padded once, though a guard keeps one of its tasks from fitting"
+    with scenarios {
+  input = """
+    shared
+      config 0x1000_0008 1000 r--
+    task a
+      stack 0x3000_0000 1K rw- -> 0x2000_0000
+    task b
+      uart 0x4000_0000 20 rw-
+      dma  0x4000_0018 8 ---
+    """
+  stdout = """
+    No plan was found.
+
+    task a: config (line 2) has an edge at 0x10000008, and slices begin at multiples of 32
+    task b: config (line 2) has an edge at 0x10000008, and slices begin at multiples of 32
+
+    With 24 bytes of padding, every task but b would fit:
+      config  0x10000000  1K  r--  -> 0x10000000  # line 2: 8 more below, 16 more above
+    Padding gives access to more memory. If that memory is spare, put these lines in the map.
+
+    """
+  with_tool(() => {
+    expect run_command("", input: input) == CommandResult { exit_code: 1, stdout }
+  })
+}
+
 test "with the printed lines in the map, the tasks fit as was said, and need each" (seed: u32)
     with scenarios {
   var rng = random.new(seed)
@@ -119,6 +146,34 @@ test "a padded line keeps its buffer's name" with scenarios {
   })
 }
 
+test "a named buffer's largest ranges are padded, and a smaller one isn't" with scenarios {
+  input = """
+    pool ram 0x2000_0000 64K
+    task writer
+      queue 0x3000_0000 1000 rw- in ram as queue
+    task reader
+      queue 0x3100_0000 1000 r-- in ram as queue
+    task peek
+      head 0x3200_0000 100 r-- in ram as queue
+    """
+  stdout = """
+    No plan was found.
+
+    task writer: queue (line 3) has an edge at 0x300003e8, and slices begin at multiples of 32
+    task reader: queue (line 5) has an edge at 0x310003e8, and slices begin at multiples of 32
+    task peek: head (line 7) has an edge at 0x32000064, and slices begin at multiples of 32
+
+    With 48 bytes of padding, every task but peek would fit:
+      queue  0x30000000  1K  rw-  in ram as queue  # line 3: 24 more above
+      queue  0x31000000  1K  r--  in ram as queue  # line 5: 24 more above
+    Padding gives access to more memory. If that memory is spare, put these lines in the map.
+
+    """
+  with_tool(() => {
+    expect run_command("", input: input) == CommandResult { exit_code: 1, stdout }
+  })
+}
+
 test "a pool with no room for padding gets none" with scenarios {
   input = """
     pool ram 0x2000_0000 1016
@@ -131,6 +186,30 @@ test "a pool with no room for padding gets none" with scenarios {
     task a: stack (line 3) has an edge at 0x300003e8, and slices begin at multiples of 32
 
     No padding was found that would help.
+
+    """
+  with_tool(() => {
+    expect run_command("", input: input) == CommandResult { exit_code: 1, stdout }
+  })
+}
+
+test "a pool with room to pad one of two tasks pads the first" with scenarios {
+  input = """
+    pool ram 0x2000_0000 2040
+    task a
+      stack 0x3000_0000 1000 rw- in ram
+    task b
+      stack 0x3000_0000 1000 rw- in ram
+    """
+  stdout = """
+    No plan was found.
+
+    task a: stack (line 3) has an edge at 0x300003e8, and slices begin at multiples of 32
+    task b: stack (line 5) has an edge at 0x300003e8, and slices begin at multiples of 32
+
+    With 24 bytes of padding, every task but b would fit:
+      stack  0x30000000  1K  rw-  in ram  # line 3: 24 more above
+    Padding gives access to more memory. If that memory is spare, put these lines in the map.
 
     """
   with_tool(() => {

@@ -1,10 +1,32 @@
 // The registers and writes that a plan has, and the reasons for having none.
 import random
-import server/scenarios { CommandResult, run_command }
+import server/scenarios { CommandResult, run_command, write_file }
 import ../main { with_tool }
 import ../model { on_the_board, ranges_given_by, requested }
 import ../samples { crowded_windows, map_lines }
-import ./output { make_printed_writes, paragraph, printed_settings }
+import ./output { make_printed_writes, paragraph, planned, printed_settings }
+
+test "a map may give the board a finer smallest window" with scenarios {
+  input = """
+    smallest-window 32  # a finer board
+    task a
+      heap  0x2000_0004  4092  rw-
+
+    """
+  stdout = """
+    task a: 2 of 8 windows
+      window  BASE        TARGET      CONTROL     size  access  slices
+      W0      0x20000000  0x20000000  0x000b0031  4K    rw-     ########
+      W1      0x20000000  0x20000000  0x0004fe01  32    ---     #.......
+
+    Checked at 18 boundaries: every address gets exactly what the map asks for.
+
+    """
+  with_tool(() => {
+    write_file("board.map", input)
+    expect run_command("board.map") == planned(stdout)
+  })
+}
 
 test "a switch lists the writes that it needs" with scenarios {
   input = """
@@ -92,6 +114,31 @@ test "each reason for having no plan, and no registers even for a task that fits
     task shattered: needs more than the board's 8 windows
       a (line 9) is 1M, but its target's alignment limits its windows to 1K
     task varied: has more than 8 combinations of relocation and permissions, and each needs a window
+
+    No padding was found that would help.
+
+    """
+  with_tool(() => {
+    expect run_command("", input: input) == CommandResult { exit_code: 1, stdout }
+  })
+}
+
+test "a target that's poorly aligned is named, whether it allows no window or small ones"
+    with scenarios {
+  input = """
+    task fits
+      log 0x2000_0000 1K rw-
+    task moved
+      table 0x1000_0000 1K r-- -> 0x0800_0080
+    task split
+      image 0x1000_0000 9K r-- -> 0x0801_0400
+    """
+  stdout = """
+    No plan was found.
+
+    task moved: table (line 4) can't go to 0x08000080, since a window moves addresses by a multiple of 256
+    task split: needs 9 windows, and the board has 8
+      image (line 6) is 9K, but its target's alignment limits its windows to 1K
 
     No padding was found that would help.
 

@@ -383,3 +383,26 @@ test "a range that can't share its buffer's target is named, but the target isn'
         + "since a window moves addresses by a multiple of 256"
   })
 }
+
+test "of two tasks whose buffers touch a shared one, the second is named" with scenarios {
+  input = """
+    pool ram 0x2000_0000 1M
+    shared
+      data 0x3000_0000 1500 rw- in ram
+    task a
+      bss 0x3000_05dc 548 rw- in ram
+    task b
+      bss 0x3000_05dc 548 rw- in ram
+    """
+  stdout = """
+    No plan was found.
+
+    task b: data (line 3) has an edge at 0x300005dc, and slices begin at multiples of 32
+
+    No padding was found that would help.
+
+    """
+  with_tool(() => {
+    expect run_command("", input: input) == CommandResult { exit_code: 1, stdout }
+  })
+}
