@@ -6,12 +6,12 @@ import ./memory_map { MemoryMap, Range }
 import ./pools { Buffer, Piece }
 
 // Whether one window could hold both ranges, if they were placed as one.
-pub fn are_alike(a: Range, b: Range) -> Bool {
+pub fn could_be_joined(a: Range, b: Range) -> Bool {
   a.pooled is some(pooled) and a.permissions == b.permissions and b.pooled?.pool == pooled.pool
 }
 
 fn are_joinable(range: Range, next: Range) -> Bool {
-  range.end == next.start and are_alike(range, next)
+  range.end == next.start and could_be_joined(range, next)
 }
 
 fn starts_ragged(range: Range, smallest: Level) -> Bool {

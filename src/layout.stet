@@ -24,10 +24,15 @@ pub type Obstacle =
 pub type Offsets = Map<Int, Int>
 
 // Supposes that the lines' ranges can have windows up to this level, and are moved like each other
-// and unlike any other.
+// and unlike any other. None of the lines may have an offset yet.
+//
+// To count windows, the search only asks two things of an offset: which is its lowest bit that's
+// set, and whether it equals another. So the offset is made up. Its lowest bit is that of `level`.
+// Its bits above any level's hold a number that grows with each call, so it differs from all that
+// were assumed before, and is larger than any real one.
 pub fn assume(edit offsets: Offsets, lines: [Int], level: Int) {
-  offset = ((offsets.size + 1) << (address_bits + 1)) + (1 << level)
-  for line in lines { offsets[line] = offset }
+  unique_part = (offsets.size + 1) << (address_bits + 1)
+  for line in lines { offsets[line] = unique_part + (1 << level) }
 }
 
 fn mapping_of(range: Range, offsets: Offsets) -> Mapping {

@@ -137,7 +137,7 @@ fn Padder.window_mates(self, index: Int, level: Int) -> List<Int> {
   var mates = List<Int>()
   for position, other in @ranges {
     is_in_window = (other.range.start ^ range.start) >> (level + slice_bits) == 0
-    if is_in_window and are_alike(other.range, range) { mates.push(position) }
+    if is_in_window and could_share_windows(other.range, range) { mates.push(position) }
   }
 
   mates
@@ -175,13 +175,13 @@ fn Padder.rounded_margin(edit self, padding: Padding, index: Int, level: Int) ->
 
 fn Padder.would_merge(self, padding: Padding, neighbor: Int, range: Range, edge: Int) -> Bool {
   other = room.padded((@ranges.get(neighbor) else return false).range, padding[neighbor])
-  are_alike(other, range) and (edge == other.start or edge == other.end)
+  could_share_windows(other, range) and (edge == other.start or edge == other.end)
 }
 
-// Buffers count as alike, since they can be placed as one once they touch.
-fn are_alike(a: Range, b: Range) -> Bool {
+// Two buffers could, since they can be placed as one once they touch.
+fn could_share_windows(a: Range, b: Range) -> Bool {
   if a.pooled is none and b.pooled is none { return a.mapping() == b.mapping() }
-  joining.are_alike(a, b)
+  joining.could_be_joined(a, b)
 }
 
 fn Padder.room_for(edit self, padding: Padding, index: Int) -> Margin {

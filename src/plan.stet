@@ -5,7 +5,7 @@ import ./budget { Budget, Effort, OutOfSteps }
 import ./check
 import ./layout { Obstacle }
 import ./memory_map { MemoryMap, Range, Switch, Task }
-import ./placement
+import ./numbering
 import ./search { TooManyWindows, most_counted }
 import ./switching { Write }
 
@@ -72,7 +72,7 @@ pub fn make(map: MemoryMap, steps: Int) -> Plan {
   }
 
   if not misfits.is_empty() { fail NoPlan { misfits } }
-  accept(map, placement.place(fitted, map.switches))
+  accept(map, numbering.assign(fitted, map.switches))
 }
 
 pub fn fits(map: MemoryMap, task: Task, steps: Int) -> Bool {

@@ -224,8 +224,9 @@ fn Squeezer.spot_for(
       found = @lowest(free, size, anchor, level)
     }
 
-    // The charges set how many retries there are. Less would only make a map that fails slower, and
-    // more might cost one the plan that it has.
+    // This charges for looking up `found` a second time, at the level where the loop above stopped.
+    // That lookup isn't made, since the loop kept its answer. But the charges decide where the
+    // steps run out, so without this one, some maps would get other answers for the same --steps.
     if level > @smallest { @budget.spend(lookup_steps(free)) }
     while found is some(spot) {
       if @would_suit(index, spot, edit spots) { return spot }

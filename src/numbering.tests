@@ -22,19 +22,19 @@ fn differences(a: [Window], b: [Window]) -> Int {
 
 test "a window that tasks have in common keeps its number" {
   eight = List.filled_by(8, apart)
-  settings = place([eight, eight.reversed()], there_and_back)
+  settings = assign([eight, eight.reversed()], there_and_back)
   expect settings[0] == settings[1]
 }
 
 test "spare windows stay loaded, and are just switched on and off" {
-  settings = place([[apart(1), apart(2)], [apart(3), apart(2)]], there_and_back)
+  settings = assign([[apart(1), apart(2)], [apart(3), apart(2)]], there_and_back)
   expect differences(settings[0], settings[1]) == 2
 }
 
 test "overlapping windows keep their order, though it takes more writes" {
   (large, small) = (window_of(0, 0, 20, 0, 3), window_of(0, 0, 8, 0, 1))
   first = [small] + List.filled_by(6, i => apart(i + 1)) + [large]
-  second = place([first, [large, small]], there_and_back)[1]
+  second = assign([first, [large, small]], there_and_back)[1]
   expect (second.find(large) else 8) < (second.find(small) else 0)
 }
 
@@ -42,7 +42,7 @@ test "numbering never changes what a task can reach" (seed: u32, pairs: List<(u8
   var rng = random.new(seed)
   pool = crowded_windows(edit rng, 10)
   windows = List.filled_by(4, _ => rng.sample(pool, rng.below(9)))
-  settings = place(windows, pairs.map(pair => Switch { from: pair.0 % 4, to: pair.1 % 4 }))
+  settings = assign(windows, pairs.map(pair => Switch { from: pair.0 % 4, to: pair.1 % 4 }))
   for task, own in windows {
     expect check.verify(settings[task], ranges_given_by(own), 8) succeeds
     expect settings[task].count(window => window.is_on()) == own.size
@@ -53,7 +53,7 @@ test "with one neighbor, no other numbering takes fewer writes" (seed: u32) {
   var rng = random.new(seed)
   pool = crowded_windows(edit rng, 9)
   own = rng.sample(pool, 3)
-  settings = place([rng.sample(pool, rng.between(6, 8)), own], there_and_back)
+  settings = assign([rng.sample(pool, rng.between(6, 8)), own], there_and_back)
   ranges = ranges_given_by(own)
   for numbers in 0..512 {
     var other = settings[0].map(window => Window { ..window, control: 0 })

@@ -8,11 +8,11 @@ import ./memory_map { Switch }
 const max_rounds = 8
 
 // Each task's windows go from the lowest priority to the highest.
-pub fn place(windows: [List<Window>], switches: [Switch]) -> List<Settings> {
+pub fn assign(windows: [List<Window>], switches: [Switch]) -> List<Settings> {
   claim result.size == windows.size
 
   neighbors = neighbors_of_each(windows.size, switches)
-  var settings = place_in_turn(windows, neighbors)
+  var settings = assign_in_turn(windows, neighbors)
   for _ in 0..max_rounds {
     var has_improved = false
     for task, own in windows {
@@ -48,8 +48,8 @@ fn neighbors_of_each(task_count: Size, switches: [Switch]) -> List<List<Size>> {
   neighbors
 }
 
-// Makes a first placement, in which each task only looks at those before it.
-fn place_in_turn(windows: [List<Window>], neighbors: [List<Size>]) -> List<Settings> {
+// Makes a first numbering, in which each task only looks at those before it.
+fn assign_in_turn(windows: [List<Window>], neighbors: [List<Size>]) -> List<Settings> {
   claim result.size == windows.size
 
   var settings = List<Settings>(), is_spare = [true; window_count]
@@ -61,14 +61,14 @@ fn place_in_turn(windows: [List<Window>], neighbors: [List<Size>]) -> List<Setti
 
     var tallies = tally(settings, earlier)
     for number, edit counts in tallies { counts.is_spare = is_spare[number] }
-    placed = arrange(own, tallies)
-    for number, window in placed {
+    numbered = arrange(own, tallies)
+    for number, window in numbered {
       if not is_spare[number] or not window.is_on() { continue }
       is_spare[number] = false
       for edit other in settings { other[number] = Window { ..window, control: 0 } }
     }
 
-    settings.push(placed)
+    settings.push(numbered)
   }
 
   settings
@@ -136,8 +136,8 @@ data Choice { window: Int?, writes: Int }
 fn arrange(windows: [Window], tallies: [Tally]) -> Settings {
   require windows.size <= window_count
 
-  // A set of windows has a bit for each. best[number][placed] is what to do with a number if the
-  // lower ones went to the windows in `placed`, or none if the rest then don't fit.
+  // A set of windows has a bit for each. best[number][numbered] is what to do with a number if the
+  // lower ones went to the windows in `numbered`, or none if the rest then don't fit.
   all = (1 << windows.size) - 1
   var best = List.filled(window_count + 1, List<Choice?>.filled(all + 1, none))
   best[window_count][all] = Choice { window: none, writes: 0 }
@@ -145,30 +145,30 @@ fn arrange(windows: [Window], tallies: [Tally]) -> Settings {
   for number in reverse 0..window_count {
     writes = windows.map(window => tallies[number].writes(window))
     idle_writes = tallies[number].writes(tallies[number].idle_window())
-    for placed in 0..=all {
-      var choice = best[number + 1][placed].map(rest => {
+    for numbered in 0..=all {
+      var choice = best[number + 1][numbered].map(rest => {
         Choice { window: none, writes: idle_writes + rest.writes }
       })
 
       // On a tie, the first window that's left wins.
       for index in reverse 0..windows.size {
-        if placed & (1 << index) != 0 or beneath[index] & ~placed != 0 { continue }
-        rest = best[number + 1][placed | (1 << index)] else continue
+        if numbered & (1 << index) != 0 or beneath[index] & ~numbered != 0 { continue }
+        rest = best[number + 1][numbered | (1 << index)] else continue
         total = writes[index] + rest.writes
         if choice is some(other) and other.writes < total { continue }
         choice = Choice { window: index, writes: total }
       }
 
-      best[number][placed] = choice
+      best[number][numbered] = choice
     }
   }
 
-  var settings = [board.unused; window_count], placed = 0
+  var settings = [board.unused; window_count], numbered = 0
   for number in 0..window_count {
-    choice = best[number][placed] else panic("the windows fit in the order that they came in")
+    choice = best[number][numbered] else panic("the windows fit in the order that they came in")
     if choice.window is some(index) {
       settings[number] = windows[index]
-      placed |= 1 << index
+      numbered |= 1 << index
     } else {
       settings[number] = tallies[number].idle_window()
     }
