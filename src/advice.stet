@@ -7,7 +7,6 @@ import ./budget { Budget, Effort, OutOfSteps }
 import ./joining { Guess, Joins }
 import ./layout { Offsets }
 import ./memory_map { MemoryMap, Range }
-import ./needs
 import ./packing { Outcome }
 import ./padding { Paddable }
 import ./padding_check { Advice, Change, Changes }
@@ -246,17 +245,15 @@ fn Adviser.room_for(self, range: Range, task: Size, is_shared: Bool) -> Margin {
 // to get the best targets that its pools have.
 fn Adviser.would_fit(edit self, task: Size) -> Bool {
   ranges = @padded_ranges(task)
-  offsets = @best_guess(task).offsets(ranges, @map.smallest)
-  if offsets.is_empty() {
+  guess = @best_guess(task)
+  if guess.apart.is_empty() {
     best_case = plan.best_case(ranges, @map.smallest, @steps)
     @effort.add(best_case.effort)
     return not best_case.never_fit
   }
 
   var budget = Budget(@steps)
-  fits = needs.has_windows(ranges, offsets, @map.smallest, edit budget) catch OutOfSteps(_) {
-    false
-  }
+  fits = guess.would_fit(ranges, @map.smallest, edit budget) catch OutOfSteps(_) { false }
 
   @effort.add(budget.effort())
   fits

@@ -1,9 +1,11 @@
 // Buffers that touch at their addresses can share windows if they touch in memory too. They have
 // to, if they meet partway through a slice. So it's worth trying to place them as one.
-import ./board { Level }
+import ./board { Level, window_count }
+import ./budget { Budget }
 import ./layout { Offsets }
 import ./memory_map { MemoryMap, Range }
 import ./pools { Buffer, Piece }
+import ./search
 
 // Whether one window could hold both ranges, if they were placed as one.
 pub fn could_be_joined(a: Range, b: Range) -> Bool {
@@ -37,6 +39,13 @@ pub fn Guess.offsets(self, ranges: [Range], smallest: Level) -> Offsets {
   }
 
   offsets
+}
+
+// Whether the ranges would fit if the guess came true.
+pub fn Guess.would_fit(self, ranges: [Range], smallest: Level, edit budget: Budget) -> Bool {
+  budget.spend(ranges.size)
+  offsets = @offsets(ranges, smallest)
+  search.count_windows(ranges, offsets, smallest, window_count, edit budget) is not none
 }
 
 // A task wants the buffer `upper` to begin where `lower` ends. Both are positions in a list of

@@ -3,11 +3,11 @@
 // A buffer's target only matters for how large a window it allows, unless it happens to move it by
 // the same amount as another. That can only save windows, and isn't counted on here.
 import ./board { Level, window_count }
-import ./budget { Budget, OutOfSteps }
-import ./layout { Obstacle, Offsets }
+import ./budget { Budget }
+import ./layout { Offsets }
 import ./memory_map { MemoryMap, Range }
 import ./pools { Buffer, FreeMemory, Piece }
-import ./search { TooManyWindows }
+import ./search { Block }
 
 // The ranges that a task has of one buffer, and that are moved by the same amount. `best_level` is
 // that of the largest window that they could both have and use.
@@ -110,19 +110,9 @@ fn Part.windows(edit self, spots: [Int?], smallest: Level, edit budget: Budget) 
   }
 
   budget.spend(@ranges.size)
-  windows = search.count_windows_nearby(
-    @ranges,
-    offsets,
-    smallest,
-    window_count,
-    edit budget,
-  ) catch failure {
-    match failure {
-      Obstacle(_) | TooManyWindows(_) => window_count + 1
-      OutOfSteps(out) => fail out
-    }
-  }
-
+  top = Block.around(@ranges, smallest)
+  windows = search.count_windows(@ranges, offsets, smallest, window_count, edit budget, top)
+    else window_count + 1
   @known[levels] = windows
   windows
 }
@@ -137,22 +127,4 @@ fn levels_of(members: [Member], spots: [Int?]) -> Int {
 fn Member.level(self, spots: [Int?]) -> Int {
   spot = spots[@buffer] else return @best_level
   min((spot - @anchor).trailing_zeros(), @best_level)
-}
-
-// Whether the ranges fit if some of them are moved by `offsets`.
-pub fn has_windows(
-  ranges: [Range],
-  offsets: Offsets,
-  smallest: Level,
-  edit budget: Budget,
-) -> Bool {
-  budget.spend(ranges.size)
-  _ = search.count_windows(ranges, offsets, smallest, window_count, edit budget) catch failure {
-    match failure {
-      Obstacle(_) | TooManyWindows(_) => return false
-      OutOfSteps(out) => fail out
-    }
-  }
-
-  true
 }

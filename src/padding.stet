@@ -6,10 +6,9 @@
 import ./board { Level, address_bits, slice_bits, window_count }
 import ./budget { Budget, OutOfSteps }
 import ./joining { Guess }
-import ./layout { Obstacle }
 import ./memory_map { Range }
 import ./room { Margin }
-import ./search { TooManyWindows, most_counted }
+import ./search { most_counted }
 
 // One of the task's ranges, with the margin that it already has and the most that it may have.
 pub data Paddable { range: Range, least: Margin, most: Margin }
@@ -114,19 +113,8 @@ fn Padder.consider(edit self, take padding: Padding, limit: Int) {
 
   @tried.add(padding)
   ranges = List.filled_by(padding.size, index => room.padded(@ranges[index].range, padding[index]))
-  windows = search.count_windows(
-    ranges,
-    @guess.offsets(ranges, @smallest),
-    @smallest,
-    useful_limit,
-    edit @budget,
-  ) catch failure {
-    match failure {
-      Obstacle(_) | TooManyWindows(_) => return
-      OutOfSteps(out) => fail out
-    }
-  }
-
+  offsets = @guess.offsets(ranges, @smallest)
+  windows = search.count_windows(ranges, offsets, @smallest, useful_limit, edit @budget) else return
   @best[max(windows, window_count)] = padding
 }
 

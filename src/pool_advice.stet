@@ -193,7 +193,7 @@ fn Adviser.would_do(
   }
 
   padded = ranges.map(paddable => room.padded(paddable.range, margins.of(paddable.range)))
-  needs.has_windows(padded, guess.offsets(padded, @map.smallest), @map.smallest, edit budget)
+  guess.would_fit(padded, @map.smallest, edit budget)
 }
 
 // Leaves a range only the room that would cost the pools next to nothing. That's what lies outside

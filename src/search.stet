@@ -12,7 +12,7 @@
 // limit, so if it finishes, nothing takes fewer windows.
 import ./board { Level, Window, address_bits, slice_bits }
 import ./budget { Budget }
-import ./layout { Kind, Layout, Offsets, Run, blocked }
+import ./layout { Kind, Layout, Obstacle, Offsets, Run, blocked }
 import ./memory_map { Range }
 
 // For a task that doesn't fit, this is how far we count the windows that it would need.
@@ -21,9 +21,16 @@ pub const most_counted = 64
 pub type TooManyWindows {}
 
 // The 2^level addresses from `start`, which is a multiple of their number.
-data Block { start: Int, level: Int }
+pub type Block { start: Int, level: Int }
 
 const everything = Block { start: 0, level: address_bits }
+
+// The smallest block that holds the ranges, which takes fewer steps to search than everything does.
+// There has to be a range, and they have to be in order of address.
+pub fn Block.around(ranges: [Range], smallest: Level) -> Block {
+  level = layout.covering_level(ranges[0].start, ranges[ranges.size - 1].end, smallest)
+  Block { start: ranges[0].start.round_down(1 << level), level }
+}
 
 fn Block.halves(self) -> (Block, Block) {
   level = @level - 1
@@ -77,33 +84,20 @@ pub fn fewest_windows(
   slices.windows(wanted, smallest)
 }
 
-// Returns how many windows it would take if some of the ranges were moved by `offsets`.
+// Returns how many windows it would take if some of the ranges were moved by `offsets`, or none if
+// `limit` wouldn't do. It only searches `top`, which has to hold all of the ranges.
 pub fn count_windows(
   ranges: [Range],
   offsets: Offsets,
   smallest: Level,
   limit: Int,
   edit budget: Budget,
-) -> Int {
-  wanted = Layout(ranges, smallest, offsets)
+  top: Block = everything,
+) -> Int? {
+  wanted = Layout(ranges, smallest, offsets) catch Obstacle(_) { return none }
   var search = Search(wanted, smallest, limit)
-  search.best_way(everything, wanted, edit budget).windows
-}
-
-// The same in fewer steps, since it only searches the smallest block that has all of the ranges.
-// There has to be one.
-pub fn count_windows_nearby(
-  ranges: [Range],
-  offsets: Offsets,
-  smallest: Level,
-  limit: Int,
-  edit budget: Budget,
-) -> Int {
-  wanted = Layout(ranges, smallest, offsets)
-  var search = Search(wanted, smallest, limit)
-  level = layout.covering_level(ranges[0].start, ranges[ranges.size - 1].end, smallest)
-  top = Block { start: ranges[0].start.round_down(1 << level), level }
-  search.best_way(top, wanted, edit budget).windows
+  best = search.best_way(top, wanted, edit budget) catch TooManyWindows(_) { return none }
+  best.windows
 }
 
 fn Search.new(wanted: Layout, smallest: Level, limit: Int) -> Search {

@@ -136,7 +136,8 @@ test "groups that are counted alone add up to the fewest windows" (seed: u32) {
   ranges = ranges_in(lines)
   var budget = Budget(1 << 40), total = 0
   for group in layout.independent_groups(ranges, Map(), 8) {
-    total += count_windows_nearby(group, Map(), 8, most_counted, edit budget)
+    total += count_windows(group, Map(), 8, most_counted, edit budget, Block.around(group, 8))
+      else panic("a group has too many to count")
   }
 
   expect total == count_windows(ranges, Map(), 8, most_counted, edit budget)
