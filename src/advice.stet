@@ -3,11 +3,11 @@ part pool_advice
 
 import parallel
 import ./board
-import ./budget { Budget, Effort, OutOfSteps }
+import ./budget { Budget, Effort, OutOfSteps, Searched, with_steps }
 import ./joining { Guess, Joins }
 import ./layout { Offsets }
 import ./memory_map { MemoryMap, Range }
-import ./packing { Outcome }
+import ./packing
 import ./padding { Paddable }
 import ./padding_check { Advice, Change, Changes }
 import ./plan { Misfit }
@@ -35,7 +35,7 @@ type Adviser {
   prospects: Map<Int, Prospect>,  // for each pooled range, by its line
   margins: Margins = Margins {},
   fits: List<Bool>,  // for each task, whether it's known to fit with those margins
-  effort: Effort = Effort {},
+  effort: Effort,
 }
 
 // The changes are in the order of the map's lines.
@@ -55,6 +55,7 @@ fn propose(map: MemoryMap, misfits: [Misfit], steps: Int, edit effort: Effort) -
     steps,
     prospects: prospects_in(map),
     fits: List.filled(map.tasks.size, true),
+    effort,
   }
 
   for misfit in misfits { adviser.fits[misfit.task] = false }
@@ -65,8 +66,8 @@ fn propose(map: MemoryMap, misfits: [Misfit], steps: Int, edit effort: Effort) -
       or adviser.pad(misfit.task, may_pad_shared: false)
   }
 
-  if adviser.has_buffers() { adviser.suit_pools(fitted) } else { adviser.drop_all_needless() }
-  effort.add(adviser.effort)
+  if adviser.has_buffers() { adviser.suit_pools(fitted) } else { adviser.drop_all_needless(fitted) }
+  effort = adviser.effort
   adviser.changes(adviser.margins)
 }
 
@@ -79,7 +80,7 @@ fn Adviser.changes(self, margins: Margins) -> Changes {
 
 fn Adviser.could_padding_help(self, misfit: Misfit) -> Bool {
   match misfit.reason {
-    :too_many_windows(_) | :uncounted | :obstacle(:ragged_edge(_, _)) => true
+    :too_many_windows(_) | :obstacle(:ragged_edge(_, _)) => true
     // Buffers that are padded until they touch can share a mapping.
     :obstacle(:too_many_mappings) => not @pooled_ranges(misfit.task).is_empty()
     :obstacle(:misaligned_target(_)) | :out_of_steps => false
@@ -92,9 +93,10 @@ fn Adviser.pad(edit self, task: Size, may_pad_shared: Bool) -> Bool {
   if not may_pad_shared and @map.shared.is_empty() { return false }  // That's been tried.
 
   ranges = @paddables(task, may_pad_shared)
-  var budget = Budget(@steps)
-  found = padding.find(ranges, @best_guess(task), @map.smallest, edit budget)
-  @effort.add(budget.effort())
+  found = @effort.count(with_steps(@steps, budget => {
+    padding.find(ranges, @best_guess(task), @map.smallest, edit budget)
+  }))
+
   margins = @margins.and_found(ranges, found else return false)
   before = replace(edit @margins, margins)
   affects_all = @map.shared.any(range => before.of(range) != @margins.of(range))
@@ -146,15 +148,13 @@ fn Adviser.padded_lines(self) -> List<Used> {
 // Padding a shared range for one task may do for an earlier one too, which then doesn't need all of
 // its own. A search that ran out of steps may also have left margins that do nothing. This is for a
 // map with no buffers.
-fn Adviser.drop_all_needless(edit self) {
+fn Adviser.drop_all_needless(edit self, fitted: [Bool]) {
   count = @margins.by_line.size
   if count == 0 { return }
 
   // It may also have helped a task that was given up on, which shouldn't lose that.
   @try_the_unhelped()
-  var budget = Budget(0)
-  @drop_needless(edit budget) catch OutOfSteps(_) { panic("there's nothing to place") }
-  @effort.add(budget.effort())
+  @drop_in_time(fitted)
 
   // The check will search for their windows with the margins that are left, and may run out of
   // steps.
@@ -175,10 +175,10 @@ fn Adviser.drop_needless(edit self, edit budget: Budget) {
   while kept < lines.size {
     count = min(min(1 + kept, lines_at_once), lines.size - kept)
     trials = parallel.filled_by(count, turn => @try_without(lines[(next + turn) % lines.size]))
-    for trial in trials {
-      budget.pay(trial.effort)
+    for trial in take trials {
+      misfits = budget.count(trial)
       next %= lines.size
-      if trial.misfits is some(tasks) and @note_misfits(tasks) {
+      if misfits is some(tasks) and @note_misfits(tasks) {
         _ = @margins.by_line.swap_remove(lines.remove(next).range.line)
         kept = 0
         break
@@ -191,16 +191,15 @@ fn Adviser.drop_needless(edit self, edit budget: Budget) {
 
 // Returns the tasks that wouldn't fit without the line's padding, or none if it's sure to be
 // needed.
-fn Adviser.try_without(self, line: Used) -> Outcome {
-  var effort = Effort {}
-  if @is_plainly_needed(line, edit effort) { return Outcome { misfits: none, effort } }
-  if not @has_buffers() { return Outcome { misfits: @unhelped(), effort } }
+fn Adviser.try_without(self, line: Used) -> Searched<List<Size>?> {
+  var effort = Effort()
+  if @is_plainly_needed(line, edit effort) { return Searched { answer: none, effort } }
+  if not @has_buffers() { return Searched { answer: @unhelped(), effort } }
 
   var margins = copy @margins
   _ = margins.by_line.swap_remove(line.range.line)
-  var outcome = @outcome(margins)
-  outcome.effort.add(effort)
-  outcome
+  answer = effort.count(@outcome(margins))
+  Searched { answer, effort }
 }
 
 // Whether a task that fits wouldn't without the line's padding, wherever its buffers went.
@@ -211,9 +210,7 @@ fn Adviser.is_plainly_needed(self, line: Used, edit effort: Effort) -> Bool {
       if range.line == line.range.line { line.range } else { range }
     })
 
-    best_case = plan.best_case(ranges, @map.smallest, @steps)
-    effort.add(best_case.effort)
-    if best_case.never_fit { return true }
+    if effort.note(plan.never_fit(ranges, @map.smallest, @steps)) { return true }
   }
 
   false
@@ -247,16 +244,12 @@ fn Adviser.would_fit(edit self, task: Size) -> Bool {
   ranges = @padded_ranges(task)
   guess = @best_guess(task)
   if guess.apart.is_empty() {
-    best_case = plan.best_case(ranges, @map.smallest, @steps)
-    @effort.add(best_case.effort)
-    return not best_case.never_fit
+    return @effort.count(plan.fit(ranges, @map.smallest, @steps)) is :fitted(_)
   }
 
-  var budget = Budget(@steps)
-  fits = guess.would_fit(ranges, @map.smallest, edit budget) catch OutOfSteps(_) { false }
-
-  @effort.add(budget.effort())
-  fits
+  @effort.count(with_steps(@steps, budget => {
+    guess.would_fit(ranges, @map.smallest, edit budget) catch OutOfSteps(_) { false }
+  }))
 }
 
 fn Adviser.padded_ranges(self, task: Size) -> List<Range> {

@@ -7,7 +7,7 @@ const plenty = 10_000_000
 // Returns each change as (line, below, above), and the tasks that it doesn't help.
 fn advice_for(text: Str) -> (List<(Int, Int, Int)>, List<Size>) {
   map = map_file.parse(text)
-  var effort = Effort {}
+  var effort = Effort()
   advice = advise(map, misfits_in(map, plenty), plenty, edit effort)
   changes = advice.changes.values().map(change => {
     (change.range.line, change.margin().below, change.margin().above)
@@ -108,7 +108,7 @@ test "advice helps the tasks that it says, breaks none, and takes no memory in u
   map = map_file.parse(text)
   steps = 200_000
   misfits = misfits_in(map, steps)
-  var effort = Effort {}
+  var effort = Effort()
   advice = advise(map, misfits, steps, edit effort)
 
   var lines = text.lines().map(line => "{line}"), memory = Map<Int, (Int, Int)>()
@@ -224,6 +224,7 @@ test "if there's no time to drop every needless line, fewer tasks are padded" {
     steps: allowed,
     prospects: prospects_in(map),
     fits: List.filled(12, true),
+    effort: Effort(),
   }
 
   for range in map.pooled_ranges() {

@@ -1,42 +1,68 @@
-// A limit on a search's work. It counts steps and not time, so a map gets the same answer on every
-// machine.
+// Limits on the searches' work, and the record of it. They count steps and not time, so a map gets
+// the same answer on every machine.
+//
+// A refusal has to say if any search ran out of steps. So the only way to get a Budget is from
+// `with_steps`, which wraps the search's answer with what it took. Unwrapping that by `count` or
+// `note` passes the effort up, until it reaches the one Effort that main consults.
 
 // What some searches took. Unless one was cut short, more steps would have changed nothing.
-pub data Effort { steps: Size = 0, was_cut_short: Bool = false }
+pub type Effort { pub readonly steps: Size, pub readonly was_cut_short: Bool }
 
-pub fn Effort.add(edit self, other: Effort) {
-  @steps += other.steps
-  if other.was_cut_short { @was_cut_short = true }
+pub fn Effort.new() -> Effort { Effort { steps: 0, was_cut_short: false } }
+
+// Only the checks and the claims read `answer` directly, since they repeat searches that have been
+// counted.
+pub data Searched<T> { answer: T, effort: Effort }
+
+// Counts work that no budget limits.
+pub fn Effort.charge(edit self, steps: Size) { @steps += steps }
+
+// Adds what the search took, and returns its answer.
+pub fn Effort.count<T>(edit self, take searched: Searched<T>) -> T {
+  @charge(searched.effort.steps)
+  @note(searched)
 }
 
-// It remembers running out, so a search that keeps its best so far can't hide that.
-pub type Budget { steps: Int, pub readonly steps_left: Int, was_cut_short: Bool = false }
+// The same for a search whose steps aren't counted here. It still matters if it was cut short.
+pub fn Effort.note<T>(edit self, take searched: Searched<T>) -> T {
+  if searched.effort.was_cut_short { @was_cut_short = true }
+  searched.answer
+}
+
+// Whether work that may only go on until `last_step` has to stop. That counts as being cut short.
+pub fn Effort.stops_at(edit self, last_step: Int) -> Bool {
+  if @steps >= last_step { @was_cut_short = true }
+  @steps >= last_step
+}
+
+// An effort with a limit. It remembers running out, so a search that keeps its best so far can't
+// hide that.
+pub type Budget { limit: Int, pub readonly effort: Effort }
 
 pub type OutOfSteps {}
 
-pub fn Budget.new(steps: Int) -> Budget { Budget { steps, steps_left: steps } }
+// Runs a search with a budget of its own.
+pub fn with_steps<T>(steps: Int, search: fn(edit Budget) -> T) -> Searched<T> {
+  var budget = Budget { limit: steps, effort: Effort() }
+  answer = search(edit budget)
+  Searched { answer, effort: budget.effort }
+}
 
 pub fn Budget.spend(edit self, steps: Size) {
-  if steps > @steps_left {
-    @was_cut_short = true
+  if @effort.steps + steps > @limit {
+    @effort.was_cut_short = true
     fail OutOfSteps {}
   }
 
-  @steps_left -= steps
+  @effort.charge(steps)
 }
 
-// Pays for searches that had budgets of their own.
-pub fn Budget.pay(edit self, effort: Effort) {
-  if effort.was_cut_short { @was_cut_short = true }
-  @spend(effort.steps)
+// These three are as an Effort's, but `count` fails if the search took more than was left.
+pub fn Budget.count<T>(edit self, take searched: Searched<T>) -> T {
+  @spend(searched.effort.steps)
+  @note(searched)
 }
 
-// Whether a search that may only go on until `floor` steps are left has to stop.
-pub fn Budget.stops_at(edit self, floor: Int) -> Bool {
-  if @steps_left <= floor { @was_cut_short = true }
-  @steps_left <= floor
-}
+pub fn Budget.note<T>(edit self, take searched: Searched<T>) -> T { @effort.note(searched) }
 
-pub fn Budget.effort(self) -> Effort {
-  Effort { steps: @steps - @steps_left, was_cut_short: @was_cut_short }
-}
+pub fn Budget.stops_at(edit self, last_step: Int) -> Bool { @effort.stops_at(last_step) }

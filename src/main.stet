@@ -92,27 +92,28 @@ fn answer(map: MemoryMap, steps: Steps) -> u8 {
   claim (succeeds and result == 0) or print_plan failed _ or not plan.make returned _
 
   // Placing copies the map, which would be a waste if it's long and has nothing to place.
-  if map.pooled_ranges().is_empty() { return plan_placed(map, map, Effort {}, steps) }
-  placed = packing.place(map, steps) catch failure {
+  var effort = Effort()
+  if map.pooled_ranges().is_empty() { return plan_placed(map, map, steps, edit effort) }
+  placed = packing.place(map, steps, edit effort) catch failure {
     match failure {
-      packing.NoRoom(no_room) => return refuse_pools(map, no_room)
+      packing.NoRoom(no_room) => return refuse_pools(map, no_room, effort)
       pool_check.Fault(fault) =>
         return complain(:bug, "bug: the targets failed their check: {fault}")
     }
   }
 
-  plan_placed(map, placed.map, placed.effort, steps)
+  plan_placed(map, placed, steps, edit effort)
 }
 
-fn plan_placed(map: MemoryMap, placed: MemoryMap, placing: Effort, steps: Steps) -> u8 {
+fn plan_placed(map: MemoryMap, placed: MemoryMap, steps: Steps, edit effort: Effort) -> u8 {
   proved require packing.placement(map, steps) == placed
   claim if succeeds and result == 0 { has_planned(map) }
   claim if succeeds and result == 1 { has_refused(map, steps) }
   claim (succeeds and result == 0) or print_plan failed _ or not plan.make returned _
 
-  accepted = plan.make(placed, steps) catch failure {
+  accepted = plan.make(placed, steps, edit effort) catch failure {
     match failure {
-      plan.NoPlan(no_plan) => return refuse(map, placed, no_plan.misfits, placing, steps)
+      plan.NoPlan(no_plan) => return refuse(map, placed, no_plan.misfits, steps, edit effort)
       plan.FailedCheck(failed) => {
         return complain(:bug, "bug: task {failed.task} failed its check: {failed.fault}")
       }
@@ -152,34 +153,30 @@ fn refuse(
   map: MemoryMap,
   placed: MemoryMap,
   misfits: [plan.Misfit],
-  placing: Effort,
   steps: Steps,
+  edit effort: Effort,
 ) -> u8 {
   proved require packing.placement(map, steps) == placed
     and plan.are_the_misfits(placed, misfits, steps)
   claim if succeeds { result == 4 or (result == 1 and has_refused(map, steps)) }
 
   io.write_stdout(report.refusal_text(placed, misfits))
-  var effort = placing
   suggested = advice.advise(map, misfits, steps, edit effort) catch fault {
     return complain(:bug, "bug: the padding failed its check: {fault}")
   }
 
   prove padding_check.helps(suggested, placed)
   io.write_stdout(advice_text.describe(suggested))
-  if effort.was_cut_short or misfits.any(misfit => misfit.reason.was_cut_short()) {
-    io.write_stdout(report.steps_ran_out)
-  }
-
+  if effort.was_cut_short { io.write_stdout(report.steps_ran_out) }
   Exit.no_plan.code
 }
 
-fn refuse_pools(map: MemoryMap, no_room: packing.NoRoom) -> u8 {
+fn refuse_pools(map: MemoryMap, no_room: packing.NoRoom, effort: Effort) -> u8 {
   claim if succeeds { result == 1 and has_given_up() }
 
   io.write_stdout(report.no_room_text(map, no_room.pools))
   io.write_stdout(advice_text.no_padding)
-  if no_room.effort.was_cut_short { io.write_stdout(report.steps_ran_out) }
+  if effort.was_cut_short { io.write_stdout(report.steps_ran_out) }
   Exit.no_plan.code
 }
 
@@ -191,7 +188,7 @@ fn complain(exit: Exit, message: Str) -> u8 {
 // The rest of this file is what the claims say of the output.
 
 spec fn has_planned(map: MemoryMap) -> Bool {
-  any plan.make(_, _) returned accepted {
+  any plan.make(_, _, _) returned accepted {
     pool_check.is_placed(map, accepted.map) and has_printed(for_plan(accepted))
   }
 }

@@ -1,10 +1,11 @@
 import random
+import ./budget { budget_of }
 import ./map_file
 import ./plan
 import ./pool_check
 
 fn needs_fit(map: MemoryMap, spots: [Int?]) -> Bool {
-  var needs = Needs(map, pools.buffers_in(map), pools.free_memory(map)), budget = Budget(1 << 40)
+  var needs = Needs(map, pools.buffers_in(map), pools.free_memory(map)), budget = budget_of(1 << 40)
   needs.fits(0, spots, edit budget)
 }
 

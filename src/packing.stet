@@ -1,6 +1,6 @@
 // Chooses a target for each pooled range, so that every task fits if it can.
 import ./board { window_count }
-import ./budget { Budget, Effort, OutOfSteps }
+import ./budget { Effort, OutOfSteps, Searched, with_steps }
 import ./joining { Seam }
 import ./memory_map { MemoryMap }
 import ./plan
@@ -16,16 +16,18 @@ pub type Trouble = too_small(needed: Int, free: Int) | no_placement
 // `pool` is a position in the map's list of pools.
 pub data FailedPool { pool: Size, trouble: Trouble }
 
-pub type NoRoom { pub pools: List<FailedPool>, pub effort: Effort }
+pub type NoRoom { pub pools: List<FailedPool> }
 
-pub data Placed { map: MemoryMap, effort: Effort }
+type Outcome = placed(Choice) | no_room(List<FailedPool>)
 
 // Returns the map with its pooled ranges placed. Some tasks may not fit even so.
-pub fn place(map: MemoryMap, steps: Int) -> Placed {
-  claim if succeeds { pool_check.is_placed(map, result.map) }
+pub fn place(map: MemoryMap, steps: Int, edit effort: Effort) -> MemoryMap {
+  claim if succeeds { pool_check.is_placed(map, result) }
 
-  (choice, effort) = choose(map, steps)
-  Placed { map: pool_check.accept(map, choice.targets), effort }
+  match effort.count(choose(map, steps)) {
+    :placed(choice) => pool_check.accept(map, choice.targets)
+    :no_room(failed) => fail NoRoom { pools: failed }
+  }
 }
 
 // The same, or none if it fails.
@@ -33,20 +35,21 @@ pub fn placement(map: MemoryMap, steps: Int) -> MemoryMap? {
   claim if result is some(placed) { pool_check.is_placed(map, placed) }
 
   if map.pooled_ranges().is_empty() { return map }
-  placed = place(map, steps) catch _ { return none }
-  placed.map
+  :placed(choice) = choose(map, steps).answer else return none
+  pool_check.accept(map, choice.targets) catch _ { none }
 }
 
-// The tasks that wouldn't fit once a map was placed, or none if a pool would fail.
-pub data Outcome { misfits: List<Size>?, effort: Effort }
-
-// The map has to have a pooled range.
-pub fn outcome(map: MemoryMap, steps: Int) -> Outcome {
-  (choice, effort) = choose(map, steps) catch NoRoom(no_room) {
-    return Outcome { misfits: none, effort: no_room.effort }
+// The tasks that wouldn't fit once the map was placed, or none if a pool would fail. The map has to
+// have a pooled range.
+pub fn outcome(map: MemoryMap, steps: Int) -> Searched<List<Size>?> {
+  var effort = Effort()
+  answer: List<Size>? = if effort.count(choose(map, steps)) is :placed(choice) {
+    choice.misfits
+  } else {
+    none
   }
 
-  Outcome { misfits: choice.misfits, effort }
+  Searched { answer, effort }
 }
 
 // What it costs to place a range and set up its task's search, in that search's steps.
@@ -64,14 +67,17 @@ type Packer {
   buffers: List<Buffer>,
   free: List<FreeMemory>,  // for each pool, with no buffer in it
   best: Choice? = none,
-  effort: Effort = Effort {},
+  effort: Effort = Effort(),
   has_retried: Bool = false,  // whether the search for more tasks came to random retries
 }
 
-fn choose(map: MemoryMap, steps: Int) -> (Choice, Effort) {
+fn choose(map: MemoryMap, steps: Int) -> Searched<Outcome> {
   buffers = pools.buffers_in(map)
   if buffers.is_empty() {
-    return (Choice { targets: Targets(), misfits: [], windows: 0 }, Effort {})
+    return Searched {
+      answer: :placed(Choice { targets: Targets(), misfits: [], windows: 0 }),
+      effort: Effort(),
+    }
   }
 
   var packer = Packer { map, steps, buffers, free: pools.free_memory(map) }
@@ -79,8 +85,8 @@ fn choose(map: MemoryMap, steps: Int) -> (Choice, Effort) {
 
   // A plan from random retries is luck, and mustn't hide one with fewer windows.
   if failed.is_empty() and (packer.has_misfits() or packer.has_retried) { packer.try_joining() }
-  best = packer.best else fail NoRoom { pools: failed, effort: packer.effort }
-  (best, packer.effort)
+  answer: Outcome = if packer.best is some(best) { :placed(best) } else { :no_room(failed) }
+  Searched { answer, effort: packer.effort }
 }
 
 // Returns the pools that fail. If there are none, it leaves a best choice.
@@ -119,21 +125,21 @@ fn Packer.consider(edit self, spots: Spots) {
   placed = pool_check.with_targets(@map, targets)
   var choice = Choice { targets, misfits: [], windows: 0 }
   for index, task in placed.tasks {
-    var budget = Budget(@steps)
     ranges = placed.ranges_of(task)
-    windows: Int? = search.count_windows(
-      ranges,
-      Map(),
-      placed.smallest,
-      window_count,
-      edit budget,
-    ) catch _ {
-      none
-    }
+    @effort.charge(steps_per_range * ranges.size)
+    windows = @effort.count(with_steps(@steps, budget => {
+      search.count_windows(
+        ranges,
+        Map(),
+        placed.smallest,
+        window_count,
+        edit budget,
+      ) catch OutOfSteps(_) {
+        none
+      }
+    }))
 
     if windows is some(count) { choice.windows += count } else { choice.misfits.push(index) }
-    @effort.steps += steps_per_range * ranges.size
-    @effort.add(budget.effort())
   }
 
   @keep_if_better(choice)
@@ -182,17 +188,19 @@ type Settlement = placed | impossible | undecided
 fn Packer.settle(edit self, indexes: [Size], edit spots: Spots) -> Settlement {
   if indexes.size > small_pool.most_buffers { return :undecided }
   buffers = indexes.map(index => @buffers[index])
-  var budget = Budget(@steps)
-  settlement: Settlement = {
-    found = small_pool.spots(buffers, @free[buffers[0].pool], @map.smallest, edit budget)
-    for position, start in found else [] { spots[indexes[position]] = start }
-    if found is none { :impossible } else { :placed }
-  } catch OutOfSteps(_) {
-    :undecided
-  }
+  @effort.count(with_steps(@steps, budget => {
+    found = small_pool.spots(
+      buffers,
+      @free[buffers[0].pool],
+      @map.smallest,
+      edit budget,
+    ) catch OutOfSteps(_) {
+      return Settlement.undecided
+    }
 
-  @effort.add(budget.effort())
-  settlement
+    for position, start in found else [] { spots[indexes[position]] = start }
+    if found is none { Settlement.impossible } else { Settlement.placed }
+  }))
 }
 
 // Returns the spots, with those in these pools as the squeezer would have them.
@@ -201,8 +209,8 @@ fn Packer.squeeze(edit self, in_pools: Set<Size>, take spots: Spots) -> Spots {
   indexes = @every_buffer().filter(index => in_pools.has(@buffers[index].pool))
   buffers = indexes.map(index => @buffers[index])
   var squeezer = Squeezer(@map, buffers, @free, @steps)
-  for position, spot in squeezer.any_spots() { spots[indexes[position]] = spot }
-  @effort.add(squeezer.budget.effort())
+  found = @effort.count(with_steps(@steps, budget => squeezer.any_spots(edit budget)))
+  for position, spot in found { spots[indexes[position]] = spot }
   spots
 }
 
@@ -229,8 +237,10 @@ fn Packer.fit_more_tasks(edit self) {
   misfits = @best?.misfits.size else panic("every buffer has had a spot")
   if misfits == 0 { return }
   var squeezer = Squeezer(@map, @buffers, @free, @steps)
-  spots = squeezer.spots_for_more_than(@map.tasks.size - misfits, @map.tasks.size)
-  @effort.add(squeezer.budget.effort())
+  spots = @effort.count(with_steps(@steps, budget => {
+    squeezer.spots_for_more_than(@map.tasks.size - misfits, @map.tasks.size, edit budget)
+  }))
+
   @has_retried = squeezer.has_retried
   if spots is some(better) { @consider(better) }
 }
@@ -251,20 +261,14 @@ fn Packer.try_joining(edit self) {
 // move the cuts, and mustn't cost the plan. So this tries every way to cut, whatever the names are.
 fn Packer.try_cuts(edit self, seams: [Seam]) {
   for task in @map.tasks {
-    best_case = plan.best_case(@map.ranges_of(task), @map.smallest, @steps)
-    @effort.add(best_case.effort)
-    if best_case.never_fit { return }
+    if @effort.note(plan.never_fit(@map.ranges_of(task), @map.smallest, @steps)) { return }
   }
 
   (ragged, optional) =
     (seams.filter(seam => seam.is_ragged), seams.filter(seam => not seam.is_ragged))
   last_step = @effort.steps + @steps / cutting_share
   for turn in 0..1 << min(optional.size, 62) {
-    if not @has_misfits() { return }
-    if @effort.steps >= last_step {
-      @effort.was_cut_short = true
-      return
-    }
+    if not @has_misfits() or @effort.stops_at(last_step) { return }
 
     // An odd factor shuffles the turns, so that the first few already vary every seam.
     bits = u64(turn) *% 0x9e37_79b9_7f4a_7c15
@@ -288,11 +292,12 @@ fn Packer.try_seams(edit self, seams: [Seam]) {
     steps: @steps,
     buffers: joining.joined(@buffers, seams),
     free: @free,
+    effort: @effort,
   }
 
   _ = packer.run()
-  @effort.steps += steps_per_range * @buffers.size
-  @effort.add(packer.effort)
+  @effort = packer.effort
+  @effort.charge(steps_per_range * @buffers.size)
   if take packer.best is some(choice) { @keep_if_better(choice) }
 }
 

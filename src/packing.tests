@@ -2,12 +2,17 @@ import random
 import ./map_file
 import ./memory_map { Range }
 import ./plan
-import ./samples { fillers, pooled_map, sections }
+import ./samples { fillers, plan_for, pooled_map, sections }
 
 const steps = 200_000_000
 
+fn placed_map(text: Str) -> MemoryMap {
+  var effort = Effort()
+  place(map_file.parse(text), steps, edit effort)
+}
+
 fn targets_for(text: Str) -> List<Int> {
-  place(map_file.parse(text), steps).map.pooled_ranges().map(range => Int(range.target))
+  placed_map(text).pooled_ranges().map(range => Int(range.target))
 }
 
 test "with room to spare, the largest buffer goes first, and ties go in the map's order" {
@@ -28,28 +33,26 @@ test "a named buffer is as large as its largest range" {
 test "a pool fails if it's a byte short, or if no window could reach its memory" {
   expect targets_for("pool p 0 1023\ntask a\nx 1M 1K rw- in p") fails NoRoom {
     pools: [FailedPool { pool: 0, trouble: :too_small(1024, 1023) }],
-    ..,
   }
 
   expect targets_for("pool p 0 1K\npool q 0x1010 1K\ntask a\nx 1M 1K rw- in q") fails NoRoom {
     pools: [FailedPool { pool: 1, trouble: :no_placement }],
-    ..,
   }
 }
 
 // Returns none if there's no plan.
 fn windows_in(placed: MemoryMap) -> Int? {
-  accepted = plan.make(placed, steps) catch plan.NoPlan(_) { return none }
+  accepted = plan_for(placed, steps) catch plan.NoPlan(_) { return none }
   accepted.settings.sum(settings => settings.count(window => window.is_on()))
 }
 
 fn windows_for(text: Str) -> Int? {
-  placed = place(map_file.parse(text), steps) catch NoRoom(_) { return none }
-  windows_in(placed.map)
+  placed = placed_map(text) catch NoRoom(_) { return none }
+  windows_in(placed)
 }
 
 fn misfits_for(text: Str) -> Int {
-  placed = place(map_file.parse(text), steps).map
+  placed = placed_map(text)
   placed.tasks.count(task => not plan.fits(placed, task, steps))
 }
 
@@ -91,10 +94,12 @@ test "buffers are shared out among a pool's gaps, even if the largest can't go i
 }
 
 test "the steps bound the search" {
-  expect place(map_file.parse("pool p 0 9K\n{stacks([8, 8, 8])}"), 1) fails NoRoom {
+  var effort = Effort()
+  expect place(map_file.parse("pool p 0 9K\n{stacks([8, 8, 8])}"), 1, edit effort) fails NoRoom {
     pools: [FailedPool { pool: 0, trouble: :no_placement }],
-    effort: Effort { was_cut_short: true, .. },
   }
+
+  expect effort.was_cut_short
 }
 
 fn buffer_name(range: Range) -> Text { range.pooled?.buffer else "line {range.line}" }
@@ -178,9 +183,7 @@ test "more buffers than windows fit if they touch, and so can share one" {
 }
 
 fn failed_pools_for(text: Str) -> List<Size> {
-  _ = place(map_file.parse(text), steps) catch NoRoom(no_room) {
-    return no_room.pools.map(failed => failed.pool)
-  }
+  _ = placed_map(text) catch NoRoom(no_room) { return no_room.pools.map(failed => failed.pool) }
 
   []
 }

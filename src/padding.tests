@@ -1,3 +1,4 @@
+import ./budget { budget_of }
 import ./samples { fillers, ranges_in }
 
 // Returns the margins as (below, above), for a task that has the board to itself.
@@ -6,7 +7,7 @@ fn padding_for(lines: Str, steps: Int = 100_000_000) -> List<(Int, Int)>? {
     Paddable { range, least: Margin {}, most: room.in_address_space(range) }
   })
 
-  var budget = Budget(steps)
+  var budget = budget_of(steps)
   (try find(ranges, Guess {}, 8, edit budget)).map(margin => (margin.below, margin.above))
 }
 

@@ -101,7 +101,7 @@ fn verify_needed(padded: MemoryMap, placed: MemoryMap, changes: Changes, steps: 
     if undecided.is_empty() or not plan.fits(placed, task, steps) { continue }
     for range in undecided {
       without = undone(ranges, changes[range.line])
-      if plan.never_fit(without, placed.smallest, steps) { needed.add(range.line) }
+      if plan.never_fit(without, placed.smallest, steps).answer { needed.add(range.line) }
     }
   }
 
@@ -305,7 +305,7 @@ spec fn takes_nothing_of(change: Change, other: Range) -> Bool {
 spec fn is_needed(padded: MemoryMap, placed: MemoryMap, change: Change, steps: Int) -> Bool {
   (any task in placed.tasks {
     plan.fits(placed, task, steps)
-      and plan.never_fit(undone(placed.ranges_of(task), change), placed.smallest, steps)
+      and plan.never_fit(undone(placed.ranges_of(task), change), placed.smallest, steps).answer
   }) or fails_without(padded, placed, change, steps)
 }
 

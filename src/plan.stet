@@ -1,7 +1,7 @@
 // Plans a whole map. The search proposes settings, and only those that pass the check become a
 // Plan.
 import ./board { Level, Settings, Window, window_count }
-import ./budget { Budget, Effort, OutOfSteps }
+import ./budget { Budget, Effort, OutOfSteps, Searched, with_steps }
 import ./check
 import ./layout { Obstacle }
 import ./memory_map { MemoryMap, Range, Switch, Task }
@@ -38,11 +38,11 @@ pub fn Plan.writes_at(self, switch: Switch) -> List<Write> {
 // Why a task got no windows.
 pub type Reason =
   | obstacle(Obstacle)
-  | too_many_windows(needed: Int?)  // none if it's too many to count
-  | uncounted                       // too many too, and the steps ran out while counting them
+  | too_many_windows(needed: Int?)  // none if there were too many to count in the steps
   | out_of_steps
 
-pub fn Reason.was_cut_short(self) -> Bool { self is :uncounted | :out_of_steps }
+// One task's windows go from the lowest priority to the highest.
+pub type Fit = fitted(List<Window>) | failed(Reason)
 
 pub data Misfit { task: Size, reason: Reason }
 
@@ -52,7 +52,7 @@ pub type NoPlan { pub misfits: List<Misfit> }
 pub type FailedCheck { pub task: Text, pub fault: check.Fault }
 
 // The search may take `steps` for each task.
-pub fn make(map: MemoryMap, steps: Int) -> Plan {
+pub fn make(map: MemoryMap, steps: Int, edit effort: Effort) -> Plan {
   // What's planned is what was asked for, with nothing widened.
   claim if succeeds { result.map == map }
 
@@ -63,45 +63,26 @@ pub fn make(map: MemoryMap, steps: Int) -> Plan {
 
   var fitted = List<List<Window>>(), misfits = List<Misfit>()
   for index, task in map.tasks {
-    windows = fit(map.ranges_of(task), map.smallest, steps) catch reason {
-      misfits.push(Misfit { task: index, reason })
-      continue
+    match take effort.count(fit(map.ranges_of(task), map.smallest, steps)) {
+      :fitted(windows) => fitted.push(windows)
+      :failed(reason) => misfits.push(Misfit { task: index, reason })
     }
-
-    fitted.push(windows)
   }
 
   if not misfits.is_empty() { fail NoPlan { misfits } }
   accept(map, numbering.assign(fitted, map.switches))
 }
 
+// Whether the task fits with the targets that the map has.
 pub fn fits(map: MemoryMap, task: Task, steps: Int) -> Bool {
-  ranges_fit(map.ranges_of(task), map.smallest, steps)
+  fit(map.ranges_of(task), map.smallest, steps).answer is :fitted(_)
 }
 
-// The ranges have to be in order of address.
-pub fn ranges_fit(ranges: [Range], smallest: Level, steps: Int) -> Bool {
-  _ = fit(ranges, smallest, steps) catch _ { return false }
-  true
-}
-
-// Whether the ranges wouldn't fit wherever the pooled ones were placed.
-pub fn never_fit(ranges: [Range], smallest: Level, steps: Int) -> Bool {
-  claim if every range in ranges { range.pooled is none } {
-    result == not ranges_fit(ranges, smallest, steps)
-  }
-
-  best_case(ranges, smallest, steps).never_fit
-}
-
-// Its steps aren't counted, since each task has its own.
-pub data BestCase { never_fit: Bool, effort: Effort = Effort {} }
-
-// Nothing takes fewer windows than moving no pooled range, nor any range that could share a window
-// with one.
-pub fn best_case(take ranges: List<Range>, smallest: Level, steps: Int) -> BestCase {
+// Whether the ranges wouldn't fit wherever the pooled ones were placed. Nothing takes fewer windows
+// than moving no pooled range, nor any range that could share a window with one.
+pub fn never_fit(take ranges: List<Range>, smallest: Level, steps: Int) -> Searched<Bool> {
   claim if every range in old ranges { range.pooled is none } {
-    result.never_fit == not ranges_fit(old ranges, smallest, steps)
+    result.answer == (fit(old ranges, smallest, steps).answer is :failed(_))
   }
 
   has_buffers = ranges.any(range => range.pooled is not none)
@@ -113,14 +94,11 @@ pub fn best_case(take ranges: List<Range>, smallest: Level, steps: Int) -> BestC
     }
   }
 
-  _ = fit(ranges, smallest, steps) catch reason {
-    return BestCase {
-      never_fit: not has_buffers or reason is not :out_of_steps,
-      effort: Effort { was_cut_short: reason.was_cut_short() },
-    }
-  }
-
-  BestCase { never_fit: false }
+  // With other targets, the search might not run out of steps.
+  var effort = Effort()
+  answer = effort.count(fit(ranges, smallest, steps)) is :failed(reason)
+    and (not has_buffers or reason is not :out_of_steps)
+  Searched { answer, effort }
 }
 
 pub spec fn are_the_misfits(map: MemoryMap, misfits: [Misfit], steps: Int) -> Bool {
@@ -129,24 +107,23 @@ pub spec fn are_the_misfits(map: MemoryMap, misfits: [Misfit], steps: Int) -> Bo
   }
 }
 
-// Returns the fewest windows for one task's ranges, from the lowest priority to the highest.
-pub fn fit(ranges: [Range], smallest: Level, steps: Int) -> List<Window> fails Reason {
-  var budget = Budget(steps)
-  search.fewest_windows(ranges, smallest, window_count, edit budget) catch failure {
-    fail match failure {
-      Obstacle(obstacle) => Reason.obstacle(obstacle)
-      TooManyWindows(_) => count_windows(ranges, smallest, edit budget)
-      OutOfSteps(_) => Reason.out_of_steps
+// Finds the fewest windows for one task's ranges, which have to be in order of address.
+pub fn fit(ranges: [Range], smallest: Level, steps: Int) -> Searched<Fit> {
+  with_steps(steps, budget => {
+    Fit.fitted(search.fewest_windows(ranges, smallest, window_count, edit budget)) catch failure {
+      Fit.failed(match failure {
+        Obstacle(obstacle) => :obstacle(obstacle)
+        TooManyWindows(_) => :too_many_windows(windows_needed(ranges, smallest, edit budget))
+        OutOfSteps(_) => :out_of_steps
+      })
     }
-  }
+  })
 }
 
-fn count_windows(ranges: [Range], smallest: Level, edit budget: Budget) -> Reason {
-  windows = search.fewest_windows(ranges, smallest, most_counted, edit budget) catch failure {
-    return if failure is OutOfSteps(_) { :uncounted } else { :too_many_windows(none) }
+fn windows_needed(ranges: [Range], smallest: Level, edit budget: Budget) -> Int? {
+  search.count_windows(ranges, Map(), smallest, most_counted, edit budget) catch OutOfSteps(_) {
+    none
   }
-
-  :too_many_windows(windows.size)
 }
 
 fn accept(map: MemoryMap, settings: [Settings]) -> Plan {

@@ -1,12 +1,12 @@
 import random
 import ./map_file
 import ./model { window_of }
-import ./samples { misfits_in, pooled_map }
+import ./samples { misfits_in, plan_for, pooled_map }
 
 const plenty = 1_000_000_000
 
 test "each task gets the shared ranges and its own" {
-  plan = make(map_file.parse("shared\ncode 0 1K r-x\ntask a\ndata 1M 1K rw-\ntask b"), plenty)
+  plan = plan_for(map_file.parse("shared\ncode 0 1K r-x\ntask a\ndata 1M 1K rw-\ntask b"), plenty)
   (code, data) = (window_of(0, 0, 10, 0, 5), window_of(1 << 20, 1 << 20, 10, 0, 3))
   expect Set.of(plan.settings[0].filter(window => window.is_on())) == Set.of([code, data])
   expect plan.settings[1].filter(window => window.is_on()) == [code]
@@ -38,7 +38,7 @@ test "ranges that are said never to fit don't, wherever they're placed" (seed: u
   var rng = random.new(seed)
   map = map_file.parse(pooled_map(edit rng, [8, 32][rng.below(2)]))
   for task in map.tasks {
-    if not never_fit(map.ranges_of(task), map.smallest, plenty) { continue }
+    if not never_fit(map.ranges_of(task), map.smallest, plenty).answer { continue }
 
     // Ranges that are moved by the same amount may share windows, so that's made likely.
     offsets = [0, 1 << 30, 256 * rng.below(1 << 16)]
@@ -53,11 +53,11 @@ test "ranges that are said never to fit don't, wherever they're placed" (seed: u
       }
     })
 
-    expect not ranges_fit(placed, map.smallest, plenty)
+    expect fit(placed, map.smallest, plenty).answer is :failed(_)
   }
 }
 
 test "running out of steps doesn't show that a buffer never fits" {
   map = map_file.parse("pool p 0 1K\ntask a\nx 0 1K r-- in p")
-  expect not never_fit(map.tasks[0].ranges, 8, 10)
+  expect not never_fit(map.tasks[0].ranges, 8, 10).answer
 }

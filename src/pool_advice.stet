@@ -61,9 +61,10 @@ fn Adviser.suit_pools(edit self, fitted: [Bool]) {
   is_confirmed = @misfits_once_placed(@margins) is some(misfits) and @note_misfits(misfits)
   if not is_confirmed { (@margins, @fits) = (Margins {}, copy fitted) }
 
-  var budget = Budget(@steps)
-  @pad_the_rest(hopeful, edit budget) catch OutOfSteps(_) {}
-  @effort.add(budget.effort())
+  @effort.count(with_steps(@steps, budget => {
+    @pad_the_rest(hopeful, edit budget) catch OutOfSteps(_) {}
+  }))
+
   if @fits == fitted { @margins = Margins {} }
 
   steps_before = @effort.steps
@@ -71,12 +72,11 @@ fn Adviser.suit_pools(edit self, fitted: [Bool]) {
 
   // Rounding pads more lines still, and each takes a placement to tell whether it's needed. So it
   // only gets the steps that the fewer lines have left.
-  budget = Budget(@steps - (@effort.steps - steps_before))
-  for margins in [copy @margins, ideal] {
-    @round_every_buffer(margins, hopeful, edit budget) catch OutOfSteps(_) { break }
-  }
-
-  @effort.add(budget.effort())
+  @effort.count(with_steps(@steps - (@effort.steps - steps_before), budget => {
+    for margins in [copy @margins, ideal] {
+      @round_every_buffer(margins, hopeful, edit budget) catch OutOfSteps(_) { break }
+    }
+  }))
 }
 
 // These tasks share one budget, since each may have the whole map placed many times.
@@ -97,10 +97,11 @@ const dropping_factor = 7
 fn Adviser.drop_in_time(edit self, fitted: [Bool]) {
   var steps = @steps.saturating_mul(dropping_factor)
   loop {
-    var budget = Budget(steps)
-    var is_done = true
-    @drop_needless(edit budget) catch OutOfSteps(_) { is_done = false }
-    @effort.add(budget.effort())
+    is_done = @effort.count(with_steps(steps, budget => {
+      @drop_needless(edit budget) catch OutOfSteps(_) { return false }
+      true
+    }))
+
     if is_done { return }
     @give_up_a_third(fitted)
     steps /= 3
@@ -122,12 +123,10 @@ fn Adviser.give_up_a_third(edit self, fitted: [Bool]) {
 
 // Returns none if a pool would fail.
 fn Adviser.misfits_once_placed(edit self, margins: Margins) -> List<Size>? {
-  outcome = @outcome(margins)
-  @effort.add(outcome.effort)
-  outcome.misfits
+  @effort.count(@outcome(margins))
 }
 
-fn Adviser.outcome(self, margins: Margins) -> Outcome {
+fn Adviser.outcome(self, margins: Margins) -> Searched<List<Size>?> {
   packing.outcome(padding_check.paste(@map, @changes(margins)), @steps)
 }
 
@@ -165,9 +164,8 @@ fn Adviser.pad_for_poorer_targets(
           if refused.any(margins => @would_do(margins, ranges, guess, edit budget)) { continue }
           found = padding.find(ranges, guess, @map.smallest, edit budget) else break
           margins = @margins.and_found(ranges, found)
-          outcome = @outcome(margins)
-          budget.pay(outcome.effort)
-          if outcome.misfits is some(tasks) and not tasks.has(task) and @note_misfits(tasks) {
+          misfits = budget.count(@outcome(margins))
+          if misfits is some(tasks) and not tasks.has(task) and @note_misfits(tasks) {
             @margins = margins
             return
           }

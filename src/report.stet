@@ -13,9 +13,7 @@ pub fn refusal_text(map: MemoryMap, misfits: [Misfit]) -> Text {
   for misfit in misfits {
     task = map.tasks[misfit.task]
     text.add("task {task.name}: {reason_text(map, misfit.reason)}\n")
-    if misfit.reason is :too_many_windows(_) | :uncounted {
-      text.add(alignment_hints(map.ranges_of(task)))
-    }
+    if misfit.reason is :too_many_windows(_) { text.add(alignment_hints(map.ranges_of(task))) }
   }
 
   text + "\n"
@@ -52,7 +50,7 @@ fn reason_text(map: MemoryMap, reason: Reason) -> Text {
     :obstacle(:ragged_edge(range, edge)) => "{label(range)} has an edge at {hex(edge)}, "
       + "and slices begin at multiples of {size_text(layout.finest_slice(map.smallest))}"
     :too_many_windows(some(needed)) => "needs {needed} windows, and the board has {window_count}"
-    :too_many_windows(none) | :uncounted => "needs more than the board's {window_count} windows"
+    :too_many_windows(none) => "needs more than the board's {window_count} windows"
     :out_of_steps => "the search ran out of steps, so a plan may exist. Try a larger --steps"
   }
 }

@@ -1,11 +1,12 @@
 // Helpers that write maps for tests, and read them.
 import random
 import ./board { Window }
+import ./budget { Effort }
 import ./map_file
 import ./memory_map { MemoryMap, Range }
 import ./model { window_of }
 import ./packing
-import ./plan { Misfit }
+import ./plan { Misfit, Plan }
 
 // Reads ranges as they're written in a map, and puts them in order as the planner does.
 pub fn ranges_in(lines: Str) -> List<Range> {
@@ -13,12 +14,16 @@ pub fn ranges_in(lines: Str) -> List<Range> {
   map.ranges_of(map.tasks[0])
 }
 
+// Plans a map whose buffers have been placed.
+pub fn plan_for(placed: MemoryMap, steps: Int) -> Plan {
+  var effort = Effort()
+  plan.make(placed, steps, edit effort)
+}
+
 // Places the map's buffers, if it has any, and returns the tasks that then don't fit.
 pub fn misfits_in(map: MemoryMap, steps: Int) -> List<Misfit> {
-  _ = plan.make(packing.place(map, steps).map, steps) catch plan.NoPlan(no_plan) {
-    return no_plan.misfits
-  }
-
+  placed = packing.placement(map, steps) else panic("a pool failed")
+  _ = plan_for(placed, steps) catch plan.NoPlan(no_plan) { return no_plan.misfits }
   []
 }
 

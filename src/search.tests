@@ -1,4 +1,5 @@
 import random
+import ./budget { budget_of }
 import ./check
 import ./model { ranges_given_by, requested, window_of }
 import ./samples { crowded_windows, ranges_in }
@@ -6,10 +7,10 @@ import ./samples { crowded_windows, ranges_in }
 // Returns what the search finds, once that has passed the check. It gets a hundredth of the default
 // steps, to show that those are plenty.
 fn checked_search(ranges: [Range], smallest: Level, limit: Int) -> List<Window> {
-  var budget = Budget(2_000_000)
+  var budget = budget_of(2_000_000)
   windows = fewest_windows(ranges, smallest, limit, edit budget)
   _ = check.verify(windows, ranges, smallest)
-  budget = Budget(2_000_000)
+  budget = budget_of(2_000_000)
   if count_windows(ranges, Map(), smallest, limit, edit budget) != windows.size {
     panic("miscounted")
   }
@@ -42,7 +43,7 @@ test "a target's alignment limits the size of its windows" {
 }
 
 test "it stops when its steps run out" {
-  var budget = Budget(10)
+  var budget = budget_of(10)
   expect fewest_windows(ranges_in("a 0 1K r--"), 8, 8, edit budget) fails budget.OutOfSteps {}
 }
 
@@ -134,7 +135,7 @@ test "groups that are counted alone add up to the fewest windows" (seed: u32) {
   }
 
   ranges = ranges_in(lines)
-  var budget = Budget(1 << 40), total = 0
+  var budget = budget_of(1 << 40), total = 0
   for group in layout.independent_groups(ranges, Map(), 8) {
     total += count_windows(group, Map(), 8, most_counted, edit budget, Block.around(group, 8))
       else panic("a group has too many to count")

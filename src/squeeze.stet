@@ -22,7 +22,6 @@ pub type Squeezer {
   free: [FreeMemory],
   anchors: List<List<Int>>,  // for each buffer, the addresses that its target may be aligned with
   needs: Needs,
-  pub readonly budget: Budget,
   retry_steps: Int,
   rng: random.Rng = random.new(0),  // its seed is fixed, so that a map always gets the same targets
   must_fit: Set<Size> = Set(),
@@ -48,7 +47,6 @@ pub fn Squeezer.new(map: MemoryMap, buffers: [Buffer], free: [FreeMemory], steps
     free,
     anchors: buffers.map(buffer => anchors_of(buffer, map.smallest)),
     needs: Needs(map, buffers, free),
-    budget: Budget(steps),
     retry_steps: steps / retry_share,
   }
 }
@@ -60,24 +58,29 @@ fn anchors_of(buffer: Buffer, smallest: Level) -> List<Int> {
 }
 
 // Returns a spot for as many bytes as it can, whether or not the tasks then fit.
-pub fn Squeezer.any_spots(edit self) -> Spots {
-  @search(may_retry: true) catch OutOfSteps(_) {}
+pub fn Squeezer.any_spots(edit self, edit budget: Budget) -> Spots {
+  @search(true, edit budget) catch OutOfSteps(_) {}
   best = @best else return Spots.filled(@buffers.size, none)
   best.spots
 }
 
 // Returns a spot for every buffer, with which more than `count` of the map's tasks fit.
-pub fn Squeezer.spots_for_more_than(edit self, count: Int, task_count: Size) -> Spots? {
+pub fn Squeezer.spots_for_more_than(
+  edit self,
+  count: Int,
+  task_count: Size,
+  edit budget: Budget,
+) -> Spots? {
   {
     nowhere = Spots.filled(@buffers.size, none)
     for task in 0..task_count {
-      if @needs.fits(task, nowhere, edit @budget) { @must_fit.add(task) }
+      if @needs.fits(task, nowhere, edit budget) { @must_fit.add(task) }
     }
 
     if @must_fit.size < task_count and @buffers.size > many_buffers { @retry_steps /= 5 }
     var may_retry = true
     while @must_fit.size > count {
-      @search(may_retry)
+      @search(may_retry, edit budget)
       best = copy @best else panic("a recipe has been followed")
       if best.stuck.is_empty() { return best.spots }
       if not @give_up_tasks(best.stuck) { break }
@@ -111,16 +114,17 @@ fn Squeezer.give_up_user(edit self, index: Size) {
   _ = @must_fit.swap_remove(task)
 }
 
-fn Squeezer.search(edit self, may_retry: Bool) {
-  var attempt = @follow(@recipe_for(copy @needs.best_levels))
+fn Squeezer.search(edit self, may_retry: Bool, edit budget: Budget) {
+  var attempt = @follow(@recipe_for(copy @needs.best_levels), edit budget)
   for is_loosest in [false, true] {
     if attempt.stuck.is_empty() { return }
-    attempt = @follow(@loosened(attempt, is_loosest))
+    recipe = @loosened(attempt, is_loosest, edit budget)
+    attempt = @follow(recipe, edit budget)
     if attempt.stuck.is_empty() { return }
-    attempt = @follow(with_stuck_first(attempt))
+    attempt = @follow(with_stuck_first(attempt), edit budget)
   }
 
-  if may_retry { @retry() }
+  if may_retry { @retry(edit budget) }
 }
 
 // The most demanding buffers go first, and the others then fill the gaps.
@@ -132,14 +136,14 @@ fn Squeezer.recipe_for(self, take levels: List<Int>) -> Recipe {
 
 // In each pool that had no room, lowers each buffer's alignment until it would leave no gap before
 // another of its size, or else to the loosest, but no further than its tasks can afford.
-fn Squeezer.loosened(edit self, attempt: Attempt, is_loosest: Bool) -> Recipe {
+fn Squeezer.loosened(edit self, attempt: Attempt, is_loosest: Bool, edit budget: Budget) -> Recipe {
   full_pools = Set.of(attempt.stuck.map(index => @buffers[index].pool))
   var levels = copy attempt.recipe.levels, spots = Spots.filled(@buffers.size, none)
   for index, buffer in @buffers {
     if not full_pools.has(buffer.pool) { continue }
     snug = buffer.size.round_up(1 << @smallest).trailing_zeros()
     for level in (if is_loosest { @smallest } else { snug })..levels[index] {
-      if @would_suit(index, @anchors[index][0] + (1 << level), edit spots) {
+      if @would_suit(index, @anchors[index][0] + (1 << level), edit spots, edit budget) {
         levels[index] = level
         break
       }
@@ -155,15 +159,15 @@ fn with_stuck_first(take attempt: Attempt) -> Recipe {
 }
 
 // Keeps each change that's no worse, and now and then one that is, to get out of a dead end.
-fn Squeezer.retry(edit self) {
+fn Squeezer.retry(edit self, edit budget: Budget) {
   var current = copy @best else panic("a recipe has been followed")
-  last_step = @budget.steps_left - @retry_steps
+  last_step = budget.effort.steps + @retry_steps
 
   // A few buffers have few recipes, however many steps there are.
   for _ in 0..(@buffers.size * @buffers.size).saturating_mul(100 * @buffers.size) {
-    if current.stuck.is_empty() or @budget.stops_at(last_step) { return }
+    if current.stuck.is_empty() or budget.stops_at(last_step) { return }
     @has_retried = true
-    attempt = @follow(@changed(current))
+    attempt = @follow(@changed(current), edit budget)
     if attempt.stuck_bytes <= current.stuck_bytes or @rng.below(50) == 0 { current = attempt }
   }
 }
@@ -192,12 +196,12 @@ fn Squeezer.changed(edit self, attempt: Attempt) -> Recipe {
   recipe
 }
 
-fn Squeezer.follow(edit self, take recipe: Recipe) -> Attempt {
-  @budget.spend(steps_per_recipe + @free.sum(memory => memory.span_count()))
+fn Squeezer.follow(edit self, take recipe: Recipe, edit budget: Budget) -> Attempt {
+  budget.spend(steps_per_recipe + @free.sum(memory => memory.span_count()))
   var free = copy @free, spots = Spots.filled(@buffers.size, none), stuck = List<Size>()
   for index in recipe.order {
     edit memory = free[@buffers[index].pool]
-    spot = @spot_for(index, recipe.levels[index], memory, edit spots)
+    spot = @spot_for(index, recipe.levels[index], memory, edit spots, edit budget)
     if spot is some(start) { memory.occupy(start, @buffers[index].size) } else { stuck.push(index) }
     spots[index] = spot
   }
@@ -214,45 +218,52 @@ fn Squeezer.spot_for(
   wanted_level: Int,
   free: FreeMemory,
   edit spots: Spots,
+  edit budget: Budget,
 ) -> Int? {
   size = @buffers[index].size
   for position in 0..@anchors[index].size {
     anchor = @anchors[index][position]
-    var level = wanted_level, found = @lowest(free, size, anchor, level)
+    var level = wanted_level, found = lowest(free, size, anchor, level, edit budget)
     while level > @smallest and found is none {
       level -= 1
-      found = @lowest(free, size, anchor, level)
+      found = lowest(free, size, anchor, level, edit budget)
     }
 
     // This charges for looking up `found` a second time, at the level where the loop above stopped.
     // That lookup isn't made, since the loop kept its answer. But the charges decide where the
     // steps run out, so without this one, some maps would get other answers for the same --steps.
-    if level > @smallest { @budget.spend(lookup_steps(free)) }
+    if level > @smallest { budget.spend(lookup_steps(free)) }
     while found is some(spot) {
-      if @would_suit(index, spot, edit spots) { return spot }
+      if @would_suit(index, spot, edit spots, edit budget) { return spot }
       level += 1
       if level > @needs.best_levels[index] { break }
-      found = @lowest(free, size, anchor, level)
+      found = lowest(free, size, anchor, level, edit budget)
     }
   }
 
   none
 }
 
-fn Squeezer.lowest(edit self, free: FreeMemory, size: Int, anchor: Int, level: Int) -> Int? {
-  @budget.spend(lookup_steps(free))
+fn lowest(free: FreeMemory, size: Int, anchor: Int, level: Int, edit budget: Budget) -> Int? {
+  budget.spend(lookup_steps(free))
   free.lowest(size, anchor, level)
 }
 
 fn lookup_steps(free: FreeMemory) -> Size { 1 + free.span_count() / 4 }
 
 // Whether the buffer's tasks could still fit if it had this spot. It's left with none.
-fn Squeezer.would_suit(edit self, index: Size, spot: Int, edit spots: Spots) -> Bool {
+fn Squeezer.would_suit(
+  edit self,
+  index: Size,
+  spot: Int,
+  edit spots: Spots,
+  edit budget: Budget,
+) -> Bool {
   spots[index] = spot
   var suits = true
   for position in 0..@needs.users[index].size {
     task = @needs.users[index][position]
-    if @must_fit.has(task) and not @needs.fits(task, spots, edit @budget) {
+    if @must_fit.has(task) and not @needs.fits(task, spots, edit budget) {
       suits = false
       break
     }
