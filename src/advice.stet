@@ -13,6 +13,7 @@ import ./padding_check { Advice, Change, Changes }
 import ./plan { Misfit }
 import ./pools
 import ./room { Margin }
+import ./shares
 
 // The margins that have been chosen, by the line of their range.
 type Margins { by_line: Map<Int, Margin> = Map() }

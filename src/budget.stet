@@ -37,7 +37,7 @@ pub fn Effort.stops_at(edit self, last_step: Int) -> Bool {
 
 // An effort with a limit. It remembers running out, so a search that keeps its best so far can't
 // hide that.
-pub type Budget { limit: Int, pub readonly effort: Effort }
+pub type Budget { pub readonly limit: Int, pub readonly effort: Effort }
 
 pub type OutOfSteps {}
 

@@ -7,6 +7,7 @@ import ./plan
 import ./pool_check { Targets }
 import ./pools { Buffer, FreeMemory, Spots }
 import ./search
+import ./shares
 import ./small_pool
 import ./squeeze { Squeezer }
 
@@ -54,9 +55,6 @@ pub fn outcome(map: MemoryMap, steps: Int) -> Searched<List<Size>?> {
 
 // What it costs to place a range and set up its task's search, in that search's steps.
 const steps_per_range = 400
-
-// Trying ways to cut runs gets this fraction of the steps.
-const cutting_share = 5
 
 // Targets, and how the tasks do with them.
 data Choice { targets: Targets, misfits: List<Size>, windows: Int }
@@ -208,7 +206,7 @@ fn Packer.squeeze(edit self, in_pools: Set<Size>, take spots: Spots) -> Spots {
   if in_pools.is_empty() { return spots }
   indexes = @every_buffer().filter(index => in_pools.has(@buffers[index].pool))
   buffers = indexes.map(index => @buffers[index])
-  var squeezer = Squeezer(@map, buffers, @free, @steps)
+  var squeezer = Squeezer(@map, buffers, @free)
   found = @effort.count(with_steps(@steps, budget => squeezer.any_spots(edit budget)))
   for position, spot in found { spots[indexes[position]] = spot }
   spots
@@ -236,7 +234,7 @@ fn Packer.failed_pools(self, spots: Spots) -> List<FailedPool> {
 fn Packer.fit_more_tasks(edit self) {
   misfits = @best?.misfits.size else panic("every buffer has had a spot")
   if misfits == 0 { return }
-  var squeezer = Squeezer(@map, @buffers, @free, @steps)
+  var squeezer = Squeezer(@map, @buffers, @free)
   spots = @effort.count(with_steps(@steps, budget => {
     squeezer.spots_for_more_than(@map.tasks.size - misfits, @map.tasks.size, edit budget)
   }))
@@ -266,7 +264,7 @@ fn Packer.try_cuts(edit self, seams: [Seam]) {
 
   (ragged, optional) =
     (seams.filter(seam => seam.is_ragged), seams.filter(seam => not seam.is_ragged))
-  last_step = @effort.steps + @steps / cutting_share
+  last_step = @effort.steps + shares.for_cuts(@steps)
   for turn in 0..1 << min(optional.size, 62) {
     if not @has_misfits() or @effort.stops_at(last_step) { return }
 

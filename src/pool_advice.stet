@@ -70,9 +70,7 @@ fn Adviser.suit_pools(edit self, fitted: [Bool]) {
   steps_before = @effort.steps
   @drop_in_time(fitted)
 
-  // Rounding pads more lines still, and each takes a placement to tell whether it's needed. So it
-  // only gets the steps that the fewer lines have left.
-  @effort.count(with_steps(@steps - (@effort.steps - steps_before), budget => {
+  @effort.count(with_steps(shares.for_rounding(@steps, @effort.steps - steps_before), budget => {
     for margins in [copy @margins, ideal] {
       @round_every_buffer(margins, hopeful, edit budget) catch OutOfSteps(_) { break }
     }
@@ -89,13 +87,10 @@ fn Adviser.pad_the_rest(edit self, hopeful: [Bool], edit budget: Budget) {
   }
 }
 
-// Telling which lines are needed gets this many times the steps. It runs on several cores.
-const dropping_factor = 7
-
 // No line may be suggested unless it's needed. If the steps run out before that's settled, this
 // tries again for fewer tasks, which leaves more room and so fewer lines in doubt.
 fn Adviser.drop_in_time(edit self, fitted: [Bool]) {
-  var steps = @steps.saturating_mul(dropping_factor)
+  var steps = shares.for_dropping(@steps)
   loop {
     is_done = @effort.count(with_steps(steps, budget => {
       @drop_needless(edit budget) catch OutOfSteps(_) { return false }
@@ -104,7 +99,7 @@ fn Adviser.drop_in_time(edit self, fitted: [Bool]) {
 
     if is_done { return }
     @give_up_a_third(fitted)
-    steps /= 3
+    steps = shares.for_dropping_again(steps)
   }
 }
 

@@ -10,6 +10,7 @@ import ./budget { Budget, OutOfSteps }
 import ./memory_map { MemoryMap }
 import ./needs { Needs }
 import ./pools { Buffer, FreeMemory, Spots }
+import ./shares
 
 data Recipe { order: List<Size>, levels: List<Int> }
 
@@ -22,32 +23,22 @@ pub type Squeezer {
   free: [FreeMemory],
   anchors: List<List<Int>>,  // for each buffer, the addresses that its target may be aligned with
   needs: Needs,
-  retry_steps: Int,
   rng: random.Rng = random.new(0),  // its seed is fixed, so that a map always gets the same targets
   must_fit: Set<Size> = Set(),
   best: Attempt? = none,
   pub readonly has_retried: Bool = false,
 }
 
-// Random changes get this fraction of the steps. They seldom help for long, and the search for
-// padding may place a map many times.
-const retry_share = 50
-
-// With more buffers than this, they get a fifth of that if there can be no plan anyway. Each padded
-// line may take a placement, and these maps have many.
-const many_buffers = 64
-
 // What it costs to set out on a recipe, however few buffers there are.
 const steps_per_recipe = 100
 
-pub fn Squeezer.new(map: MemoryMap, buffers: [Buffer], free: [FreeMemory], steps: Int) -> Squeezer {
+pub fn Squeezer.new(map: MemoryMap, buffers: [Buffer], free: [FreeMemory]) -> Squeezer {
   Squeezer {
     smallest: map.smallest,
     buffers,
     free,
     anchors: buffers.map(buffer => anchors_of(buffer, map.smallest)),
     needs: Needs(map, buffers, free),
-    retry_steps: steps / retry_share,
   }
 }
 
@@ -59,7 +50,7 @@ fn anchors_of(buffer: Buffer, smallest: Level) -> List<Int> {
 
 // Returns a spot for as many bytes as it can, whether or not the tasks then fit.
 pub fn Squeezer.any_spots(edit self, edit budget: Budget) -> Spots {
-  @search(true, edit budget) catch OutOfSteps(_) {}
+  @search(shares.for_retries(budget.limit), edit budget) catch OutOfSteps(_) {}
   best = @best else return Spots.filled(@buffers.size, none)
   best.spots
 }
@@ -77,14 +68,18 @@ pub fn Squeezer.spots_for_more_than(
       if @needs.fits(task, nowhere, edit budget) { @must_fit.add(task) }
     }
 
-    if @must_fit.size < task_count and @buffers.size > many_buffers { @retry_steps /= 5 }
-    var may_retry = true
+    var retry_steps: Int? = if @must_fit.size < task_count {
+      shares.for_retries_without_a_plan(budget.limit, @buffers.size)
+    } else {
+      shares.for_retries(budget.limit)
+    }
+
     while @must_fit.size > count {
-      @search(may_retry, edit budget)
+      @search(retry_steps, edit budget)
       best = copy @best else panic("a recipe has been followed")
       if best.stuck.is_empty() { return best.spots }
       if not @give_up_tasks(best.stuck) { break }
-      (@best, may_retry) = (none, false)
+      (@best, retry_steps) = (none, none)
     }
   } catch OutOfSteps(_) {}
 
@@ -114,7 +109,7 @@ fn Squeezer.give_up_user(edit self, index: Size) {
   _ = @must_fit.swap_remove(task)
 }
 
-fn Squeezer.search(edit self, may_retry: Bool, edit budget: Budget) {
+fn Squeezer.search(edit self, retry_steps: Int?, edit budget: Budget) {
   var attempt = @follow(@recipe_for(copy @needs.best_levels), edit budget)
   for is_loosest in [false, true] {
     if attempt.stuck.is_empty() { return }
@@ -124,7 +119,7 @@ fn Squeezer.search(edit self, may_retry: Bool, edit budget: Budget) {
     attempt = @follow(with_stuck_first(attempt), edit budget)
   }
 
-  if may_retry { @retry(edit budget) }
+  if retry_steps is some(share) { @retry(share, edit budget) }
 }
 
 // The most demanding buffers go first, and the others then fill the gaps.
@@ -159,9 +154,9 @@ fn with_stuck_first(take attempt: Attempt) -> Recipe {
 }
 
 // Keeps each change that's no worse, and now and then one that is, to get out of a dead end.
-fn Squeezer.retry(edit self, edit budget: Budget) {
+fn Squeezer.retry(edit self, share: Int, edit budget: Budget) {
   var current = copy @best else panic("a recipe has been followed")
-  last_step = budget.effort.steps + @retry_steps
+  last_step = budget.effort.steps + share
 
   // A few buffers have few recipes, however many steps there are.
   for _ in 0..(@buffers.size * @buffers.size).saturating_mul(100 * @buffers.size) {
