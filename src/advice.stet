@@ -42,7 +42,7 @@ type Adviser {
 // The changes are in the order of the map's lines.
 pub fn advise(map: MemoryMap, misfits: [Misfit], steps: Int, edit effort: Effort) -> Advice {
   claim if succeeds { result.map == map and result.steps == steps }
-  claim if succeeds and packing.placement(map, steps) is some(before) {
+  claim if succeeds and padding_check.as_placed(map, steps) is some(before) {
     not plan.are_the_misfits(before, misfits, steps) or padding_check.helps(result, before)
   }
 

@@ -94,19 +94,20 @@ fn answer(map: MemoryMap, steps: Steps) -> u8 {
   // Placing copies the map, which would be a waste if it's long and has nothing to place.
   var effort = Effort()
   if map.pooled_ranges().is_empty() { return plan_placed(map, map, steps, edit effort) }
-  placed = packing.place(map, steps, edit effort) catch failure {
-    match failure {
-      packing.NoRoom(no_room) => return refuse_pools(map, no_room, effort)
-      pool_check.Fault(fault) =>
-        return complain(:bug, "bug: the targets failed their check: {fault}")
-    }
+  targets = match effort.count(packing.place(map, steps)) {
+    :placed(choice) => choice.targets
+    :no_room(failed) => return refuse_pools(map, failed, effort)
+  }
+
+  placed = pool_check.accept(map, targets) catch fault {
+    return complain(:bug, "bug: the targets failed their check: {fault}")
   }
 
   plan_placed(map, placed, steps, edit effort)
 }
 
 fn plan_placed(map: MemoryMap, placed: MemoryMap, steps: Steps, edit effort: Effort) -> u8 {
-  proved require packing.placement(map, steps) == placed
+  proved require padding_check.as_placed(map, steps) == placed
   claim if succeeds and result == 0 { has_planned(map) }
   claim if succeeds and result == 1 { has_refused(map, steps) }
   claim (succeeds and result == 0) or print_plan failed _ or not plan.make returned _
@@ -156,7 +157,7 @@ fn refuse(
   steps: Steps,
   edit effort: Effort,
 ) -> u8 {
-  proved require packing.placement(map, steps) == placed
+  proved require padding_check.as_placed(map, steps) == placed
     and plan.are_the_misfits(placed, misfits, steps)
   claim if succeeds { result == 4 or (result == 1 and has_refused(map, steps)) }
 
@@ -171,10 +172,10 @@ fn refuse(
   Exit.no_plan.code
 }
 
-fn refuse_pools(map: MemoryMap, no_room: packing.NoRoom, effort: Effort) -> u8 {
+fn refuse_pools(map: MemoryMap, failed: [packing.FailedPool], effort: Effort) -> u8 {
   claim if succeeds { result == 1 and has_given_up() }
 
-  io.write_stdout(report.no_room_text(map, no_room.pools))
+  io.write_stdout(report.no_room_text(map, failed))
   io.write_stdout(advice_text.no_padding)
   if effort.was_cut_short { io.write_stdout(report.steps_ran_out) }
   Exit.no_plan.code
@@ -202,7 +203,7 @@ spec fn has_refused(map: MemoryMap, steps: Int) -> Bool {
   any advice.advise(_, _, _, _) returned suggested {
     suggested.map == map
       and suggested.steps == steps
-      and packing.placement(map, steps) is some(before)
+      and padding_check.as_placed(map, steps) is some(before)
       and padding_check.helps(suggested, before)
       and any advice_text.describe(_) returned text {
         advice_text.shows(text, suggested)
@@ -214,7 +215,7 @@ spec fn has_refused(map: MemoryMap, steps: Int) -> Bool {
 }
 
 spec fn has_refused_pools(map: MemoryMap, steps: Int) -> Bool {
-  packing.placement(map, steps) is none and has_given_up()
+  padding_check.as_placed(map, steps) is none and has_given_up()
 }
 
 // It says that there's no plan, and suggests no padding.

@@ -17,47 +17,20 @@ pub type Trouble = too_small(needed: Int, free: Int) | no_placement
 // `pool` is a position in the map's list of pools.
 pub data FailedPool { pool: Size, trouble: Trouble }
 
-pub type NoRoom { pub pools: List<FailedPool> }
+// Some tasks may not fit even once it's placed. The targets still have to pass `pool_check`.
+pub type Outcome = placed(Choice) | no_room(List<FailedPool>)
 
-type Outcome = placed(Choice) | no_room(List<FailedPool>)
-
-// Returns the map with its pooled ranges placed. Some tasks may not fit even so.
-pub fn place(map: MemoryMap, steps: Int, edit effort: Effort) -> MemoryMap {
-  claim if succeeds { pool_check.is_placed(map, result) }
-
-  match effort.count(choose(map, steps)) {
-    :placed(choice) => pool_check.accept(map, choice.targets)
-    :no_room(failed) => fail NoRoom { pools: failed }
-  }
-}
-
-// The same, or none if it fails.
-pub fn placement(map: MemoryMap, steps: Int) -> MemoryMap? {
-  claim if result is some(placed) { pool_check.is_placed(map, placed) }
-
-  if map.pooled_ranges().is_empty() { return map }
-  :placed(choice) = choose(map, steps).answer else return none
-  pool_check.accept(map, choice.targets) catch _ { none }
-}
-
-// The tasks that wouldn't fit once the map was placed, or none if a pool would fail. The map has to
-// have a pooled range.
-pub fn outcome(map: MemoryMap, steps: Int) -> Searched<List<Size>?> {
-  var effort = Effort()
-  answer: List<Size>? = if effort.count(choose(map, steps)) is :placed(choice) {
-    choice.misfits
-  } else {
-    none
-  }
-
-  Searched { answer, effort }
+// The tasks that don't fit, or none if a pool fails.
+pub fn Outcome.misfits(self) -> List<Size>? {
+  :placed(choice) = self else return none
+  choice.misfits
 }
 
 // What it costs to place a range and set up its task's search, in that search's steps.
 const steps_per_range = 400
 
 // Targets, and how the tasks do with them.
-data Choice { targets: Targets, misfits: List<Size>, windows: Int }
+pub data Choice { targets: Targets, misfits: List<Size>, windows: Int }
 
 type Packer {
   map: read MemoryMap,
@@ -69,15 +42,8 @@ type Packer {
   has_retried: Bool = false,  // whether the search for more tasks came to random retries
 }
 
-fn choose(map: MemoryMap, steps: Int) -> Searched<Outcome> {
+pub fn place(map: MemoryMap, steps: Int) -> Searched<Outcome> {
   buffers = pools.buffers_in(map)
-  if buffers.is_empty() {
-    return Searched {
-      answer: :placed(Choice { targets: Targets(), misfits: [], windows: 0 }),
-      effort: Effort(),
-    }
-  }
-
   var packer = Packer { map, steps, buffers, free: pools.free_memory(map) }
   failed = packer.run()
 

@@ -6,13 +6,17 @@ import ./samples { fillers, plan_for, pooled_map, sections }
 
 const steps = 200_000_000
 
-fn placed_map(text: Str) -> MemoryMap {
-  var effort = Effort()
-  place(map_file.parse(text), steps, edit effort)
+fn outcome_for(text: Str) -> Outcome { place(map_file.parse(text), steps).answer }
+
+// Returns none if a pool fails. The targets have to pass their check.
+fn placed_map(text: Str) -> MemoryMap? {
+  :placed(choice) = outcome_for(text) else return none
+  pool_check.accept(map_file.parse(text), choice.targets)
 }
 
 fn targets_for(text: Str) -> List<Int> {
-  placed_map(text).pooled_ranges().map(range => Int(range.target))
+  placed = placed_map(text) else panic("a pool failed")
+  placed.pooled_ranges().map(range => Int(range.target))
 }
 
 test "with room to spare, the largest buffer goes first, and ties go in the map's order" {
@@ -31,13 +35,10 @@ test "a named buffer is as large as its largest range" {
 }
 
 test "a pool fails if it's a byte short, or if no window could reach its memory" {
-  expect targets_for("pool p 0 1023\ntask a\nx 1M 1K rw- in p") fails NoRoom {
-    pools: [FailedPool { pool: 0, trouble: :too_small(1024, 1023) }],
-  }
-
-  expect targets_for("pool p 0 1K\npool q 0x1010 1K\ntask a\nx 1M 1K rw- in q") fails NoRoom {
-    pools: [FailedPool { pool: 1, trouble: :no_placement }],
-  }
+  expect outcome_for("pool p 0 1023\ntask a\nx 1M 1K rw- in p")
+    == :no_room([FailedPool { pool: 0, trouble: :too_small(1024, 1023) }])
+  expect outcome_for("pool p 0 1K\npool q 0x1010 1K\ntask a\nx 1M 1K rw- in q")
+    == :no_room([FailedPool { pool: 1, trouble: :no_placement }])
 }
 
 // Returns none if there's no plan.
@@ -46,13 +47,10 @@ fn windows_in(placed: MemoryMap) -> Int? {
   accepted.settings.sum(settings => settings.count(window => window.is_on()))
 }
 
-fn windows_for(text: Str) -> Int? {
-  placed = placed_map(text) catch NoRoom(_) { return none }
-  windows_in(placed)
-}
+fn windows_for(text: Str) -> Int? { windows_in(try placed_map(text)) }
 
 fn misfits_for(text: Str) -> Int {
-  placed = placed_map(text)
+  placed = placed_map(text) else panic("a pool failed")
   placed.tasks.count(task => not plan.fits(placed, task, steps))
 }
 
@@ -94,12 +92,9 @@ test "buffers are shared out among a pool's gaps, even if the largest can't go i
 }
 
 test "the steps bound the search" {
-  var effort = Effort()
-  expect place(map_file.parse("pool p 0 9K\n{stacks([8, 8, 8])}"), 1, edit effort) fails NoRoom {
-    pools: [FailedPool { pool: 0, trouble: :no_placement }],
-  }
-
-  expect effort.was_cut_short
+  searched = place(map_file.parse("pool p 0 9K\n{stacks([8, 8, 8])}"), 1)
+  expect searched.answer == :no_room([FailedPool { pool: 0, trouble: :no_placement }])
+  expect searched.effort.was_cut_short
 }
 
 fn buffer_name(range: Range) -> Text { range.pooled?.buffer else "line {range.line}" }
@@ -182,10 +177,15 @@ test "more buffers than windows fit if they touch, and so can share one" {
   expect windows_for("pool p 0 64K\ntask a\n{ranges}") is not none
 }
 
+// If there are none, the targets have to pass their check.
 fn failed_pools_for(text: Str) -> List<Size> {
-  _ = placed_map(text) catch NoRoom(no_room) { return no_room.pools.map(failed => failed.pool) }
-
-  []
+  match outcome_for(text) {
+    :no_room(failed_pools) => failed_pools.map(failed => failed.pool)
+    :placed(choice) => {
+      _ = pool_check.accept(map_file.parse(text), choice.targets)
+      []
+    }
+  }
 }
 
 // A pool with buffers that were laid end to end in it, and are listed in another order.

@@ -27,7 +27,7 @@ pub type Advice {
   pub readonly unhelped: List<Size>,  // the tasks that wouldn't fit even then
 }
   claim is_pasted(@map, @changes, @padded)
-  claim packing.placement(@padded, @steps) == @placed and pool_check.is_placed(@padded, @placed)
+  claim as_placed(@padded, @steps) == @placed and pool_check.is_placed(@padded, @placed)
   // Each change pads one of the map's ranges.
   claim every line, change in @changes {
     line == change.range.line and @map.all_ranges().has(change.range) and is_padding(change)
@@ -68,7 +68,7 @@ pub fn accept(map: MemoryMap, changes: Changes, misfits: [Misfit], steps: Int) -
     proof memory_map.apart_if_in_order(padded.ranges_of(task), padded.shared + task.ranges)
   }
 
-  placed = packing.placement(padded, steps) else fail Fault.cannot_be_placed
+  placed = as_placed(padded, steps) else fail Fault.cannot_be_placed
   var unhelped = List<Size>()
   misfit_tasks = Set.of(misfits.map(misfit => misfit.task))
   for index, task in placed.tasks {
@@ -114,11 +114,20 @@ fn verify_needed(padded: MemoryMap, placed: MemoryMap, changes: Changes, steps: 
   if verdicts.find(false) is some(index) { fail Fault.needless(entries[index].key) }
 }
 
+// The map as the planner would place it, or none if a pool would fail.
+pub fn as_placed(map: MemoryMap, steps: Int) -> MemoryMap? {
+  claim if result is some(placed) { pool_check.is_placed(map, placed) }
+
+  if map.pooled_ranges().is_empty() { return map }
+  :placed(choice) = packing.place(map, steps).answer else return none
+  pool_check.accept(map, choice.targets) catch _ { none }
+}
+
 // Whether a pool or a task would fail, if the change were left out and the map placed anew.
 fn is_missed(padded: MemoryMap, placed: MemoryMap, change: Change, steps: Int) -> Bool {
   claim if result { fails_without(padded, placed, change, steps) }
 
-  other = packing.placement(map_without(padded, change), steps) else return true
+  other = as_placed(map_without(padded, change), steps) else return true
   placed.tasks.size.any_below(index => {
     plan.fits(placed, placed.tasks[index], steps)
       and not plan.fits(other, other.tasks[index], steps)
@@ -310,7 +319,7 @@ spec fn is_needed(padded: MemoryMap, placed: MemoryMap, change: Change, steps: I
 }
 
 spec fn fails_without(padded: MemoryMap, placed: MemoryMap, change: Change, steps: Int) -> Bool {
-  other = packing.placement(map_without(padded, change), steps) else return true
+  other = as_placed(map_without(padded, change), steps) else return true
   any index, task in placed.tasks {
     index < other.tasks.size
       and plan.fits(placed, task, steps)

@@ -122,7 +122,8 @@ fn Adviser.misfits_once_placed(edit self, margins: Margins) -> List<Size>? {
 }
 
 fn Adviser.outcome(self, margins: Margins) -> Searched<List<Size>?> {
-  packing.outcome(padding_check.paste(@map, @changes(margins)), @steps)
+  searched = packing.place(padding_check.paste(@map, @changes(margins)), @steps)
+  Searched { answer: searched.answer.misfits(), effort: searched.effort }
 }
 
 // Returns false, and notes nothing, if one of them was said to fit.

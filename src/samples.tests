@@ -5,7 +5,7 @@ import ./budget { Effort }
 import ./map_file
 import ./memory_map { MemoryMap, Range }
 import ./model { window_of }
-import ./packing
+import ./padding_check
 import ./plan { Misfit, Plan }
 
 // Reads ranges as they're written in a map, and puts them in order as the planner does.
@@ -22,7 +22,7 @@ pub fn plan_for(placed: MemoryMap, steps: Int) -> Plan {
 
 // Places the map's buffers, if it has any, and returns the tasks that then don't fit.
 pub fn misfits_in(map: MemoryMap, steps: Int) -> List<Misfit> {
-  placed = packing.placement(map, steps) else panic("a pool failed")
+  placed = padding_check.as_placed(map, steps) else panic("a pool failed")
   _ = plan_for(placed, steps) catch plan.NoPlan(no_plan) { return no_plan.misfits }
   []
 }
