@@ -54,6 +54,7 @@ pub data Seam {
   lower: Size,
   upper: Size,
   is_local: Bool,   // each has just one range, and those are in the same section
+  is_named: Bool,   // either has an `as`
   is_ragged: Bool,  // they meet partway through a slice
 }
 
@@ -75,7 +76,9 @@ pub fn seams_in(map: MemoryMap, buffers: [Buffer]) -> List<Seam> {
       is_local = buffers[lower].pieces.size == 1
         and buffers[upper].pieces.size == 1
         and shared_lines.has(range.line) == shared_lines.has(next.line)
-      seams.push(Seam { lower, upper, is_local, is_ragged: starts_ragged(next, map.smallest) })
+      is_named = range.pooled?.buffer is not none or next.pooled?.buffer is not none
+      is_ragged = starts_ragged(next, map.smallest)
+      seams.push(Seam { lower, upper, is_local, is_named, is_ragged })
     }
   }
 
@@ -110,6 +113,30 @@ pub fn joined(buffers: [Buffer], seams: [Seam]) -> List<Buffer> {
   }
 
   runs
+}
+
+// The ways to cut runs, by leaving out some of their seams. A ragged one can't be left out.
+pub type Cuts { ragged: List<Seam>, optional: List<Seam> }
+
+pub fn Cuts.new(seams: [Seam]) -> Cuts {
+  Cuts {
+    ragged: seams.filter(seam => seam.is_ragged),
+    optional: seams.filter(seam => not seam.is_ragged),
+  }
+}
+
+pub fn Cuts.count(self) -> Int { 1 << min(@optional.size, 62) }
+
+// Each turn below the count is one of the ways.
+pub fn Cuts.seams_kept(self, turn: Int) -> List<Seam> {
+  // An odd factor shuffles the turns, so that the first few already vary every seam.
+  bits = u64(turn) *% 0x9e37_79b9_7f4a_7c15
+  var kept = copy @ragged
+  for index, seam in @optional {
+    if (bits >> (index % 64)) & 1 == 1 { kept.push(seam) }
+  }
+
+  kept
 }
 
 // The runs of buffers so far: the highest of each by its lowest, and the other way around.

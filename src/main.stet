@@ -16,6 +16,7 @@ import ./plan { Plan }
 import ./plan_format { Statement, for_plan, for_switches, for_tasks, statements_in }
 import ./plan_text
 import ./pool_check
+import ./pools { FailedPool }
 import ./printing
 import ./report
 
@@ -172,7 +173,7 @@ fn refuse(
   Exit.no_plan.code
 }
 
-fn refuse_pools(map: MemoryMap, failed: [packing.FailedPool], effort: Effort) -> u8 {
+fn refuse_pools(map: MemoryMap, failed: [FailedPool], effort: Effort) -> u8 {
   claim if succeeds { result == 1 and has_given_up() }
 
   io.write_stdout(report.no_room_text(map, failed))

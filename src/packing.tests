@@ -1,7 +1,7 @@
 import random
 import ./map_file
 import ./memory_map { Range }
-import ./plan
+import ./pool_check { Targets }
 import ./samples { fillers, plan_for, pooled_map, sections }
 
 const steps = 200_000_000

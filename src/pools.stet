@@ -75,6 +75,36 @@ pub fn targets_at(buffers: [Buffer], spots: Spots) -> Targets? {
   targets
 }
 
+// Buffers to be placed, and the memory that's free for them in each of the map's pools.
+pub data Load { map: read MemoryMap, buffers: [Buffer], free: [FreeMemory] }
+
+pub fn Load.every_buffer(self) -> List<Size> { List.filled_by(@buffers.size, index => index) }
+
+// Why a pool's buffers got no targets.
+pub type Trouble = too_small(needed: Int, free: Int) | no_placement
+
+// `pool` is a position in the map's list of pools.
+pub data FailedPool { pool: Size, trouble: Trouble }
+
+pub fn Load.failed_pools(self, spots: Spots) -> List<FailedPool> {
+  var is_stuck = List.filled(@free.size, false)
+  for index, buffer in @buffers {
+    if spots[index] is none { is_stuck[buffer.pool] = true }
+  }
+
+  var failed = List<FailedPool>()
+  for pool, needed in bytes_needed(@map, @buffers) {
+    free = @free[pool].bytes()
+    if needed > free {
+      failed.push(FailedPool { pool, trouble: :too_small(needed, free) })
+    } else if is_stuck[pool] {
+      failed.push(FailedPool { pool, trouble: :no_placement })
+    }
+  }
+
+  failed
+}
+
 // The memory `start..end`.
 data Span { start: Edge, end: Edge }
 

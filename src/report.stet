@@ -3,8 +3,8 @@ import ./board { window_count }
 import ./layout
 import ./memory_map { MemoryMap, Range }
 import ./notation { hex, size_text }
-import ./packing { FailedPool, Trouble }
 import ./plan { Misfit, Reason }
+import ./pools { FailedPool, Trouble }
 
 pub fn refusal_text(map: MemoryMap, misfits: [Misfit]) -> Text {
   claim result.starts_with("No plan was found.\n")

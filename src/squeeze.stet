@@ -7,17 +7,37 @@
 import random
 import ./board { Level }
 import ./budget { Budget, OutOfSteps }
-import ./memory_map { MemoryMap }
 import ./needs { Needs }
-import ./pools { Buffer, FreeMemory, Spots }
+import ./pools { Buffer, FreeMemory, Load, Spots }
 import ./shares
+
+// Returns a spot for as many bytes as it can, whether or not the tasks then fit.
+pub fn any_spots(load: Load, edit budget: Budget) -> Spots {
+  var squeezer = Squeezer(load)
+  {
+    squeezer.try_likely_recipes(edit budget)
+    squeezer.retry(shares.for_retries(budget.limit), edit budget)
+  } catch OutOfSteps(_) {}
+
+  best = squeezer.best else return Spots.filled(load.buffers.size, none)
+  best.spots
+}
+
+// It's lucky if the likely recipes failed at first, so that it came to random retries.
+pub data Found { spots: Spots, is_lucky: Bool }
+
+// Returns a spot for every buffer, with which more than `count` of the map's tasks fit.
+pub fn spots_for_more_than(load: Load, count: Int, edit budget: Budget) -> Found? {
+  var squeezer = Squeezer(load)
+  squeezer.fit_more_than(count, load.map.tasks.size, edit budget) catch OutOfSteps(_) { none }
+}
 
 data Recipe { order: List<Size>, levels: List<Int> }
 
 // What a recipe gave. The buffers that are stuck got no spot.
 data Attempt { recipe: Recipe, spots: Spots, stuck: List<Size>, stuck_bytes: Int }
 
-pub type Squeezer {
+type Squeezer {
   smallest: Level,
   buffers: [Buffer],
   free: [FreeMemory],
@@ -26,19 +46,18 @@ pub type Squeezer {
   rng: random.Rng = random.new(0),  // its seed is fixed, so that a map always gets the same targets
   must_fit: Set<Size> = Set(),
   best: Attempt? = none,
-  pub readonly has_retried: Bool = false,
 }
 
 // What it costs to set out on a recipe, however few buffers there are.
 const steps_per_recipe = 100
 
-pub fn Squeezer.new(map: MemoryMap, buffers: [Buffer], free: [FreeMemory]) -> Squeezer {
+fn Squeezer.new(load: Load) -> Squeezer {
   Squeezer {
-    smallest: map.smallest,
-    buffers,
-    free,
-    anchors: buffers.map(buffer => anchors_of(buffer, map.smallest)),
-    needs: Needs(map, buffers, free),
+    smallest: load.map.smallest,
+    buffers: load.buffers,
+    free: load.free,
+    anchors: load.buffers.map(buffer => anchors_of(buffer, load.map.smallest)),
+    needs: Needs(load.map, load.buffers, load.free),
   }
 }
 
@@ -48,43 +67,33 @@ fn anchors_of(buffer: Buffer, smallest: Level) -> List<Int> {
   Set.of(largest_first.map(piece => piece.anchor())).keys()
 }
 
-// Returns a spot for as many bytes as it can, whether or not the tasks then fit.
-pub fn Squeezer.any_spots(edit self, edit budget: Budget) -> Spots {
-  @search(shares.for_retries(budget.limit), edit budget) catch OutOfSteps(_) {}
-  best = @best else return Spots.filled(@buffers.size, none)
-  best.spots
+// It first tries for every task that could fit, and then for ever fewer.
+fn Squeezer.fit_more_than(edit self, count: Int, task_count: Size, edit budget: Budget) -> Found? {
+  nowhere = Spots.filled(@buffers.size, none)
+  for task in 0..task_count {
+    if @needs.fits(task, nowhere, edit budget) { @must_fit.add(task) }
+  }
+
+  if @must_fit.size <= count { return none }
+  @try_likely_recipes(edit budget)
+  is_lucky = not @best_attempt().stuck.is_empty()
+  share = if @must_fit.size < task_count {
+    shares.for_retries_without_a_plan(budget.limit, @buffers.size)
+  } else {
+    shares.for_retries(budget.limit)
+  }
+
+  @retry(share, edit budget)
+  while not @best_attempt().stuck.is_empty() {
+    if not @give_up_tasks(@best_attempt().stuck) or @must_fit.size <= count { return none }
+    @best = none
+    @try_likely_recipes(edit budget)
+  }
+
+  Found { spots: @best_attempt().spots, is_lucky }
 }
 
-// Returns a spot for every buffer, with which more than `count` of the map's tasks fit.
-pub fn Squeezer.spots_for_more_than(
-  edit self,
-  count: Int,
-  task_count: Size,
-  edit budget: Budget,
-) -> Spots? {
-  {
-    nowhere = Spots.filled(@buffers.size, none)
-    for task in 0..task_count {
-      if @needs.fits(task, nowhere, edit budget) { @must_fit.add(task) }
-    }
-
-    var retry_steps: Int? = if @must_fit.size < task_count {
-      shares.for_retries_without_a_plan(budget.limit, @buffers.size)
-    } else {
-      shares.for_retries(budget.limit)
-    }
-
-    while @must_fit.size > count {
-      @search(retry_steps, edit budget)
-      best = copy @best else panic("a recipe has been followed")
-      if best.stuck.is_empty() { return best.spots }
-      if not @give_up_tasks(best.stuck) { break }
-      (@best, retry_steps) = (none, none)
-    }
-  } catch OutOfSteps(_) {}
-
-  none
-}
+fn Squeezer.best_attempt(self) -> read Attempt { @best else panic("a recipe has been followed") }
 
 // Gives up a task of each buffer that's stuck. If those were given up already, as many others have
 // to make room. Returns false if none can.
@@ -109,7 +118,7 @@ fn Squeezer.give_up_user(edit self, index: Size) {
   _ = @must_fit.swap_remove(task)
 }
 
-fn Squeezer.search(edit self, retry_steps: Int?, edit budget: Budget) {
+fn Squeezer.try_likely_recipes(edit self, edit budget: Budget) {
   var attempt = @follow(@recipe_for(copy @needs.best_levels), edit budget)
   for is_loosest in [false, true] {
     if attempt.stuck.is_empty() { return }
@@ -118,8 +127,6 @@ fn Squeezer.search(edit self, retry_steps: Int?, edit budget: Budget) {
     if attempt.stuck.is_empty() { return }
     attempt = @follow(with_stuck_first(attempt), edit budget)
   }
-
-  if retry_steps is some(share) { @retry(share, edit budget) }
 }
 
 // The most demanding buffers go first, and the others then fill the gaps.
@@ -153,15 +160,15 @@ fn with_stuck_first(take attempt: Attempt) -> Recipe {
   Recipe { ..attempt.recipe, order: attempt.stuck + placed }
 }
 
-// Keeps each change that's no worse, and now and then one that is, to get out of a dead end.
+// Changes the best recipe at random, for as long as a buffer is stuck. It keeps each change that's
+// no worse, and now and then one that is, to get out of a dead end.
 fn Squeezer.retry(edit self, share: Int, edit budget: Budget) {
-  var current = copy @best else panic("a recipe has been followed")
+  var current = copy @best_attempt()
   last_step = budget.effort.steps + share
 
   // A few buffers have few recipes, however many steps there are.
   for _ in 0..(@buffers.size * @buffers.size).saturating_mul(100 * @buffers.size) {
     if current.stuck.is_empty() or budget.stops_at(last_step) { return }
-    @has_retried = true
     attempt = @follow(@changed(current), edit budget)
     if attempt.stuck_bytes <= current.stuck_bytes or @rng.below(50) == 0 { current = attempt }
   }
