@@ -1,18 +1,19 @@
 // Chooses a target for each pooled range, so that every task fits if it can.
 //
-// This file has the order of the tries, and other modules make them. `try_spots` has those for one
-// list of buffers. It's first given the buffers as they are, and then `try_joining` gives it them
-// with some that touch made into one. Where two tries do equally well, the earlier wins.
+// This file has the order of the tries, and the modules in packing/ make them. `try_spots` has
+// those for one list of buffers. It's first given the buffers as they are, and then `try_joining`
+// gives it them with some that touch made into one. Where two tries do equally well, the earlier
+// wins.
 import ./budget { Effort, Searched, with_steps }
-import ./by_hand
-import ./choice { Choice, steps_per_range }
-import ./full_pools
+import ./packing/by_hand
+import ./packing/choice { Choice, steps_per_range }
+import ./packing/full_pools
 import ./joining { Cuts, Seam }
 import ./memory_map { MemoryMap }
 import ./plan
 import ./pools { FailedPool, Load, Spots }
 import ./shares
-import ./squeeze
+import ./packing/squeeze
 
 // Some tasks may not fit even once it's placed. The targets still have to pass `pool_check`.
 pub type Outcome = placed(Choice) | no_room(List<FailedPool>)

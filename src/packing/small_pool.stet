@@ -3,9 +3,9 @@
 //
 // Any placement can be slid down until each buffer has the lowest spot above the one before it. So
 // of all the orders for some of the buffers, only the one that ends lowest is worth going on from.
-import ./board { Level }
-import ./budget { Budget }
-import ./pools { Buffer, FreeMemory }
+import ../board { Level }
+import ../budget { Budget }
+import ../pools { Buffer, FreeMemory }
 
 // The work doubles with each buffer.
 pub const most_buffers = 12

@@ -5,11 +5,11 @@
 // tasks can afford. Any placement could be slid down into one that some recipe gives. The search
 // tries a few likely recipes, and then small random changes to the best, so it may miss one.
 import random
-import ./board { Level }
-import ./budget { Budget, OutOfSteps }
+import ../board { Level }
+import ../budget { Budget, OutOfSteps }
 import ./needs { Needs }
-import ./pools { Buffer, FreeMemory, Load, Spots }
-import ./shares
+import ../pools { Buffer, FreeMemory, Load, Spots }
+import ../shares
 
 // Returns a spot for as many bytes as it can, whether or not the tasks then fit.
 pub fn any_spots(load: Load, edit budget: Budget) -> Spots {

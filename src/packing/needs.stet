@@ -2,12 +2,12 @@
 //
 // A buffer's target only matters for how large a window it allows, unless it happens to move it by
 // the same amount as another. That can only save windows, and isn't counted on here.
-import ./board { Level, window_count }
-import ./budget { Budget }
-import ./layout { Offsets }
-import ./memory_map { MemoryMap, Range }
-import ./pools { Buffer, FreeMemory, Piece }
-import ./search { Block }
+import ../board { Level, window_count }
+import ../budget { Budget }
+import ../layout { Offsets }
+import ../memory_map { MemoryMap, Range }
+import ../pools { Buffer, FreeMemory, Piece }
+import ../search { Block }
 
 // The ranges that a task has of one buffer, and that are moved by the same amount. `best_level` is
 // that of the largest window that they could both have and use.

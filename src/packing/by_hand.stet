@@ -1,6 +1,6 @@
 // Places buffers in the usual way by hand. README.md describes it, and promises that the planner
 // does as well.
-import ./pools { Load, Spots }
+import ../pools { Load, Spots }
 
 // Whether a buffer takes up just its own bytes, or all of the power of two that it's rounded to.
 pub type Footprint = own_size | rounded_size

@@ -1,7 +1,7 @@
 // Finds spots in the pools where the way by hand leaves a buffer without one, whatever that does to
 // the tasks. A small pool is decided exactly, and then the squeezer has a try at them all.
-import ./budget { Budget, Effort, OutOfSteps, with_steps }
-import ./pools { Load, Spots }
+import ../budget { Budget, Effort, OutOfSteps, with_steps }
+import ../pools { Load, Spots }
 import ./small_pool
 import ./squeeze
 

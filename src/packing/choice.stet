@@ -1,9 +1,9 @@
 // A choice of targets, and how to tell the better of two.
-import ./board { window_count }
-import ./budget { Effort, OutOfSteps, with_steps }
-import ./pool_check { Targets }
-import ./pools { Load, Spots }
-import ./search
+import ../board { window_count }
+import ../budget { Effort, OutOfSteps, with_steps }
+import ../pool_check { Targets }
+import ../pools { Load, Spots }
+import ../search
 
 // What it costs to place a range and set up its task's search, in that search's steps.
 pub const steps_per_range = 400

@@ -1,8 +1,8 @@
 import random
-import ./budget { budget_of }
-import ./map_file
-import ./plan
-import ./pool_check
+import ../budget { budget_of }
+import ../map_file
+import ../plan
+import ../pool_check
 
 fn needs_fit(map: MemoryMap, spots: [Int?]) -> Bool {
   var needs = Needs(map, pools.buffers_in(map), pools.free_memory(map)), budget = budget_of(1 << 40)
