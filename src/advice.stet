@@ -2,39 +2,21 @@
 part pool_advice
 
 import parallel
+import ./advice/margins { Margins }
+import ./advice/survey { Survey }
 import ./board
 import ./budget { Budget, Effort, OutOfSteps, Searched, with_steps }
 import ./joining { Guess, Joins }
-import ./layout { Offsets }
 import ./memory_map { MemoryMap, Range }
-import ./packing
 import ./padding { Paddable }
-import ./padding_check { Advice, Change, Changes }
+import ./padding_check { Advice, Changes }
 import ./plan { Misfit }
-import ./pools
 import ./room { Margin }
 import ./shares
 
-// The margins that have been chosen, by the line of their range.
-type Margins { by_line: Map<Int, Margin> = Map() }
-
-fn Margins.of(self, range: Range) -> Margin { @by_line.get(range.line) else Margin {} }
-
-// Returns these margins, with those that were found for a task's ranges.
-fn Margins.and_found(self, ranges: [Paddable], found: [Margin]) -> Margins {
-  var margins = copy self
-  for index, margin in found {
-    if margin.bytes() > 0 { margins.by_line[ranges[index].range.line] = margin }
-  }
-
-  margins
-}
-
 type Adviser {
-  map: read MemoryMap,
-  steps: Int,
-  prospects: Map<Int, Prospect>,  // for each pooled range, by its line
-  margins: Margins = Margins {},
+  survey: Survey,
+  margins: Margins = Margins(),
   fits: List<Bool>,  // for each task, whether it's known to fit with those margins
   effort: Effort,
 }
@@ -52,9 +34,7 @@ pub fn advise(map: MemoryMap, misfits: [Misfit], steps: Int, edit effort: Effort
 // It takes the tasks in turn, and each has to keep clear of the padding of those before it.
 fn propose(map: MemoryMap, misfits: [Misfit], steps: Int, edit effort: Effort) -> Changes {
   var adviser = Adviser {
-    map,
-    steps,
-    prospects: prospects_in(map),
+    survey: Survey(map, steps),
     fits: List.filled(map.tasks.size, true),
     effort,
   }
@@ -67,42 +47,41 @@ fn propose(map: MemoryMap, misfits: [Misfit], steps: Int, edit effort: Effort) -
       or adviser.pad(misfit.task, may_pad_shared: false)
   }
 
-  if adviser.has_buffers() { adviser.suit_pools(fitted) } else { adviser.drop_all_needless(fitted) }
-  effort = adviser.effort
-  adviser.changes(adviser.margins)
-}
+  if adviser.survey.has_buffers() {
+    adviser.suit_pools(fitted)
+  } else {
+    adviser.drop_all_needless(fitted)
+  }
 
-fn Adviser.changes(self, margins: Margins) -> Changes {
-  to_pad = @map.all_ranges().filter(range => margins.of(range).bytes() > 0)
-  Map.of(to_pad.sorted_by(range => range.line), range => {
-    (range.line, Change { range, padded: room.padded(range, margins.of(range)) })
-  })
+  effort = adviser.effort
+  adviser.margins.changes(map)
 }
 
 fn Adviser.could_padding_help(self, misfit: Misfit) -> Bool {
   match misfit.reason {
     :too_many_windows(_) | :obstacle(:ragged_edge(_, _)) => true
     // Buffers that are padded until they touch can share a mapping.
-    :obstacle(:too_many_mappings) => not @pooled_ranges(misfit.task).is_empty()
+    :obstacle(:too_many_mappings) => not @survey.pooled_ranges(misfit.task).is_empty()
     :obstacle(:misaligned_target(_)) | :out_of_steps => false
   }
 }
 
 // Adds margins with which the task fits and no other stops fitting, and returns whether it could.
 fn Adviser.pad(edit self, task: Size, may_pad_shared: Bool) -> Bool {
-  if @would_fit(task) { return true }
-  if not may_pad_shared and @map.shared.is_empty() { return false }  // That's been tried.
+  if @survey.would_fit(task, @margins, edit @effort) { return true }
+  if not may_pad_shared and @survey.map.shared.is_empty() { return false }  // That's been tried.
 
-  ranges = @paddables(task, may_pad_shared)
-  found = @effort.count(with_steps(@steps, budget => {
-    padding.find(ranges, @best_guess(task), @map.smallest, edit budget)
+  ranges = @survey.paddables(task, @margins, may_pad_shared)
+  found = @effort.count(with_steps(@survey.steps, budget => {
+    padding.find(ranges, @survey.best_guess(task), @survey.map.smallest, edit budget)
   }))
 
   margins = @margins.and_found(ranges, found else return false)
   before = replace(edit @margins, margins)
-  affects_all = @map.shared.any(range => before.of(range) != @margins.of(range))
+  affects_all = @survey.map.shared.any(range => before.of(range) != @margins.of(range))
   for other in 0..@fits.size {
-    if (other == task or (@fits[other] and affects_all)) and not @would_fit(other) {
+    if (other == task or (@fits[other] and affects_all))
+        and not @survey.would_fit(other, @margins, edit @effort) {
       @margins = before
       return false
     }
@@ -111,35 +90,19 @@ fn Adviser.pad(edit self, task: Size, may_pad_shared: Bool) -> Bool {
   true
 }
 
-fn Adviser.paddables(self, task: Size, may_pad_shared: Bool) -> List<Paddable> {
-  shared_lines = Set.of(@map.shared.map(range => range.line))
-  @map.ranges_of(@map.tasks[task]).map(range => {
-    is_shared = shared_lines.has(range.line)
-    least = @margins.of(range)
-
-    // A range with no permissions is a guard, which only keeps padding out.
-    is_fixed = not range.permissions.allow_any() or (is_shared and not may_pad_shared)
-    Paddable {
-      range,
-      least,
-      most: if is_fixed { least } else { @room_for(range, task, is_shared) },
-    }
-  })
-}
-
 // One of the map's ranges, and the tasks that have it.
 data Used { range: Range, users: List<Size> }
 
 fn Adviser.padded_lines(self) -> List<Used> {
   every_task = List<Size>.filled_by(@fits.size, task => task)
   var lines = List<Used>()
-  for range in @map.shared {
-    if @margins.by_line.has(range.line) { lines.push(Used { range, users: every_task }) }
+  for range in @survey.map.shared {
+    if @margins.pads(range) { lines.push(Used { range, users: every_task }) }
   }
 
-  for position, task in @map.tasks {
+  for position, task in @survey.map.tasks {
     for range in task.ranges {
-      if @margins.by_line.has(range.line) { lines.push(Used { range, users: [position] }) }
+      if @margins.pads(range) { lines.push(Used { range, users: [position] }) }
     }
   }
 
@@ -150,7 +113,7 @@ fn Adviser.padded_lines(self) -> List<Used> {
 // its own. A search that ran out of steps may also have left margins that do nothing. This is for a
 // map with no buffers.
 fn Adviser.drop_all_needless(edit self, fitted: [Bool]) {
-  count = @margins.by_line.size
+  count = @margins.line_count()
   if count == 0 { return }
 
   // It may also have helped a task that was given up on, which shouldn't lose that.
@@ -159,11 +122,13 @@ fn Adviser.drop_all_needless(edit self, fitted: [Bool]) {
 
   // The check will search for their windows with the margins that are left, and may run out of
   // steps.
-  if @margins.by_line.size < count { @try_the_unhelped() }
+  if @margins.line_count() < count { @try_the_unhelped() }
 }
 
 fn Adviser.try_the_unhelped(edit self) {
-  for task in 0..@fits.size { @fits[task] = @fits[task] or @would_fit(task) }
+  for task in 0..@fits.size {
+    @fits[task] = @fits[task] or @survey.would_fit(task, @margins, edit @effort)
+  }
 }
 
 // This many lines are tried at once, on as many cores. The answer is that of trying them in turn.
@@ -180,7 +145,7 @@ fn Adviser.drop_needless(edit self, edit budget: Budget) {
       misfits = budget.count(trial)
       next %= lines.size
       if misfits is some(tasks) and @note_misfits(tasks) {
-        _ = @margins.by_line.swap_remove(lines.remove(next).range.line)
+        @margins.remove(lines.remove(next).range)
         kept = 0
         break
       }
@@ -195,11 +160,11 @@ fn Adviser.drop_needless(edit self, edit budget: Budget) {
 fn Adviser.try_without(self, line: Used) -> Searched<List<Size>?> {
   var effort = Effort()
   if @is_plainly_needed(line, edit effort) { return Searched { answer: none, effort } }
-  if not @has_buffers() { return Searched { answer: @unhelped(), effort } }
+  if not @survey.has_buffers() { return Searched { answer: @unhelped(), effort } }
 
   var margins = copy @margins
-  _ = margins.by_line.swap_remove(line.range.line)
-  answer = effort.count(@outcome(margins))
+  margins.remove(line.range)
+  answer = effort.count(@survey.misfits_once_placed(margins))
   Searched { answer, effort }
 }
 
@@ -207,11 +172,11 @@ fn Adviser.try_without(self, line: Used) -> Searched<List<Size>?> {
 fn Adviser.is_plainly_needed(self, line: Used, edit effort: Effort) -> Bool {
   for task in line.users {
     if not @fits[task] { continue }
-    ranges = @padded_ranges(task).map(range => {
+    ranges = @survey.padded_ranges(task, @margins).map(range => {
       if range.line == line.range.line { line.range } else { range }
     })
 
-    if effort.note(plan.never_fit(ranges, @map.smallest, @steps)) { return true }
+    if effort.note(plan.never_fit(ranges, @survey.map.smallest, @survey.steps)) { return true }
   }
 
   false
@@ -219,40 +184,4 @@ fn Adviser.is_plainly_needed(self, line: Used, edit effort: Effort) -> Bool {
 
 fn Adviser.unhelped(self) -> List<Size> {
   List<Size>.filled_by(@fits.size, task => task).filter(task => not @fits[task])
-}
-
-// The room that the other tasks leave for one of this task's ranges.
-fn Adviser.room_for(self, range: Range, task: Size, is_shared: Bool) -> Margin {
-  var most = room.in_address_space(range)
-  if @prospects.get(range.line) is some(prospect) { most = most.within(prospect.room) }
-  for position, other_task in @map.tasks {
-    if position == task { continue }
-    for other in other_task.ranges {
-      margin = @margins.of(other)
-      most = most.within(room.beside_memory(range, other, margin))
-      if is_shared {
-        most = most.within(room.beside_addresses(range, other, margin))
-      }
-    }
-  }
-
-  most
-}
-
-// Asks just what the planner would, if it were given the padded map. A task with buffers is taken
-// to get the best targets that its pools have.
-fn Adviser.would_fit(edit self, task: Size) -> Bool {
-  ranges = @padded_ranges(task)
-  guess = @best_guess(task)
-  if guess.apart.is_empty() {
-    return @effort.count(plan.fit(ranges, @map.smallest, @steps)) is :fitted(_)
-  }
-
-  @effort.count(with_steps(@steps, budget => {
-    guess.would_fit(ranges, @map.smallest, edit budget) catch OutOfSteps(_) { false }
-  }))
-}
-
-fn Adviser.padded_ranges(self, task: Size) -> List<Range> {
-  @map.ranges_of(@map.tasks[task]).map(range => room.padded(range, @margins.of(range)))
 }

@@ -220,20 +220,17 @@ test "if there's no time to drop every needless line, fewer tasks are padded" {
   map = map_file.parse("pool p 0 1M\n{tasks}")
   (allowed, helped) = each((1_000_000, 12), (30_000, 6), (2000, 0))
   var adviser = Adviser {
-    map,
-    steps: allowed,
-    prospects: prospects_in(map),
+    survey: Survey(map, allowed),
     fits: List.filled(12, true),
     effort: Effort(),
   }
 
   for range in map.pooled_ranges() {
-    adviser.margins.by_line[range.line] = Margin { above: 1024 - range.size() }
+    adviser.margins.add(range, Margin { above: 1024 - range.size() })
   }
 
   adviser.drop_in_time(List.filled(12, false))
-  advice =
-    padding_check.accept(map, adviser.changes(adviser.margins), misfits_in(map, plenty), allowed)
+  advice = padding_check.accept(map, adviser.margins.changes(map), misfits_in(map, plenty), allowed)
   expect (advice.changes.size, advice.unhelped.size) == (helped, 12 - helped)
   expect adviser.effort.was_cut_short == (helped < 12)
 }

@@ -6,75 +6,35 @@
 // round every buffer, since a task that fits may need padding to give up its place to another.
 part of advice
 
-// The most that a pooled range could get from its pool.
-data Prospect { level: Int, room: Margin }
-
-fn prospects_in(map: MemoryMap) -> Map<Int, Prospect> {
-  (buffers, free) = (pools.buffers_in(map), pools.free_memory(map))
-  needed = pools.bytes_needed(map, buffers)
-  var prospects = Map<Int, Prospect>()
-  for buffer in buffers {
-    spare = free[buffer.pool].bytes() - needed[buffer.pool]
-    for piece in buffer.pieces {
-      level = buffer.best_level(piece, free[buffer.pool], map.smallest)
-      prospects[piece.range.line] = Prospect { level, room: Margin { below: spare, above: spare } }
-    }
-  }
-
-  prospects
-}
-
-fn Adviser.has_buffers(self) -> Bool { not @prospects.is_empty() }
-
-fn Adviser.pooled_ranges(self, task: Size) -> List<Range> {
-  if not @has_buffers() { return [] }
-  @map.ranges_of(@map.tasks[task]).filter(range => range.pooled is not none)
-}
-
-fn Adviser.best_guess(self, task: Size) -> Guess { @guess(task, :every_seam, [], 0) }
-
-// Supposes that the task's pooled ranges get their best targets, but that those on the lines in
-// `lowered` get no windows above `level`.
-fn Adviser.guess(self, task: Size, joins: Joins, lowered: [Int], level: Int) -> Guess {
-  var apart = Offsets()
-  for range in @pooled_ranges(task) {
-    best = @prospects[range.line].level
-    layout.assume(
-      edit apart,
-      [range.line],
-      if lowered.has(range.line) { min(best, level) } else { best },
-    )
-  }
-
-  Guess { apart, joins }
-}
-
 // So far, `fits` says which tasks would fit with the best targets. This makes it say which ones do,
 // and `fitted` says which did with no padding.
 fn Adviser.suit_pools(edit self, fitted: [Bool]) {
   hopeful = replace(edit @fits, copy fitted)
   ideal = copy @margins
-  for position, task in @map.tasks {
-    if task.ranges.any(range => @margins.by_line.has(range.line)) { @fits[position] = true }
+  for position, task in @survey.map.tasks {
+    if task.ranges.any(range => @margins.pads(range)) { @fits[position] = true }
   }
 
-  is_confirmed = @misfits_once_placed(@margins) is some(misfits) and @note_misfits(misfits)
-  if not is_confirmed { (@margins, @fits) = (Margins {}, copy fitted) }
+  is_confirmed =
+    @effort.count(@survey.misfits_once_placed(@margins)) is some(misfits) and @note_misfits(misfits)
+  if not is_confirmed { (@margins, @fits) = (Margins(), copy fitted) }
 
-  @effort.count(with_steps(@steps, budget => {
+  @effort.count(with_steps(@survey.steps, budget => {
     @pad_the_rest(hopeful, edit budget) catch OutOfSteps(_) {}
   }))
 
-  if @fits == fitted { @margins = Margins {} }
+  if @fits == fitted { @margins = Margins() }
 
   steps_before = @effort.steps
   @drop_in_time(fitted)
 
-  @effort.count(with_steps(shares.for_rounding(@steps, @effort.steps - steps_before), budget => {
-    for margins in [copy @margins, ideal] {
-      @round_every_buffer(margins, hopeful, edit budget) catch OutOfSteps(_) { break }
-    }
-  }))
+  @effort.count(
+    with_steps(shares.for_rounding(@survey.steps, @effort.steps - steps_before), budget => {
+      for margins in [copy @margins, ideal] {
+        @round_every_buffer(margins, hopeful, edit budget) catch OutOfSteps(_) { break }
+      }
+    })
+  )
 }
 
 // These tasks share one budget, since each may have the whole map placed many times.
@@ -82,7 +42,7 @@ fn Adviser.pad_the_rest(edit self, hopeful: [Bool], edit budget: Budget) {
   for task, is_hopeful in hopeful {
     if @fits[task] or not is_hopeful { continue }
     @pad_for_poorer_targets(task, edit budget, may_pad_shared: true)
-    if @fits[task] or @map.shared.is_empty() { continue }
+    if @fits[task] or @survey.map.shared.is_empty() { continue }
     @pad_for_poorer_targets(task, edit budget, may_pad_shared: false)
   }
 }
@@ -90,7 +50,7 @@ fn Adviser.pad_the_rest(edit self, hopeful: [Bool], edit budget: Budget) {
 // No line may be suggested unless it's needed. If the steps run out before that's settled, this
 // tries again for fewer tasks, which leaves more room and so fewer lines in doubt.
 fn Adviser.drop_in_time(edit self, fitted: [Bool]) {
-  var steps = shares.for_dropping(@steps)
+  var steps = shares.for_dropping(@survey.steps)
   loop {
     is_done = @effort.count(with_steps(steps, budget => {
       @drop_needless(edit budget) catch OutOfSteps(_) { return false }
@@ -107,23 +67,13 @@ fn Adviser.drop_in_time(edit self, fitted: [Bool]) {
 // padding.
 fn Adviser.give_up_a_third(edit self, fitted: [Bool]) {
   padded = @padded_lines().filter(line => line.users.size == 1 and not fitted[line.users[0]])
-  count = @margins.by_line.size
-  for line in padded[padded.size * 2 / 3..] { _ = @margins.by_line.swap_remove(line.range.line) }
+  count = @margins.line_count()
+  for line in padded[padded.size * 2 / 3..] { @margins.remove(line.range) }
   @fits = copy fitted
-  is_confirmed = @margins.by_line.size < count
-    and @misfits_once_placed(@margins) is some(misfits)
+  is_confirmed = @margins.line_count() < count
+    and @effort.count(@survey.misfits_once_placed(@margins)) is some(misfits)
     and @note_misfits(misfits)
-  if not is_confirmed or @fits == fitted { (@margins, @fits) = (Margins {}, copy fitted) }
-}
-
-// Returns none if a pool would fail.
-fn Adviser.misfits_once_placed(edit self, margins: Margins) -> List<Size>? {
-  @effort.count(@outcome(margins))
-}
-
-fn Adviser.outcome(self, margins: Margins) -> Searched<List<Size>?> {
-  searched = packing.place(padding_check.paste(@map, @changes(margins)), @steps)
-  Searched { answer: searched.answer.misfits(), effort: searched.effort }
+  if not is_confirmed or @fits == fitted { (@margins, @fits) = (Margins(), copy fitted) }
 }
 
 // Returns false, and notes nothing, if one of them was said to fit.
@@ -142,9 +92,9 @@ fn Adviser.pad_for_poorer_targets(
   edit budget: Budget,
   may_pad_shared: Bool,
 ) {
-  generous = @paddables(task, may_pad_shared)
+  generous = @survey.paddables(task, @margins, may_pad_shared)
   rooms = [generous, generous.map(paddable => @frugally(paddable))]
-  lines = @pooled_ranges(task).map(range => range.line)
+  lines = @survey.pooled_ranges(task).map(range => range.line)
   var refused: List<Margins> = [@margins], choices: List<List<Int>> = [lines]
   if lines.size > 1 {
     for line in lines { choices.push([line]) }
@@ -153,14 +103,14 @@ fn Adviser.pad_for_poorer_targets(
   for lowered in choices {
     for ranges in rooms {
       for joins in Joins.all {
-        for level in reverse @map.smallest..=board.address_bits {
-          guess = @guess(task, joins, lowered, level)
+        for level in reverse @survey.map.smallest..=board.address_bits {
+          guess = @survey.guess(task, joins, lowered, level)
 
           // The search would likely come up with the same again.
           if refused.any(margins => @would_do(margins, ranges, guess, edit budget)) { continue }
-          found = padding.find(ranges, guess, @map.smallest, edit budget) else break
+          found = padding.find(ranges, guess, @survey.map.smallest, edit budget) else break
           margins = @margins.and_found(ranges, found)
-          misfits = budget.count(@outcome(margins))
+          misfits = budget.count(@survey.misfits_once_placed(margins))
           if misfits is some(tasks) and not tasks.has(task) and @note_misfits(tasks) {
             @margins = margins
             return
@@ -186,16 +136,21 @@ fn Adviser.would_do(
     if margin.within(paddable.most) != margin { return false }
   }
 
-  padded = ranges.map(paddable => room.padded(paddable.range, margins.of(paddable.range)))
-  guess.would_fit(padded, @map.smallest, edit budget)
+  padded = ranges.map(paddable => margins.padded(paddable.range))
+  guess.would_fit(padded, @survey.map.smallest, edit budget)
 }
 
 // Leaves a range only the room that would cost the pools next to nothing. That's what lies outside
 // them, or rounds it out to the smallest window, since few other buffers could have begun there.
 fn Adviser.frugally(self, paddable: Paddable) -> Paddable {
   range = paddable.range
-  rounding = room.to_round(range, 1 << @map.smallest)
-  outside = if range.pooled is none { room.beside_pools(range, @map.pools) } else { Margin {} }
+  rounding = room.to_round(range, 1 << @survey.map.smallest)
+  outside = if range.pooled is none {
+    room.beside_pools(range, @survey.map.pools)
+  } else {
+    Margin {}
+  }
+
   Paddable {
     ..paddable,
     most: paddable.most.within(rounding.widened(outside).widened(paddable.least)),
@@ -211,13 +166,13 @@ fn Adviser.round_every_buffer(
   edit budget: Budget,
 ) {
   var rounder = Adviser { ..self, margins }
-  for level in @map.smallest..board.address_bits {
+  for level in @survey.map.smallest..board.address_bits {
     if hopeful.size.all_below(task => @fits[task] or not hopeful[task]) { return }
     before = copy rounder.margins
-    for task in 0..@map.tasks.size { rounder.round_buffers(task, 1 << level) }
-    if level > @map.smallest and rounder.margins == before { continue }
+    for task in 0..@survey.map.tasks.size { rounder.round_buffers(task, 1 << level) }
+    if level > @survey.map.smallest and rounder.margins == before { continue }
 
-    misfits = @misfits_once_placed(rounder.margins) else return
+    misfits = @effort.count(@survey.misfits_once_placed(rounder.margins)) else return
     var trial = Adviser { ..self, margins: rounder.margins }
     if misfits.size < @fits.count(fits => not fits) and trial.note_misfits(misfits) {
       trial.drop_needless(edit budget)
@@ -228,11 +183,11 @@ fn Adviser.round_every_buffer(
 
 // Takes each edge of the task's pooled ranges out to a multiple of `grain`, if there's room.
 fn Adviser.round_buffers(edit self, task: Size, grain: Int) {
-  ranges = @paddables(task, may_pad_shared: true)
+  ranges = @survey.paddables(task, @margins, may_pad_shared: true)
   for paddable in ranges {
     range = paddable.range
     if range.pooled is none { continue }
-    var most = paddable.most, margin = paddable.least
+    var most = paddable.most, margin = copy paddable.least
     for other in ranges {
       if other.range.line == range.line { continue }
       most = most
@@ -243,6 +198,6 @@ fn Adviser.round_buffers(edit self, task: Size, grain: Int) {
     rounding = room.to_round(range, grain)
     if rounding.below <= most.below { margin.below = max(margin.below, rounding.below) }
     if rounding.above <= most.above { margin.above = max(margin.above, rounding.above) }
-    if margin.bytes() > 0 { @margins.by_line[range.line] = margin }
+    @margins.add(range, margin)
   }
 }
