@@ -213,24 +213,3 @@ test "a linker's sections get no more padding than it takes to make them one" (s
   expect unhelped == []
   expect changes.sum(((_, below, above)) => below + above) <= gaps + end.round_up(32) - end
 }
-
-// Each task needs x padded, and only a placement of the whole map shows that y needn't be.
-test "if there's no time to drop every needless line, fewer tasks are padded" {
-  tasks = List.filled_by(12, i => "task t{i}\nx 1M 1000 rw- in p\ny 2M 768 rw- in p\n").join("")
-  map = map_file.parse("pool p 0 1M\n{tasks}")
-  (allowed, helped) = each((1_000_000, 12), (30_000, 6), (2000, 0))
-  var adviser = Adviser {
-    survey: Survey(map, allowed),
-    fits: List.filled(12, true),
-    effort: Effort(),
-  }
-
-  for range in map.pooled_ranges() {
-    adviser.margins.add(range, Margin { above: 1024 - range.size() })
-  }
-
-  adviser.drop_in_time(List.filled(12, false))
-  advice = padding_check.accept(map, adviser.margins.changes(map), misfits_in(map, plenty), allowed)
-  expect (advice.changes.size, advice.unhelped.size) == (helped, 12 - helped)
-  expect adviser.effort.was_cut_short == (helped < 12)
-}

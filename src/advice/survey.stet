@@ -7,7 +7,7 @@ import ../memory_map { MemoryMap, Range }
 import ../packing
 import ../padding { Paddable }
 import ../padding_check
-import ../plan
+import ../plan { Misfit }
 import ../pools
 import ../room { Margin }
 import ./margins { Margins }
@@ -15,11 +15,14 @@ import ./margins { Margins }
 pub type Survey {
   pub readonly map: read MemoryMap,
   pub readonly steps: Int,
-  prospects: Map<Int, Prospect>,  // for each pooled range, by its line
+  pub readonly fits_unpadded: List<Bool>,  // for each task
+  prospects: Map<Int, Prospect>,           // for each pooled range, by its line
 }
 
-pub fn Survey.new(map: MemoryMap, steps: Int) -> Survey {
-  Survey { map, steps, prospects: prospects_in(map) }
+pub fn Survey.new(map: MemoryMap, misfits: [Misfit], steps: Int) -> Survey {
+  var fits_unpadded = List.filled(map.tasks.size, true)
+  for misfit in misfits { fits_unpadded[misfit.task] = false }
+  Survey { map, steps, fits_unpadded, prospects: prospects_in(map) }
 }
 
 // The most that a pooled range could get from its pool.
@@ -49,6 +52,12 @@ pub fn Survey.pooled_ranges(self, task: Size) -> List<Range> {
 
 pub fn Survey.padded_ranges(self, task: Size, margins: Margins) -> List<Range> {
   @map.ranges_of(@map.tasks[task]).map(range => margins.padded(range))
+}
+
+// What `may_pad_shared` is for each try at a task. Padding a shared range may cost another task its
+// fit, so if there are any, there's a second try without them.
+pub fn Survey.tries_with_shared(self) -> List<Bool> {
+  if @map.shared.is_empty() { [true] } else { [true, false] }
 }
 
 // Returns the task's ranges, each with the margin that it has and the most that it could have.
