@@ -12,6 +12,13 @@ pub fn Draft.unpadded(survey: Survey) -> Draft {
   Draft { margins: Margins(), fits: survey.fits_unpadded }
 }
 
+// For margins with which the map has been placed, and every task fitted but these.
+pub fn Draft.placed(survey: Survey, take margins: Margins, misfits: [Size]) -> Draft {
+  var draft = Draft { margins, fits: survey.fits_unpadded }
+  draft.set_misfits(misfits)
+  draft
+}
+
 // Places the map with these margins, and returns the draft that they make. If a pool fails, or one
 // of the `required` tasks doesn't fit, it starts again with no padding.
 pub fn Draft.confirmed(
@@ -21,10 +28,8 @@ pub fn Draft.confirmed(
   edit effort: Effort,
 ) -> Draft {
   misfits = effort.count(survey.misfits_once_placed(margins)) else return Draft.unpadded(survey)
-  var draft = Draft { margins, fits: required }
-  if draft.would_lose_a_task(misfits) { return Draft.unpadded(survey) }
-  draft.set_misfits(misfits)
-  draft
+  if misfits.any(task => required[task]) { return Draft.unpadded(survey) }
+  Draft.placed(survey, margins, misfits)
 }
 
 // Takes back all of the padding, if no more tasks fit than did without it.
