@@ -92,8 +92,9 @@ fn answer(map: MemoryMap, steps: Steps) -> u8 {
   claim if succeeds and result == 1 { has_refused(map, steps) or has_refused_pools(map, steps) }
   claim (succeeds and result == 0) or print_plan failed _ or not plan.make returned _
 
-  // Placing copies the map, which would be a waste if it's long and has nothing to place.
   var effort = Effort()
+
+  // Placing copies the map, which would be a waste if it's long and has nothing to place.
   if map.pooled_ranges().is_empty() { return plan_placed(map, map, steps, edit effort) }
   targets = match effort.count(packing.place(map, steps)) {
     :placed(choice) => choice.targets
@@ -184,6 +185,8 @@ fn refuse_pools(map: MemoryMap, failed: [FailedPool], effort: Effort) -> u8 {
 
 // Prints the message on standard error, with any control characters escaped, and returns the code.
 fn complain(exit: Exit, message: Str) -> u8 {
+  claim result == exit.code
+
   io.report(exit.code, "memplan: {system.unquoted_line(message)}")
 }
 
