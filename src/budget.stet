@@ -6,11 +6,11 @@
 // `note` passes the effort up, until it reaches the one Effort that main consults.
 
 // What some searches took. Unless one was cut short, more steps would have changed nothing.
-pub type Effort { pub readonly steps: Size, pub readonly was_cut_short: Bool }
+pub type Effort { pub readonly steps: Int, pub readonly was_cut_short: Bool }
 
 pub fn Effort.new() -> Effort { Effort { steps: 0, was_cut_short: false } }
 
-// Only the checks and the claims read `answer` directly, since they repeat searches that have been
+// The checks and the claims read `answer` directly, since they only repeat searches that have been
 // counted.
 pub data Searched<T> { answer: T, effort: Effort }
 
@@ -19,7 +19,7 @@ pub fn Effort.charge(edit self, steps: Size) { @steps += steps }
 
 // Adds what the search took, and returns its answer.
 pub fn Effort.count<T>(edit self, take searched: Searched<T>) -> T {
-  @charge(searched.effort.steps)
+  @steps += searched.effort.steps
   @note(searched)
 }
 
@@ -49,12 +49,13 @@ pub fn with_steps<T>(steps: Int, search: fn(edit Budget) -> T) -> Searched<T> {
 }
 
 pub fn Budget.spend(edit self, steps: Size) {
-  if @effort.steps + steps > @limit {
+  spent = @effort.steps + steps
+  if spent > @limit {
     @effort.was_cut_short = true
     fail OutOfSteps {}
   }
 
-  @effort.charge(steps)
+  @effort.steps = spent
 }
 
 // These three are as an Effort's, but `count` fails if the search took more than was left.

@@ -56,10 +56,10 @@ fn Hope.margins_for(
 
   margins = @margins.and_found(ranges, found)
   affects_all = survey.map.shared.any(range => margins.of(range) != @margins.of(range))
-  for other, has_to_fit in @would_fit {
-    if other == task or (has_to_fit and affects_all) {
-      if not survey.would_fit(other, margins, edit effort) { return none }
-    }
+  (first, end) = if affects_all { (0, @would_fit.size) } else { (task, task + 1) }
+  for other in first..end {
+    has_to_fit = other == task or @would_fit[other]
+    if has_to_fit and not survey.would_fit(other, margins, edit effort) { return none }
   }
 
   margins
