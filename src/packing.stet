@@ -1,19 +1,18 @@
 // Chooses a target for each pooled range, so that every task fits if it can.
 //
-// This file has the order of the tries, and the modules in packing/ make them. `try_spots` has
-// those for one list of buffers. It's first given the buffers as they are, and then `try_joining`
-// gives it them with some that touch made into one. Where two tries do equally well, the earlier
-// wins.
+// This file has the order of the tries, and the modules in packing/ make them. `try_spots` first
+// places each buffer by itself. If that isn't good enough, `try_joining` calls it again with
+// buffers that touch made into one. Where two tries do equally well, the earlier wins.
 import ./budget { Effort, Searched, with_steps }
+import ./joining { Cuts, Seam }
+import ./memory_map { MemoryMap }
 import ./packing/by_hand
 import ./packing/choice { Choice, steps_per_range }
 import ./packing/full_pools
-import ./joining { Cuts, Seam }
-import ./memory_map { MemoryMap }
+import ./packing/squeeze
 import ./plan
 import ./pools { FailedPool, Load, Spots }
 import ./shares
-import ./packing/squeeze
 
 // Some tasks may not fit even once it's placed. The targets still have to pass `pool_check`.
 pub type Outcome = placed(Choice) | no_room(List<FailedPool>)

@@ -1,6 +1,7 @@
 // A choice of targets, and how to tell the better of two.
-import ../board { window_count }
-import ../budget { Effort, OutOfSteps, with_steps }
+import ../board { Level, window_count }
+import ../budget { Effort, OutOfSteps, Searched, with_steps }
+import ../memory_map { Range }
 import ../pool_check { Targets }
 import ../pools { Load, Spots }
 import ../search
@@ -22,21 +23,20 @@ pub fn Choice.of(load: Load, spots: Spots, steps: Int, edit effort: Effort) -> C
   for index, task in placed.tasks {
     ranges = placed.ranges_of(task)
     effort.charge(steps_per_range * ranges.size)
-    windows = effort.count(
-      with_steps(
-        steps,
-        budget => {
-          search.count_windows(ranges, Map(), placed.smallest, window_count, edit budget)
-        } catch OutOfSteps(_) {
-          none
-        },
-      )
-    )
-
+    windows = effort.count(windows_for(ranges, placed.smallest, steps))
     if windows is some(count) { choice.windows += count } else { choice.misfits.push(index) }
   }
 
   choice
+}
+
+// The answer is none if they don't fit.
+fn windows_for(ranges: [Range], smallest: Level, steps: Int) -> Searched<Int?> {
+  with_steps(steps, budget => {
+    search.count_windows(ranges, Map(), smallest, window_count, edit budget) catch OutOfSteps(_) {
+      none
+    }
+  })
 }
 
 pub fn Choice.has_misfits(self) -> Bool { not @misfits.is_empty() }

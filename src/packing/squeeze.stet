@@ -7,9 +7,9 @@
 import random
 import ../board { Level }
 import ../budget { Budget, OutOfSteps }
-import ./needs { Needs }
 import ../pools { Buffer, FreeMemory, Load, Spots }
 import ../shares
+import ./needs { Needs }
 
 // Returns a spot for as many bytes as it can, whether or not the tasks then fit.
 pub fn any_spots(load: Load, edit budget: Budget) -> Spots {
