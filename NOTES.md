@@ -30,7 +30,8 @@
 
 ### Pools
 - A pool fails only if its buffers can't all be given targets that a window could reach. If they can, but a task then needs too many windows, the task is named, and padding may be suggested.
-- With the default steps, a map gets a plan whenever README.md's way by hand would give one, with no more windows in total. That holds whether a buffer takes up its own size or the rounded one. Where memory is tight, windows are spent on looser alignment.
+- The way by hand takes the buffers largest first, rounds each size up to a power of two, at least the smallest window, and gives the buffer the lowest free memory that relocates its first range by a multiple of that. The buffer may take up its own size or the rounded one. With the default steps, a map gets a plan whenever either would give one, with no more windows in total.
+- If the way by hand gets no plan, other orders and alignments are searched, so where memory is tight, windows are spent on looser alignment.
 - Buffers may be placed as one where a task's ranges touch, and have the same pool and permissions, even if they're shared or named. Nothing can follow a range that's smaller than its named buffer.
 - Only one buffer can lie on each side of another, so where several tasks want that memory, it's tried for the first of them in the map. The others need windows of their own, and don't fit if their ranges meet partway through a slice.
 - If the ranges of a named buffer start at addresses that no one target suits, the first of them is suited, and the tasks of the others are named.

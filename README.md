@@ -150,7 +150,7 @@ The plan begins with the targets, and the rest is what the map would print with 
 
 A `pool` line gives no access. It may stand anywhere, and doesn't end a section. Pools can't overlap. A range that ends with `in POOL` is a *buffer* of its own, which is placed once even if it's shared. Ranges that give the same BUFFER after `as` get one target, and that buffer is as large as the largest of them. A `---` range can't be placed in a pool.
 
-Each buffer goes whole in its pool's free memory, which is all that no range with a fixed target goes to, in any task. memplan first tries the usual way by hand: it takes the buffers largest first, rounds each size up to a power of two, at least the smallest window, and gives the buffer the lowest free memory that relocates its first range by a multiple of that. If that gets no plan, it searches other orders and alignments, and tries placing buffers that touch as one. NOTES.md says which ones can be.
+Each buffer goes whole in its pool's free memory, which is all that no range with a fixed target goes to, in any task. memplan first tries the usual way by hand, which is largest first with each size rounded up. If that gets no plan, it searches further. NOTES.md has the details.
 
 With no plan, no targets are printed. If a pool fails, it gets one of these lines, and then no task is named and no padding is suggested:
 

@@ -99,7 +99,7 @@ test "the steps bound the search" {
 
 fn buffer_name(range: Range) -> Text { range.pooled?.buffer else "line {range.line}" }
 
-// The way by hand that README.md describes under "Pools", word for word. It returns none if a
+// The way by hand that NOTES.md describes under "Pools", word for word. It returns none if a
 // buffer finds no room.
 fn plainly_by_hand(map: MemoryMap) -> MemoryMap? {
   ranges = map.all_ranges().sorted_by(range => range.line)

@@ -1,4 +1,4 @@
-// Places buffers in the usual way by hand. README.md describes it, and promises that the planner
+// Places buffers in the usual way by hand. NOTES.md describes it, and promises that the planner
 // does as well.
 import ../pools { Load, Spots }
 
